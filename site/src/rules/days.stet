@@ -1,0 +1,40 @@
+// The rules count in whole days, so that they need no calendar. This file turns those into dates.
+import time
+
+// A number of days since 1 January 1970.
+pub type Day = Int
+
+// A day that can be saved, which is one in the years 2000 to 2099.
+pub type SavedDay = Day where 10_957 <= it <= 47_481
+
+const weekday_names: [Str; 7] = ["Mon", "Tue", "Wed", "Thu", "Fri", "Sat", "Sun"]
+
+pub fn date_of(day: Day) -> time.Date { time.Date.from_day_number(day) }
+
+// Reads a date such as "2027-01-11", which is how a date field gives it.
+pub fn read_day(text: Str) -> SavedDay? {
+  SavedDay.of((try time.Date.parse(text.trim())).day_number())
+}
+
+pub fn monday_of(day: Day) -> Day { day - (date_of(day).weekday() - 1) }
+
+pub fn weekday_name(day: Day) -> Str { weekday_names[date_of(day).weekday() - 1] }
+
+// As in "Jan 11".
+pub fn short_date(day: Day) -> Text {
+  date = date_of(day)
+  "{time.month_names[date.month - 1].first_bytes(3)} {date.day}"
+}
+
+// As in "Mon, Jan 11".
+pub fn long_date(day: Day) -> Text { "{weekday_name(day)}, {short_date(day)}" }
+
+// As in "today", "in 3 days" or "2 days ago".
+pub fn relative(day: Day, today: Day) -> Text {
+  match day - today {
+    0 => "today"
+    1 => "tomorrow"
+    -1 => "yesterday"
+    else => if day > today { "in {day - today} days" } else { "{today - day} days ago" }
+  }
+}

@@ -1,0 +1,13 @@
+const monday = 20_829
+
+expect read_day("2027-01-11") == monday
+expect read_day("2000-01-01") is not none and read_day("2099-12-31") is not none
+expect read_day("1999-12-31") is none and read_day("2100-01-01") is none
+expect read_day("2027-02-30") is none and read_day("") is none
+
+expect long_date(monday) == "Mon, Jan 11"
+expect long_date(monday + 48) == "Sun, Feb 28"
+expect monday_of(monday + 6) == monday and monday_of(monday + 7) == monday + 7
+
+expect [-2, -1, 0, 1, 9].map(offset => relative(monday + offset, monday))
+  == ["2 days ago", "yesterday", "today", "tomorrow", "in 9 days"]
