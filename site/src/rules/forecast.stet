@@ -70,6 +70,27 @@ fn Row.with_entry(self, flow: Flow, day: Day, amount: Usd) -> Row {
   }
 }
 
+// Whether this forecast is `before` with more money of one kind, and nothing else changed. `total`
+// gives how much more moves between two days.
+pub spec fn Forecast.has_gained(
+  self,
+  before: Forecast,
+  flow: Flow,
+  total: fn(Day, Day) -> Usd,
+) -> Bool {
+  @first_day == before.first_day
+    and @opening == before.opening
+    and @rows.size == before.rows.size
+    and every i, row in @rows {
+      (was, that_day, so_far) =
+        (before.rows[i], total(row.day, row.day), total(@first_day, row.day))
+      row.receipts == was.receipts + (if flow == :receipt { that_day } else { 0 })
+        and row.payroll == was.payroll + (if flow == :payroll { that_day } else { 0 })
+        and row.bills == was.bills + (if flow == :bill { that_day } else { 0 })
+        and row.balance == was.balance + (if flow == :receipt { so_far } else { -so_far })
+    }
+}
+
 // The first of the days that have the lowest balance.
 pub fn Forecast.lowest(self) -> Row {
   claim @rows.has(result)

@@ -1,0 +1,71 @@
+// Everything that the founder has entered. An item stays in the books until its money has moved,
+// so nothing here is in `cash` yet.
+import ./days { Day, SavedDay }
+import ./money { Amount, Balance }
+import ./terms { Terms }
+
+pub type Id = Int where 0 <= it <= 1_000_000_000
+pub type DaysLate = Int where 0 <= it <= 180
+
+// To hold a bill is to ask its supplier for more time, without offering a date.
+pub type Verdict = pay_on(SavedDay) | hold
+
+// A critical bill gets the first call on the cash.
+pub data Bill {
+  key id: Id,
+  supplier: Text,
+  note: Text = "",
+  terms: Terms,
+  is_critical: Bool = false,
+  verdict: Verdict? = none,
+}
+
+pub data Payroll { key id: Id, day: SavedDay, amount: Amount }
+pub data Invoice { key id: Id, note: Text = "", due: SavedDay, amount: Amount }
+pub data Customer { key id: Id, name: Text, days_late: DaysLate, invoices: List<Invoice> = [] }
+
+// `cash` was last checked against the bank on `cash_day`. `extra_delay` is a what-if, in which
+// every customer is that many days later than usual.
+pub data Books {
+  cash: Balance,
+  cash_day: SavedDay,
+  cushion: Amount = 0,
+  extra_delay: DaysLate = 0,
+  bills: List<Bill> = [],
+  payrolls: List<Payroll> = [],
+  customers: List<Customer> = [],
+  next_id: Id = 1,
+  is_sample: Bool = false,
+}
+
+// A payroll whose date has passed still has to come out of the cash, so it counts today.
+pub fn Payroll.forecast_day(self, today: Day) -> Day {
+  claim result == if @day < today { today } else { @day }
+
+  max(@day, today)
+}
+
+pub fn Customer.usual_day(self, invoice: Invoice) -> Day { invoice.due + @days_late }
+
+// The day on which the forecast counts a customer's payment. Once the customer is later than
+// usual, there's no telling when it will come, and it isn't counted at all.
+pub fn Books.arrival(self, customer: Customer, invoice: Invoice, today: Day) -> Day? {
+  claim (result is none) == (invoice.due + customer.days_late < today)
+  claim if result is some(day) { day == invoice.due + customer.days_late + @extra_delay }
+
+  usual_day = customer.usual_day(invoice)
+  if usual_day < today { none } else { usual_day + @extra_delay }
+}
+
+// The last day on which the bill can be paid without asking the supplier for more time.
+pub fn Bill.last_free_day(self, today: Day) -> Day { max(@terms.last_grace_day(), today) }
+
+// The day that the verdict set. If that has passed, the bill is still to pay, so it counts today.
+pub fn Bill.decided_day(self, today: Day) -> Day? {
+  claim result == if @verdict is some(:pay_on(day)) { some(max(day, today)) } else { none }
+
+  match try @verdict {
+    :pay_on(day) => max(day, today)
+    :hold => none
+  }
+}

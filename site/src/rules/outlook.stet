@@ -1,0 +1,129 @@
+// The forecast before any bill is paid, which has just the customers' payments and the payrolls.
+import ./books { Books, Customer, Invoice, Payroll }
+import ./days { Day }
+import ./forecast { Forecast }
+import ./money { Usd }
+
+const shortest_forecast_days = 56
+
+// A supplier who is asked for time by choice, and not from need, is asked for this much.
+pub const usual_extension_days = 14
+
+// What the books say comes in, and goes out as payroll, from the day `from` to the day `to`.
+pub spec fn received(books: Books, today: Day, from: Day, to: Day) -> Usd {
+  books.customers.sum(
+    customer => received_from(books, customer, customer.invoices, today, from, to)
+  )
+}
+
+spec fn received_from(
+  books: Books,
+  customer: Customer,
+  invoices: [Invoice],
+  today: Day,
+  from: Day,
+  to: Day,
+) -> Usd {
+  invoices.sum(invoice => {
+    if books.arrival(customer, invoice, today) is some(day) and from <= day <= to {
+      invoice.amount
+    } else {
+      Usd(0)
+    }
+  })
+}
+
+pub spec fn wages(payrolls: [Payroll], today: Day, from: Day, to: Day) -> Usd {
+  payrolls.sum(payroll => if from <= payroll.forecast_day(today) <= to {
+    payroll.amount
+  } else {
+    Usd(0)
+  })
+}
+
+// The forecast runs past everything in the books. If it had a fixed length, a bill could be put
+// off to its last day and leave a payroll short on the next.
+fn last_day_needed(books: Books, today: Day) -> Day {
+  var last = today + shortest_forecast_days - 1
+  for payroll in books.payrolls { last = max(last, payroll.day) }
+  for bill in books.bills {
+    last = max(last, bill.last_free_day(today) + usual_extension_days)
+    last = max(last, bill.decided_day(today) else today)
+  }
+
+  for customer in books.customers {
+    for invoice in customer.invoices {
+      last = max(last, books.arrival(customer, invoice, today) else today)
+    }
+  }
+
+  last
+}
+
+pub fn before_bills(books: Books, today: Day) -> Forecast {
+  claim result.first_day == today and result.opening == books.cash
+  claim every payroll in books.payrolls { result.covers(payroll.forecast_day(today)) }
+  claim every row in result.rows {
+    row.receipts == received(books, today, row.day, row.day)
+      and row.payroll == wages(books.payrolls, today, row.day, row.day)
+      and row.bills == 0
+      and row.balance
+        == books.cash
+          + received(books, today, today, row.day)
+          - wages(books.payrolls, today, today, row.day)
+  }
+
+  var forecast = Forecast(books.cash, today, last_day_needed(books, today))
+  enter_payrolls(edit forecast, books.payrolls, today)
+  enter_receipts(edit forecast, books, today)
+  forecast
+}
+
+fn enter_payrolls(edit forecast: Forecast, payrolls: [Payroll], today: Day) {
+  claim forecast.has_gained(old forecast, :payroll, (from, to) => wages(payrolls, today, from, to))
+
+  for done, payroll in payrolls {
+    invariant forecast.has_gained(
+      old forecast,
+      :payroll,
+      (from, to) => wages(payrolls[..done], today, from, to),
+    )
+
+    forecast.enter(:payroll, payroll.forecast_day(today), payroll.amount)
+  }
+}
+
+fn enter_receipts(edit forecast: Forecast, books: Books, today: Day) {
+  claim forecast.has_gained(old forecast, :receipt, (from, to) => received(books, today, from, to))
+
+  for done, customer in books.customers {
+    invariant forecast.has_gained(
+      old forecast,
+      :receipt,
+      (from, to) => books.customers[..done].sum(
+        c => received_from(books, c, c.invoices, today, from, to)
+      ),
+    )
+
+    enter_invoices(edit forecast, books, customer, today)
+  }
+}
+
+fn enter_invoices(edit forecast: Forecast, books: Books, customer: Customer, today: Day) {
+  claim forecast.has_gained(
+    old forecast,
+    :receipt,
+    (from, to) => received_from(books, customer, customer.invoices, today, from, to),
+  )
+
+  for done, invoice in customer.invoices {
+    invariant forecast.has_gained(
+      old forecast,
+      :receipt,
+      (from, to) => received_from(books, customer, customer.invoices[..done], today, from, to),
+    )
+
+    day = books.arrival(customer, invoice, today) else continue
+    forecast.enter(:receipt, day, invoice.amount)
+  }
+}
