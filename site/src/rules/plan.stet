@@ -1,0 +1,145 @@
+// A day for each bill, and the forecast that follows. A bill's day comes from the founder's
+// verdict, or else from `Plan.recommend`, which is the only way in which a date is ever
+// recommended.
+import ./books { Bill, Books }
+import ./days { Day }
+import ./forecast { Forecast, Risk, Row }
+import ./money { Usd }
+import ./outlook { before_bills, received, wages }
+
+// A bill with no day is left out of the forecast.
+pub data Slot { bill: Bill, day: Day? }
+
+pub fn Slot.is_recommended(self) -> Bool { @bill.verdict is none and @day is not none }
+
+pub spec fn paid(slots: [Slot], from: Day, to: Day) -> Usd {
+  slots.sum(slot => paid_for(slot, from, to))
+}
+
+spec fn paid_for(slot: Slot, from: Day, to: Day) -> Usd {
+  if slot.day is some(day) and from <= day <= to { slot.bill.terms.price_on(day) } else { 0 }
+}
+
+// What's left at the end of a day, worked out from the books and not from a forecast.
+pub spec fn cash_left(books: Books, slots: [Slot], today: Day, day: Day) -> Usd {
+  books.cash
+    + received(books, today, today, day)
+    - wages(books.payrolls, today, today, day)
+    - paid(slots, today, day)
+}
+
+pub type Plan {
+  pub readonly books: Books,
+  pub readonly today: Day,
+  pub readonly slots: List<Slot>,
+  pub readonly forecast: Forecast,
+}
+  // Every bill has a slot, and a verdict is never overruled.
+  claim @slots.size == @books.bills.size
+  claim every i, slot in @slots { slot.bill == @books.bills[i] }
+  claim every slot in @slots {
+    slot.bill.verdict is none or slot.day == slot.bill.decided_day(@today)
+  }
+  // The forecast takes in every payroll and payment, and has just what the books and the slots say.
+  claim @forecast.first_day == @today and @forecast.opening == @books.cash
+  claim every payroll in @books.payrolls { @forecast.covers(payroll.forecast_day(@today)) }
+  claim every slot in @slots {
+    if slot.day is some(day) { @forecast.covers(day) }
+  }
+  claim every row in @forecast.rows {
+    row.receipts == received(@books, @today, row.day, row.day)
+      and row.payroll == wages(@books.payrolls, @today, row.day, row.day)
+      and row.bills == paid(@slots, row.day, row.day)
+      and row.balance == cash_left(@books, @slots, @today, row.day)
+  }
+  // While any date is recommended, no day is overdrawn.
+  claim if @slots.any(slot => slot.is_recommended()) {
+    every row in @forecast.rows { row.balance >= 0 }
+  }
+
+pub proof fn recommendations_leave_no_payroll_short(plan: Plan) {
+  require plan.slots.any(slot => slot.is_recommended())
+  claim every payroll in plan.books.payrolls {
+    cash_left(plan.books, plan.slots, plan.today, payroll.forecast_day(plan.today)) >= 0
+  }
+
+  prove every payroll in plan.books.payrolls {
+    cash_left(plan.books, plan.slots, plan.today, payroll.forecast_day(plan.today)) >= 0
+  } by {
+    row = plan.forecast.rows[payroll.forecast_day(plan.today) - plan.today]
+    prove row.day == payroll.forecast_day(plan.today) and row.balance >= 0
+  }
+}
+
+// A plan that has the founder's verdicts, and no recommendations yet.
+pub fn Plan.new(books: Books, today: Day) -> Plan {
+  claim result.books == books and result.today == today
+
+  slots = books.bills.map(bill => Slot { bill, day: bill.decided_day(today) })
+  var forecast = before_bills(books, today)
+  enter_bills(edit forecast, slots)
+  Plan { books, today, slots, forecast }
+}
+
+fn enter_bills(edit forecast: Forecast, slots: [Slot]) {
+  claim forecast.has_gained(old forecast, :bill, (from, to) => paid(slots, from, to))
+  claim every slot in slots {
+    if slot.day is some(day) { forecast.covers(day) }
+  }
+
+  for done, slot in slots {
+    invariant forecast.has_gained(old forecast, :bill, (from, to) => paid(slots[..done], from, to))
+
+    day = slot.day else continue
+    forecast.enter(:bill, day, slot.bill.terms.price_on(day))
+  }
+}
+
+// The forecast if one bill weren't paid at all.
+pub fn Plan.without(self, index: Size) -> Forecast {
+  claim result.has_gained(@forecast, :bill, (from, to) => -paid_for(@slots[index], from, to))
+
+  slot = @slots[index]
+  var forecast = @forecast
+  if slot.day is some(day) { forecast.enter(:bill, day, -slot.bill.terms.price_on(day)) }
+  forecast
+}
+
+// The forecast if one bill were paid on this day, and every other stayed where it is.
+pub fn Plan.with_payment(self, index: Size, day: Day) -> Forecast {
+  require @forecast.covers(day)
+  claim result.has_gained(@forecast, :bill, (from, to) => {
+    paid_for(Slot { ..@slots[index], day }, from, to) - paid_for(@slots[index], from, to)
+  })
+
+  var forecast = @without(index)
+  forecast.enter(:bill, day, @slots[index].bill.terms.price_on(day))
+  forecast
+}
+
+// Recommends this day for a bill that has no verdict, if the cash allows. Returns whether it did.
+pub fn Plan.recommend(edit self, index: Size, day: Day) -> Bool {
+  require @slots[index].bill.verdict is none
+  claim @books == old @books and @today == old @today
+  claim result == (old self).can_pay(index, day)
+  claim if result { @slots[index].day == day } else { identical(self, old self) }
+  claim every other, slot in @slots { other == index or slot == (old @slots)[other] }
+
+  if not @can_pay(index, day) { return false }
+  @forecast = @with_payment(index, day)
+  @slots[index].day = day
+  prove every from: Day {
+    every to: Day {
+      paid(@slots, from, to)
+        == paid(old @slots, from, to)
+          + paid_for(@slots[index], from, to)
+          - paid_for((old @slots)[index], from, to)
+    }
+  }
+
+  true
+}
+
+pub fn Plan.can_pay(self, index: Size, day: Day) -> Bool {
+  @without(index).can_afford(day, @slots[index].bill.terms.price_on(day), @books.cushion)
+}
