@@ -1,7 +1,7 @@
 // Small books for the rules' tests. Days are given as a number of days from today.
 import ./books { Bill, Books, Customer, Invoice, Payroll }
-import ./money { Amount }
-import ./terms { Terms }
+import ./money { Amount, Percent, Rate, Usd }
+import ./terms { Discount, Terms }
 
 pub const today = 20_829
 
@@ -25,4 +25,69 @@ pub fn bill_of(terms: Terms) -> Bill { Bill { id: 0, supplier: "Acme", terms } }
 
 pub fn decided(terms: Terms, day: Int) -> Bill {
   Bill { ..bill_of(terms), verdict: :pay_on(today + day) }
+}
+
+pub fn with_discount(terms: Terms, percent: Percent, last_day: Int) -> Terms {
+  Terms { ..terms, discount: Discount { percent, last_day: today + last_day } }
+}
+
+// These generate books that are small and tight enough for the bills to compete for the cash.
+type Offset = Int where -10 <= it <= 40
+type Few = Int where 0 <= it <= 12
+type Cents = Int where 0 <= it <= 60_000
+
+pub data DrawnBill {
+  cents: Cents,
+  due: Offset,
+  discount: (Few, Few)?,
+  grace_days: Few,
+  flat_fee: Few,
+  monthly_interest: Few,
+  is_critical: Bool,
+  paid_on: Offset?,
+}
+
+pub data DrawnBooks {
+  cash: Cents,
+  cushion: Few,
+  extra_delay: Few,
+  bills: List<DrawnBill>,
+  payrolls: (Offset, Cents, Offset, Cents),
+  invoices: List<(Offset, Few, Cents)>,
+}
+
+fn DrawnBill.bill(self, id: Int) -> Bill {
+  var terms = Terms {
+    ..terms_of(Usd.units(@cents), @due),
+    grace_days: @grace_days,
+    flat_fee: Usd(@flat_fee),
+    monthly_interest: Rate(@monthly_interest),
+  }
+  if @discount is some((percent, days_early)) {
+    terms = with_discount(terms, Rate(percent), @due - days_early)
+  }
+
+  bill = if @paid_on is some(day) and day % 2 == 0 { decided(terms, day) } else { bill_of(terms) }
+  Bill { ..bill, id, is_critical: @is_critical }
+}
+
+pub fn DrawnBooks.books(self) -> Books {
+  (first_day, first_cents, second_day, second_cents) = @payrolls
+  Books {
+    cash: Usd.units(@cash) + 600,
+    cash_day: today,
+    cushion: Usd(@cushion),
+    extra_delay: @extra_delay,
+    bills: List.filled_by(min(@bills.size, 8), i => @bills[i].bill(i)),
+    payrolls: [
+      Payroll { id: 100, day: today + first_day, amount: Usd.units(first_cents) },
+      Payroll { id: 101, day: today + second_day + 30, amount: Usd.units(second_cents) },
+    ],
+    customers: List.filled_by(min(@invoices.size, 6), i => {
+      (due, days_late, cents) = @invoices[i]
+      invoice = Invoice { id: 200 + i, due: today + due, amount: Usd.units(cents) }
+      Customer { id: 300 + i, name: "Customer {i}", days_late, invoices: [invoice] }
+    }),
+    next_id: 400,
+  }
 }

@@ -1,0 +1,112 @@
+// Looks for good dates for the bills that have no verdict. It only proposes them, and
+// `Plan.recommend` decides, so a mistake here can cost a discount but can't cost a payroll.
+import ./books { Bill, Books }
+import ./days { Day }
+import ./plan { Plan }
+
+pub fn make_plan(books: Books, today: Day) -> Plan {
+  var plan = Plan(books, today)
+  queue = by_priority(books.bills, today)
+  find_room(edit plan, queue.filter(index => books.bills[index].is_critical))
+  find_room(edit plan, queue.filter(index => not books.bills[index].is_critical))
+
+  // Discounts come after that, so that catching one never makes another bill late.
+  for index in queue.sorted_by(index => -discount_percent(books.bills[index])) {
+    day = discount_day(books.bills[index], today) else continue
+    if plan.slots[index].day is not none { _ = plan.recommend(index, day) }
+  }
+
+  // Each move is to a better day, so this ends. A saving on one bill can make room for another.
+  while improve(edit plan, queue) {}
+  plan
+}
+
+// The bills that have no verdict. Those whose lateness costs the most per dollar come first.
+fn by_priority(bills: [Bill], today: Day) -> List<Size> {
+  var queue = List<Size>()
+  for index, bill in bills {
+    if bill.verdict is none { queue.push(index) }
+  }
+
+  queue.sorted_by(index => {
+    bill = bills[index]
+    (
+      not bill.is_critical,
+      -cost_of_delay(bill, today),
+      bill.last_free_day(today),
+      bill.terms.amount.units,
+    )
+  })
+}
+
+// What a month past its last free day would add to a bill, in millionths of its amount.
+fn cost_of_delay(bill: Bill, today: Day) -> Int {
+  free_day = bill.last_free_day(today)
+  added = bill.terms.fee_on(free_day + 30) - bill.terms.fee_on(free_day)
+  added.units * 1_000_000 / max(bill.terms.amount.units, 1)
+}
+
+fn discount_percent(bill: Bill) -> Int { bill.terms.discount?.percent.units else 0 }
+
+// The last day of the discount, unless that has passed.
+pub fn discount_day(bill: Bill, today: Day) -> Day? {
+  offer = try bill.terms.discount
+  if offer.last_day >= today { offer.last_day } else { none }
+}
+
+// Fits in as many bills as it can without asking for time, each as late as it can go for free. The
+// rest then get the first day that there's cash for.
+fn find_room(edit plan: Plan, queue: [Size]) {
+  for index in queue {
+    _ = recommend_first(edit plan, index, free_days(plan.slots[index].bill, plan.today).reversed())
+  }
+
+  for index in queue {
+    if plan.slots[index].day is none {
+      _ = recommend_first(edit plan, index, all_days(plan, index))
+    }
+  }
+}
+
+// Moves each bill to a better day, if there's cash for one. Returns whether any moved.
+fn improve(edit plan: Plan, queue: [Size]) -> Bool {
+  var has_moved = false
+  for index in queue {
+    days = all_days(plan, index)
+    better_days = days[..(days.find_where(day => day == plan.slots[index].day) else days.size)]
+    if recommend_first(edit plan, index, better_days) { has_moved = true }
+  }
+
+  has_moved
+}
+
+fn recommend_first(edit plan: Plan, index: Size, days: [Day]) -> Bool {
+  day = first_safe_day(plan, index, days) else return false
+  plan.recommend(index, day)
+}
+
+pub fn first_safe_day(plan: Plan, index: Size, days: [Day]) -> Day? {
+  if days.is_empty() { return none }
+  (others, terms) = (plan.without(index), plan.slots[index].bill.terms)
+  days.first_where(day => others.can_afford(day, terms.price_on(day), plan.books.cushion))
+}
+
+// The days that are worth trying, best first.
+fn all_days(plan: Plan, index: Size) -> List<Day> {
+  bill = plan.slots[index].bill
+  free_days(bill, plan.today) + days_from(plan, bill.last_free_day(plan.today) + 1)
+}
+
+fn free_days(bill: Bill, today: Day) -> List<Day> {
+  var days: List<Day> = [max(bill.terms.due, today), bill.last_free_day(today)]
+  if discount_day(bill, today) is some(day) { days.insert(0, day) }
+  days
+}
+
+// This day, and each later one on which a customer pays. Waiting only helps when money comes in,
+// so the first safe day is always one of these.
+pub fn days_from(plan: Plan, first: Day) -> List<Day> {
+  plan.forecast.rows
+    .filter(row => row.day == first or (row.day > first and row.receipts > 0))
+    .map(row => row.day)
+}
