@@ -1,0 +1,99 @@
+// The ways to deal with one bill, each tested against the forecast.
+import ./books { Verdict }
+import ./days { Day }
+import ./forecast { Forecast, Risk, Row }
+import ./outlook { usual_extension_days }
+import ./plan { Plan }
+import ./planner { days_from, discount_day, first_safe_day }
+
+pub type Timing = today | discount | due | grace | other | ask
+
+// `lowest` is the low point of the forecast if this is chosen. A choice with no day is to hold the
+// bill.
+pub data Choice { key timing: Timing, day: Day?, lowest: Row, risk: Risk? }
+
+pub fn Choice.verdict(self) -> Verdict {
+  if @day is some(day) { :pay_on(day) } else { :hold }
+}
+
+// Tests one day for a bill, with every other bill left where it is.
+pub fn weigh(plan: Plan, index: Size, timing: Timing, day: Day) -> Choice {
+  require plan.forecast.covers(day)
+  spec rows = plan.with_payment(index, day).rows
+  claim result.day == day and result.timing == timing
+  claim rows.has(result.lowest) and every row in rows { result.lowest.balance <= row.balance }
+
+  // A day that's shown as safe overdraws nothing.
+  claim if result.risk is none {
+    every row in rows { row.balance >= 0 }
+  }
+
+  forecast = plan.with_payment(index, day)
+  Choice { timing, day, lowest: forecast.lowest(), risk: forecast.risk(plan.books.cushion, day) }
+}
+
+// The choices in order of date. The day that the bill has in the plan is always among them.
+pub fn choices_for(plan: Plan, index: Size) -> List<Choice> {
+  var choices = named_days(plan, index).map(((timing, day)) => weigh(plan, index, timing, day))
+  choices.push(ask_for_time(plan, index))
+  choices
+}
+
+fn named_days(plan: Plan, index: Size) -> List<(Timing, Day)> {
+  slot = plan.slots[index]
+  candidates: List<(Timing, Day?)> = [
+    (:today, plan.today),
+    (:due, slot.bill.terms.due),
+    (:grace, slot.bill.terms.last_grace_day()),
+    (:discount, discount_day(slot.bill, plan.today)),
+    (:other, slot.day),
+  ]
+
+  var named = List<(Timing, Day)>()
+  for (timing, candidate) in candidates {
+    day = candidate else continue
+    is_free = plan.today <= day <= slot.bill.last_free_day(plan.today)
+    if is_free and not named.any(other => other.1 == day) { named.push((timing, day)) }
+  }
+
+  named.sorted_by(entry => entry.1)
+}
+
+fn ask_for_time(plan: Plan, index: Size) -> Choice {
+  if day_to_ask_for(plan, index) is some(day) { return weigh(plan, index, :ask, day) }
+  Choice { timing: :ask, day: none, lowest: plan.without(index).lowest(), risk: none }
+}
+
+fn day_to_ask_for(plan: Plan, index: Size) -> Day? {
+  slot = plan.slots[index]
+  free_day = slot.bill.last_free_day(plan.today)
+  if slot.bill.verdict == some(:hold) { return none }
+  if slot.day is some(day) and day > free_day { return day }
+
+  extension = if plan.can_pay(index, free_day) { usual_extension_days } else { 1 }
+  first_safe_day(plan, index, days_from(plan, free_day + extension))
+}
+
+// The forecast that goes with a choice's day.
+pub fn forecast_for(plan: Plan, index: Size, day: Day?) -> Forecast {
+  if day is some(chosen) { plan.with_payment(index, chosen) } else { plan.without(index) }
+}
+
+// How a bill would fare if it were paid on a certain day.
+pub type Outcome = discount | on_time | late | unsafe
+
+// The outcome for each day of the forecast, beginning with today.
+pub fn outcomes_by_day(plan: Plan, index: Size) -> List<Outcome> {
+  (others, bill) = (plan.without(index), plan.slots[index].bill)
+  others.rows.map(row => {
+    if not others.can_afford(row.day, bill.terms.price_on(row.day), plan.books.cushion) {
+      Outcome.unsafe
+    } else if bill.terms.discount_on(row.day) > 0 {
+      Outcome.discount
+    } else if row.day > bill.terms.last_grace_day() {
+      Outcome.late
+    } else {
+      Outcome.on_time
+    }
+  })
+}
