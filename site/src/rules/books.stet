@@ -1,5 +1,6 @@
 // Everything that the founder has entered. An item stays in the books until its money has moved,
 // so nothing here is in `cash` yet.
+import json { Json }
 import ./days { Day, SavedDay }
 import ./money { Amount, Balance }
 import ./terms { Terms }
@@ -37,6 +38,8 @@ pub data Books {
   next_id: Id = 1,
   is_sample: Bool = false,
 }
+
+pub Books is Json
 
 // A payroll whose date has passed still has to come out of the cash, so it counts today.
 pub fn Payroll.forecast_day(self, today: Day) -> Day {

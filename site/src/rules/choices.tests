@@ -1,6 +1,5 @@
 import ./books { Bill }
 import ./fixtures { DrawnBooks, bill_of, books_with, decided, terms_of, today, with_discount }
-import ./money { Usd }
 import ./planner { make_plan }
 import ./terms { Terms }
 

@@ -3,7 +3,7 @@ import ./books { Bill, Books, Customer, Invoice, Payroll }
 import ./money { Amount, Percent, Rate, Usd }
 import ./terms { Discount, Terms }
 
-pub const today = 20_829
+pub const today = 20_878  // Monday 1 March 2027
 
 // There's $1,000 in the bank, a payroll takes $700 on day 10, and a customer pays $500 on day 20.
 // So $300 is free for bills before day 20, and $800 from then on.
@@ -63,6 +63,7 @@ fn DrawnBill.bill(self, id: Int) -> Bill {
     flat_fee: Usd(@flat_fee),
     monthly_interest: Rate(@monthly_interest),
   }
+
   if @discount is some((percent, days_early)) {
     terms = with_discount(terms, Rate(percent), @due - days_early)
   }

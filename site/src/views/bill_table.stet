@@ -1,0 +1,118 @@
+// The queue of bills, with the lowest balance ahead for each day on which one might be paid.
+import fields
+import icons { Icon }
+import time
+import extra/data_table
+import ../rules/books { Id }
+import ../rules/choices { Choice, weigh }
+import ../rules/days { Day, date_of, short_date }
+import ../rules/money { Usd, dollars }
+import ../rules/plan { Plan }
+import ../rules/queue { queue_order }
+import ../state
+import ../words { describe_slot }
+
+// A `Low` is none if its day has passed, or if the bill has no grace period.
+data BillRow {
+  id: Id,
+  supplier: Text,
+  note: Text,
+  amount: Usd,
+  due: time.Date,
+  if_today: Low?,
+  if_due: Low?,
+  if_grace: Low?,
+  has_grace: Bool,
+  plan: Text,
+  is_decided: Bool,
+}
+
+BillRow is fields.Fields
+
+data Low { balance: Usd, warning: Text }
+
+fn row_for(plan: Plan, index: Size) -> BillRow {
+  slot = plan.slots[index]
+  terms = slot.bill.terms
+  BillRow {
+    id: slot.bill.id,
+    supplier: slot.bill.supplier,
+    note: slot.bill.note,
+    amount: terms.amount,
+    due: date_of(terms.due),
+    if_today: low_for(plan, index, plan.today),
+    if_due: low_for(plan, index, terms.due),
+    if_grace: if terms.grace_days > 0 {
+      low_for(plan, index, terms.last_grace_day())
+    } else {
+      none
+    },
+    has_grace: terms.grace_days > 0,
+    plan: describe_slot(slot, plan.today),
+    is_decided: slot.bill.verdict is not none,
+  }
+}
+
+fn low_for(plan: Plan, index: Size, day: Day) -> Low? {
+  if day < plan.today { return none }
+  choice = weigh(plan, index, :other, day)
+  Low { balance: choice.lowest.balance, warning: warning_for(choice) }
+}
+
+fn warning_for(choice: Choice) -> Str {
+  match choice.risk else return "" {
+    :payroll_short(_, _) => "Payroll short"
+    :overdrawn(_, _) => "Overdrawn"
+    :under_cushion(_, _) => "Under cushion"
+  }
+}
+
+pub view BillTable() {
+  live rows = queue_order(state.books.bills, state.today).map(index => row_for(state.plan, index))
+  live columns = [
+    data_table.column("supplier", "Supplier"),
+    data_table.column("amount", "Amount"),
+    data_table.column("due", "Due"),
+    data_table.column("if_today.balance", "Low if paid today", numeric: true),
+    data_table.column("if_due.balance", "Low if paid when due", numeric: true),
+    data_table.column("if_grace.balance", "Low after grace", numeric: true),
+    data_table.column("plan", "Plan", sortable: false),
+  ]
+  live table = data_table.table(@rows, row => "{row.id}", @columns, is_paged: false)
+
+  <data_table.Table table={@table} label="Unpaid bills" class="bills">
+    view cell(row, field) {
+      match field {
+        "supplier" => <span class="two-lines"><b>{row.supplier}</b><small>{row.note}</small></span>
+        "amount" => "{dollars(row.amount)}"
+        "due" => "{short_date(row.due.day_number())}"
+        "if_today.balance" => <LowCell low={row.if_today}/>
+        "if_due.balance" => <LowCell low={row.if_due}/>
+        "if_grace.balance" => <LowCell
+          low={row.if_grace}
+          absent={if row.has_grace { "Passed" } else { "No grace" }}
+        />
+        else => <PlanBadge row={row}/>
+      }
+    }
+  </data_table.Table>
+}
+
+view LowCell(low: Low?, absent: Str = "Passed") {
+  if low is some(found) {
+    <span class="two-lines low" class.danger={not found.warning.is_empty()}>
+      {dollars(found.balance)}
+      if not found.warning.is_empty() { <small>{found.warning}</small> }
+    </span>
+  } else {
+    <span class="muted low">{absent}</span>
+  }
+}
+
+view PlanBadge(row: BillRow) {
+  if row.is_decided {
+    <span class="badge primary plan"><Icon name={icons.check}/>{row.plan}</span>
+  } else {
+    <span class="muted plan">"Suggested: {row.plan}"</span>
+  }
+}

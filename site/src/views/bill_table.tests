@@ -1,0 +1,29 @@
+import test_tabs
+import ../rules/fixtures { bill_of, books_with, terms_of }
+import ../rules/terms { Terms }
+import ../visits { open_sample, open_with, texts }
+
+with test_tabs
+
+test "the queue gives each bill's lowest balance today, when due and after grace" {
+  tab = open_sample()
+  short = "Payroll short"
+  expect texts(tab, ".bills .low").chunks(3).map(row => row.join(" | ")) == [
+    "−$3,341.82 {short} | $4,874.19 | $7,284.19",
+    "$4,874.19 | $4,730.19 | No grace",
+    "$4,874.19 | $4,874.19 | $4,874.19",
+    "$4,874.19 | $4,874.19 | $4,874.19",
+    "−$6,875.81 {short} | −$6,875.81 {short} | −$6,875.81 {short}",
+    "$4,874.19 | $6,310.18 | No grace",
+    "$1,534.19 Under cushion | $1,534.19 Under cushion | $4,874.19",
+  ]
+  expect texts(tab, ".bills .plan").map(text => text.replace("Suggested: ", "")) == [
+    "Pay Mar 17", "Pay Mar 3", "Pay Mar 4", "Pay Mar 8", "Ask for Apr 7", "Pay Mar 11",
+    "Pay Mar 26",
+  ]
+}
+
+test "an overdue bill has only today's figure, which includes its fee" {
+  tab = open_with(books_with([bill_of(Terms { ..terms_of(100, -9), grace_days: 3, flat_fee: 7 })]))
+  expect texts(tab, ".bills .low") == ["$193.00", "Passed", "Passed"]
+}
