@@ -1,0 +1,54 @@
+// The totals of a plan, and how it stands.
+import ./forecast { Row }
+import ./money { Usd }
+import ./outlook { before_bills }
+import ./plan { Plan, Slot }
+
+// A plan that looks no further than this says little about payroll.
+const days_of_payroll_wanted = 21
+
+pub fn discounts_caught(plan: Plan) -> Usd {
+  plan.slots.sum(slot => slot.day.map(day => slot.bill.terms.discount_on(day)) else 0)
+}
+
+pub fn late_fees(plan: Plan) -> Usd {
+  plan.slots.sum(slot => slot.day.map(day => slot.bill.terms.fee_on(day)) else 0)
+}
+
+// The bills that the forecast leaves out, because they have no day.
+pub fn undated(plan: Plan) -> List<Slot> { plan.slots.filter(slot => slot.day is none) }
+
+// What those bills would cost today.
+pub fn undated_total(plan: Plan) -> Usd {
+  undated(plan).sum(slot => slot.bill.terms.price_on(plan.today))
+}
+
+pub fn needs_more_payrolls(plan: Plan) -> Bool {
+  plan.books.payrolls.all(payroll => payroll.day < plan.today + days_of_payroll_wanted)
+}
+
+// Each case has the day that shows it best. `covered` has the payroll that leaves the least.
+pub type Standing =
+  | short_without_bills(Row)
+  | short_by_verdicts(Row)
+  | overdrawn(Row)
+  | covered(Row)
+  | no_payroll
+
+pub fn standing(plan: Plan) -> Standing {
+  claim if result is :covered(_) {
+    every row in plan.forecast.rows { row.balance >= 0 }
+  }
+
+  if before_bills(plan.books, plan.today).rows.first_where(is_short) is some(row) {
+    return :short_without_bills(row)
+  }
+
+  rows = plan.forecast.rows
+  if rows.first_where(is_short) is some(row) { return :short_by_verdicts(row) }
+  if rows.first_where(row => row.balance < 0) is some(row) { return :overdrawn(row) }
+  tightest = rows.filter(row => row.payroll > 0).min_by(row => row.balance)
+  if tightest is some(row) { :covered(row) } else { :no_payroll }
+}
+
+fn is_short(row: Row) -> Bool { row.payroll > 0 and row.balance < 0 }

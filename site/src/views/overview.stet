@@ -1,0 +1,87 @@
+// The answer to "are we all right?", at the top of every screen.
+import icons { Icon }
+import ../rules/days { long_date, short_date }
+import ../rules/money { dollars }
+import ../rules/plan { Plan }
+import ../rules/summary
+import ../state
+
+table Tone | icon: icons.Drawing {
+  success  | icons.shield_check
+  warning  | icons.triangle_alert
+  danger   | icons.shield_alert
+}
+
+data Headline { tone: Tone, title: Text, detail: Text }
+
+fn headline(plan: Plan) -> Headline {
+  match summary.standing(plan) {
+    :short_without_bills(row) => Headline {
+      tone: :danger,
+      title: "Payroll on {short_date(row.day)} is {dollars(-row.balance)} short, even with no bills paid",
+      detail: "No date can be recommended until more cash comes in by then. Have you entered every payment that you expect?",
+    }
+    :short_by_verdicts(row) => Headline {
+      tone: :danger,
+      title: "Your verdicts leave payroll on {short_date(row.day)} {dollars(-row.balance)} short",
+      detail: "No date can be recommended until you move a bill to after that day.",
+    }
+    :overdrawn(row) => Headline {
+      tone: :danger,
+      title: "The account is {dollars(-row.balance)} overdrawn on {short_date(row.day)}",
+      detail: "No date can be recommended until that's put right.",
+    }
+    :covered(row) => Headline {
+      tone: if summary.undated(plan).is_empty() { :success } else { :warning },
+      title: "Every payroll is covered",
+      detail: "The tightest is on {long_date(row.day)}, and leaves {dollars(row.balance)}.",
+    }
+    :no_payroll => Headline {
+      tone: :warning,
+      title: "There's no payroll to protect yet",
+      detail: "Add your payroll dates under Cash, and each bill will be tested against them.",
+    }
+  }
+}
+
+pub view Overview() {
+  live heading = headline(state.plan)
+  live lowest = state.plan.forecast.lowest()
+  live fees = summary.late_fees(state.plan)
+
+  <section class="overview" aria-label="Overview">
+    <div class="headline" data-tone={@heading.tone}>
+      <span class="emblem"><Icon name={@heading.tone.icon}/></span>
+      <div role="status">
+        <h2>{@heading.title}</h2>
+        <p>{@heading.detail}</p>
+        <Caveats/>
+      </div>
+    </div>
+    <dl class="figures">
+      <div><dt>"In the bank"</dt><dd>{dollars(state.books.cash)}</dd></div>
+      <div>
+        <dt>"Lowest, {short_date(@lowest.day)}"</dt>
+        <dd class.danger={@lowest.balance < state.books.cushion}>{dollars(@lowest.balance)}</dd>
+      </div>
+      <div><dt>"Discounts"</dt><dd>{dollars(summary.discounts_caught(state.plan))}</dd></div>
+      <div><dt>"Late fees"</dt><dd class.warning={@fees > 0}>{dollars(@fees)}</dd></div>
+    </dl>
+  </section>
+}
+
+// What the forecast leaves out, without which good news could mislead.
+view Caveats() {
+  live undated = summary.undated(state.plan).size
+
+  if @undated > 0 {
+    <p class="warning caveat">
+      "The forecast leaves out {@undated.with_noun("bill", "bills")} with no date, for {dollars(summary.undated_total(state.plan))}."
+    </p>
+  }
+  if not state.books.payrolls.is_empty() and summary.needs_more_payrolls(state.plan) {
+    <p class="warning caveat">
+      "Your payroll dates run out within three weeks. Add the next ones."
+    </p>
+  }
+}
