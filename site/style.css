@@ -13,3 +13,31 @@
 .two-lines b { font-weight: 600 }
 .two-lines small { color: var(--muted-foreground) }
 .two-lines.danger small { color: inherit }
+
+body { background: light-dark(#f7f5f0, var(--sidebar)) }
+h1, h2, h3 { font-family: var(--font-heading) }
+
+/* A white sheet, whose header has a heading and then its buttons. */
+.panel {
+  min-width: 0;
+  padding: 1.1rem 1.25rem;
+  border: 1px solid var(--border);
+  border-radius: 14px;
+  background: var(--card);
+}
+
+.panel > header {
+  display: flex;
+  flex-wrap: wrap;
+  align-items: center;
+  gap: 0.5rem;
+  margin-bottom: 0.8rem;
+}
+
+.panel > header > :first-child { flex: 1 1 14rem }
+.panel h2 { margin: 0; font-size: 1.25rem }
+.panel hgroup p { margin: 0; color: var(--muted-foreground); font-size: 0.9rem }
+
+@media (max-width: 640px) {
+  .panel { padding: 0.9rem }
+}

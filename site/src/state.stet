@@ -2,21 +2,84 @@
 import json { Json }
 import locale
 import storage
-import ./rules/books { Books }
+import extra/undo
+import widgets/toasts
+import ./rules/books { Books, Id }
 import ./rules/days { Day }
 import ./rules/planner { make_plan }
+import ./rules/queue { next_undecided }
 import ./rules/sample { sample_books }
 
 // Until something is saved, the sample is shown, with dates that follow today's.
 data Saved { books: Books? = none }
 Saved is Json
 
-pub var today = local_day()
+// Undo brings back the bill that was open, as well as the books.
+data Snapshot { books: Books, open_id: Id? }
 
-live store = storage.slot("pay-now-or-wait", Saved {})
+pub var today = local_day()
+var chosen_id: Id? = none
+var history = undo.History<Snapshot>.new(max_steps: 100)
+
+// Undoing after another tab's change would erase that change.
+live store = storage.slot("pay-now-or-wait", Saved {}, on.outside_change: forget_history())
 
 pub live books = @store.value.books else sample_books(@today)
 pub live plan = make_plan(@books, @today)
+pub live can_undo = @history.can_undo()
+pub live can_redo = @history.can_redo()
+
+// The bill that's open is the one that was chosen, or else the first that needs a verdict.
+pub live open_id: Id? = @books.bills.first_where(bill => bill.id == @chosen_id)?.id
+  else next_undecided(@books.bills, @today, none)
+
+pub fn open_bill(id: Id?) { @chosen_id = id }
+
+// Changes the books, as one step that can be undone.
+pub fn change(make_change: pure fn(edit Books)) {
+  before = Snapshot { books: @books, open_id: @open_id }
+  @store.change(saved => {
+    var changed = saved.books else before.books
+    make_change(edit changed)
+    saved.books = changed
+  })
+
+  // An earlier notice's Undo would now undo something else.
+  announce.stop()
+  if @books != before.books { @history.record(before) }
+}
+
+// Says what the latest change did, and offers to undo it.
+pub action announce(text: Text) {
+  restart if running
+
+  if await toasts.show_with_button(text, "Undo") { step_back() }
+}
+
+pub fn undo_last() {
+  announce.stop()
+  step_back()
+}
+
+fn step_back() {
+  var snapshot = Snapshot { books: @books, open_id: @open_id }
+  if @history.undo(edit snapshot) { restore(snapshot) }
+}
+
+pub fn redo_last() {
+  var snapshot = Snapshot { books: @books, open_id: @open_id }
+  if @history.redo(edit snapshot) { restore(snapshot) }
+}
+
+fn restore(snapshot: Snapshot) {
+  @store.set(Saved { books: snapshot.books })
+  @chosen_id = snapshot.open_id
+}
+
+fn forget_history() {
+  announce.stop()
+  @history.clear()
+}
 
 fn local_day() -> Day {
   (locale.local_date(Clock.now()) else panic("the device's clock is out of range")).day_number()

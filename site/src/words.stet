@@ -1,10 +1,54 @@
 // Phrases that several screens use.
-import ./rules/plan { Slot }
 import ./rules/days { Day, short_date }
+import ./rules/forecast { Risk }
+import ./rules/money { dollars, plain_number }
+import ./rules/plan { Slot }
+import ./rules/terms { Terms }
 
 // What's planned for a bill, as in "Pay Jan 27" or "Ask for Feb 17".
 pub fn describe_slot(slot: Slot, today: Day) -> Text {
   day = slot.day else return "Ask for time"
   if day > slot.bill.last_free_day(today) { return "Ask for {short_date(day)}" }
   if day == today { "Pay today" } else { "Pay {short_date(day)}" }
+}
+
+pub fn describe_risk(risk: Risk) -> Text {
+  match risk {
+    :payroll_short(day, missing) => "{short_date(day)} payroll {dollars(missing)} short"
+    :overdrawn(day, missing) => "{dollars(missing)} overdrawn on {short_date(day)}"
+    :under_cushion(day, missing) => "{dollars(missing)} under your cushion on {short_date(day)}"
+  }
+}
+
+// How a day's price differs from the bill's amount, as in "saves $20.00". It's none if it doesn't.
+pub fn describe_adjustment(terms: Terms, day: Day) -> Text? {
+  if terms.discount_on(day) > 0 { return "saves {dollars(terms.discount_on(day))}" }
+  if terms.fee_on(day) > 0 { "with {dollars(terms.fee_on(day))} late fee" } else { none }
+}
+
+// A phrase for each part of a bill's terms.
+pub fn describe_terms(terms: Terms, today: Day) -> List<Text> {
+  var parts = List<Text>()
+  if terms.discount is some(offer) {
+    ending = if offer.last_day < today { "ended" } else { "through" }
+    parts.push("{plain_number(offer.percent)}% off {ending} {short_date(offer.last_day)}")
+  }
+
+  parts.push("{if terms.due < today { "Was due" } else { "Due" }} {short_date(terms.due)}")
+  if terms.grace_days > 0 {
+    parts.push("{terms.grace_days.with_noun("day", "days")} of grace")
+  }
+
+  parts.push(describe_fee(terms))
+  parts
+}
+
+fn describe_fee(terms: Terms) -> Text {
+  var charges = List<Text>()
+  if terms.flat_fee > 0 { charges.push(dollars(terms.flat_fee)) }
+  if terms.monthly_interest > 0 {
+    charges.push("{plain_number(terms.monthly_interest)}% a month")
+  }
+
+  if charges.is_empty() { "No late fee" } else { "{charges.join(" + ")} if late" }
 }

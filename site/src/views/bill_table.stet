@@ -83,7 +83,7 @@ pub view BillTable() {
   <data_table.Table table={@table} label="Unpaid bills" class="bills">
     view cell(row, field) {
       match field {
-        "supplier" => <span class="two-lines"><b>{row.supplier}</b><small>{row.note}</small></span>
+        "supplier" => <SupplierCell row={row}/>
         "amount" => "{dollars(row.amount)}"
         "due" => "{short_date(row.due.day_number())}"
         "if_today.balance" => <LowCell low={row.if_today}/>
@@ -96,6 +96,21 @@ pub view BillTable() {
       }
     }
   </data_table.Table>
+}
+
+view SupplierCell(row: BillRow) {
+  <button
+    class="plain row-link two-lines"
+    aria-label="Open {row.supplier}"
+    aria-current={if state.open_id == row.id { "true" }}
+    on.click={
+      state.open_bill(row.id)
+      Window.focus("desk")
+    }
+  >
+    <b>{row.supplier}</b>
+    <small>{row.note}</small>
+  </button>
 }
 
 view LowCell(low: Low?, absent: Str = "Passed") {

@@ -1,0 +1,86 @@
+import test_tabs { BrowserTab, css, open_tab }
+import ./visits { open_sample, texts }
+
+with test_tabs
+
+fn open_supplier(tab: BrowserTab) -> Text { texts(tab, ".bill-card h3").join("") }
+fn verdicts(tab: BrowserTab) -> List<Text> { texts(tab, ".bills .plan.badge") }
+fn pick(tab: BrowserTab, timing: Str) { tab.click(css(".choice[data-timing={timing}]")) }
+
+test "the first bill shows its terms, and what each date would do" {
+  tab = open_sample()
+  expect open_supplier(tab) == "Kestrel Circuits"
+  expect texts(tab, ".terms li")
+    == ["2% off through Mar 2", "Due Mar 17", "10 days of grace", "1.5% a month if late"]
+  expect texts(tab, ".choice .when") == [
+    "Mon, Mar 1 · saves $248.00",
+    "Tue, Mar 2 · saves $248.00",
+    "Wed, Mar 17 · $12,400.00",
+    "Sat, Mar 27 · $12,400.00",
+    "Sat, Apr 10 · with $186.00 late fee",
+  ]
+  expect texts(tab, ".choice .lowest")
+    == ["−$3,341.82", "−$3,341.82", "$4,874.19", "$7,284.19", "$7,098.19"]
+  short = "Mar 5 payroll $157.20 short"
+  expect texts(tab, ".choice .outcome") == [short, short, "Safe", "Safe", "Safe"]
+  expect texts(tab, ".choice.planned .title") == ["On the due date Suggested"]
+}
+
+test "a verdict is saved, and brings up the next bill" {
+  tab = open_sample()
+  pick(tab, "grace")
+  expect open_supplier(tab) == "Paper Kite Design"
+  tab.reload()
+  expect verdicts(tab) == ["Pay Mar 27"]
+  tab.click("Open Kestrel Circuits")
+  expect texts(tab, ".choice.planned .title") == ["After the grace period Your verdict"]
+  tab.click("Clear verdict")
+  expect verdicts(tab) == [] and open_supplier(tab) == "Kestrel Circuits"
+}
+
+test "a double click gives one verdict" {
+  tab = open_sample()
+  tab.double_click(css(".choice[data-timing=due]"))
+  expect verdicts(tab) == ["Pay Mar 17"]
+}
+
+test "a date that leaves payroll short has to be confirmed, and the page says what gave way" {
+  tab = open_sample()
+  pick(tab, "today")
+  tab.click("Cancel")
+  expect verdicts(tab) == []
+  pick(tab, "today")
+  tab.click("Pay anyway")
+  expect verdicts(tab) == ["Pay today"]
+  expect tab.has_text(css(".toast"), "Now suggested: Paper Kite Design (Pay Mar 15)")
+  expect texts(tab, ".headline h2") == ["Every payroll is covered"]
+}
+
+test "undo brings back the bill, and redo its verdict" {
+  tab = open_sample()
+  pick(tab, "due")
+  pick(tab, "discount")
+  tab.click("Undo")
+  expect verdicts(tab) == ["Pay Mar 17"] and open_supplier(tab) == "Paper Kite Design"
+  tab.click("Undo last change")
+  expect verdicts(tab) == [] and tab.is_disabled("Undo last change")
+  tab.click("Redo")
+  expect verdicts(tab) == ["Pay Mar 17"]
+}
+
+test "taking all the suggestions keeps the verdicts that were given" {
+  tab = open_sample()
+  pick(tab, "grace")
+  tab.click("Take all suggestions")
+  expect verdicts(tab).size == 7 and verdicts(tab)[0] == "Pay Mar 27"
+  expect tab.is_visible("Every bill has a verdict") and tab.is_disabled("Take all suggestions")
+}
+
+test "two tabs keep each other's verdicts, and can't undo them" {
+  first = open_sample()
+  second = open_tab("/")
+  pick(first, "due")
+  pick(second, "discount")
+  expect verdicts(first) == ["Pay Mar 17", "Pay Mar 3"]
+  expect first.is_disabled("Undo last change") and second.is_enabled("Undo last change")
+}

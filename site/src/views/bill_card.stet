@@ -1,0 +1,93 @@
+// One bill, and a button for each way of dealing with it.
+import icons { Icon }
+import ../deciding
+import ../rules/choices { Choice, Timing, choices_for }
+import ../rules/days { long_date }
+import ../rules/money { dollars }
+import ../rules/plan { Slot }
+import ../state
+import ../words { describe_adjustment, describe_risk, describe_terms }
+
+table title_of(timing: Timing) -> Str {
+  :today    => "Pay today"
+  :discount => "Last discount day"
+  :due      => "On the due date"
+  :grace    => "After the grace period"
+  :other    => "On your own date"
+  :ask      => "Ask for more time"
+}
+
+pub view BillCard(index: Size, slot: Slot) {
+  live choices = choices_for(state.plan, index)
+  bill = slot.bill
+
+  <article class="bill-card" aria-label="Open bill">
+    <header>
+      <div>
+        <h3>{bill.supplier}</h3>
+        <p class="muted">{bill.note}</p>
+      </div>
+      <b class="amount">{dollars(bill.terms.amount)}</b>
+    </header>
+    <ul class="terms" aria-label="Terms">
+      if bill.is_critical { <li class="badge warning">"Critical"</li> }
+      for part in describe_terms(bill.terms, state.today) { <li class="badge">{part}</li> }
+    </ul>
+    <div class="choices" role="group" aria-label="When to pay">
+      <p class="captions" aria-hidden="true">
+        <span>"When to pay"</span><span>"Lowest balance ahead"</span>
+      </p>
+      for place, choice in @choices {
+        <ChoiceButton slot={slot} choice={choice} number={place + 1}/>
+      }
+    </div>
+    <footer>
+      if bill.verdict is not none {
+        <button class="ghost small" on.click={deciding.reopen(bill.id)}>
+          <Icon name={icons.rotate_ccw}/>"Clear verdict"
+        </button>
+      }
+    </footer>
+  </article>
+}
+
+view ChoiceButton(slot: Slot, choice: Choice, number: Int, ...button) {
+  is_planned = choice.day == slot.day
+  is_decided = slot.bill.verdict is not none
+
+  <button
+    class="plain choice"
+    class.planned={is_planned}
+    class.risky={choice.risk is not none}
+    data-timing={choice.timing}
+    on.click={deciding.choose(slot.bill, choice)}
+    ...
+  >
+    <kbd aria-hidden="true">{number}</kbd>
+    <span class="title">
+      <b>{title_of(choice.timing)}</b>
+      if is_planned {
+        <span class="badge primary">
+          if is_decided { "Your verdict" } else { "Suggested" }
+        </span>
+      }
+    </span>
+    <b class="lowest">{dollars(choice.lowest.balance)}</b>
+    <small class="when">{describe_payment(slot, choice)}</small>
+    <small class="outcome">
+      if choice.risk is some(risk) {
+        <Icon name={icons.triangle_alert}/>{describe_risk(risk)}
+      } else if choice.day is none {
+        "without this bill"
+      } else {
+        <Icon name={icons.check}/>"Safe"
+      }
+    </small>
+  </button>
+}
+
+fn describe_payment(slot: Slot, choice: Choice) -> Text {
+  day = choice.day else return "With no date promised"
+  terms = slot.bill.terms
+  "{long_date(day)} · {describe_adjustment(terms, day) else dollars(terms.price_on(day))}"
+}
