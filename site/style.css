@@ -9,7 +9,7 @@
 }
 
 /* A title or a figure, with a smaller line under it. */
-.two-lines { display: inline-grid; line-height: 1.3 }
+.two-lines { display: inline-grid; gap: 0; line-height: 1.3 }
 .two-lines b { font-weight: 600 }
 .two-lines small { color: var(--muted-foreground) }
 .two-lines.danger small { color: inherit }
@@ -19,6 +19,7 @@ h1, h2, h3 { font-family: var(--font-heading) }
 
 /* A white sheet, whose header has a heading and then its buttons. */
 .panel {
+  --background: var(--card);
   min-width: 0;
   padding: 1.1rem 1.25rem;
   border: 1px solid var(--border);

@@ -1,7 +1,7 @@
 // One bill, and a button for each way of dealing with it.
 import icons { Icon }
 import ../deciding
-import ../rules/choices { Choice, Timing, choices_for }
+import ../rules/choices { Choice, Timing }
 import ../rules/days { long_date }
 import ../rules/money { dollars }
 import ../rules/plan { Slot }
@@ -17,8 +17,8 @@ table title_of(timing: Timing) -> Str {
   :ask      => "Ask for more time"
 }
 
-pub view BillCard(index: Size, slot: Slot) {
-  live choices = choices_for(state.plan, index)
+// `on.point` says which choice has the pointer or the focus.
+pub view BillCard(slot: Slot, choices: List<Choice>, on.point: Timing?) {
   bill = slot.bill
 
   <article class="bill-card" aria-label="Open bill">
@@ -37,8 +37,16 @@ pub view BillCard(index: Size, slot: Slot) {
       <p class="captions" aria-hidden="true">
         <span>"When to pay"</span><span>"Lowest balance ahead"</span>
       </p>
-      for place, choice in @choices {
-        <ChoiceButton slot={slot} choice={choice} number={place + 1}/>
+      for place, choice in choices {
+        <ChoiceButton
+          slot={slot}
+          choice={choice}
+          number={place + 1}
+          on.pointerenter={on.point(choice.timing)}
+          on.pointerleave={on.point(none)}
+          on.focus={on.point(choice.timing)}
+          on.blur={on.point(none)}
+        />
       }
     </div>
     <footer>

@@ -76,7 +76,7 @@ pub view BillTable() {
     data_table.column("if_today.balance", "Low if paid today", numeric: true),
     data_table.column("if_due.balance", "Low if paid when due", numeric: true),
     data_table.column("if_grace.balance", "Low after grace", numeric: true),
-    data_table.column("plan", "Plan", sortable: false),
+    data_table.column("plan", "Plan", sortable: false, width: 215),
   ]
   live table = data_table.table(@rows, row => "{row.id}", @columns, is_paged: false)
 

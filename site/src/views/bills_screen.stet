@@ -2,8 +2,8 @@
 import icons { Icon }
 import ../deciding
 import ../state
-import ./bill_card { BillCard }
 import ./bill_table { BillTable }
+import ./desk { Desk, PlannedForecast }
 
 pub view BillsScreen() {
   live open_index = state.books.bills.find_where(bill => bill.id == state.open_id)
@@ -12,12 +12,13 @@ pub view BillsScreen() {
 
   <section id="desk" class="desk panel" tabindex="-1" aria-label="Decide">
     if @open_index is some(index) and state.plan.slots.get(index) is some(slot) {
-      <BillCard key={slot.bill.id} index={index} slot={slot}/>
+      <Desk key={slot.bill.id} index={index} slot={slot}/>
     } else {
       <div class="finished">
         <Icon name={icons.coffee}/>
         <h3>"Every bill has a verdict"</h3>
       </div>
+      <PlannedForecast/>
     }
   </section>
   if @total > 0 {
