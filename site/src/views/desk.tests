@@ -25,3 +25,37 @@ test "pointing at a day reads out its balance and what moved" {
   expect texts(tab, ".readout dt, .readout dd")
     == ["Wed, Apr 7", "$18,884.19", "Receipts", "+$21,500.00", "Bills", "−$11,750.00"]
 }
+
+test "the track has an outcome for every day" {
+  tab = open_sample()
+
+  // Kestrel is safe once Northwind pays on day 9, and late after its grace ends on day 26.
+  expect ["unsafe", "discount", "on_time", "late"].map(
+    name => tab.count(css(".track [data-outcome={name}]"))
+  ) == [9, 0, 18, 29]
+}
+
+test "any day can be tried, and then chosen" {
+  tab = open_sample()
+  tab.type("Try any day", "8")
+  expect texts(tab, ".trial span") == ["Tue, Mar 9: $12,400.00", "$3,589.82 overdrawn on Mar 9"]
+  expect texts(tab, ".low-point") == ["Low −$3,589.82"]
+  tab.type("Try any day", "47")
+  expect texts(tab, ".trial span")
+    == ["Sat, Apr 17: $12,772.00, with $372.00 late fee", "Safe, with a low of $6,912.19"]
+  expect tab.is_visible("Ask for Apr 17")
+  tab.type("Try any day", "9")
+  tab.click("Pay on Mar 10")
+  expect texts(tab, ".bills .plan.badge") == ["Pay Mar 10"]
+  expect texts(tab, ".trial") == []
+}
+
+test "a what-if tests the verdicts against slower customers" {
+  tab = open_sample()
+  tab.click("Take all suggestions")
+  tab.type(css(".what-if select"), "14")
+  expect texts(tab, ".headline h2") == ["Your verdicts leave payroll on Mar 19 $23,425.81 short"]
+  expect texts(tab, ".caveat") == ["This supposes that customers pay 14 days later than usual."]
+  tab.type(css(".what-if select"), "0")
+  expect texts(tab, ".headline h2") == ["Every payroll is covered"]
+}

@@ -70,10 +70,15 @@ pub view Overview() {
   </section>
 }
 
-// What the forecast leaves out, without which good news could mislead.
+// What the forecast supposes or leaves out, without which the headline could mislead.
 view Caveats() {
   live undated = summary.undated(state.plan).size
 
+  if state.books.extra_delay > 0 {
+    <p class="warning caveat">
+      "This supposes that customers pay {state.books.extra_delay} days later than usual."
+    </p>
+  }
   if @undated > 0 {
     <p class="warning caveat">
       "The forecast leaves out {@undated.with_noun("bill", "bills")} with no date, for {dollars(summary.undated_total(state.plan))}."
