@@ -42,3 +42,5 @@ h1, h2, h3 { font-family: var(--font-heading) }
 @media (max-width: 640px) {
   .panel { padding: 0.9rem }
 }
+
+.form-heading { margin: 0; padding-top: 0.7rem; border-top: 1px solid var(--border); font-size: 1rem }

@@ -3,7 +3,9 @@ import icons { Icon }
 import site
 import widgets/dialog
 import widgets/toasts
+import ./editing
 import ./state
+import ./views/bill_form { BillForm }
 import ./views/bills_screen { BillsScreen }
 import ./views/overview { Overview }
 
@@ -36,7 +38,16 @@ view Page() {
       <Overview/>
       <BillsScreen/>
     </main>
+    <OpenForm/>
     <dialog.ConfirmDialog/>
     <toasts.ToastList/>
   </div>
+}
+
+view OpenForm() {
+  form = editing.form else return
+
+  match form {
+    :bill(draft) => <BillForm start={draft}/>
+  }
 }

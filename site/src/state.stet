@@ -35,8 +35,8 @@ pub live open_id: Id? = @books.bills.first_where(bill => bill.id == @chosen_id)?
 
 pub fn open_bill(id: Id?) { @chosen_id = id }
 
-// Changes the books, as one step that can be undone.
-pub fn change(make_change: pure fn(edit Books)) {
+// Changes the books, as one step that can be undone. If the change fails, nothing is saved.
+pub fn change<E>(make_change: pure fn(edit Books) fails E) fails E {
   before = Snapshot { books: @books, open_id: @open_id }
   @store.change(saved => {
     var changed = saved.books else before.books

@@ -41,6 +41,11 @@ pub data Books {
 
 pub Books is Json
 
+pub fn Books.take_id(edit self) -> Id {
+  @next_id += 1
+  @next_id - 1
+}
+
 // A payroll whose date has passed still has to come out of the cash, so it counts today.
 pub fn Payroll.forecast_day(self, today: Day) -> Day {
   claim result == if @day < today { today } else { @day }

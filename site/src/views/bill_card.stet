@@ -1,6 +1,8 @@
 // One bill, and a button for each way of dealing with it.
 import icons { Icon }
 import ../deciding
+import ../editing
+import ../rules/bill_draft { BillDraft }
 import ../rules/choices { Choice, Timing }
 import ../rules/days { long_date }
 import ../rules/money { dollars }
@@ -50,6 +52,12 @@ pub view BillCard(slot: Slot, choices: List<Choice>, on.point: Timing?) {
       }
     </div>
     <footer>
+      <button class="ghost small" on.click={editing.open(:bill(BillDraft.of(bill)))}>
+        <Icon name={icons.pencil}/>"Edit"
+      </button>
+      <button class="ghost small" on.click={editing.delete_bill(bill)}>
+        <Icon name={icons.trash_2}/>"Delete"
+      </button>
       if bill.verdict is not none {
         <button class="ghost small" on.click={deciding.reopen(bill.id)}>
           <Icon name={icons.rotate_ccw}/>"Clear verdict"

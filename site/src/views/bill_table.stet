@@ -71,8 +71,8 @@ pub view BillTable() {
   live rows = queue_order(state.books.bills, state.today).map(index => row_for(state.plan, index))
   live columns = [
     data_table.column("supplier", "Supplier"),
-    data_table.column("amount", "Amount"),
-    data_table.column("due", "Due"),
+    data_table.column("amount", "Amount", width: 125),
+    data_table.column("due", "Due", width: 105),
     data_table.column("if_today.balance", "Low if paid today", numeric: true),
     data_table.column("if_due.balance", "Low if paid when due", numeric: true),
     data_table.column("if_grace.balance", "Low after grace", numeric: true),

@@ -1,6 +1,8 @@
 // The Monday routine: one bill at a time on the desk, and the whole queue under it.
 import icons { Icon }
 import ../deciding
+import ../editing
+import ../rules/bill_draft { BillDraft }
 import ../state
 import ./bill_table { BillTable }
 import ./desk { Desk, PlannedForecast }
@@ -14,10 +16,7 @@ pub view BillsScreen() {
     if @open_index is some(index) and state.plan.slots.get(index) is some(slot) {
       <Desk key={slot.bill.id} index={index} slot={slot}/>
     } else {
-      <div class="finished">
-        <Icon name={icons.coffee}/>
-        <h3>"Every bill has a verdict"</h3>
-      </div>
+      if @total == 0 { <NoBills/> } else { <AllDecided/> }
       <PlannedForecast/>
     }
   </section>
@@ -33,8 +32,33 @@ pub view BillsScreen() {
         <button disabled={@decided == @total} on.click={deciding.accept_all()}>
           <Icon name={icons.check_check}/>"Take all suggestions"
         </button>
+        <AddBillButton/>
       </header>
       <BillTable/>
     </section>
   }
+}
+
+view NoBills() {
+  <div class="finished">
+    <Icon name={icons.inbox}/>
+    <h3>"No unpaid bills"</h3>
+    <p class="muted">
+      "Add one, and each date that you could pay it on is tested against the forecast."
+    </p>
+    <AddBillButton/>
+  </div>
+}
+
+view AllDecided() {
+  <div class="finished">
+    <Icon name={icons.coffee}/>
+    <h3>"Every bill has a verdict"</h3>
+  </div>
+}
+
+view AddBillButton() {
+  <button class="primary" on.click={editing.open(:bill(BillDraft {}))}>
+    <Icon name={icons.plus}/>"Add a bill"
+  </button>
 }
