@@ -11,8 +11,8 @@
 /* A title or a figure, with a smaller line under it. */
 .two-lines { display: inline-grid; gap: 0; line-height: 1.3 }
 .two-lines b { font-weight: 600 }
-.two-lines small { color: var(--muted-foreground) }
-.two-lines.danger small { color: inherit }
+.two-lines small:not([class]) { color: var(--muted-foreground) }
+.two-lines.danger small:not([class]) { color: inherit }
 
 body { background: light-dark(#f7f5f0, var(--sidebar)) }
 h1, h2, h3 { font-family: var(--font-heading) }
@@ -44,3 +44,20 @@ h1, h2, h3 { font-family: var(--font-heading) }
 }
 
 .form-heading { margin: 0; padding-top: 0.7rem; border-top: 1px solid var(--border); font-size: 1rem }
+.select-field { align-content: start; gap: 0.25rem }
+
+/* A list whose rows have a title, a figure and buttons. */
+.entries { margin: 0; padding: 0; list-style: none }
+
+.entries > li {
+  display: flex;
+  align-items: center;
+  gap: 0.75rem;
+  margin: 0;
+  padding-block: 0.5rem;
+  border-top: 1px solid var(--border);
+}
+
+.entries > li > .two-lines { overflow-wrap: anywhere }
+.entries .figure { flex: none; margin-inline-start: auto; text-align: end }
+.row-buttons { display: flex; flex: none }

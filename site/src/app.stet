@@ -2,12 +2,16 @@
 import icons { Icon }
 import site
 import widgets/dialog
+import widgets/tabs
 import widgets/toasts
 import ./editing
+import ./screens { Screen }
 import ./state
 import ./views/bill_form { BillForm }
 import ./views/bills_screen { BillsScreen }
+import ./views/cash_screen { CashScreen }
 import ./views/overview { Overview }
+import ./views/payrolls { PayrollForm }
 
 const config = site.Config { base: "./" }
 
@@ -15,6 +19,16 @@ view Page() {
   <div class="app">
     <header class="top-bar">
       <h1><Icon name={icons.hourglass}/>"Pay Now or Wait"</h1>
+      <tabs.Tabs
+        id="screens"
+        class="screens"
+        aria-label="Screens"
+        items={Screen.all}
+        selected={screens.current}
+        on.select={screens.show(value)}
+      >
+        view label(screen) { {screen.title} }
+      </tabs.Tabs>
       <div class="tools">
         <button
           class="ghost icon"
@@ -36,7 +50,12 @@ view Page() {
     </header>
     <main>
       <Overview/>
-      <BillsScreen/>
+      <tabs.Panel id="screens" class="screen">
+        match screens.current {
+          :bills => <BillsScreen/>
+          :cash => <CashScreen/>
+        }
+      </tabs.Panel>
     </main>
     <OpenForm/>
     <dialog.ConfirmDialog/>
@@ -49,5 +68,6 @@ view OpenForm() {
 
   match form {
     :bill(draft) => <BillForm start={draft}/>
+    :payroll(draft) => <PayrollForm start={draft}/>
   }
 }

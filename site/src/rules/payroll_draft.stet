@@ -1,0 +1,72 @@
+// A payroll, or a run of them, as it's being typed.
+import ./books { Books, Id, Payroll }
+import ./days { Day, date_of, short_date }
+import ./entry { most_days_ahead, refuse }
+
+pub table Rhythm  | label: Str {
+  once            | "Just once"
+  weekly          | "Every week"
+  every_two_weeks | "Every two weeks"
+  twice_a_month   | "On the 15th and the last day"
+  monthly         | "Every month"
+}
+
+// `id` is none for a new payroll.
+pub data PayrollDraft {
+  id: Id? = none,
+  amount: Text = "",
+  day: Text = "",
+  rhythm: Rhythm = :once,
+  count: Text = "4",
+}
+
+pub fn PayrollDraft.of(payroll: Payroll) -> PayrollDraft {
+  PayrollDraft { id: payroll.id, amount: "{payroll.amount}", day: "{date_of(payroll.day)}" }
+}
+
+// Fails with the first problem, and then changes nothing.
+pub fn PayrollDraft.save(self, edit books: Books, today: Day) {
+  amount = entry.amount("amount", @amount)
+  days = @days(today)
+  var payrolls = books.payrolls.filter(payroll => payroll.id != @id)
+  if payrolls.first_where(other => other.amount == amount and days.has(other.day)) is some(twin) {
+    fail refuse("day", "That payroll is already entered for {short_date(twin.day)}.")
+  }
+
+  for day in days {
+    payrolls.push(Payroll { id: @id else books.take_id(), day, amount })
+  }
+
+  books.payrolls = payrolls.sorted_by(payroll => payroll.day)
+}
+
+fn PayrollDraft.days(self, today: Day) -> List<Day> {
+  first = entry.day("day", @day, today)
+  if @rhythm == :once or @id is not none { return [first] }
+
+  count = @count.trim().to_int() else 0
+  if not (1 <= count <= 53) { fail refuse("count", "Enter a number from 1 to 53.") }
+  var days: List<Day> = [first]
+  while days.size < count { days.push(next_day(@rhythm, days)) }
+  if days.any(day => day > today + most_days_ahead) {
+    fail refuse("count", "That runs past a year from now. Enter fewer.")
+  }
+
+  days
+}
+
+// Months are counted from the first date, so that a run on the 31st returns to it after February.
+fn next_day(rhythm: Rhythm, days: [Day]) -> Day {
+  (first, last) = (days[0], days[days.size - 1])
+  match rhythm {
+    :once | :weekly => last + 7
+    :every_two_weeks => last + 14
+    :twice_a_month => next_half_month(last)
+    :monthly => (date_of(first).plus_months(days.size) else panic("it's within years")).day_number()
+  }
+}
+
+fn next_half_month(day: Day) -> Day {
+  next = date_of(day + 1)
+  (if next.day <= 15 { next.with_day(15) } else { next.year_month().last_day() }).day_number()
+}

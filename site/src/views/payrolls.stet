@@ -1,0 +1,115 @@
+// The payroll dates, each with what it leaves in the bank, and the form that adds them.
+import icons { Icon }
+import ../editing
+import ../rules/books { Payroll }
+import ../rules/days { long_date, relative, short_date }
+import ../rules/money { dollars }
+import ../rules/payroll_draft { PayrollDraft, Rhythm }
+import ../state
+import ./form { Field, FieldRow, FormDialog, close_form, show_problem }
+import ./row_buttons { RowButtons }
+
+pub view Payrolls() {
+  live last_amount = state.books.payrolls.last().map(payroll => "{payroll.amount}") else ""
+
+  <section class="panel">
+    <header>
+      <hgroup><h2>"Payroll"</h2><p>"No suggested date leaves one of these short."</p></hgroup>
+      <button on.click={editing.open(:payroll(PayrollDraft { amount: @last_amount }))}>
+        <Icon name={icons.plus}/>"Add payroll"
+      </button>
+    </header>
+    if state.books.payrolls.is_empty() {
+      <p class="empty">
+        "Enter each payroll for as far ahead as you can forecast what customers will pay."
+      </p>
+    }
+    <ul class="entries payrolls">
+      for payroll in state.books.payrolls { <PayrollRow payroll={payroll}/> }
+    </ul>
+  </section>
+}
+
+view PayrollRow(payroll: Payroll) {
+  live left = state.plan.forecast.row_on(payroll.forecast_day(state.today)).balance
+
+  <li>
+    <span class="two-lines">
+      <b>{long_date(payroll.day)}</b>
+      <small>
+        if payroll.day < state.today {
+          "Not ticked off, so it counts today"
+        } else {
+          "{relative(payroll.day, state.today)}"
+        }
+      </small>
+    </span>
+    <span class="two-lines figure">
+      <b>{dollars(payroll.amount)}</b>
+      if @left < 0 {
+        <small class="danger">"{dollars(-@left)} short"</small>
+      } else {
+        <small class="success">"leaves {dollars(@left)}"</small>
+      }
+    </span>
+    <RowButtons
+      name="payroll on {short_date(payroll.day)}"
+      on.revise={editing.open(:payroll(PayrollDraft.of(payroll)))}
+      on.delete={editing.delete_payroll(payroll)}
+    />
+  </li>
+}
+
+pub view PayrollForm(start: PayrollDraft) {
+  var draft = start
+
+  fn save() {
+    (typed, today) = (copy @draft, state.today)
+    state.change(books => typed.save(edit books, today)) catch problem {
+      return show_problem(problem)
+    }
+
+    close_form()
+  }
+
+  <FormDialog
+    title={if start.id is none { "New payroll" } else { "Edit payroll" }}
+    save_label="Save payroll"
+    on.save={save()}
+  >
+    <FieldRow>
+      <Field
+        id="amount"
+        label="Amount ($)"
+        text={edit @draft.amount}
+        inputmode="decimal"
+        hint="With taxes and benefits."
+        autofocus
+      />
+      <Field
+        id="day"
+        label="Date"
+        text={edit @draft.day}
+        type="date"
+        hint="When it leaves the bank."
+      />
+    </FieldRow>
+    if start.id is none {
+      <FieldRow>
+        <label class="select-field">
+          "Repeats"
+          <select value={edit @draft.rhythm}>
+            for rhythm in Rhythm.all { <option value={rhythm.name}>{rhythm.label}</option> }
+          </select>
+        </label>
+        <Field
+          id="count"
+          label="Payrolls in all"
+          text={edit @draft.count}
+          inputmode="numeric"
+          disabled={@draft.rhythm == :once}
+        />
+      </FieldRow>
+    }
+  </FormDialog>
+}

@@ -1,0 +1,45 @@
+import test_tabs { css }
+import ../rules/fixtures { books_with }
+import ../visits { open_sample, open_with, texts }
+
+with test_tabs
+
+test "each payroll shows what it leaves in the bank" {
+  tab = open_sample()
+  tab.click("Cash")
+  expect texts(tab, ".payrolls .figure small")
+    == ["leaves $11,994.80", "leaves $4,874.19", "leaves $9,134.19", "leaves $7,284.19"]
+}
+
+test "a run of payrolls is added in order, and can't be added twice" {
+  tab = open_with(books_with([]))
+  tab.click("Cash")
+  for _ in 0..2 {
+    tab.click("Add payroll")
+    tab.type("Amount ($)", "200")
+    tab.type("Date", "2027-03-05")
+    tab.type(css("dialog select"), "every_two_weeks")
+    tab.type("Payrolls in all", "3")
+    tab.click("Save payroll")
+  }
+
+  expect texts(tab, "dialog [role=alert]") == ["That payroll is already entered for Mar 5."]
+  tab.click("Cancel")
+  expect texts(tab, ".payrolls li") == [
+    "Fri, Mar 5 in 4 days $200.00 leaves $800.00",
+    "Thu, Mar 11 in 10 days $700.00 leaves $100.00",
+    "Fri, Mar 19 in 18 days $200.00 $100.00 short",
+    "Fri, Apr 2 in 32 days $200.00 leaves $200.00",
+  ]
+}
+
+test "a payroll can be changed and deleted" {
+  tab = open_with(books_with([]))
+  tab.click("Cash")
+  tab.click("Edit payroll on Mar 11")
+  tab.type("Date", "2027-03-25")
+  tab.click("Save payroll")
+  expect texts(tab, ".payrolls li") == ["Thu, Mar 25 in 24 days $700.00 leaves $800.00"]
+  tab.click("Delete payroll on Mar 25")
+  expect texts(tab, ".headline h2") == ["There's no payroll to protect yet"]
+}
