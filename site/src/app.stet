@@ -10,6 +10,7 @@ import ./state
 import ./views/bill_form { BillForm }
 import ./views/bills_screen { BillsScreen }
 import ./views/cash_screen { CashScreen }
+import ./views/customer_forms { CustomerForm, InvoiceForm }
 import ./views/overview { Overview }
 import ./views/payrolls { PayrollForm }
 
@@ -69,5 +70,7 @@ view OpenForm() {
   match form {
     :bill(draft) => <BillForm start={draft}/>
     :payroll(draft) => <PayrollForm start={draft}/>
+    :customer(draft) => <CustomerForm start={draft}/>
+    :invoice(draft) => <InvoiceForm start={draft}/>
   }
 }

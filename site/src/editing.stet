@@ -1,12 +1,17 @@
 // Which form is open, and the changes to the books that need no form.
 import ./rules/bill_draft { BillDraft }
-import ./rules/books { Bill, Payroll }
+import ./rules/books { Bill, Customer, Invoice, Payroll }
+import ./rules/customer_drafts { CustomerDraft, InvoiceDraft }
 import ./rules/days { short_date }
 import ./rules/payroll_draft { PayrollDraft }
 import ./state
 
 // Each case has what the form starts out with.
-pub type Form = bill(BillDraft) | payroll(PayrollDraft)
+pub type Form =
+  | bill(BillDraft)
+  | payroll(PayrollDraft)
+  | customer(CustomerDraft)
+  | invoice(InvoiceDraft)
 
 pub var form: Form? = none
 
@@ -22,4 +27,17 @@ pub fn delete_bill(bill: Bill) {
 pub fn delete_payroll(payroll: Payroll) {
   state.change(books => books.payrolls.retain(other => other.id != payroll.id))
   state.announce("Deleted the payroll on {short_date(payroll.day)}.")
+}
+
+pub fn delete_customer(customer: Customer) {
+  state.change(books => books.customers.retain(other => other.id != customer.id))
+  state.announce("Deleted {customer.name}, and the payments expected from them.")
+}
+
+pub fn delete_invoice(customer: Customer, invoice: Invoice) {
+  state.change(books => {
+    for edit owner in books.customers { owner.invoices.retain(other => other.id != invoice.id) }
+  })
+
+  state.announce("Deleted a payment from {customer.name}.")
 }

@@ -23,6 +23,15 @@ pub fn undated_total(plan: Plan) -> Usd {
   undated(plan).sum(slot => slot.bill.terms.price_on(plan.today))
 }
 
+// What customers owe that the forecast doesn't count, because they're later than usual.
+pub fn overdue_receipts(plan: Plan) -> Usd {
+  plan.books.customers.sum(customer => {
+    customer.invoices
+      .filter(invoice => plan.books.arrival(customer, invoice, plan.today) is none)
+      .sum(invoice => invoice.amount)
+  })
+}
+
 pub fn needs_more_payrolls(plan: Plan) -> Bool {
   plan.books.payrolls.all(payroll => payroll.day < plan.today + days_of_payroll_wanted)
 }

@@ -73,6 +73,7 @@ pub view Overview() {
 // What the forecast supposes or leaves out, without which the headline could mislead.
 view Caveats() {
   live undated = summary.undated(state.plan).size
+  live overdue = summary.overdue_receipts(state.plan)
 
   if state.books.extra_delay > 0 {
     <p class="warning caveat">
@@ -82,6 +83,11 @@ view Caveats() {
   if @undated > 0 {
     <p class="warning caveat">
       "The forecast leaves out {@undated.with_noun("bill", "bills")} with no date, for {dollars(summary.undated_total(state.plan))}."
+    </p>
+  }
+  if @overdue > 0 {
+    <p class="warning caveat">
+      "The forecast doesn't count {dollars(@overdue)} from customers who are later than usual."
     </p>
   }
   if not state.books.payrolls.is_empty() and summary.needs_more_payrolls(state.plan) {

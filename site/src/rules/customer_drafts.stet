@@ -1,0 +1,60 @@
+// A customer, and a payment that's expected from one, as they're being typed. Saving either fails
+// with the first problem, and then changes nothing.
+import unicode
+import ./books { Books, Customer, Id, Invoice }
+import ./days { Day, date_of }
+import ./entry { refuse }
+
+// In both drafts, `id` is none for something new.
+pub data CustomerDraft { id: Id? = none, name: Text = "", days_late: Text = "" }
+
+pub data InvoiceDraft {
+  customer_id: Id,
+  id: Id? = none,
+  note: Text = "",
+  amount: Text = "",
+  due: Text = "",
+}
+
+pub fn CustomerDraft.of(customer: Customer) -> CustomerDraft {
+  CustomerDraft { id: customer.id, name: customer.name, days_late: "{customer.days_late}" }
+}
+
+pub fn CustomerDraft.save(self, edit books: Books) {
+  name = entry.name("name", @name)
+  key = unicode.name_key(name)
+  if books.customers.any(other => other.id != @id and unicode.name_key(other.name) == key) {
+    fail refuse("name", "There's already a customer with that name.")
+  }
+
+  days_late = entry.day_count("days-late", @days_late, 180)
+  if books.customers.find_where(customer => customer.id == @id) is some(index) {
+    books.customers[index] = Customer { ..books.customers[index], name, days_late }
+  } else {
+    id = books.take_id()
+    books.customers.push(Customer { id, name, days_late })
+  }
+}
+
+pub fn InvoiceDraft.of(customer: Customer, invoice: Invoice) -> InvoiceDraft {
+  InvoiceDraft {
+    customer_id: customer.id,
+    id: invoice.id,
+    note: invoice.note,
+    amount: "{invoice.amount}",
+    due: "{date_of(invoice.due)}",
+  }
+}
+
+pub fn InvoiceDraft.save(self, edit books: Books, today: Day) {
+  amount = entry.amount("amount", @amount)
+  due = entry.day("due", @due, today)
+  index = books.customers.find_where(customer => customer.id == @customer_id)
+    else fail refuse("amount", "This customer has been deleted in another tab.")
+
+  id = @id else books.take_id()
+  edit invoices = books.customers[index].invoices
+  invoices.retain(other => other.id != id)
+  invoices.push(Invoice { id, note: @note.trim(), due, amount })
+  invoices.sort_by(invoice => invoice.due)
+}

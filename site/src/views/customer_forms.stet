@@ -1,0 +1,78 @@
+import ../editing
+import ../rules/customer_drafts { CustomerDraft, InvoiceDraft }
+import ../state
+import ./form { Field, FieldRow, FormDialog, close_form, show_problem }
+
+pub view CustomerForm(start: CustomerDraft) {
+  var draft = start
+
+  fn save() {
+    typed = copy @draft
+    state.change(books => typed.save(edit books)) catch problem { return show_problem(problem) }
+    close_form()
+
+    // A customer does nothing for the forecast until a payment is expected from them.
+    if typed.id is none and state.books.customers.last() is some(added) {
+      editing.open(:invoice(InvoiceDraft { customer_id: added.id }))
+    }
+  }
+
+  <FormDialog
+    title={if start.id is none { "New customer" } else { "Edit customer" }}
+    save_label="Save customer"
+    on.save={save()}
+  >
+    <FieldRow>
+      <Field id="name" label="Name" text={edit @draft.name} maxlength="60" autofocus/>
+      <Field
+        id="days-late"
+        label="Days late, usually"
+        text={edit @draft.days_late}
+        inputmode="numeric"
+        placeholder="0"
+        hint="If in doubt, guess high."
+      />
+    </FieldRow>
+  </FormDialog>
+}
+
+pub view InvoiceForm(start: InvoiceDraft) {
+  var draft = start
+  live name = state.books.customers.first_where(customer => customer.id == start.customer_id)?.name
+    else "a customer"
+
+  fn save() {
+    (typed, today) = (copy @draft, state.today)
+    state.change(books => typed.save(edit books, today)) catch problem {
+      return show_problem(problem)
+    }
+
+    close_form()
+  }
+
+  <FormDialog title="Payment from {@name}" save_label="Save payment" on.save={save()}>
+    <FieldRow>
+      <Field
+        id="amount"
+        label="Amount ($)"
+        text={edit @draft.amount}
+        inputmode="decimal"
+        autofocus
+      />
+      <Field
+        id="due"
+        label="Due date"
+        text={edit @draft.due}
+        type="date"
+        hint="Or the date that they last promised."
+      />
+    </FieldRow>
+    <Field
+      id="note"
+      label="What it's for"
+      text={edit @draft.note}
+      maxlength="80"
+      placeholder="Optional"
+    />
+  </FormDialog>
+}
