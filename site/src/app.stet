@@ -10,7 +10,9 @@ import ./state
 import ./views/bill_form { BillForm }
 import ./views/bills_screen { BillsScreen }
 import ./views/cash_screen { CashScreen }
+import ./views/check_in_form { CheckInForm }
 import ./views/customer_forms { CustomerForm, InvoiceForm }
+import ./views/notices { Notices }
 import ./views/overview { Overview }
 import ./views/payrolls { PayrollForm }
 
@@ -50,6 +52,7 @@ view Page() {
       </div>
     </header>
     <main>
+      <Notices/>
       <Overview/>
       <tabs.Panel id="screens" class="screen">
         match screens.current {
@@ -72,5 +75,6 @@ view OpenForm() {
     :payroll(draft) => <PayrollForm start={draft}/>
     :customer(draft) => <CustomerForm start={draft}/>
     :invoice(draft) => <InvoiceForm start={draft}/>
+    :check_in(draft) => <CheckInForm start={draft}/>
   }
 }

@@ -1,6 +1,7 @@
 // Which form is open, and the changes to the books that need no form.
 import ./rules/bill_draft { BillDraft }
 import ./rules/books { Bill, Customer, Invoice, Payroll }
+import ./rules/check_in { CheckInDraft }
 import ./rules/customer_drafts { CustomerDraft, InvoiceDraft }
 import ./rules/days { short_date }
 import ./rules/payroll_draft { PayrollDraft }
@@ -12,10 +13,13 @@ pub type Form =
   | payroll(PayrollDraft)
   | customer(CustomerDraft)
   | invoice(InvoiceDraft)
+  | check_in(CheckInDraft)
 
 pub var form: Form? = none
 
 pub fn open(take wanted: Form) { @form = wanted }
+
+pub fn check_in() { open(:check_in(CheckInDraft.of(state.books, state.today))) }
 
 pub fn close() { @form = none }
 

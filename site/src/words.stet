@@ -1,7 +1,7 @@
 // Phrases that several screens use.
 import ./rules/days { Day, short_date }
 import ./rules/forecast { Risk }
-import ./rules/money { dollars, plain_number }
+import ./rules/money { Usd, dollars, plain_number }
 import ./rules/plan { Slot }
 import ./rules/terms { Terms }
 
@@ -51,4 +51,9 @@ fn describe_fee(terms: Terms) -> Text {
   }
 
   if charges.is_empty() { "No late fee" } else { "{charges.join(" + ")} if late" }
+}
+
+// An amount that's coming in or going out, as in "+$5.00" or "−$5.00".
+pub fn signed_dollars(change: Usd) -> Text {
+  if change > 0 { "+{dollars(change)}" } else { dollars(change) }
 }

@@ -1,7 +1,7 @@
 // Reads what's typed in a form's fields, and says in plain words what's wrong with it.
 import unicode
 import ./days { Day, SavedDay, read_day }
-import ./money { Amount, Percent, Rate, read_dollars }
+import ./money { Amount, Balance, Percent, Rate, read_dollars }
 
 // The forecast runs to the last date in the books, so one mistyped year would swamp it.
 pub const most_days_ahead = 366
@@ -27,6 +27,16 @@ pub fn optional_amount(field: Str, typed: Str) -> Amount {
 pub fn amount(field: Str, typed: Str) -> Amount {
   dollars = optional_amount(field, typed)
   if dollars == 0 { fail refuse(field, "Enter an amount above zero.") }
+  dollars
+}
+
+// A bank balance, which may be below zero.
+pub fn balance(field: Str, typed: Str) -> Balance {
+  dollars = read_dollars(typed) else fail refuse(field, "Enter an amount such as 1,250.00.")
+  if not (-1_000_000_000 <= dollars <= 1_000_000_000) {
+    fail refuse(field, "Enter an amount up to $1 billion.")
+  }
+
   dollars
 }
 

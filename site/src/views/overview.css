@@ -31,6 +31,10 @@ p:not(.caveat) { color: var(--muted-foreground) }
 dt { color: var(--muted-foreground); font-size: 0.8rem; font-weight: 400 }
 dd { margin: 0; font-size: 1.2rem; font-weight: 600 }
 
+.cash { display: inline-flex; align-items: center; gap: 0.35rem; font: inherit }
+.cash :global(svg) { color: var(--primary-text); font-size: 0.8rem }
+.cash:hover { color: var(--primary-text) }
+
 @media (max-width: 640px) {
   h2 { font-size: 1.25rem }
   .figures { display: grid; grid-template-columns: 1fr 1fr; width: 100% }

@@ -1,5 +1,6 @@
 // The answer to "are we all right?", at the top of every screen.
 import icons { Icon }
+import ../editing
 import ../rules/days { long_date, short_date }
 import ../rules/money { dollars }
 import ../rules/plan { Plan }
@@ -59,7 +60,18 @@ pub view Overview() {
       </div>
     </div>
     <dl class="figures">
-      <div><dt>"In the bank"</dt><dd>{dollars(state.books.cash)}</dd></div>
+      <div>
+        <dt>"In the bank"</dt>
+        <dd>
+          <button
+            class="plain cash"
+            aria-label="Update the balance, which is {dollars(state.books.cash)}"
+            on.click={editing.check_in()}
+          >
+            {dollars(state.books.cash)}<Icon name={icons.pencil}/>
+          </button>
+        </dd>
+      </div>
       <div>
         <dt>"Lowest, {short_date(@lowest.day)}"</dt>
         <dd class.danger={@lowest.balance < state.books.cushion}>{dollars(@lowest.balance)}</dd>
