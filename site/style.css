@@ -14,7 +14,7 @@
 .two-lines small:not([class]) { color: var(--muted-foreground) }
 .two-lines.danger small:not([class]) { color: inherit }
 
-body { background: light-dark(#f7f5f0, var(--sidebar)) }
+html, body { background: light-dark(#f7f5f0, var(--sidebar)) }
 h1, h2, h3 { font-family: var(--font-heading) }
 
 /* A white sheet, whose header has a heading and then its buttons. */
@@ -48,6 +48,9 @@ h1, h2, h3 { font-family: var(--font-heading) }
 
 /* A list whose rows have a title, a figure and buttons. */
 .entries { margin: 0; padding: 0; list-style: none }
+
+.entries:empty { display: none }
+.panel > header:has(+ .entries:empty) { margin-bottom: 0 }
 
 .entries > li {
   display: flex;

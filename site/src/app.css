@@ -26,3 +26,7 @@ main { padding: 1.1rem var(--side) 5rem }
   .top-bar { column-gap: 0.5rem; padding-top: 0.4rem }
   .screens { order: 1; width: 100% }
 }
+
+@media print {
+  .screens, .tools { display: none }
+}

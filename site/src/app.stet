@@ -9,6 +9,7 @@ import ./screens { Screen }
 import ./state
 import ./views/bill_form { BillForm }
 import ./views/bills_screen { BillsScreen }
+import ./views/calendar_screen { CalendarScreen }
 import ./views/cash_screen { CashScreen }
 import ./views/check_in_form { CheckInForm }
 import ./views/customer_forms { CustomerForm, InvoiceForm }
@@ -57,6 +58,7 @@ view Page() {
       <tabs.Panel id="screens" class="screen">
         match screens.current {
           :bills => <BillsScreen/>
+          :calendar => <CalendarScreen/>
           :cash => <CashScreen/>
         }
       </tabs.Panel>

@@ -1,9 +1,10 @@
 // Which form is open, and the changes to the books that need no form.
 import ./rules/bill_draft { BillDraft }
-import ./rules/books { Bill, Customer, Invoice, Payroll }
-import ./rules/check_in { CheckInDraft }
+import ./rules/books { Bill, Customer, Id, Invoice, Payroll }
+import ./rules/check_in { CheckInDraft, bill_item, settle }
 import ./rules/customer_drafts { CustomerDraft, InvoiceDraft }
 import ./rules/days { short_date }
+import ./rules/money { dollars }
 import ./rules/payroll_draft { PayrollDraft }
 import ./state
 
@@ -22,6 +23,13 @@ pub fn open(take wanted: Form) { @form = wanted }
 pub fn check_in() { open(:check_in(CheckInDraft.of(state.books, state.today))) }
 
 pub fn close() { @form = none }
+
+pub fn mark_paid(id: Id) {
+  today = state.today
+  item = bill_item(state.books.bills.first_where(bill => bill.id == id) else return, today)
+  state.change(books => settle(edit books, [id], today))
+  state.announce("Paid {item.title}, and took {dollars(-item.change)} off the balance.")
+}
 
 pub fn delete_bill(bill: Bill) {
   state.change(books => books.bills.retain(other => other.id != bill.id))

@@ -9,6 +9,7 @@ import ../rules/days { Day, date_of, short_date }
 import ../rules/money { Usd, dollars }
 import ../rules/plan { Plan }
 import ../rules/queue { queue_order }
+import ../screens
 import ../state
 import ../words { describe_slot }
 
@@ -103,10 +104,7 @@ view SupplierCell(row: BillRow) {
     class="plain row-link two-lines"
     aria-label="Open {row.supplier}"
     aria-current={if state.open_id == row.id { "true" }}
-    on.click={
-      state.open_bill(row.id)
-      Window.focus("desk")
-    }
+    on.click={screens.show_bill(row.id)}
   >
     <b>{row.supplier}</b>
     <small>{row.note}</small>

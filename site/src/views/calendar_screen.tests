@@ -1,0 +1,42 @@
+import test_tabs { css }
+import ../visits { open_sample, texts }
+
+with test_tabs
+
+test "the calendar has each movement on its day, with the closing balance" {
+  tab = open_sample()
+  tab.click("Calendar")
+  expect texts(tab, ".day:not(.quiet)") == [
+    "Mar 3 $36,594.80 Paper Kite Design −$4,656.00",
+    "Mar 4 $30,394.80 Foundry Lane Studios −$6,200.00",
+    "Mar 5 $11,994.80 Payroll −$18,400.00",
+    "Mar 8 $8,810.18 Stratus Cloud −$3,184.62",
+    "Mar 10 $30,310.18 Northwind Clinics +$21,500.00",
+    "Mar 11 $28,874.19 Ridgeway Freight −$1,435.99",
+    "Mar 15 $35,674.19 Tidewater Labs +$6,800.00",
+    "Mar 17 $23,274.19 Kestrel Circuits −$12,400.00",
+    "Mar 19 $4,874.19 Payroll −$18,400.00",
+    "Mar 24 $30,874.19 Juniper Schools +$26,000.00",
+    "Mar 26 $27,534.19 Pinecrest Insurance −$3,340.00",
+    "Apr 2 $9,134.19 Payroll −$18,400.00",
+    "Apr 7 $18,884.19 Northwind Clinics +$21,500.00 Marlow & Finch −$11,750.00",
+    "Apr 14 $25,684.19 Tidewater Labs +$6,800.00",
+    "Apr 16 $7,284.19 Payroll −$18,400.00",
+  ]
+  expect tab.count(css(".tentative")) == 7
+  expect texts(tab, ".week-total") == ["Nothing, by your verdicts so far."]
+
+  tab.click(css(".event", showing: "Stratus Cloud"))
+  expect texts(tab, ".bill-card h3") == ["Stratus Cloud"]
+}
+
+test "marking a bill paid takes it out of the cash, and leaves the low where it was" {
+  tab = open_sample()
+  tab.click("Take all suggestions")
+  tab.click("Calendar")
+  expect tab.count(css(".tentative")) == 0
+  expect texts(tab, ".week-total") == ["$10,856.00 in all."]
+  tab.double_click("Mark Paper Kite Design paid")
+  expect texts(tab, ".coming-week li") == ["Foundry Lane Studios Thu, Mar 4 $6,200.00 Mark paid"]
+  expect texts(tab, ".figures dd")[..2] == ["$36,594.80", "$4,874.19"]
+}
