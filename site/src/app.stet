@@ -5,8 +5,10 @@ import widgets/dialog
 import widgets/tabs
 import widgets/toasts
 import ./editing
+import ./rules/asks { asks }
 import ./screens { Screen }
 import ./state
+import ./views/asks_screen { AsksScreen }
 import ./views/bill_form { BillForm }
 import ./views/bills_screen { BillsScreen }
 import ./views/calendar_screen { CalendarScreen }
@@ -31,7 +33,7 @@ view Page() {
         selected={screens.current}
         on.select={screens.show(value)}
       >
-        view label(screen) { {screen.title} }
+        view label(screen) { <ScreenLabel screen={screen}/> }
       </tabs.Tabs>
       <div class="tools">
         <button
@@ -59,6 +61,7 @@ view Page() {
         match screens.current {
           :bills => <BillsScreen/>
           :calendar => <CalendarScreen/>
+          :asks => <AsksScreen/>
           :cash => <CashScreen/>
         }
       </tabs.Panel>
@@ -67,6 +70,17 @@ view Page() {
     <dialog.ConfirmDialog/>
     <toasts.ToastList/>
   </div>
+}
+
+view ScreenLabel(screen: Screen) {
+  live waiting = match screen {
+    :bills => state.books.bills.count(bill => bill.verdict is none)
+    :asks => asks(state.plan).size
+    :calendar | :cash => 0
+  }
+
+  {screen.title}
+  if @waiting > 0 { <span class="badge">{@waiting}</span> }
 }
 
 view OpenForm() {

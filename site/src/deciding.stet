@@ -1,12 +1,14 @@
 // What happens when the founder gives a verdict.
 import widgets/dialog
+import ./rules/asks { needs_asking, record_agreement, record_refusal }
 import ./rules/books { Bill, Id, Verdict }
 import ./rules/choices { Choice }
-import ./rules/plan { Slot }
+import ./rules/days { short_date }
+import ./rules/plan { Plan, Slot }
 import ./rules/queue { next_undecided }
 import ./rules/verdicts { accept_suggestions, moved_suggestions, set_verdict }
 import ./state
-import ./words { describe_risk, describe_slot }
+import ./words { describe_risk }
 
 // A date that isn't safe can still be chosen, but only on purpose.
 pub action choose(bill: Bill, choice: Choice) {
@@ -32,12 +34,24 @@ fn decide(id: Id, verdict: Verdict) {
   if state.books == before.books { return }
 
   slot = state.plan.slots.first_where(slot => slot.bill.id == id) else return
-  moved = moved_suggestions(before, state.plan)
-  knock_on = if moved.is_empty() { "" } else { " Now suggested: {moved.map(outline).join(", ")}." }
-  state.announce("{outline(slot)}.{knock_on}")
+  state.announce("{instruction(slot)}.{knock_on(before)}")
 }
 
-fn outline(slot: Slot) -> Text { "{slot.bill.supplier} ({describe_slot(slot, state.today)})" }
+// As in "Pay Acme on Mar 4".
+fn instruction(slot: Slot) -> Text {
+  supplier = slot.bill.supplier
+  day = slot.day else return "Ask {supplier} for more time"
+  if needs_asking(slot, state.today) { return "Ask {supplier} for {short_date(day)}" }
+  if day == state.today { "Pay {supplier} today" } else { "Pay {supplier} on {short_date(day)}" }
+}
+
+// A sentence on the suggestions that have changed since `before`, if any have.
+fn knock_on(before: Plan) -> Text {
+  moved = moved_suggestions(before, state.plan)
+  if moved.is_empty() { return "" }
+  if moved.size > 2 { return " That changes {moved.size} other suggestions." }
+  " Now suggested: {moved.map(instruction).join(". ")}."
+}
 
 pub fn reopen(id: Id) {
   state.change(books => set_verdict(edit books, id, none))
@@ -50,4 +64,15 @@ pub fn accept_all() {
   state.change(books => accept_suggestions(edit books, plan))
   state.open_bill(none)
   state.announce("Took {count.with_noun("suggestion", "suggestions")}.")
+}
+
+pub fn agreed(bill: Bill) {
+  state.change(books => record_agreement(edit books, bill.id))
+  state.announce("The date that {bill.supplier} agreed to is now the due date.")
+}
+
+pub fn refused(bill: Bill) {
+  before = copy state.plan
+  state.change(books => record_refusal(edit books, bill.id))
+  state.announce("{bill.supplier} is back in the queue, as critical.{knock_on(before)}")
 }

@@ -52,7 +52,7 @@ test "a date that leaves payroll short has to be confirmed, and the page says wh
   pick(tab, "today")
   tab.click("Pay anyway")
   expect verdicts(tab) == ["Pay today"]
-  expect tab.has_text(css(".toast"), "Now suggested: Paper Kite Design (Pay Mar 15)")
+  expect tab.has_text(css(".toast"), "Now suggested: Pay Paper Kite Design on Mar 15.")
   expect texts(tab, ".headline h2") == ["Every payroll is covered"]
 }
 

@@ -5,6 +5,7 @@ import ./state
 pub table Screen | title: Str {
   bills          | "Bills"
   calendar       | "Calendar"
+  asks           | "Ask for time"
   cash           | "Cash"
 }
 

@@ -1,4 +1,5 @@
 // Phrases that several screens use.
+import ./rules/asks { needs_asking }
 import ./rules/days { Day, short_date }
 import ./rules/forecast { Risk }
 import ./rules/money { Usd, dollars, plain_number }
@@ -8,7 +9,7 @@ import ./rules/terms { Terms }
 // What's planned for a bill, as in "Pay Jan 27" or "Ask for Feb 17".
 pub fn describe_slot(slot: Slot, today: Day) -> Text {
   day = slot.day else return "Ask for time"
-  if day > slot.bill.last_free_day(today) { return "Ask for {short_date(day)}" }
+  if needs_asking(slot, today) { return "Ask for {short_date(day)}" }
   if day == today { "Pay today" } else { "Pay {short_date(day)}" }
 }
 

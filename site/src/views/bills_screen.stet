@@ -2,7 +2,10 @@
 import icons { Icon }
 import ../deciding
 import ../editing
+import ../rules/asks { asks }
 import ../rules/bill_draft { BillDraft }
+import ../rules/calendar { payments }
+import ../screens
 import ../state
 import ./bill_table { BillTable }
 import ./desk { Desk, PlannedForecast }
@@ -51,9 +54,20 @@ view NoBills() {
 }
 
 view AllDecided() {
+  live to_ask = asks(state.plan).size
+
   <div class="finished">
     <Icon name={icons.coffee}/>
     <h3>"Every bill has a verdict"</h3>
+    <p class="muted">
+      "That makes {payments(state.plan).size.with_noun("payment", "payments")} on the calendar, and {@to_ask.with_noun("supplier", "suppliers")} to ask for more time."
+    </p>
+    <div class="row">
+      <button on.click={screens.show(:calendar)}>"See the calendar"</button>
+      if @to_ask > 0 {
+        <button on.click={screens.show(:asks)}>"See who to ask"</button>
+      }
+    </div>
   </div>
 }
 

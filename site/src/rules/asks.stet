@@ -1,0 +1,53 @@
+// The suppliers to ask for more time, what to say to them, and what to do with their answers.
+import ./books { Books, Id }
+import ./days { long_date, short_date, Day }
+import ./money { dollars }
+import ./plan { Plan, Slot }
+import ./terms { Terms }
+
+pub fn needs_asking(slot: Slot, today: Day) -> Bool {
+  day = slot.day else return true
+  day > slot.bill.last_free_day(today)
+}
+
+// The most urgent come first.
+pub fn asks(plan: Plan) -> List<Slot> {
+  plan.slots
+    .filter(slot => needs_asking(slot, plan.today))
+    .sorted_by(slot => slot.bill.terms.last_grace_day())
+}
+
+// A note to send. It doesn't mention payroll or the balance, which are no business of a supplier's.
+pub fn message(slot: Slot, today: Day) -> Text {
+  (bill, terms) = (slot.bill, slot.bill.terms)
+  subject = if bill.note.is_empty() { "" } else { " ({bill.note})" }
+  tense = if terms.due < today { "was" } else { "is" }
+  [
+    "Hello {bill.supplier},",
+    "Your invoice for {dollars(terms.amount)}{subject} {tense} due on {short_date(terms.due)}. {request(slot)}",
+    "Thank you.",
+  ].join("\n\n")
+}
+
+fn request(slot: Slot) -> Text {
+  day = slot.day
+    else return "We need more time to pay it. Could we talk this week, and agree on a schedule?"
+  waiver = if slot.bill.terms.fee_on(day) > 0 { ", without a late fee" } else { "" }
+  "Could we pay it in full on {long_date(day)}{waiver}?"
+}
+
+// The day that was asked for becomes the due date, so there's no fee on it, and no grace after it.
+pub fn record_agreement(edit books: Books, id: Id) {
+  for edit bill in books.bills {
+    if bill.id == id and bill.verdict is some(:pay_on(day)) and day > bill.terms.due {
+      bill.terms = Terms { ..bill.terms, due: day, grace_days: 0 }
+    }
+  }
+}
+
+// A supplier who won't wait goes back in the queue, with the first call on the cash.
+pub fn record_refusal(edit books: Books, id: Id) {
+  for edit bill in books.bills {
+    if bill.id == id { (bill.is_critical, bill.verdict) = (true, none) }
+  }
+}
