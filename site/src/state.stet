@@ -26,6 +26,7 @@ live store = storage.slot("pay-now-or-wait", Saved {}, on.outside_change: forget
 
 pub live books = @store.value.books else sample_books(@today)
 pub live plan = make_plan(@books, @today)
+pub live is_unreadable = @store.is_unreadable
 pub live can_undo = @history.can_undo()
 pub live can_redo = @history.can_redo()
 

@@ -1,0 +1,46 @@
+import test_tabs { css }
+import ./rules/fixtures { books_with }
+import ./visits { open_sample, open_with, texts }
+
+with test_tabs
+
+test "starting with one's own numbers clears the sample, and asks for the balance" {
+  tab = open_sample()
+  tab.click("Start with my own numbers")
+  tab.type("In the bank now ($)", "9,000")
+  tab.click("Save balance")
+  tab.reload()
+  expect texts(tab, ".figures dd") == ["$9,000.00", "$9,000.00", "$0.00", "$0.00"]
+  expect tab.is_visible("No unpaid bills") and not tab.is_visible("Start with my own numbers")
+  tab.click("Calendar")
+  expect tab.count(css(".day")) == 7
+  tab.click("Ask for time")
+  expect tab.is_visible("There's nobody to ask. No bill is planned past its terms.")
+}
+
+test "a backup brings back what was replaced, and each replacement asks first" {
+  tab = open_with(books_with([]))
+  tab.click("Cash")
+  tab.click("Back up")
+  tab.click("Start over")
+  tab.click("Cancel")
+  expect texts(tab, ".cash") == ["$1,000.00"]
+  tab.click("Load the sample")
+  tab.click("Replace")
+  expect texts(tab, ".cash") == ["$41,250.80"]
+
+  tab.click("Cash")
+  tab.add_file("wrong.json", "application/json", "[1, 2]".bytes)
+  tab.type(css("input[type=file]"), "wrong.json")
+  expect tab.is_visible("That isn't a backup from this page, so nothing was changed.")
+  tab.add_file("backup.json", "application/json", tab.downloads()[0].body)
+  tab.type(css("input[type=file]"), "backup.json")
+  expect texts(tab, ".cash, .customer h3") == ["$1,000.00", "Slow Co"]
+}
+
+test "saved data that can't be read is owned up to" {
+  tab = open_sample()
+  tab.store(:local, "pay-now-or-wait", "\{\"books\":")
+  tab.reload()
+  expect tab.has_text(css(".notice"), "What was saved here couldn't be read")
+}
