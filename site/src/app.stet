@@ -1,13 +1,13 @@
 // The page's frame.
-import icons { Icon }
 import site
 import widgets/dialog
+import widgets/shortcuts
 import widgets/tabs
 import widgets/toasts
+import widgets/tooltips
+import ./commands
 import ./editing
-import ./rules/asks { asks }
-import ./screens { Screen }
-import ./state
+import ./screens
 import ./views/asks_screen { AsksScreen }
 import ./views/bill_form { BillForm }
 import ./views/bills_screen { BillsScreen }
@@ -15,45 +15,26 @@ import ./views/calendar_screen { CalendarScreen }
 import ./views/cash_screen { CashScreen }
 import ./views/check_in_form { CheckInForm }
 import ./views/customer_forms { CustomerForm, InvoiceForm }
+import ./views/help { Help }
 import ./views/notices { Notices }
 import ./views/overview { Overview }
 import ./views/payrolls { PayrollForm }
+import ./views/top_bar { TopBar }
 
 const config = site.Config { base: "./" }
 
 view Page() {
-  <div class="app">
-    <header class="top-bar">
-      <h1><Icon name={icons.hourglass}/>"Pay Now or Wait"</h1>
-      <tabs.Tabs
-        id="screens"
-        class="screens"
-        aria-label="Screens"
-        items={Screen.all}
-        selected={screens.current}
-        on.select={screens.show(value)}
-      >
-        view label(screen) { <ScreenLabel screen={screen}/> }
-      </tabs.Tabs>
-      <div class="tools">
-        <button
-          class="ghost icon"
-          aria-label="Undo last change"
-          disabled={not state.can_undo}
-          on.click={state.undo_last()}
-        >
-          <Icon name={icons.undo_2}/>
-        </button>
-        <button
-          class="ghost icon"
-          aria-label="Redo"
-          disabled={not state.can_redo}
-          on.click={state.redo_last()}
-        >
-          <Icon name={icons.redo_2}/>
-        </button>
-      </div>
-    </header>
+  var listener = shortcuts.Listener()
+
+  // A key that's held down would give the same verdict to one bill after another.
+  fn press(key: KeyEvent) {
+    if @listener.press(key, commands.available) is some(wanted) and not key.repeat {
+      commands.run(wanted)
+    }
+  }
+
+  <div class="app" on.keydown={press(event)}>
+    <TopBar/>
     <main>
       <Notices/>
       <Overview/>
@@ -67,20 +48,11 @@ view Page() {
       </tabs.Panel>
     </main>
     <OpenForm/>
+    if commands.shows_help { <Help/> }
     <dialog.ConfirmDialog/>
     <toasts.ToastList/>
+    <tooltips.Tooltips/>
   </div>
-}
-
-view ScreenLabel(screen: Screen) {
-  live waiting = match screen {
-    :bills => state.books.bills.count(bill => bill.verdict is none)
-    :asks => asks(state.plan).size
-    :calendar | :cash => 0
-  }
-
-  {screen.title}
-  if @waiting > 0 { <span class="badge">{@waiting}</span> }
 }
 
 view OpenForm() {

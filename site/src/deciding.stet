@@ -5,7 +5,7 @@ import ./rules/books { Bill, Id, Verdict }
 import ./rules/choices { Choice }
 import ./rules/days { short_date }
 import ./rules/plan { Plan, Slot }
-import ./rules/queue { next_undecided }
+import ./rules/queue { next_undecided, queue_order }
 import ./rules/verdicts { accept_suggestions, moved_suggestions, set_verdict }
 import ./state
 import ./words { describe_risk }
@@ -51,6 +51,17 @@ fn knock_on(before: Plan) -> Text {
   if moved.is_empty() { return "" }
   if moved.size > 2 { return " That changes {moved.size} other suggestions." }
   " Now suggested: {moved.map(instruction).join(". ")}."
+}
+
+// The open bill's place in the queue, counting from 0.
+pub live place =
+  queue_order(state.books.bills, state.today).find_where(index => index == state.open_index)
+
+// Opens the bill that's this many places further on, going round at either end.
+pub fn browse(step: Int) {
+  order = queue_order(state.books.bills, state.today)
+  start = @place else return
+  state.open_bill(state.books.bills[order[(start + step).floor_mod(order.size)]].id)
 }
 
 pub fn reopen(id: Id) {

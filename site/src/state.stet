@@ -34,6 +34,8 @@ pub live can_redo = @history.can_redo()
 pub live open_id: Id? = @books.bills.first_where(bill => bill.id == @chosen_id)?.id
   else next_undecided(@books.bills, @today, none)
 
+pub live open_index = @books.bills.find_where(bill => bill.id == @open_id)
+
 pub fn open_bill(id: Id?) { @chosen_id = id }
 
 // Changes the books, as one step that can be undone. If the change fails, nothing is saved.

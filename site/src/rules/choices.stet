@@ -6,7 +6,14 @@ import ./outlook { usual_extension_days }
 import ./plan { Plan }
 import ./planner { days_from, discount_day, first_safe_day }
 
-pub type Timing = today | discount | due | grace | other | ask
+pub table Timing | title: Str {
+  today          | "Pay today"
+  discount       | "Last discount day"
+  due            | "On the due date"
+  grace          | "After the grace period"
+  other          | "On your own date"
+  ask            | "Ask for more time"
+}
 
 // `lowest` is the low point of the forecast if this is chosen. A choice with no day is to hold the
 // bill.

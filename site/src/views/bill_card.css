@@ -6,6 +6,7 @@ p { margin: 0; overflow-wrap: anywhere }
 .terms { display: flex; flex-wrap: wrap; gap: 0.3rem; margin: 0; padding: 0; list-style: none }
 .terms li { margin: 0 }
 footer { display: flex; flex-wrap: wrap; gap: 0.25rem; margin-top: auto }
+.pager { display: flex; align-items: center; gap: 0.2rem; margin-inline-start: auto }
 
 .choices { display: grid; gap: 0.35rem }
 

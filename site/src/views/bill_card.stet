@@ -10,15 +10,6 @@ import ../rules/plan { Slot }
 import ../state
 import ../words { describe_adjustment, describe_risk, describe_terms }
 
-table title_of(timing: Timing) -> Str {
-  :today    => "Pay today"
-  :discount => "Last discount day"
-  :due      => "On the due date"
-  :grace    => "After the grace period"
-  :other    => "On your own date"
-  :ask      => "Ask for more time"
-}
-
 // `on.point` says which choice has the pointer or the focus.
 pub view BillCard(slot: Slot, choices: List<Choice>, on.point: Timing?) {
   bill = slot.bill
@@ -63,8 +54,33 @@ pub view BillCard(slot: Slot, choices: List<Choice>, on.point: Timing?) {
           <Icon name={icons.rotate_ccw}/>"Clear verdict"
         </button>
       }
+      <Pager/>
     </footer>
   </article>
+}
+
+view Pager() {
+  place = deciding.place else return
+
+  <span class="pager">
+    <button
+      class="ghost icon small"
+      aria-label="Previous bill"
+      data-allow-double-press=""
+      on.click={deciding.browse(-1)}
+    >
+      <Icon name={icons.chevron_left}/>
+    </button>
+    <small class="place muted">"{place + 1} of {state.books.bills.size}"</small>
+    <button
+      class="ghost icon small"
+      aria-label="Next bill"
+      data-allow-double-press=""
+      on.click={deciding.browse(1)}
+    >
+      <Icon name={icons.chevron_right}/>
+    </button>
+  </span>
 }
 
 view ChoiceButton(slot: Slot, choice: Choice, number: Int, ...button) {
@@ -81,7 +97,7 @@ view ChoiceButton(slot: Slot, choice: Choice, number: Int, ...button) {
   >
     <kbd aria-hidden="true">{number}</kbd>
     <span class="title">
-      <b>{title_of(choice.timing)}</b>
+      <b>{choice.timing.title}</b>
       if is_planned {
         <span class="badge primary">
           if is_decided { "Your verdict" } else { "Suggested" }

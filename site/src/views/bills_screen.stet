@@ -11,12 +11,11 @@ import ./bill_table { BillTable }
 import ./desk { Desk, PlannedForecast }
 
 pub view BillsScreen() {
-  live open_index = state.books.bills.find_where(bill => bill.id == state.open_id)
   live total = state.books.bills.size
   live decided = state.books.bills.count(bill => bill.verdict is not none)
 
   <section id="desk" class="desk panel" tabindex="-1" aria-label="Decide">
-    if @open_index is some(index) and state.plan.slots.get(index) is some(slot) {
+    if state.open_index is some(index) and state.plan.slots.get(index) is some(slot) {
       <Desk key={slot.bill.id} index={index} slot={slot}/>
     } else {
       if @total == 0 { <NoBills/> } else { <AllDecided/> }
