@@ -36,6 +36,12 @@ pub fn needs_more_payrolls(plan: Plan) -> Bool {
   plan.books.payrolls.all(payroll => payroll.day < plan.today + days_of_payroll_wanted)
 }
 
+// The payments that come after the last payroll, which no payroll has been able to test.
+pub fn untested_count(plan: Plan) -> Size {
+  last = plan.books.payrolls.map(payroll => payroll.day).max() else return 0
+  plan.slots.count(slot => slot.day is some(day) and day > last)
+}
+
 // Each case has the day that shows it best. `covered` has the payroll that leaves the least.
 pub type Standing =
   | short_without_bills(Row)

@@ -1,6 +1,7 @@
 // The answer to "are we all right?", at the top of every screen.
 import icons { Icon }
 import ../editing
+import ../rules/asks { asks }
 import ../rules/days { long_date, short_date }
 import ../rules/money { dollars }
 import ../rules/plan { Plan }
@@ -35,13 +36,22 @@ fn headline(plan: Plan) -> Headline {
     :covered(row) => Headline {
       tone: if summary.undated(plan).is_empty() { :success } else { :warning },
       title: "Every payroll is covered",
-      detail: "The tightest is on {long_date(row.day)}, and leaves {dollars(row.balance)}.",
+      detail: "The tightest is on {long_date(row.day)}, and leaves {dollars(row.balance)}.{asking(plan)}",
     }
     :no_payroll => Headline {
       tone: :warning,
       title: "There's no payroll to protect yet",
       detail: "Add your payroll dates under Cash, and each bill will be tested against them.",
     }
+  }
+}
+
+fn asking(plan: Plan) -> Text {
+  count = asks(plan).size
+  if count == 0 {
+    ""
+  } else {
+    " The plan needs more time on {count.with_noun("bill", "bills")}."
   }
 }
 
@@ -85,6 +95,7 @@ pub view Overview() {
 // What the forecast supposes or leaves out, without which the headline could mislead.
 view Caveats() {
   live undated = summary.undated(state.plan).size
+  live untested = summary.untested_count(state.plan)
   live overdue = summary.overdue_receipts(state.plan)
 
   if state.books.extra_delay > 0 {
@@ -105,6 +116,10 @@ view Caveats() {
   if not state.books.payrolls.is_empty() and summary.needs_more_payrolls(state.plan) {
     <p class="warning caveat">
       "Your payroll dates run out within three weeks. Add the next ones."
+    </p>
+  } else if @untested > 0 {
+    <p class="warning caveat">
+      "The plan has {@untested.with_noun("payment", "payments")} after your last payroll date. Add the next payrolls to be sure."
     </p>
   }
 }

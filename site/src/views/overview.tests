@@ -1,6 +1,7 @@
 import test_tabs
 import ../rules/books { Books }
-import ../rules/fixtures { bill_of, books_with, decided, terms_of }
+import ../rules/fixtures { bill_of, books_with, decided, terms_of, today }
+import ../rules/sample { sample_books }
 import ../rules/terms { Terms }
 import ../visits { open_sample, open_with, texts }
 
@@ -8,8 +9,10 @@ with test_tabs
 
 test "the overview has the sample's figures" {
   tab = open_sample()
-  expect texts(tab, ".headline h2, .headline p")
-    == ["Every payroll is covered", "The tightest is on Fri, Mar 19, and leaves $4,874.19."]
+  expect texts(tab, ".headline h2, .headline p") == [
+    "Every payroll is covered",
+    "The tightest is on Fri, Mar 19, and leaves $4,874.19. The plan needs more time on 1 bill.",
+  ]
   expect texts(tab, ".figures dt") == ["In the bank", "Lowest, Mar 19", "Discounts", "Late fees"]
   expect texts(tab, ".figures dd") == ["$41,250.80", "$4,874.19", "$173.31", "$0.00"]
 }
@@ -39,4 +42,11 @@ test "the headline says what's wrong, and whose doing it is" {
     (Books { ..books_with([]), payrolls: [] }, "There's no payroll to protect yet"),
   )
   expect texts(open_with(books), ".headline h2") == [title]
+}
+
+test "a payment that's put off past the last payroll comes with a warning" {
+  var books = sample_books(today)
+  books.payrolls.truncate(3)
+  expect texts(open_with(books), ".caveat")
+    == ["The plan has 1 payment after your last payroll date. Add the next payrolls to be sure."]
 }
