@@ -1,8 +1,10 @@
 // The payment calendar, and what to pay before next week's check-in.
+import browser
 import icons { Icon }
 import ../editing
 import ../rules/calendar { Event, calendar_days, events, payments }
 import ../rules/days { Day, long_date, short_date, weekday_name }
+import ../rules/ical { write_ical }
 import ../rules/money { dollars }
 import ../screens
 import ../state
@@ -11,8 +13,13 @@ import ../words { signed_dollars }
 pub view CalendarScreen() {
   live all = events(state.plan)
   live days = calendar_days(@all, state.today)
+  live decided = payments(state.plan).filter(payment => not payment.is_tentative)
 
-  <ComingWeek/>
+  fn download() {
+    Files.download(File([write_ical(@decided, state.today)], "payments.ics"))
+  }
+
+  <ComingWeek due={@decided.filter(payment => payment.day < state.today + 7)}/>
   <section class="panel">
     <header>
       <hgroup>
@@ -21,6 +28,9 @@ pub view CalendarScreen() {
           "Each day has its closing balance. A dashed bill is a suggestion that has no verdict yet."
         </p>
       </hgroup>
+      <button disabled={@decided.is_empty()} on.click={download()}>
+        <Icon name={icons.calendar_arrow_down}/>"Add to my calendar"
+      </button>
       <button on.click={Window.print()}><Icon name={icons.printer}/>"Print"</button>
     </header>
     <div class="weekdays" aria-hidden="true">
@@ -69,25 +79,22 @@ view EventChip(entry: Event) {
   }
 }
 
-view ComingWeek() {
-  live due =
-    payments(state.plan).filter(event => not event.is_tentative and event.day < state.today + 7)
-
+view ComingWeek(due: List<Event>) {
   <section class="panel">
     <header>
       <hgroup>
         <h2>"To pay in the next seven days"</h2>
         <p class="week-total">
-          if @due.is_empty() {
+          if due.is_empty() {
             "Nothing, by your verdicts so far."
           } else {
-            "{dollars(-@due.sum(event => event.change))} in all."
+            "{dollars(-due.sum(event => event.change))} in all."
           }
         </p>
       </hgroup>
     </header>
     <ul class="entries coming-week">
-      for payment in @due {
+      for payment in due {
         <li>
           <span class="two-lines">
             <b>{payment.title}</b><small>{long_date(payment.day)}</small>

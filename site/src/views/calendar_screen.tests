@@ -40,3 +40,19 @@ test "marking a bill paid takes it out of the cash, and leaves the low where it 
   expect texts(tab, ".coming-week li") == ["Foundry Lane Studios Thu, Mar 4 $6,200.00 Mark paid"]
   expect texts(tab, ".figures dd")[..2] == ["$36,594.80", "$4,874.19"]
 }
+
+test "only the payments that have a verdict go in the calendar file" {
+  tab = open_sample()
+  tab.click("Calendar")
+  expect tab.is_disabled("Add to my calendar")
+  tab.click(css(".event", showing: "Paper Kite"))
+  tab.click(css(".choice.planned"))
+  tab.click("Calendar")
+  tab.click("Add to my calendar")
+  lines = tab.downloads()[0]
+    .text()
+    .lines()
+    .filter(line => line.starts_with("SUMMARY") or line.starts_with("DTSTART"))
+    .join("|")
+  expect lines == `DTSTART;VALUE=DATE:20270303|SUMMARY:Pay Paper Kite Design $4\,656.00`
+}
