@@ -10,6 +10,7 @@
 
 /* A title or a figure, with a smaller line under it. */
 .two-lines { display: inline-grid; gap: 0; line-height: 1.3 }
+.two-lines small { font-weight: 400 }
 .two-lines b { font-weight: 600 }
 .two-lines small:not([class]) { color: var(--muted-foreground) }
 .two-lines.danger small:not([class]) { color: inherit }
@@ -19,7 +20,6 @@ h1, h2, h3 { font-family: var(--font-heading) }
 
 /* A white sheet, whose header has a heading and then its buttons. */
 .panel {
-  --background: var(--card);
   min-width: 0;
   padding: 1.1rem 1.25rem;
   border: 1px solid var(--border);
@@ -64,3 +64,12 @@ h1, h2, h3 { font-family: var(--font-heading) }
 .entries > li > .two-lines { overflow-wrap: anywhere }
 .entries .figure { flex: none; margin-inline-start: auto; text-align: end }
 .row-buttons { display: flex; flex: none }
+
+/* The table's rows take the color of the panel that they're on. */
+.bills tr:not(:hover, :has([aria-current])) { --row-background: var(--card) }
+
+/* On a tablet, the table's seven columns fit only if they're packed closer. */
+@media (641px <= width <= 1040px) {
+  .bills :is(th, td):not(:first-child) { padding-inline: 1.1rem 0 }
+  .bills th button { line-height: 1.2; text-align: inherit; white-space: normal }
+}

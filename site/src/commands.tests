@@ -22,7 +22,7 @@ test "the arrows go round the queue" {
   tab.click("Previous bill")
   expect texts(tab, ".bill-card h3") == ["Pinecrest Insurance"]
   tab.click("Next bill")
-  expect texts(tab, ".place") == ["1 of 7"]
+  expect texts(tab, ".place") == ["1 of 7"] and tab.is_focused("Next bill")
 }
 
 test "a key that's held down gives one verdict" {

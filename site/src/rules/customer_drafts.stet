@@ -29,7 +29,8 @@ pub fn CustomerDraft.save(self, edit books: Books) {
 
   days_late = entry.day_count("days-late", @days_late, 180)
   if books.customers.find_where(customer => customer.id == @id) is some(index) {
-    books.customers[index] = Customer { ..books.customers[index], name, days_late }
+    edit customer = books.customers[index]
+    (customer.name, customer.days_late) = (name, days_late)
   } else {
     id = books.take_id()
     books.customers.push(Customer { id, name, days_late })

@@ -63,24 +63,28 @@ view Pager() {
   place = deciding.place else return
 
   <span class="pager">
-    <button
-      class="ghost icon small"
-      aria-label="Previous bill"
-      data-allow-double-press=""
-      on.click={deciding.browse(-1)}
-    >
-      <Icon name={icons.chevron_left}/>
-    </button>
+    <Arrow id="previous-bill" label="Previous bill" icon={icons.chevron_left} step={-1}/>
     <small class="place muted">"{place + 1} of {state.books.bills.size}"</small>
-    <button
-      class="ghost icon small"
-      aria-label="Next bill"
-      data-allow-double-press=""
-      on.click={deciding.browse(1)}
-    >
-      <Icon name={icons.chevron_right}/>
-    </button>
+    <Arrow id="next-bill" label="Next bill" icon={icons.chevron_right} step={1}/>
   </span>
+}
+
+view Arrow(id: HtmlName, label: Str, icon: icons.Drawing, step: Int) {
+  // Each bill has a card of its own, so the focus has to be passed to the next card's arrow.
+  fn go() {
+    deciding.browse(step)
+    Window.focus("{id}")
+  }
+
+  <button
+    id={id}
+    class="ghost icon small"
+    aria-label={label}
+    data-allow-double-press=""
+    on.click={go()}
+  >
+    <Icon name={icon}/>
+  </button>
 }
 
 view ChoiceButton(slot: Slot, choice: Choice, number: Int, ...button) {
@@ -110,7 +114,7 @@ view ChoiceButton(slot: Slot, choice: Choice, number: Int, ...button) {
       if choice.risk is some(risk) {
         <Icon name={icons.triangle_alert}/>{describe_risk(risk)}
       } else if choice.day is none {
-        "without this bill"
+        <span class="muted">"without this bill"</span>
       } else {
         <Icon name={icons.check}/>"Safe"
       }

@@ -13,6 +13,8 @@ import ../screens
 import ../state
 import ../words { describe_slot }
 
+const rows_in_page = 25
+
 // A `Low` is none if its day has passed, or if the bill has no grace period.
 data BillRow {
   id: Id,
@@ -72,14 +74,14 @@ pub view BillTable() {
   live rows = queue_order(state.books.bills, state.today).map(index => row_for(state.plan, index))
   live columns = [
     data_table.column("supplier", "Supplier"),
-    data_table.column("amount", "Amount", width: 125),
-    data_table.column("due", "Due", width: 105),
+    data_table.column("amount", "Amount"),
+    data_table.column("due", "Due"),
     data_table.column("if_today.balance", "Low if paid today", numeric: true),
-    data_table.column("if_due.balance", "Low if paid when due", numeric: true),
+    data_table.column("if_due.balance", "Low on due date", numeric: true),
     data_table.column("if_grace.balance", "Low after grace", numeric: true),
-    data_table.column("plan", "Plan", sortable: false, width: 215),
+    data_table.column("plan", "Plan", sortable: false),
   ]
-  live table = data_table.table(@rows, row => "{row.id}", @columns, is_paged: false)
+  live table = data_table.table(@rows, row => "{row.id}", @columns)
 
   <data_table.Table table={@table} label="Unpaid bills" class="bills">
     view cell(row, field) {
@@ -97,6 +99,7 @@ pub view BillTable() {
       }
     }
   </data_table.Table>
+  if @rows.size > rows_in_page { <data_table.Footer table={@table}/> }
 }
 
 view SupplierCell(row: BillRow) {
@@ -107,7 +110,7 @@ view SupplierCell(row: BillRow) {
     on.click={screens.show_bill(row.id)}
   >
     <b>{row.supplier}</b>
-    <small>{row.note}</small>
+    <small class="muted">{row.note}</small>
   </button>
 }
 
@@ -126,6 +129,6 @@ view PlanBadge(row: BillRow) {
   if row.is_decided {
     <span class="badge primary plan"><Icon name={icons.check}/>{row.plan}</span>
   } else {
-    <span class="muted plan">"Suggested: {row.plan}"</span>
+    <span class="two-lines plan">{row.plan}<small>"Suggested"</small></span>
   }
 }

@@ -5,7 +5,8 @@ import ./payrolls { Payrolls }
 
 pub view CashScreen() {
   <div class="cash-columns">
-    <div class="cash-side"><Payrolls/><DataPanel/></div>
-    <Customers/>
+    <Payrolls/>
+    <div class="tall"><Customers/></div>
+    <DataPanel/>
   </div>
 }

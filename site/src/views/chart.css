@@ -38,6 +38,9 @@ path { fill: none; stroke-linejoin: round; vector-effect: non-scaling-stroke }
   translate: -55% -50%;
 }
 
+.payroll.crowded:not(.short) { border-color: transparent }
+.payroll.crowded i { width: 8px; height: 8px; border-width: 1px }
+
 .pay-day { inset-block: 0; border-left: 1.5px solid var(--foreground) }
 
 .pay-day b {
@@ -86,4 +89,5 @@ path { fill: none; stroke-linejoin: round; vector-effect: non-scaling-stroke }
 
 @media (max-width: 640px) {
   .dates > :nth-child(even) { display: none }
+  .payroll small { font-size: 0.62rem }
 }

@@ -27,10 +27,12 @@ pub view Chart(shown: Forecast, planned: Forecast, scale: Scale, cushion: Usd, p
         <path class="area" d={scale.area(shown)}/>
         if planned != shown { <path class="planned-line" d={scale.line(planned)}/> }
         <path class="line" d={scale.line(shown)}/>
-        <g clip-path="url(#below-zero)">
-          <path class="short-area" d={scale.area(shown)}/>
-          <path class="short-line" d={scale.line(shown)}/>
-        </g>
+        if lowest.balance < 0 {
+          <g clip-path="url(#below-zero)">
+            <path class="short-area" d={scale.area(shown)}/>
+            <path class="short-line" d={scale.line(shown)}/>
+          </g>
+        }
       </svg>
       <Payrolls rows={shown.rows.filter(row => row.payroll > 0)} scale={scale}/>
       if pay_day is some(day) {
@@ -76,9 +78,16 @@ view Grid(scale: Scale, cushion: Usd) {
 }
 
 view Payrolls(rows: List<Row>, scale: Scale) {
+  is_crowded = rows.size > most_payroll_labels
+
   for row in rows key row.day {
-    <span class="payroll" class.short={row.balance < 0} style.left="{scale.x(row.day)}%">
-      if rows.size <= most_payroll_labels { <small>{short_date(row.day)}</small> }
+    <span
+      class="payroll"
+      class.crowded={is_crowded}
+      class.short={row.balance < 0}
+      style.left="{scale.x(row.day)}%"
+    >
+      if not is_crowded { <small>{short_date(row.day)}</small> }
       <i style.top="{scale.y(row.balance)}%"></i>
     </span>
   }

@@ -3,6 +3,7 @@ import ../rules/days { Day, monday_of }
 import ../rules/forecast { Forecast }
 import ../rules/money { Usd }
 
+const least_top_cents = 100_000
 const most_gridlines = 6
 const most_date_labels = 9
 
@@ -10,7 +11,7 @@ pub data Scale { first_day: Day, day_count: Int, bottom: Usd, top: Usd, step: Us
 
 // A scale that has room for zero and for all of these forecasts, which cover the same days.
 pub fn scale_for(forecasts: [Forecast]) -> Scale {
-  var low = 0, high = 100
+  var low = 0, high = least_top_cents
   for forecast in forecasts {
     for row in forecast.rows {
       low = min(low, row.balance.units)

@@ -31,7 +31,13 @@ pub view CheckInForm(start: CheckInDraft) {
     }
     if not @early.is_empty() {
       <details>
-        <summary>"Did anything else happen?"</summary>
+        <summary>
+          if @expected.is_empty() {
+            "Did anything happen early?"
+          } else {
+            "Did anything else happen?"
+          }
+        </summary>
         <Ticks items={@early} ticked={edit @draft.ticked}/>
       </details>
     }

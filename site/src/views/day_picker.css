@@ -7,8 +7,8 @@
 [data-outcome="late"] { background: color-mix(in oklab, var(--warning-mark) 55%, var(--card)) }
 
 /* Stripes set the unsafe days apart for those who can't tell red from green. */
-[data-outcome="unsafe"] {
-  background: repeating-linear-gradient(135deg, var(--destructive) 0 2px, var(--destructive-soft) 2px 5px);
+.track, small [data-outcome="unsafe"] {
+  background: repeating-linear-gradient(135deg, var(--destructive) 0 1.5px, var(--destructive-soft) 1.5px 5px);
 }
 
 /* The slider lies over the days, inset so that its thumb stops at the middle of each. */
@@ -52,3 +52,9 @@ input::-moz-range-thumb {
 .trial { display: grid }
 small { display: flex; align-items: center; gap: 0.3rem; color: var(--muted-foreground) }
 small i { width: 11px; height: 11px; border-radius: 3px }
+
+@media (max-width: 640px) {
+  .under-track p.muted { flex-basis: 100% }
+  .under-track { column-gap: 0.55rem }
+  .track i { box-shadow: none }
+}
