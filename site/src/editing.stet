@@ -1,7 +1,7 @@
 // Which form is open, and the changes to the books that need no form.
 import ./rules/bill_draft { BillDraft }
 import ./rules/books { Bill, Customer, Id, Invoice, Payroll }
-import ./rules/check_in { CheckInDraft, bill_item, settle }
+import ./rules/check_in { CheckInDraft, pay_today }
 import ./rules/customer_drafts { CustomerDraft, InvoiceDraft }
 import ./rules/days { short_date }
 import ./rules/money { dollars }
@@ -26,9 +26,9 @@ pub fn close() { @form = none }
 
 pub fn mark_paid(id: Id) {
   today = state.today
-  item = bill_item(state.books.bills.first_where(bill => bill.id == id) else return, today)
-  state.change(books => settle(edit books, [id], today))
-  state.announce("Paid {item.title}, and took {dollars(-item.change)} off the balance.")
+  bill = copy (state.books.bills.first_where(bill => bill.id == id) else return)
+  state.change(books => pay_today(edit books, id, today))
+  state.announce("Paid {bill.supplier}, and took {dollars(bill.terms.price_on(today))} off the balance.")
 }
 
 pub fn delete_bill(bill: Bill) {

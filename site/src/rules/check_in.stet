@@ -4,6 +4,7 @@ import ./days { Day }
 import ./entry
 import ./forecast { Flow }
 import ./money { Usd }
+import ./verdicts { set_verdict }
 
 // Something in the books that can be ticked off. `change` is what that does to the cash, and
 // `is_expected` is whether it should have happened by now.
@@ -41,7 +42,7 @@ pub fn open_items(books: Books, today: Day) -> List<Item> {
 }
 
 // A bill is taken to have been paid on its verdict's day, or today if that's sooner.
-pub fn bill_item(bill: Bill, today: Day) -> Item {
+fn bill_item(bill: Bill, today: Day) -> Item {
   planned: Day? = if bill.verdict is some(:pay_on(day)) { day } else { none }
   Item {
     id: bill.id,
@@ -65,6 +66,12 @@ pub fn settle(edit books: Books, ticked: [Id], today: Day) {
   for edit customer in books.customers {
     customer.invoices.retain(invoice => not ticked.has(invoice.id))
   }
+}
+
+// Settles one bill at today's price, whichever day its verdict named.
+pub fn pay_today(edit books: Books, id: Id, today: Day) {
+  set_verdict(edit books, id, :pay_on(today))
+  settle(edit books, [id], today)
 }
 
 // A blank `balance` accepts the one that follows from the ticks.

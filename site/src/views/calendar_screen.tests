@@ -1,5 +1,7 @@
 import test_tabs { css }
-import ../visits { open_sample, texts }
+import ../rules/fixtures { books_with, decided, terms_of }
+import ../rules/terms { Terms }
+import ../visits { open_sample, open_with, texts }
 
 with test_tabs
 
@@ -55,4 +57,12 @@ test "only the payments that have a verdict go in the calendar file" {
     .filter(line => line.starts_with("SUMMARY") or line.starts_with("DTSTART"))
     .join("|")
   expect lines == `DTSTART;VALUE=DATE:20270303|SUMMARY:Pay Paper Kite Design $4\,656.00`
+}
+
+test "a missed payment is marked paid at the price that's shown, with its fee" {
+  tab = open_with(books_with([decided(Terms { ..terms_of(100, -2), flat_fee: 15 }, -2)]))
+  tab.click("Calendar")
+  expect texts(tab, ".coming-week li") == ["Acme Mon, Mar 1 $115.00 Mark paid"]
+  tab.click("Mark Acme paid")
+  expect texts(tab, ".cash") == ["$885.00"]
 }
