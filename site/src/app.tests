@@ -1,4 +1,4 @@
-import test_tabs { css }
+import test_tabs { css, open_blank_tab }
 import ./rules/books { Bill, Books, Customer, Invoice, Payroll }
 import ./rules/fixtures { bill_of, books_with, terms_of, today, with_discount }
 import ./rules/money { Usd }
@@ -30,6 +30,13 @@ test "the bills can be deleted down to none, starting with the last" {
   expect texts(tab, ".bill-card .amount") == ["$10.00"]
   tab.click("Delete")
   expect tab.is_visible("No unpaid bills")
+}
+
+test "today is the date where the founder is" {
+  tab = open_blank_tab()
+  tab.set_time_zone("Pacific/Honolulu")
+  tab.visit("/")
+  expect texts(tab, ".choice .when")[0] == "Sun, Feb 28 · saves $248.00"
 }
 
 // A year of weekly payrolls, with more bills than the cash can meet.

@@ -28,7 +28,9 @@ pub fn mark_paid(id: Id) {
   today = state.today
   bill = copy (state.books.bills.first_where(bill => bill.id == id) else return)
   state.change(books => pay_today(edit books, id, today))
-  state.announce("Paid {bill.supplier}, and took {dollars(bill.terms.price_on(today))} off the balance.")
+  state.announce(
+    "Paid {bill.supplier}, and took {dollars(bill.terms.price_on(today))} off the balance."
+  )
 }
 
 pub fn delete_bill(bill: Bill) {

@@ -48,7 +48,7 @@ pub fn BillDraft.save(self, edit books: Books, today: Day) {
   terms = @terms(today)
   earlier = books.bills.first_where(bill => bill.id == @id and bill.terms == terms)
   verdict = earlier?.verdict
-  id = @id else books.take_id()
+  id = books.id_for(@id)
   bill = Bill { id, supplier, note: @note.trim(), terms, is_critical: @is_critical, verdict }
   if books.bills.find_where(other => other.id == id) is some(index) {
     books.bills[index] = bill

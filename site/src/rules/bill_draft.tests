@@ -10,3 +10,12 @@ test "opening a bill's form and saving it changes nothing" (drawn: DrawnBooks) {
 
   expect books == drawn.books()
 }
+
+test "a bill from books that have since been replaced doesn't take a later bill's id" {
+  var books = Books { cash: 0, cash_day: today }
+  draft = BillDraft { supplier: "Acme", amount: "5", due: "2027-03-09" }
+  BillDraft { ..draft, id: 2 }.save(edit books, today)
+  draft.save(edit books, today)
+  draft.save(edit books, today)
+  expect books.bills.map(bill => bill.id) == [1, 2, 3]
+}

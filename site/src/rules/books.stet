@@ -46,6 +46,12 @@ pub fn Books.take_id(edit self) -> Id {
   @next_id - 1
 }
 
+// The id to save a form's item under. If the books were replaced while the form was open, the
+// item's id may be one that they have yet to give out, and then it gets a new one.
+pub fn Books.id_for(edit self, edited: Id?) -> Id {
+  if edited is some(id) and id < @next_id { id } else { @take_id() }
+}
+
 // A payroll whose date has passed still has to come out of the cash, so it counts today.
 pub fn Payroll.forecast_day(self, today: Day) -> Day {
   claim result == if @day < today { today } else { @day }

@@ -51,9 +51,9 @@ pub fn InvoiceDraft.save(self, edit books: Books, today: Day) {
   amount = entry.amount("amount", @amount)
   due = entry.day("due", @due, today)
   index = books.customers.find_where(customer => customer.id == @customer_id)
-    else fail refuse("amount", "This customer has been deleted in another tab.")
+    else fail refuse("amount", "This customer has been deleted since the form was opened.")
 
-  id = @id else books.take_id()
+  id = books.id_for(@id)
   edit invoices = books.customers[index].invoices
   invoices.retain(other => other.id != id)
   invoices.push(Invoice { id, note: @note.trim(), due, amount })

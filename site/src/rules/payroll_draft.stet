@@ -34,7 +34,7 @@ pub fn PayrollDraft.save(self, edit books: Books, today: Day) {
   }
 
   for day in days {
-    payrolls.push(Payroll { id: @id else books.take_id(), day, amount })
+    payrolls.push(Payroll { id: books.id_for(@id), day, amount })
   }
 
   books.payrolls = payrolls.sorted_by(payroll => payroll.day)
