@@ -74,6 +74,8 @@ test "taking all the suggestions keeps the verdicts that were given" {
   tab.click("Take all suggestions")
   expect verdicts(tab).size == 7 and verdicts(tab)[0] == "Pay Mar 27"
   expect tab.is_visible("Every bill has a verdict") and tab.is_disabled("Take all suggestions")
+  expect texts(tab, ".finished p")
+    == ["That makes 7 payments on the calendar, and 1 supplier to ask for more time."]
 }
 
 test "two tabs keep each other's verdicts, and can't undo them" {
@@ -83,4 +85,13 @@ test "two tabs keep each other's verdicts, and can't undo them" {
   pick(second, "discount")
   expect verdicts(first) == ["Pay Mar 17", "Pay Mar 3"]
   expect first.is_disabled("Undo last change") and second.is_enabled("Undo last change")
+}
+
+test "a notice's Undo goes once something else has changed" {
+  tab = open_sample()
+  pick(tab, "due")
+  expect texts(tab, ".toast").join("").contains("Pay Kestrel Circuits on Mar 17.")
+    and tab.is_visible("Undo")
+  tab.type(css(".what-if select"), "3")
+  expect not tab.is_visible("Undo")
 }

@@ -38,6 +38,8 @@ test "a supplier who agrees leaves the list, and the fee goes" {
   expect texts(tab, ".figures dd")[3] == "$0.00" and texts(tab, ".ask h3") == []
   tab.click("Calendar")
   expect texts(tab, ".event[data-flow=bill]") == ["Bolt −$200.00", "Acme −$200.00"]
+  tab.click(css(".event", showing: "Acme"))
+  expect texts(tab, ".terms li") == ["Due Mar 21", "$10.00 if late"]
 }
 
 test "a supplier who says no is paid first, and another is asked" {

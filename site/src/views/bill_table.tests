@@ -27,3 +27,7 @@ test "an overdue bill has only today's figure, which includes its fee" {
   tab = open_with(books_with([bill_of(Terms { ..terms_of(100, -9), grace_days: 3, flat_fee: 7 })]))
   expect texts(tab, ".bills .low") == ["$193.00", "Passed", "Passed"]
 }
+
+test "a row has the bill's full amount and its due date, whatever its other terms" {
+  expect texts(open_sample(), ".bills tbody tr")[0].contains("$12,400.00 Mar 17 −$3,341.82")
+}

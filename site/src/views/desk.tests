@@ -59,3 +59,17 @@ test "a what-if tests the verdicts against slower customers" {
   tab.type(css(".what-if select"), "0")
   expect texts(tab, ".headline h2") == ["Every payroll is covered"]
 }
+
+test "the chart's marks are at the right dates and heights" {
+  tab = open_sample()
+  plot = tab.bounding_box(css(".plot"))
+  pay_day = (tab.bounding_box(css(".pay-day")).x - plot.x) * 56.0 / plot.width
+  expect (pay_day - 16.0).abs() < 0.2
+
+  zero = tab.bounding_box(css(".gridline", text: "$0")).y
+  top = tab.bounding_box(css(".gridline", text: "$40k")).y
+  dot = tab.bounding_box(css(".payroll:not(.payroll ~ .payroll) i"))
+  first_payroll_day = (dot.x + dot.width / 2.0 - plot.x) * 56.0 / plot.width
+  left_after_it = (zero - dot.y - dot.height / 2.0) * 40_000.0 / (zero - top)
+  expect (first_payroll_day - 4.0).abs() < 0.2 and (left_after_it - 11_994.80).abs() < 300.0
+}
