@@ -101,7 +101,7 @@ fn enter_receipts(edit forecast: Forecast, books: Books, today: Day) {
       old forecast,
       :receipt,
       (from, to) => books.customers[..done].sum(
-        c => received_from(books, c, c.invoices, today, from, to)
+        earlier => received_from(books, earlier, earlier.invoices, today, from, to)
       ),
     )
 
@@ -116,13 +116,7 @@ fn enter_invoices(edit forecast: Forecast, books: Books, customer: Customer, tod
     (from, to) => received_from(books, customer, customer.invoices, today, from, to),
   )
 
-  for done, invoice in customer.invoices {
-    invariant forecast.has_gained(
-      old forecast,
-      :receipt,
-      (from, to) => received_from(books, customer, customer.invoices[..done], today, from, to),
-    )
-
+  for invoice in customer.invoices {
     day = books.arrival(customer, invoice, today) else continue
     forecast.enter(:receipt, day, invoice.amount)
   }

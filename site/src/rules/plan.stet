@@ -3,7 +3,7 @@
 // recommended.
 import ./books { Bill, Books }
 import ./days { Day }
-import ./forecast { Forecast, Risk, Row }
+import ./forecast { Forecast }
 import ./money { Usd }
 import ./outlook { before_bills, received, wages }
 
