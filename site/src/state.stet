@@ -30,6 +30,9 @@ pub live is_unreadable = @store.is_unreadable
 pub live can_undo = @history.can_undo()
 pub live can_redo = @history.can_redo()
 
+// The rules are proved of a plan, and this ties the page's plan to its books after each event.
+tested claim @plan.books == @books and @plan.today == @today
+
 // The bill that's open is the one that was chosen, or else the first that needs a verdict.
 pub live open_id: Id? = @books.bills.first_where(bill => bill.id == @chosen_id)?.id
   else next_undecided(@books.bills, @today, none)

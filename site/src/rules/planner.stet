@@ -5,6 +5,9 @@ import ./days { Day }
 import ./plan { Plan }
 
 pub fn make_plan(books: Books, today: Day) -> Plan {
+  // All that's claimed of a Plan is about its own books and day, so they have to be these.
+  claim result.books == books and result.today == today
+
   var plan = Plan(books, today)
   queue = by_priority(books.bills, today)
   find_room(edit plan, queue.filter(index => books.bills[index].is_critical))

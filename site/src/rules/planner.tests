@@ -1,3 +1,4 @@
+import ./books { Payroll }
 import ./fixtures { DrawnBooks, bill_of, books_with, terms_of, today, with_discount }
 import ./terms { Terms }
 
@@ -51,6 +52,12 @@ test "cash that a discount frees goes to the most pressing bill" {
   with_fee = Terms { ..terms_of(110, 25), flat_fee: 1 }
   bills = [critical, bill_of(with_discount(terms_of(110, 25), 1, 22)), bill_of(with_fee)]
   expect planned_days(bills) == [22, none, 25]
+}
+
+test "a payroll is protected to the cent, however far ahead it is" {
+  var books = books_with([bill_of(terms_of(200, 5)), bill_of(terms_of(0.01, 6))])
+  books.payrolls.push(Payroll { id: 99, day: today + each(56, 120, 366), amount: 600 })
+  expect make_plan(books, today).slots.map(slot => slot.day) == [today + 5, none]
 }
 
 test "the cushion is kept" {

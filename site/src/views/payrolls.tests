@@ -1,5 +1,5 @@
 import test_tabs { css }
-import ../rules/fixtures { books_with }
+import ../rules/fixtures { bill_of, books_with, terms_of }
 import ../visits { open_sample, open_with, texts }
 
 with test_tabs
@@ -42,4 +42,20 @@ test "a payroll can be changed and deleted" {
   expect texts(tab, ".payrolls li") == ["Thu, Mar 25 in 24 days $700.00 leaves $800.00"]
   tab.click("Delete payroll on Mar 25")
   expect texts(tab, ".headline h2") == ["There's no payroll to protect yet"]
+}
+
+test "a payroll on the last day that the form allows is protected too" {
+  tab = open_with(books_with([bill_of(terms_of(200.01, 5))]))
+  tab.click("Cash")
+  tab.click("Add payroll")
+  tab.type("Amount ($)", "600")
+  tab.type("Date", "2028-03-02")
+  tab.click("Save payroll")
+  expect texts(tab, "dialog [role=alert]") == ["Enter a date within the next year."]
+  tab.type("Date", "2028-03-01")
+  tab.click("Save payroll")
+  tab.click(css("[role=tab]", showing: "Bills"))
+  short = "Mar 1 payroll $0.01 short"
+  expect texts(tab, ".choice .outcome") == [short, short, "without this bill"]
+  expect texts(tab, ".choice.planned .when") == ["With no date promised"]
 }
