@@ -2,7 +2,8 @@ import ./fixtures { DrawnBooks, today }
 import ./sample { sample_books }
 
 test "a backup reads back as it was" (drawn: DrawnBooks) {
-  expect read_backup(write_backup(drawn.books())) == drawn.books()
+  books = drawn.books()
+  expect read_backup(write_backup(books)) == books
 }
 
 test "a file that's damaged, or that breaks a rule, is refused" {

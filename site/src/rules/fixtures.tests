@@ -2,6 +2,7 @@
 import ./books { Bill, Books, Customer, Invoice, Payroll }
 import ./money { Amount, Percent, Rate, Usd }
 import ./terms { Discount, Terms }
+import ./wide_books { wide_books }
 
 pub const today = 20_878  // Monday 1 March 2027
 
@@ -54,6 +55,7 @@ pub data DrawnBooks {
   bills: List<DrawnBill>,
   payrolls: (Offset, Cents, Offset, Cents),
   invoices: List<(Offset, Few, Cents)>,
+  seed: u32,
 }
 
 fn DrawnBill.bill(self, id: Int) -> Bill {
@@ -72,7 +74,12 @@ fn DrawnBill.bill(self, id: Int) -> Bill {
   Bill { ..bill, id, is_critical: @is_critical }
 }
 
+// A test that calls this runs on both kinds of books, so it should call it just once.
 pub fn DrawnBooks.books(self) -> Books {
+  if each(true, false) { @small_books() } else { wide_books(@seed, today) }
+}
+
+fn DrawnBooks.small_books(self) -> Books {
   (first_day, first_cents, second_day, second_cents) = @payrolls
   Books {
     cash: Usd.units(@cash) + 600,

@@ -1,5 +1,6 @@
 import ./books { Payroll }
 import ./fixtures { DrawnBooks, bill_of, books_with, terms_of, today, with_discount }
+import ./model
 import ./terms { Terms }
 
 fn planned_days(bills: [Bill]) -> List<Int?> {
@@ -63,6 +64,26 @@ test "a payroll is protected to the cent, however far ahead it is" {
 test "the cushion is kept" {
   books = Books { ..books_with([bill_of(terms_of(250, 5))]), cushion: 50.01 }
   expect make_plan(books, today).slots[0].day == today + 20
+}
+
+test "every balance is the model's, in which a recommendation leaves no payroll short" (
+  drawn: DrawnBooks,
+) {
+  books = drawn.books()
+  plan = make_plan(books, today)
+  pay_days = plan.slots.map(slot => slot.day)
+  for offset, row in plan.forecast.rows {
+    expect row.balance.units == model.balance(books, pay_days, today, today + offset)
+  }
+
+  // Nothing moves after the forecast ends.
+  expect plan.forecast.rows.last()?.balance.units
+    == model.balance(books, pay_days, today, today + 9999)
+  if plan.slots.any(slot => slot.is_recommended()) {
+    for payroll in books.payrolls {
+      expect model.balance(books, pay_days, today, max(payroll.day, today)) >= 0
+    }
+  }
 }
 
 test "no bill has a safe day that's cheaper, or that would save asking for time" (
