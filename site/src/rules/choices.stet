@@ -29,6 +29,7 @@ pub fn weigh(plan: Plan, index: Size, timing: Timing, day: Day) -> Choice {
   spec rows = plan.with_payment(index, day).rows
   claim result.day == day and result.timing == timing
   claim rows.has(result.lowest) and every row in rows { result.lowest.balance <= row.balance }
+  claim result.risk == plan.with_payment(index, day).risk(plan.books.cushion, day)
 
   // A day that's shown as safe overdraws nothing.
   claim if result.risk is none {

@@ -1,5 +1,7 @@
 import ./books { Bill }
 import ./fixtures { DrawnBooks, bill_of, books_with, decided, terms_of, today, with_discount }
+import ./model
+import ./money { Usd }
 import ./planner { make_plan }
 import ./terms { Terms }
 
@@ -56,5 +58,30 @@ test "a day's outcome agrees with weighing that day" (drawn: DrawnBooks) {
   if plan.slots.is_empty() { return }
   for offset, outcome in outcomes_by_day(plan, 0) {
     expect (outcome == :unsafe) == (weigh(plan, 0, :other, today + offset).risk is not none)
+  }
+}
+
+test "each choice's low, and the day and the sum of a short payroll, are the model's" (
+  drawn: DrawnBooks,
+) {
+  books = drawn.books()
+  plan = make_plan(books, today)
+  if books.bills.is_empty() { return }
+  index = drawn.seed % books.bills.size
+  var pay_days = plan.slots.map(slot => slot.day)
+  payroll_days =
+    books.payrolls.filter(payroll => payroll.amount > 0).map(payroll => max(payroll.day, today))
+  for choice in choices_for(plan, index) {
+    pay_days[index] = choice.day
+    balances = plan.forecast.rows.map(row => model.balance(books, pay_days, today, row.day))
+    expect choice.lowest.balance.units == balances.min()
+    if choice.day is none {
+      // Holding a bill pays nothing, so there's no payment to warn against.
+      expect choice.risk is none
+    } else if payroll_days.filter(day => balances[day - today] < 0).min() is some(day) {
+      expect choice.risk == some(:payroll_short(day, Usd.units(-balances[day - today])))
+    } else {
+      expect choice.risk is not some(:payroll_short(_, _))
+    }
   }
 }

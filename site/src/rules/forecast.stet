@@ -91,10 +91,18 @@ pub spec fn Forecast.has_gained(
     }
 }
 
+// Whether `day` is the first in the forecast whose row passes the test.
+pub spec fn Forecast.is_first(self, day: Day, passes: fn(Row) -> Bool) -> Bool {
+  @first_day <= day < @first_day + @rows.size
+    and passes(@rows[day - @first_day])
+    and every row in @rows { row.day >= day or not passes(row) }
+}
+
 // The first of the days that have the lowest balance.
 pub fn Forecast.lowest(self) -> Row {
   claim @rows.has(result)
   claim every row in @rows { result.balance <= row.balance }
+  claim @is_first(result.day, row => row.balance == result.balance)
 
   @rows.min_by(row => row.balance) else panic("a forecast has at least one day")
 }
@@ -118,6 +126,24 @@ pub fn Forecast.risk(self, cushion: Usd, cushion_from: Day) -> Risk? {
     == @rows.all(row => row.balance >= 0 and (row.day < cushion_from or row.balance >= cushion))
   claim (result is some(:payroll_short(_, _)))
     == @rows.any(row => row.payroll > 0 and row.balance < 0)
+
+  // The day is the first on which it happens, and the sum is just what would put that day right.
+  claim match result {
+    some(:payroll_short(day, missing)) => @is_first(day, row => row.payroll > 0 and row.balance < 0)
+      and @rows[day - @first_day].balance + missing == 0
+    some(:overdrawn(day, missing)) =>
+      @is_first(day, row => row.balance < 0) and @rows[day - @first_day].balance + missing == 0
+    some(:under_cushion(day, missing)) => @is_first(
+      day,
+      row => row.day >= cushion_from and row.balance < cushion,
+    ) and @rows[day - @first_day].balance + missing == cushion
+    none => true
+  }
+
+  // An overdraft is never passed off as a dip into the cushion.
+  claim if result is some(:under_cushion(_, _)) {
+    every row in @rows { row.balance >= 0 }
+  }
 
   if @rows.first_where(row => row.payroll > 0 and row.balance < 0) is some(row) {
     return :payroll_short(row.day, -row.balance)

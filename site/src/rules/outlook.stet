@@ -43,7 +43,7 @@ pub spec fn wages(payrolls: [Payroll], today: Day, from: Day, to: Day) -> Usd {
 
 // The forecast runs past everything in the books. If it had a fixed length, a bill could be put
 // off to its last day and leave a payroll short on the next.
-fn last_day_needed(books: Books, today: Day) -> Day {
+pub fn last_day_needed(books: Books, today: Day) -> Day {
   var last = today + shortest_forecast_days - 1
   for payroll in books.payrolls { last = max(last, payroll.day) }
   for bill in books.bills {
@@ -62,6 +62,7 @@ fn last_day_needed(books: Books, today: Day) -> Day {
 
 pub fn before_bills(books: Books, today: Day) -> Forecast {
   claim result.first_day == today and result.opening == books.cash
+  claim result.last_day() == last_day_needed(books, today)
   claim every payroll in books.payrolls { result.covers(payroll.forecast_day(today)) }
   claim every row in result.rows {
     row.receipts == received(books, today, row.day, row.day)

@@ -5,7 +5,7 @@ import ./books { Bill, Books }
 import ./days { Day }
 import ./forecast { Forecast }
 import ./money { Usd }
-import ./outlook { before_bills, received, wages }
+import ./outlook { before_bills, last_day_needed, received, wages }
 
 // A bill with no day is left out of the forecast.
 pub data Slot { bill: Bill, day: Day? }
@@ -42,6 +42,7 @@ pub type Plan {
   }
   // The forecast takes in every payroll and payment, and has just what the books and the slots say.
   claim @forecast.first_day == @today and @forecast.opening == @books.cash
+  claim @forecast.last_day() == last_day_needed(@books, @today)
   claim every payroll in @books.payrolls { @forecast.covers(payroll.forecast_day(@today)) }
   claim every slot in @slots {
     if slot.day is some(day) { @forecast.covers(day) }
@@ -55,6 +56,12 @@ pub type Plan {
   // While any date is recommended, no day is overdrawn.
   claim if @slots.any(slot => slot.is_recommended()) {
     every row in @forecast.rows { row.balance >= 0 }
+  }
+  // From a recommended date on, the cushion is kept too.
+  claim every slot in @slots {
+    if slot.bill.verdict is none and slot.day is some(day) {
+      every row in @forecast.rows { row.day < day or row.balance >= @books.cushion }
+    }
   }
 
 pub proof fn recommendations_leave_no_payroll_short(plan: Plan) {

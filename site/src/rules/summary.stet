@@ -1,8 +1,9 @@
 // The totals of a plan, and how it stands.
+import ./days { Day }
 import ./forecast { Row }
 import ./money { Usd }
 import ./outlook { before_bills }
-import ./plan { Plan, Slot }
+import ./plan { Plan, Slot, cash_left }
 
 // A plan that looks no further than this says little about payroll.
 const days_of_payroll_wanted = 21
@@ -50,9 +51,37 @@ pub type Standing =
   | covered(Row)
   | no_payroll
 
+spec fn left_without_bills(plan: Plan, day: Day) -> Usd {
+  cash_left(plan.books, [], plan.today, day)
+}
+
 pub fn standing(plan: Plan) -> Standing {
-  claim if result is :covered(_) {
-    every row in plan.forecast.rows { row.balance >= 0 }
+  spec forecast = plan.forecast
+  claim if result is :covered(_) | :no_payroll {
+    every row in forecast.rows { row.balance >= 0 }
+  }
+
+  // A short payroll is always reported, and is only blamed on the verdicts if they cause it.
+  claim (result is :short_without_bills(_))
+    == any row in forecast.rows { row.payroll > 0 and left_without_bills(plan, row.day) < 0 }
+  claim (result is :short_without_bills(_) | :short_by_verdicts(_))
+    == any row in forecast.rows { row.payroll > 0 and row.balance < 0 }
+
+  // Each case has the right day, and that day's balance.
+  claim match result {
+    :short_without_bills(shown) => shown.balance == left_without_bills(plan, shown.day)
+      and forecast.is_first(
+        shown.day,
+        row => row.payroll > 0 and left_without_bills(plan, row.day) < 0,
+      )
+    :short_by_verdicts(shown) => forecast.rows.has(shown)
+      and forecast.is_first(shown.day, row => row.payroll > 0 and row.balance < 0)
+    :overdrawn(shown) =>
+      forecast.rows.has(shown) and forecast.is_first(shown.day, row => row.balance < 0)
+    :covered(shown) => forecast.rows.has(shown)
+      and shown.payroll > 0
+      and every row in forecast.rows { row.payroll <= 0 or shown.balance <= row.balance }
+    :no_payroll => every row in forecast.rows { row.payroll <= 0 }
   }
 
   if before_bills(plan.books, plan.today).rows.first_where(is_short) is some(row) {
