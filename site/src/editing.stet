@@ -1,4 +1,5 @@
 // Which form is open, and the changes to the books that need no form.
+import widgets/toasts
 import ./rules/bill_draft { BillDraft }
 import ./rules/books { Bill, Customer, Id, Invoice, Payroll }
 import ./rules/check_in { CheckInDraft, pay_today }
@@ -27,7 +28,11 @@ pub fn close() { @form = none }
 pub fn mark_paid(id: Id) {
   today = state.today
   bill = copy (state.books.bills.first_where(bill => bill.id == id) else return)
-  state.change(books => pay_today(edit books, id, today))
+  state.change(books => pay_today(edit books, id, today)) catch problem {
+    toasts.show(problem.message, kind: :error)
+    return
+  }
+
   state.announce(
     "Paid {bill.supplier}, and took {dollars(bill.terms.price_on(today))} off the balance."
   )

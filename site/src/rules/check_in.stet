@@ -1,10 +1,9 @@
 // The Monday check-in: ticking off the money that has moved, and bringing the balance up to date.
 import ./books { Bill, Books, Id }
 import ./days { Day }
-import ./entry
+import ./entry { refuse }
 import ./forecast { Flow }
-import ./money { Usd }
-import ./verdicts { set_verdict }
+import ./money { Balance, Usd }
 
 // Something in the books that can be ticked off. `change` is what that does to the cash, and
 // `is_expected` is whether it should have happened by now.
@@ -60,7 +59,19 @@ pub fn cash_after(books: Books, ticked: [Id], today: Day) -> Usd {
 
 // Takes these items out of the books, and puts their money into the cash.
 pub fn settle(edit books: Books, ticked: [Id], today: Day) {
-  books.cash = cash_after(books, ticked, today)
+  books.cash = as_balance(cash_after(books, ticked, today))
+  strike_off(edit books, ticked)
+}
+
+// Each amount has a limit, but years of interest can still add up to more than can be saved.
+fn as_balance(cash: Usd) -> Balance {
+  Balance.of(cash) else fail refuse(
+    "balance",
+    "That would take the balance past $1 trillion, so nothing was changed.",
+  )
+}
+
+fn strike_off(edit books: Books, ticked: [Id]) {
   books.bills.retain(bill => not ticked.has(bill.id))
   books.payrolls.retain(payroll => not ticked.has(payroll.id))
   for edit customer in books.customers {
@@ -70,8 +81,9 @@ pub fn settle(edit books: Books, ticked: [Id], today: Day) {
 
 // Settles one bill at today's price, whichever day its verdict named.
 pub fn pay_today(edit books: Books, id: Id, today: Day) {
-  set_verdict(edit books, id, :pay_on(today))
-  settle(edit books, [id], today)
+  index = books.bills.find_where(bill => bill.id == id) else return
+  books.cash = as_balance(books.cash - books.bills[index].terms.price_on(today))
+  books.bills.remove(index)
 }
 
 // A blank `balance` accepts the one that follows from the ticks.
@@ -87,13 +99,14 @@ pub fn CheckInDraft.of(books: Books, today: Day) -> CheckInDraft {
 
 // Fails with the first problem, and then changes nothing.
 pub fn CheckInDraft.save(self, edit books: Books, today: Day) {
-  cash = if @balance.is_blank() {
-    cash_after(books, @ticked, today)
+  typed: Balance? = if @balance.is_blank() { none } else { entry.balance("balance", @balance) }
+  cushion = entry.optional_amount("cushion", @cushion)
+  if typed is some(cash) {
+    books.cash = cash
+    strike_off(edit books, @ticked)
   } else {
-    entry.balance("balance", @balance)
+    settle(edit books, @ticked, today)
   }
 
-  books.cushion = entry.optional_amount("cushion", @cushion)
-  settle(edit books, @ticked, today)
-  (books.cash, books.cash_day) = (cash, today)
+  (books.cushion, books.cash_day) = (cushion, today)
 }

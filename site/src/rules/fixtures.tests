@@ -32,6 +32,13 @@ pub fn with_discount(terms: Terms, percent: Percent, last_day: Int) -> Terms {
   Terms { ..terms, discount: Discount { percent, last_day: today + last_day } }
 }
 
+// There's $1 billion in the bank, and five bills that cost $332 billion each, all to be paid today.
+pub fn ruinous_books() -> Books {
+  terms = Terms { ..terms_of(1_000_000_000, -9900), flat_fee: 1_000_000_000, monthly_interest: 100 }
+  bills = List.filled_by(5, i => Bill { ..decided(terms, 0), supplier: "Lender {i + 1}" })
+  Books { ..books_with(bills), cash: 1_000_000_000 }
+}
+
 // These generate books that are small and tight enough for the bills to compete for the cash.
 type Offset = Int where -10 <= it <= 40
 type Few = Int where 0 <= it <= 12

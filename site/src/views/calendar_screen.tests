@@ -1,5 +1,5 @@
-import test_tabs { css }
-import ../rules/fixtures { books_with, decided, terms_of }
+import test_tabs { css, wait }
+import ../rules/fixtures { books_with, decided, ruinous_books, terms_of }
 import ../rules/terms { Terms }
 import ../visits { open_sample, open_with, texts }
 
@@ -65,4 +65,17 @@ test "a missed payment is marked paid at the price that's shown, with its fee" {
   expect texts(tab, ".coming-week li") == ["Acme Mon, Mar 1 $115.00 Mark paid"]
   tab.click("Mark Acme paid")
   expect texts(tab, ".cash") == ["$885.00"]
+}
+
+test "a payment that would take the balance past its limit is refused, and stays unpaid" {
+  tab = open_with(ruinous_books())
+  tab.click("Calendar")
+  for number in 1..=4 {
+    wait(1s)
+    tab.click("Mark Lender {number} paid")
+  }
+
+  expect texts(tab, ".coming-week .two-lines b") == ["Lender 4", "Lender 5"]
+  expect texts(tab, ".cash") == ["−$995,000,000,000.00"]
+  expect tab.is_visible("That would take the balance past $1 trillion, so nothing was changed.")
 }

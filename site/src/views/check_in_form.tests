@@ -1,6 +1,8 @@
 import test_tabs { BrowserTab, css, wait }
 import ../rules/books { Books }
-import ../rules/fixtures { bill_of, books_with, decided, terms_of, today, with_discount }
+import ../rules/fixtures {
+  bill_of, books_with, decided, ruinous_books, terms_of, today, with_discount,
+}
 import ../rules/sample { sample_books }
 import ../visits { open_with, texts }
 
@@ -51,4 +53,17 @@ test "a tab that's left open overnight drops yesterday's discount" {
   expect texts(tab, ".figures dd")[1..3] == ["$202.00", "$2.00"]
   wait(15h + 1m)
   expect texts(tab, ".figures dd")[1..3] == ["$200.00", "$0.00"] and tab.is_visible("Check in")
+}
+
+test "ticks that would take the balance past its limit need the bank's own figure" {
+  tab = open_with(ruinous_books())
+  tab.click(css(".cash"))
+  for number in 1..=4 { tab.click("Lender {number}, Mar 1") }
+  tab.click("Save balance")
+  expect texts(tab, "dialog [role=alert]")
+    == ["That would take the balance past $1 trillion, so nothing was changed."]
+  expect tab.count(css(".bills .plan")) == 5
+  tab.type("In the bank now ($)", "-20")
+  tab.click("Save balance")
+  expect texts(tab, ".cash") == ["−$20.00"] and tab.count(css(".bills .plan")) == 1
 }
