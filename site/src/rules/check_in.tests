@@ -1,4 +1,4 @@
-import ./fixtures { DrawnBooks, today }
+import ./fixtures { DrawnBooks, books_with, decided, terms_of, today }
 import ./plan { Plan }
 
 test "ticking off just what was forecast leaves the later balances as they were" (
@@ -16,4 +16,17 @@ test "ticking off just what was forecast leaves the later balances as they were"
   for day in next_monday..=min(before.last_day(), after.last_day()) {
     expect after.row_on(day).balance == before.row_on(day).balance
   }
+}
+
+test "a bill that's marked paid twice, and ticked off as well, is paid once" {
+  var books = books_with([decided(terms_of(100, 5), 5), decided(terms_of(30, 5), 5)])
+  pay_today(edit books, 0, today)
+  pay_today(edit books, 0, today)
+  CheckInDraft { ticked: [0, 101, 101], cushion: "" }.save(edit books, today)
+  expect books.cash == 200 and books.bills.map(bill => bill.id) == [1]
+}
+
+test "a payroll starts out ticked only once its day is over" {
+  expect CheckInDraft.of(books_with([]), today + 10).ticked == []
+  expect CheckInDraft.of(books_with([decided(terms_of(100, 5), 5)]), today + 11).ticked == [101]
 }

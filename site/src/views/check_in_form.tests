@@ -1,4 +1,4 @@
-import test_tabs { BrowserTab, css, wait }
+import test_tabs { BrowserTab, css, open_tab, wait }
 import ../rules/books { Books }
 import ../rules/fixtures {
   bill_of, books_with, decided, ruinous_books, terms_of, today, with_discount,
@@ -66,4 +66,15 @@ test "ticks that would take the balance past its limit need the bank's own figur
   tab.type("In the bank now ($)", "-20")
   tab.click("Save balance")
   expect texts(tab, ".cash") == ["−$20.00"] and tab.count(css(".bills .plan")) == 1
+}
+
+test "a bill that's ticked here while another tab marks it paid is paid once" {
+  first = open_with(books_with([decided(terms_of(100, 0), 0)]))
+  first.click(css(".cash"))
+  first.click("Acme, Mar 1")
+  second = open_tab("/")
+  second.click("Calendar")
+  second.click("Mark Acme paid")
+  first.click("Save balance")
+  expect texts(first, ".cash") == ["$900.00"] and texts(second, ".cash") == ["$900.00"]
 }
