@@ -1,5 +1,6 @@
 import test_tabs { css }
-import ./rules/fixtures { books_with }
+import ./rules/books { Payroll }
+import ./rules/fixtures { books_with, today }
 import ./visits { open_sample, open_with, texts }
 
 with test_tabs
@@ -43,4 +44,18 @@ test "saved data that can't be read is owned up to" {
   tab.store(:local, "pay-now-or-wait", "\{\"books\":")
   tab.reload()
   expect tab.has_text(css(".notice"), "What was saved here couldn't be read")
+}
+
+test "a bill that's saved after another tab replaced the books isn't ticked off with a payroll" {
+  first = open_sample()
+  first.click("Edit")
+
+  // The sample's first bill and this payroll both have the id 1.
+  payroll = Payroll { id: 1, day: today - 1, amount: 700 }
+  _ = open_with(Books { cash: 20_000, cash_day: today, payrolls: [payroll], next_id: 2 })
+  first.click("Save bill")
+  first.click(css(".cash"))
+  first.click("Save balance")
+  expect texts(first, ".cash") == ["$19,300.00"]
+  expect texts(first, ".bill-card h3") == ["Kestrel Circuits"]
 }

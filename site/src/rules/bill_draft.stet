@@ -44,11 +44,14 @@ pub fn BillDraft.of(bill: Bill) -> BillDraft {
 // Fails with the first problem, and then changes nothing. A verdict lasts only as long as the terms
 // that it was given on.
 pub fn BillDraft.save(self, edit books: Books, today: Day) {
+  claim if fails { books == old books }
+  claim if (old books).has_sound_ids() { books.has_sound_ids() }
+
   supplier = entry.name("supplier", @supplier)
   terms = @terms(today)
   earlier = books.bills.first_where(bill => bill.id == @id and bill.terms == terms)
   verdict = earlier?.verdict
-  id = books.id_for(@id)
+  id = books.id_for(@id, books.bills.map(other => other.id))
   bill = Bill { id, supplier, note: @note.trim(), terms, is_critical: @is_critical, verdict }
   if books.bills.find_where(other => other.id == id) is some(index) {
     books.bills[index] = bill

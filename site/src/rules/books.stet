@@ -46,10 +46,25 @@ pub fn Books.take_id(edit self) -> Id {
   @next_id - 1
 }
 
-// The id to save a form's item under. If the books were replaced while the form was open, the
-// item's id may be one that they have yet to give out, and then it gets a new one.
-pub fn Books.id_for(edit self, edited: Id?) -> Id {
-  if edited is some(id) and id < @next_id { id } else { @take_id() }
+// The id to save a form's item under. If the books were replaced while the form was open, its id
+// may now be some other kind of item's. So it only keeps an id that's in the list it's saved to.
+pub fn Books.id_for(edit self, edited: Id?, listed: [Id]) -> Id {
+  if edited is some(id) and listed.has(id) { id } else { @take_id() }
+}
+
+// Whether no two items share an id, and none has an id that's still to be given out. Two that
+// shared one would be ticked off together.
+pub spec fn Books.has_sound_ids(self) -> Bool {
+  every id: Id {
+    @bills.count(bill => bill.id == id)
+        + @payrolls.count(payroll => payroll.id == id)
+        + @customers.sum(customer => customer.uses_of(id))
+      <= (if id < @next_id { 1 } else { 0 })
+  }
+}
+
+pub spec fn Customer.uses_of(self, id: Id) -> Int {
+  @invoices.count(invoice => invoice.id == id) + (if @id == id { 1 } else { 0 })
 }
 
 // A payroll whose date has passed still has to come out of the cash, so it counts today.

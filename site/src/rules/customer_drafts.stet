@@ -21,6 +21,9 @@ pub fn CustomerDraft.of(customer: Customer) -> CustomerDraft {
 }
 
 pub fn CustomerDraft.save(self, edit books: Books) {
+  claim if fails { books == old books }
+  claim if (old books).has_sound_ids() { books.has_sound_ids() }
+
   name = entry.name("name", @name)
   key = unicode.name_key(name)
   if books.customers.any(other => other.id != @id and unicode.name_key(other.name) == key) {
@@ -48,14 +51,36 @@ pub fn InvoiceDraft.of(customer: Customer, invoice: Invoice) -> InvoiceDraft {
 }
 
 pub fn InvoiceDraft.save(self, edit books: Books, today: Day) {
+  claim if fails { books == old books }
+  claim if (old books).has_sound_ids() { books.has_sound_ids() }
+
   amount = entry.amount("amount", @amount)
   due = entry.day("due", @due, today)
   index = books.customers.find_where(customer => customer.id == @customer_id)
     else fail refuse("amount", "This customer has been deleted since the form was opened.")
 
-  id = books.id_for(@id)
-  edit invoices = books.customers[index].invoices
-  invoices.retain(other => other.id != id)
-  invoices.push(Invoice { id, note: @note.trim(), due, amount })
-  invoices.sort_by(invoice => invoice.due)
+  id = books.id_for(@id, books.customers[index].invoices.map(other => other.id))
+  put_invoice(edit books.customers[index], Invoice { id, note: @note.trim(), due, amount })
+  prove every other: Id {
+    books.customers.sum(customer => customer.uses_of(other))
+      == (old books).customers.sum(customer => customer.uses_of(other))
+        + books.customers[index].uses_of(other)
+        - (old books).customers[index].uses_of(other)
+  }
+
+  prove (old books).customers[index].uses_of(id)
+    <= (old books).customers.sum(customer => customer.uses_of(id))
+}
+
+// Adds an invoice, in place of any that has its id.
+fn put_invoice(edit customer: Customer, invoice: Invoice) {
+  claim customer.id == old customer.id
+  claim every id: Id {
+    customer.invoices.count(other => other.id == id)
+      == if id == invoice.id { 1 } else { (old customer).invoices.count(other => other.id == id) }
+  }
+
+  customer.invoices.retain(other => other.id != invoice.id)
+  customer.invoices.push(invoice)
+  customer.invoices.sort_by(other => other.due)
 }

@@ -26,6 +26,9 @@ pub fn PayrollDraft.of(payroll: Payroll) -> PayrollDraft {
 
 // Fails with the first problem, and then changes nothing.
 pub fn PayrollDraft.save(self, edit books: Books, today: Day) {
+  claim if fails { books == old books }
+  claim if (old books).has_sound_ids() { books.has_sound_ids() }
+
   amount = entry.amount("amount", @amount)
   days = @days(today)
   var payrolls = books.payrolls.filter(payroll => payroll.id != @id)
@@ -33,14 +36,27 @@ pub fn PayrollDraft.save(self, edit books: Books, today: Day) {
     fail refuse("day", "That payroll is already entered for {short_date(twin.day)}.")
   }
 
-  for day in days {
-    payrolls.push(Payroll { id: books.id_for(@id), day, amount })
+  listed = books.payrolls.map(payroll => payroll.id)
+  spec kept = payrolls
+  for done, day in days {
+    invariant books == Books { ..old books, next_id: books.next_id }
+      and books.next_id >= old books.next_id
+    invariant every id: Id {
+      is_added =
+        old books.next_id <= id < books.next_id or (done > 0 and id == @id and listed.has(id))
+      payrolls.count(payroll => payroll.id == id)
+        <= kept.count(payroll => payroll.id == id) + (if is_added { 1 } else { 0 })
+    }
+
+    payrolls.push(Payroll { id: books.id_for(@id, listed), day, amount })
   }
 
   books.payrolls = payrolls.sorted_by(payroll => payroll.day)
 }
 
 fn PayrollDraft.days(self, today: Day) -> List<Day> {
+  claim if succeeds and @id is not none { result.size == 1 }
+
   first = entry.day("day", @day, today)
   if @rhythm == :once or @id is not none { return [first] }
 
