@@ -1,15 +1,38 @@
 // The books as a file.
 import json
-import ./books { Books }
+import ./books { Books, Id }
 
 pub fn write_backup(books: Books) -> Text { json.pretty(json.encode(books)) }
 
 // A file may have been edited by hand, and two items with one id would be changed together.
 pub fn read_backup(text: Str) -> Books? {
+  claim if result is some(read) { read.has_sound_ids() }
+
   books = try json.try_decode<Books>(text)
-  ids = books.bills.map(bill => bill.id)
-    + books.payrolls.map(payroll => payroll.id)
-    + books.customers.map(customer => customer.id)
-    + books.customers.flat_map(customer => customer.invoices.map(invoice => invoice.id))
+  ids = all_ids(books)
   if Set.of(ids).size == ids.size and ids.all(id => id < books.next_id) { books } else { none }
+}
+
+fn all_ids(books: Books) -> List<Id> {
+  claim every id: Id {
+    result.count(other => other == id)
+      == books.bills.count(bill => bill.id == id)
+        + books.payrolls.count(payroll => payroll.id == id)
+        + books.customers.sum(customer => customer.uses_of(id))
+  }
+
+  var ids = books.bills.map(bill => bill.id) + books.payrolls.map(payroll => payroll.id)
+  spec first = ids
+  for done, customer in books.customers {
+    invariant every id: Id {
+      ids.count(other => other == id)
+        == first.count(other => other == id)
+          + books.customers[..done].sum(earlier => earlier.uses_of(id))
+    }
+
+    ids.push(customer.id)
+    ids += customer.invoices.map(invoice => invoice.id)
+  }
+
+  ids
 }

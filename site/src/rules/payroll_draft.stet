@@ -29,6 +29,9 @@ pub fn PayrollDraft.save(self, edit books: Books, today: Day) {
   claim if fails { books == old books }
   claim if (old books).has_sound_ids() { books.has_sound_ids() }
 
+  // Only a payroll that's in the books is protected, so saving one mustn't lose another.
+  claim every other in (old books).payrolls { other.id == @id or books.payrolls.has(other) }
+
   amount = entry.amount("amount", @amount)
   days = @days(today)
   var payrolls = books.payrolls.filter(payroll => payroll.id != @id)
