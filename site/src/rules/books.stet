@@ -67,6 +67,13 @@ pub spec fn Customer.uses_of(self, id: Id) -> Int {
   @invoices.count(invoice => invoice.id == id) + (if @id == id { 1 } else { 0 })
 }
 
+// Whether these books are `before` with `change` made to each bill, and nothing else changed.
+pub spec fn Books.has_bills_changed(self, before: Books, change: fn(Bill) -> Bill) -> Bool {
+  self == Books { ..before, bills: @bills }
+    and @bills.size == before.bills.size
+    and every i, bill in @bills { bill == change(before.bills[i]) }
+}
+
 // A payroll whose date has passed still has to come out of the cash, so it counts today.
 pub fn Payroll.forecast_day(self, today: Day) -> Day {
   claim result == if @day < today { today } else { @day }

@@ -20,6 +20,8 @@ pub table Timing | title: Str {
 pub data Choice { key timing: Timing, day: Day?, lowest: Row, risk: Risk? }
 
 pub fn Choice.verdict(self) -> Verdict {
+  claim if result is :pay_on(day) { @day == day } else { @day is none }
+
   if @day is some(day) { :pay_on(day) } else { :hold }
 }
 

@@ -20,6 +20,20 @@ spec fn paid_for(slot: Slot, from: Day, to: Day) -> Usd {
   if slot.day is some(day) and from <= day <= to { slot.bill.terms.price_on(day) } else { 0 }
 }
 
+// Leaving some payments out never costs more.
+pub proof fn pays_no_more(fewer: [Slot], all: [Slot], from: Day, to: Day) {
+  require fewer.size == all.size
+  require every i, slot in fewer {
+    slot.day is none or (slot.day == all[i].day and slot.bill.terms == all[i].bill.terms)
+  }
+
+  claim paid(fewer, from, to) <= paid(all, from, to)
+
+  if all.size > 0 {
+    pays_no_more(fewer[..all.size - 1], all[..all.size - 1], from, to)
+  }
+}
+
 // What's left at the end of a day, worked out from the books and not from a forecast.
 pub spec fn cash_left(books: Books, slots: [Slot], today: Day, day: Day) -> Usd {
   books.cash
@@ -64,11 +78,15 @@ pub type Plan {
     }
   }
 
+pub spec fn Plan.covers_every_payroll(self) -> Bool {
+  every payroll in @books.payrolls {
+    cash_left(@books, @slots, @today, payroll.forecast_day(@today)) >= 0
+  }
+}
+
 pub proof fn recommendations_leave_no_payroll_short(plan: Plan) {
   require plan.slots.any(slot => slot.is_recommended())
-  claim every payroll in plan.books.payrolls {
-    cash_left(plan.books, plan.slots, plan.today, payroll.forecast_day(plan.today)) >= 0
-  }
+  claim plan.covers_every_payroll()
 
   prove every payroll in plan.books.payrolls {
     cash_left(plan.books, plan.slots, plan.today, payroll.forecast_day(plan.today)) >= 0

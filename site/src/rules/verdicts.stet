@@ -1,20 +1,94 @@
 // Recording what the founder decides, and noticing what that does to the other bills.
-import ./books { Books, Id, Verdict }
-import ./plan { Plan, Slot }
+import ./books { Bill, Books, Id, Verdict }
+import ./choices { Timing, weigh }
+import ./days { Day, SavedDay }
+import ./outlook { received }
+import ./plan { Plan, Slot, cash_left, pays_no_more, recommendations_leave_no_payroll_short }
+
+pub spec fn has_verdict_set(books: Books, before: Books, id: Id, verdict: Verdict?) -> Bool {
+  books.has_bills_changed(before, bill => if bill.id == id {
+    Bill { ..bill, verdict }
+  } else {
+    bill
+  })
+}
 
 // Passing none puts the bill back in the queue.
 pub fn set_verdict(edit books: Books, id: Id, verdict: Verdict?) {
+  claim has_verdict_set(books, old books, id, verdict)
+
   for edit bill in books.bills {
     if bill.id == id { bill.verdict = verdict }
   }
 }
 
-// Makes each of the plan's suggestions a verdict.
-pub fn accept_suggestions(edit books: Books, plan: Plan) {
-  for slot in plan.slots {
-    if slot.bill.verdict is not none { continue }
-    set_verdict(edit books, slot.bill.id, if slot.day is some(day) { :pay_on(day) } else { :hold })
+// A day that was shown as safe is still safe for payroll once it's a verdict, however the other
+// bills are planned afterward.
+pub proof fn safe_verdict_leaves_no_payroll_short(
+  plan: Plan,
+  index: Size,
+  timing: Timing,
+  day: SavedDay,
+  next: Plan,
+) {
+  require index < plan.slots.size and plan.forecast.covers(day) and plan.books.has_sound_ids()
+  require weigh(plan, index, timing, day).risk is none
+  require has_verdict_set(next.books, plan.books, plan.slots[index].bill.id, :pay_on(day))
+  require next.today == plan.today
+  claim next.covers_every_payroll()
+
+  if next.slots.any(slot => slot.is_recommended()) {
+    recommendations_leave_no_payroll_short(next)
+  } else {
+    prove every other, slot in plan.slots {
+      other == index or slot.bill.id != plan.slots[index].bill.id
+    }
+
+    prove every payroll in next.books.payrolls {
+      cash_left(next.books, next.slots, next.today, payroll.forecast_day(next.today)) >= 0
+    } by {
+      (today, payday) = (plan.today, payroll.forecast_day(plan.today))
+      tried = plan.slots.with_item_at(index, Slot { ..plan.slots[index], day })
+      row = plan.with_payment(index, day).rows[payday - today]
+      prove row.balance >= 0 and row.balance == cash_left(plan.books, tried, today, payday)
+      pays_no_more(next.slots, tried, today, payday)
+      prove received(next.books, today, today, payday) == received(plan.books, today, today, payday)
+    }
   }
+}
+
+// Whether `books` are the plan's, with a verdict for each bill that names its day in the plan.
+pub spec fn has_accepted(books: Books, plan: Plan) -> Bool {
+  books == Books { ..plan.books, bills: books.bills }
+    and books.bills.size == plan.slots.size
+    and every i, bill in books.bills {
+      bill == Bill { ..plan.slots[i].bill, verdict: bill.verdict }
+        and bill.verdict is not none
+        and bill.decided_day(plan.today) == plan.slots[i].day
+    }
+}
+
+// Makes each of the plan's suggestions a verdict. A bill that has changed since the plan was made
+// is left alone.
+pub fn accept_suggestions(edit books: Books, plan: Plan) {
+  claim if old books == plan.books { has_accepted(books, plan) }
+  claim every i, bill in (old books).bills { bill.verdict is none or books.bills.get(i) == bill }
+
+  for index, slot in plan.slots {
+    if slot.bill.verdict is none and books.bills.get(index) == slot.bill {
+      books.bills[index].verdict = if slot.day is some(day) { :pay_on(day) } else { :hold }
+    }
+  }
+}
+
+// Taking all the suggestions changes no day's balance, so payroll is as safe as it was.
+pub proof fn accepting_keeps_every_balance(plan: Plan, next: Plan, day: Day) {
+  require has_accepted(next.books, plan) and next.today == plan.today
+  claim cash_left(next.books, next.slots, next.today, day)
+    == cash_left(plan.books, plan.slots, plan.today, day)
+
+  pays_no_more(next.slots, plan.slots, plan.today, day)
+  pays_no_more(plan.slots, next.slots, plan.today, day)
 }
 
 // The bills with no verdict whose suggestion isn't what it was.
