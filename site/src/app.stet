@@ -6,6 +6,7 @@ import widgets/tabs
 import widgets/toasts
 import widgets/tooltips
 import ./commands
+import ./deciding
 import ./editing
 import ./screens
 import ./views/asks_screen { AsksScreen }
@@ -22,6 +23,9 @@ import ./views/payrolls { PayrollForm }
 import ./views/top_bar { TopBar }
 
 const config = site.Config { base: "./" }
+
+// A choice that has a risk becomes a verdict only after the founder has confirmed it.
+claim before deciding.decide(_, choice) { choice.risk is none or dialog.confirm returned true }
 
 view Page() {
   var listener = shortcuts.Listener()

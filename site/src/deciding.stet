@@ -1,7 +1,7 @@
 // What happens when the founder gives a verdict.
 import widgets/dialog
 import ./rules/asks { needs_asking, record_agreement, record_refusal }
-import ./rules/books { Bill, Id, Verdict }
+import ./rules/books { Bill, Id }
 import ./rules/choices { Choice }
 import ./rules/days { short_date }
 import ./rules/plan { Plan, Slot }
@@ -24,12 +24,12 @@ pub action choose(bill: Bill, choice: Choice) {
     if not is_sure { return }
   }
 
-  decide(bill.id, choice.verdict())
+  decide(bill.id, choice)
 }
 
-fn decide(id: Id, verdict: Verdict) {
+fn decide(id: Id, choice: Choice) {
   before = copy state.plan
-  state.change(books => set_verdict(edit books, id, verdict))
+  state.change(books => set_verdict(edit books, id, choice.verdict()))
   state.open_bill(next_undecided(state.books.bills, state.today, id))
   if state.books == before.books { return }
 
