@@ -1,6 +1,6 @@
 // The suppliers to ask for more time, what to say to them, and what to do with their answers.
-import ./books { Books, Id }
-import ./days { long_date, short_date, Day }
+import ./books { Bill, Books, Id }
+import ./days { long_date, short_date, Day, SavedDay }
 import ./money { dollars }
 import ./plan { Plan, Slot }
 import ./terms { Terms }
@@ -12,6 +12,12 @@ pub fn needs_asking(slot: Slot, today: Day) -> Bool {
 
 // The most urgent come first.
 pub fn asks(plan: Plan) -> List<Slot> {
+  // The list has each bill that isn't paid today or within its terms, just once.
+  claim is_permutation(result, plan.slots.filter(slot => {
+    not (slot.day is some(day)
+      and (day <= plan.today or day <= slot.bill.terms.due + slot.bill.terms.grace_days))
+  }))
+
   plan.slots
     .filter(slot => needs_asking(slot, plan.today))
     .sorted_by(slot => slot.bill.terms.last_grace_day())
@@ -38,8 +44,29 @@ fn request(slot: Slot) -> Text {
 
 // The day that was asked for becomes the due date, so there's no fee on it, and no grace after it.
 pub fn record_agreement(edit books: Books, id: Id) {
+  claim books.has_bills_changed(old books, bill => {
+    if bill.id == id
+        and bill.verdict is some(:pay_on(day))
+        and day > bill.terms.due + bill.terms.grace_days {
+      Bill { ..bill, terms: Terms { ..bill.terms, due: day, grace_days: 0 } }
+    } else {
+      bill
+    }
+  })
+
+  // The agreed day has no fee, and a supplier's yes never makes any day cost more.
+  claim every bill in books.bills {
+    if bill.id == id and bill.verdict is some(:pay_on(day)) { bill.terms.fee_on(day) == 0 }
+  }
+
+  claim every i, bill in books.bills {
+    every day: SavedDay {
+      bill.terms.price_on(day) <= (old books).bills[i].terms.price_on(day)
+    }
+  }
+
   for edit bill in books.bills {
-    if bill.id == id and bill.verdict is some(:pay_on(day)) and day > bill.terms.due {
+    if bill.id == id and bill.verdict is some(:pay_on(day)) and day > bill.terms.last_grace_day() {
       bill.terms = Terms { ..bill.terms, due: day, grace_days: 0 }
     }
   }
@@ -47,6 +74,10 @@ pub fn record_agreement(edit books: Books, id: Id) {
 
 // A supplier who won't wait goes back in the queue, with the first call on the cash.
 pub fn record_refusal(edit books: Books, id: Id) {
+  claim books.has_bills_changed(old books, bill => {
+    if bill.id == id { Bill { ..bill, is_critical: true, verdict: none } } else { bill }
+  })
+
   for edit bill in books.bills {
     if bill.id == id { (bill.is_critical, bill.verdict) = (true, none) }
   }
