@@ -3,8 +3,8 @@ import ./books { Verdict }
 import ./days { Day }
 import ./forecast { Forecast, Risk, Row }
 import ./outlook { usual_extension_days }
-import ./plan { Plan }
-import ./planner { days_from, discount_day, first_safe_day }
+import ./plan { Plan, Slot }
+import ./planner { discount_day, first_safe_day_from, is_first_safe_day }
 
 pub table Timing | title: Str {
   today          | "Pay today"
@@ -69,19 +69,35 @@ fn named_days(plan: Plan, index: Size) -> List<(Timing, Day)> {
   named.sorted_by(entry => entry.1)
 }
 
+// A bill that's held, or is planned past its terms, keeps what it has. Any other is offered the
+// first safe day past its terms, or two weeks past if it could be paid on its last free day.
+pub spec fn is_day_to_ask_for(plan: Plan, slot: Slot, offered: Day?) -> Bool {
+  free_day = max(slot.bill.terms.due + slot.bill.terms.grace_days, plan.today)
+  if slot.bill.verdict == some(:hold) or (slot.day is some(day) and day > free_day) {
+    return offered == slot.day
+  }
+
+  first = free_day + (if plan.is_safe_day(slot, free_day) { 14 } else { 1 })
+  is_first_safe_day(plan, slot, first, offered)
+}
+
 fn ask_for_time(plan: Plan, index: Size) -> Choice {
+  claim result.timing == :ask and is_day_to_ask_for(plan, plan.slots[index], result.day)
+
   if day_to_ask_for(plan, index) is some(day) { return weigh(plan, index, :ask, day) }
   Choice { timing: :ask, day: none, lowest: plan.without(index).lowest(), risk: none }
 }
 
 fn day_to_ask_for(plan: Plan, index: Size) -> Day? {
+  claim is_day_to_ask_for(plan, plan.slots[index], result)
+
   slot = plan.slots[index]
   free_day = slot.bill.last_free_day(plan.today)
   if slot.bill.verdict == some(:hold) { return none }
   if slot.day is some(day) and day > free_day { return day }
 
   extension = if plan.can_pay(index, free_day) { usual_extension_days } else { 1 }
-  first_safe_day(plan, index, days_from(plan, free_day + extension))
+  first_safe_day_from(plan, index, free_day + extension)
 }
 
 // The forecast that goes with a choice's day.

@@ -3,7 +3,7 @@
 // recommended.
 import ./books { Bill, Books }
 import ./days { Day }
-import ./forecast { Forecast }
+import ./forecast { Forecast, Row }
 import ./money { Usd }
 import ./outlook { before_bills, last_day_needed, received, wages }
 
@@ -17,7 +17,11 @@ pub spec fn paid(slots: [Slot], from: Day, to: Day) -> Usd {
 }
 
 spec fn paid_for(slot: Slot, from: Day, to: Day) -> Usd {
-  if slot.day is some(day) and from <= day <= to { slot.bill.terms.price_on(day) } else { 0 }
+  if slot.day is some(day) and from <= day <= to {
+    Usd.units(1) * slot.bill.terms.cents_on(day)
+  } else {
+    0
+  }
 }
 
 // Leaving some payments out never costs more.
@@ -165,6 +169,39 @@ pub fn Plan.recommend(edit self, index: Size, day: Day) -> Bool {
   true
 }
 
+// The cents that a day of the forecast would end with, if this slot's bill weren't paid.
+pub spec fn Plan.left_without(self, slot: Slot, row: Row) -> Int {
+  row.balance.units
+    + (if slot.day is some(day) and @today <= day <= row.day {
+      slot.bill.terms.cents_on(day)
+    } else {
+      0
+    })
+}
+
+// Whether moving a bill to this day would overdraw no day, and keep the cushion from then on.
+pub spec fn Plan.is_safe_day(self, slot: Slot, day: Day) -> Bool {
+  every row in @forecast.rows {
+    needed = if row.day < day { 0 } else { slot.bill.terms.cents_on(day) + @books.cushion.units }
+    @left_without(slot, row) >= needed
+  }
+}
+
+// Waiting a day only helps if money comes in.
+pub proof fn waiting_needs_a_receipt(plan: Plan, index: Size, at: Size) {
+  require index < plan.slots.size and 0 < at < plan.forecast.rows.size
+  require plan.forecast.rows[at].receipts <= 0
+  require plan.is_safe_day(plan.slots[index], plan.forecast.rows[at].day)
+  claim plan.is_safe_day(plan.slots[index], plan.forecast.rows[at - 1].day)
+
+  (slot, before, row) = (plan.slots[index], plan.forecast.rows[at - 1], plan.forecast.rows[at])
+  prove slot.bill.terms.cents_on(before.day) <= slot.bill.terms.cents_on(row.day)
+  prove row.payroll >= 0 and row.bills >= paid_for(slot, row.day, row.day)
+  prove plan.left_without(slot, row) <= plan.left_without(slot, before)
+}
+
 pub fn Plan.can_pay(self, index: Size, day: Day) -> Bool {
+  claim result == @is_safe_day(@slots[index], day)
+
   @without(index).can_afford(day, @slots[index].bill.terms.price_on(day), @books.cushion)
 }

@@ -46,7 +46,21 @@ pub fn Terms.fee_on(self, day: Day) -> Usd {
   @flat_fee + share(@amount, @monthly_interest) * periods
 }
 
+// A day's price in cents, straight from the terms. Unlike `price_on`, it can't overflow.
+pub spec fn Terms.cents_on(self, day: Day) -> Int {
+  if @discount is some(offer) and day <= offer.last_day {
+    @amount.units - share(@amount, offer.percent).units
+  } else if day <= @due + @grace_days {
+    @amount.units
+  } else {
+    @amount.units
+      + @flat_fee.units
+      + share(@amount, @monthly_interest).units * ((day - @due + 29) / 30)
+  }
+}
+
 pub fn Terms.price_on(self, day: Day) -> Usd {
+  claim result.units == @cents_on(day)
   claim result == @amount - @discount_on(day) + @fee_on(day)
   claim result >= 0
 
