@@ -29,32 +29,66 @@ To run it, with Node 22.15 or later:
 
 ## The rules, and what's proved
 
-The proofs cover all inputs, for calls that return. They don't rule out a panic, and they don't
-cover what the page draws.
+The proofs cover all inputs, for calls that return. Only that of `pay_today`, behind **Mark paid**,
+rules out a panic. They stop at the rules' answers, and don't cover what the page draws.
 
 | Rule | What's proved | Where |
 |-|-|-|
-| No date is recommended if it would leave a forecast payroll short. | While a plan recommends any date, the cash and the expected receipts cover every payroll that's been entered, after all the plan's payments. No day of its forecast is overdrawn, either. | `plan.stet` |
+| No date is recommended if it would leave a forecast payroll short. | While a plan recommends any date, the cash and the expected receipts cover every payroll that's been entered, after all the plan's payments. No day of its forecast is overdrawn, and the cushion is kept from each recommended date on. The planner's plan is for just the books and the day that it was given. | `plan.stet`, `planner.stet` |
 | Discounts and late fees apply only on the days their terms allow. | A discount is given through its last day and never after. There's no fee through the last day of grace, and the full fee from the next. The forecast counts each payment at its own day's price. | `terms.stet`, `plan.stet` |
 | Each day's balance is the previous one plus receipts minus payments, to the cent. | That holds in every forecast. A plan's receipts and payments for a day are just those in the books and the plan, each counted once. | `forecast.stet`, `outlook.stet`, `plan.stet` |
 
-It's also proved that the plan never overrules a verdict, that the low worked out for a date is the
-lowest balance of the forecast with the bill moved there, and that a date that's judged safe
-overdraws no day.
+**These are proved too:**
+- **Verdicts** (`verdicts.stet`, `plan.stet`, `app.stet`). The plan never overrules one. A day
+  that's judged safe leaves every payroll covered once it's a verdict, however the other bills are
+  then planned, if no two items share an id. Taking all the suggestions gives each bill the day that
+  it had, or holds it if it had none, and changes no day's balance. Both hold until the books or the
+  date change. A choice with a risk is taken only after a yes in a dialog, though that proof rests
+  on Stet's experimental model of a page.
+- **Warnings** (`choices.stet`, `forecast.stet`, `summary.stet`). A date's low is the lowest balance
+  of the forecast with the bill moved there. Its warning has the gravest risk, the first day with
+  that risk, and the sum that's missing that day. The headline reports a short payroll whenever
+  there is one, blames the verdicts only if they cause it, and has the right day and balance.
+- **Asking for time** (`choices.stet`, `asks.stet`). The day that's offered is the one described
+  below, and if the forecast has such a day, it's found. The list has each bill that has no day or
+  is put off past its terms, just once. A supplier's yes changes only that bill's due date and
+  grace, leaves no fee on the agreed day, and makes no day cost more.
+- **The check-in and Mark paid** (`check_in.stet`). Each ticked sum goes into the cash once, and
+  just those items leave the books. A balance that's typed in is taken as it is. Mark paid takes off
+  today's price and removes that one bill. Sums are refused only if the balance would pass $1
+  trillion either way, and a refusal changes nothing.
+- **Saving** (the drafts, `backup.stet`). No form or restored backup gives two items the same id. A
+  form that's refused changes nothing, and saving a payroll loses no other.
 
 **These are only tested:**
 - That the planner finds good dates, or any at all. On generated books, no bill could be moved by
   itself to a safe day that's cheaper or needs no asking. The planner is greedy, so the plan as a
   whole may not be the cheapest.
-- That a suggestion keeps the cushion.
-- Reading forms, the check-in, the calendar and its export, the list of suppliers, backups and undo.
+- That the page gives the rules its current books, today's date and the bill that was pressed. Page
+  tests compare the plan's books and day with the page's after every event.
+- Which other dates a bill lists, the slider's colors, the totals and the caveats.
+- Reading what's typed in forms, the calendar and its export, the notes to suppliers, that a backup
+  reads back as it was, and undo.
 - All that the page shows. Page tests read the figures, lists and chart back, and compare them with
   answers that were worked out separately.
+
+Generated books have up to 53 payrolls, dates a year ahead, amounts up to $1 billion, held bills and
+overdrawn accounts. Their balances, lows and short payrolls are compared with a slow model that
+shares no code with the rules.
+
+**These are checked on every call,** and would panic: that a day which is entered in a forecast lies
+within it, that a saved date is in the years 2000 to 2099, and that no sum or id overflows.
 
 ## What it takes the brief to mean
 
 - **After a grace period** is the last day of grace, which is the last with no fee. Any later day
   is a request for more time, and includes the fee until the supplier agrees to drop it.
+- **Ask for more time** offers the forecast's first safe day after the bill's last free one. If the
+  bill could be paid on that last free day, the search starts two weeks after it. A bill that's
+  held, or is already planned past its terms, keeps what it has.
+- **A payroll is short** by all that its day ends overdrawn, which can be more than the payroll.
+- **A bill that's ticked off** at a check-in costs what it did on its verdict's day, or today if
+  that's sooner or it has no day.
 - **A late fee** is a flat sum, monthly interest or both. Interest is simple, and is charged for
   each 30 days or part since the due date. Percentages round to the nearest cent.
 - **A bill with no verdict** counts on its suggested date. Critical bills are fitted in first, and
