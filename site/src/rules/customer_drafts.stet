@@ -61,15 +61,6 @@ pub fn InvoiceDraft.save(self, edit books: Books, today: Day) {
 
   id = books.id_for(@id, books.customers[index].invoices.map(other => other.id))
   put_invoice(edit books.customers[index], Invoice { id, note: @note.trim(), due, amount })
-  prove every other: Id {
-    books.customers.sum(customer => customer.uses_of(other))
-      == (old books).customers.sum(customer => customer.uses_of(other))
-        + books.customers[index].uses_of(other)
-        - (old books).customers[index].uses_of(other)
-  }
-
-  prove (old books).customers[index].uses_of(id)
-    <= (old books).customers.sum(customer => customer.uses_of(id))
 }
 
 // Adds an invoice, in place of any that has its id.

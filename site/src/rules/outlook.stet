@@ -97,17 +97,7 @@ fn enter_payrolls(edit forecast: Forecast, payrolls: [Payroll], today: Day) {
 fn enter_receipts(edit forecast: Forecast, books: Books, today: Day) {
   claim forecast.has_gained(old forecast, :receipt, (from, to) => received(books, today, from, to))
 
-  for done, customer in books.customers {
-    invariant forecast.has_gained(
-      old forecast,
-      :receipt,
-      (from, to) => books.customers[..done].sum(
-        earlier => received_from(books, earlier, earlier.invoices, today, from, to)
-      ),
-    )
-
-    enter_invoices(edit forecast, books, customer, today)
-  }
+  for customer in books.customers { enter_invoices(edit forecast, books, customer, today) }
 }
 
 fn enter_invoices(edit forecast: Forecast, books: Books, customer: Customer, today: Day) {

@@ -157,14 +157,6 @@ pub fn Plan.recommend(edit self, index: Size, day: Day) -> Bool {
   if not @can_pay(index, day) { return false }
   @forecast = @with_payment(index, day)
   @slots[index].day = day
-  prove every from: Day {
-    every to: Day {
-      paid(@slots, from, to)
-        == paid(old @slots, from, to)
-          + paid_for(@slots[index], from, to)
-          - paid_for((old @slots)[index], from, to)
-    }
-  }
 
   true
 }
@@ -195,8 +187,12 @@ pub proof fn waiting_needs_a_receipt(plan: Plan, index: Size, at: Size) {
   claim plan.is_safe_day(plan.slots[index], plan.forecast.rows[at - 1].day)
 
   (slot, before, row) = (plan.slots[index], plan.forecast.rows[at - 1], plan.forecast.rows[at])
-  prove slot.bill.terms.cents_on(before.day) <= slot.bill.terms.cents_on(row.day)
   prove row.payroll >= 0 and row.bills >= paid_for(slot, row.day, row.day)
+
+  // The day before, the bill cost no more.
+  prove slot.bill.terms.cents_on(before.day) <= slot.bill.terms.cents_on(row.day)
+
+  // And there was no less cash to pay it with.
   prove plan.left_without(slot, row) <= plan.left_without(slot, before)
 }
 

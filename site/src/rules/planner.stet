@@ -143,9 +143,6 @@ pub fn first_safe_day_from(plan: Plan, index: Size, first: Day) -> Day? {
 
   days = days_from(plan, first)
   found = first_safe_day(plan, index, days)
-  prove every tried in days {
-    (found is some(day) and day <= tried) or not plan.is_safe_day(plan.slots[index], tried)
-  }
 
   prove every row in plan.forecast.rows {
     if row.day >= first and not (found is some(day) and day <= row.day) {

@@ -87,6 +87,7 @@ pub proof fn accepting_keeps_every_balance(plan: Plan, next: Plan, day: Day) {
   claim cash_left(next.books, next.slots, next.today, day)
     == cash_left(plan.books, plan.slots, plan.today, day)
 
+  // Neither plan pays more than the other.
   pays_no_more(next.slots, plan.slots, plan.today, day)
   pays_no_more(plan.slots, next.slots, plan.today, day)
 }
