@@ -1,0 +1,88 @@
+// What all the forms have in common. Each is opened on some books, and saved on what those books
+// have become by then.
+import ./bill_draft { BillDraft }
+import ./books { Bill, Books, Customer, Invoice, Payroll }
+import ./check_in { CheckInDraft, open_items, settle }
+import ./customer_drafts { CustomerDraft, InvoiceDraft }
+import ./fixtures { today }
+import ./payroll_draft { PayrollDraft }
+import ./wide_books { wide_books }
+
+// Something that has a form. A customer is listed without their invoices.
+type Entry = bill(Bill) | payroll(Payroll) | customer(Customer) | invoice(Customer, Invoice)
+
+fn entries(books: Books) -> List<Entry> {
+  var all = books.bills.map(Entry.bill) + books.payrolls.map(Entry.payroll)
+  for customer in books.customers {
+    alone = Customer { ..customer, invoices: [] }
+    all.push(:customer(alone))
+    all += customer.invoices.map(invoice => Entry.invoice(alone, invoice))
+  }
+
+  all
+}
+
+// Returns whether the form was accepted.
+fn save_as_opened(entry: Entry, edit books: Books) -> Bool {
+  {
+    match entry {
+      :bill(bill) => BillDraft.of(bill).save(edit books, today)
+      :payroll(payroll) => PayrollDraft.of(payroll).save(edit books, today)
+      :customer(customer) => CustomerDraft.of(customer).save(edit books)
+      :invoice(customer, invoice) => InvoiceDraft.of(customer, invoice).save(edit books, today)
+    }
+  } catch _ {
+    return false
+  }
+
+  true
+}
+
+// The books after a check-in, and other books whose ids are much the same.
+fn changed_books(opened: Books, seed: u32) -> Books {
+  if each(true, false) { return wide_books(seed, today) }
+  var books = copy opened
+  ticked = open_items(books, today).map(item => item.id).filter(id => (id + seed) % 2 == 0)
+  settle(edit books, ticked, today)
+  books
+}
+
+test "a form that's saved as it was opened changes nothing, whatever has happened since" (
+  first_seed: u32,
+  second_seed: u32,
+) {
+  opened = wide_books(first_seed, today)
+  later = changed_books(opened, second_seed)
+  expected = entries(later)
+  for entry in entries(opened) {
+    var books = copy later
+    is_saved = save_as_opened(entry, edit books)
+    saved = entries(books)
+    expect saved.size == expected.size and expected.all(other => saved.has(other))
+
+    // A payroll can also be refused for having a twin.
+    if expected.has(entry) and entry is not :payroll(_) { expect is_saved }
+  }
+}
+
+test "a check-in strikes off only what was ticked, whatever has happened since" (
+  first_seed: u32,
+  second_seed: u32,
+) {
+  opened = wide_books(first_seed, today)
+  later = changed_books(opened, second_seed)
+  var books = copy later
+  CheckInDraft.of(opened, today).save(edit books, today) catch _ {
+    // Only something new in the books is a reason to refuse.
+    expect books == later and entries(later).any(entry => not entries(opened).has(entry))
+    return
+  }
+
+  kept = entries(books)
+  for entry in entries(later) {
+    was_ticked = entry is :payroll(payroll)
+      and payroll.day < today
+      and opened.payrolls.any(other => other.id == payroll.id and other.day == payroll.day)
+    expect kept.has(entry) != was_ticked
+  }
+}
