@@ -46,7 +46,7 @@ test "saved data that can't be read is owned up to" {
   expect tab.has_text(css(".notice"), "What was saved here couldn't be read")
 }
 
-test "a bill that's saved after another tab replaced the books isn't ticked off with a payroll" {
+test "a bill's form that outlasts its books doesn't get the bill ticked off with a payroll" {
   first = open_sample()
   first.click("Edit")
 
@@ -54,8 +54,9 @@ test "a bill that's saved after another tab replaced the books isn't ticked off 
   payroll = Payroll { id: 1, day: today - 1, amount: 700 }
   _ = open_with(Books { cash: 20_000, cash_day: today, payrolls: [payroll], next_id: 2 })
   first.click("Save bill")
+  first.click("Cancel")
   first.click(css(".cash"))
   first.click("Save balance")
   expect texts(first, ".cash") == ["$19,300.00"]
-  expect texts(first, ".bill-card h3") == ["Kestrel Circuits"]
+  expect first.is_visible("No unpaid bills")
 }

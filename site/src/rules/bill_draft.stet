@@ -1,13 +1,13 @@
 // A bill as it's being typed, and how it gets into the books.
-import ./books { Bill, Books, Id }
+import ./books { Bill, Books }
 import ./days { Day, date_of }
-import ./entry { refuse }
+import ./entry { out_of_date, refuse }
 import ./money { Rate, Usd, plain_number }
 import ./terms { Discount, Terms }
 
-// `id` is none for a new bill.
+// `original` is the bill as the form found it, or none for a new one.
 pub data BillDraft {
-  id: Id? = none,
+  original: Bill? = none,
   supplier: Text = "",
   note: Text = "",
   amount: Text = "",
@@ -23,7 +23,7 @@ pub data BillDraft {
 pub fn BillDraft.of(bill: Bill) -> BillDraft {
   terms = bill.terms
   BillDraft {
-    id: bill.id,
+    original: bill,
     supplier: bill.supplier,
     note: bill.note,
     amount: "{terms.amount}",
@@ -47,16 +47,25 @@ pub fn BillDraft.save(self, edit books: Books, today: Day) {
   claim if fails { books == old books }
   claim if (old books).has_sound_ids() { books.has_sound_ids() }
 
+  // An edit never brings back a bill that has gone, and is never saved over any but its own.
+  claim @original is none or books.bills.size == old books.bills.size
+  claim every other in (old books).bills {
+    books.bills.has(other)
+      or (@original is some(was) and other == Bill { ..was, verdict: other.verdict })
+  }
+
   supplier = entry.name("supplier", @supplier)
   terms = @terms(today)
-  earlier = books.bills.first_where(bill => bill.id == @id and bill.terms == terms)
-  verdict = earlier?.verdict
-  id = books.id_for(@id, books.bills.map(other => other.id))
-  bill = Bill { id, supplier, note: @note.trim(), terms, is_critical: @is_critical, verdict }
-  if books.bills.find_where(other => other.id == id) is some(index) {
-    books.bills[index] = bill
+  (note, is_critical) = (@note.trim(), @is_critical)
+  if @original is some(was) {
+    index = books.bills.find_where(bill => Bill { ..bill, verdict: was.verdict } == was)
+      else fail out_of_date("supplier")
+
+    verdict = if terms == was.terms { books.bills[index].verdict } else { none }
+    books.bills[index] = Bill { id: was.id, supplier, note, terms, is_critical, verdict }
   } else {
-    books.bills.push(bill)
+    id = books.take_id()
+    books.bills.push(Bill { id, supplier, note, terms, is_critical })
   }
 }
 

@@ -1,4 +1,4 @@
-import ./fixtures { DrawnBooks, today }
+import ./fixtures { DrawnBooks, bill_of, books_with, terms_of, today }
 
 test "opening a bill's form and saving it changes nothing" (drawn: DrawnBooks) {
   original = drawn.books()
@@ -15,8 +15,17 @@ test "opening a bill's form and saving it changes nothing" (drawn: DrawnBooks) {
 test "a bill from books that have since been replaced doesn't take a later bill's id" {
   var books = Books { cash: 0, cash_day: today }
   draft = BillDraft { supplier: "Acme", amount: "5", due: "2027-03-09" }
-  BillDraft { ..draft, id: 2 }.save(edit books, today)
+  stale = BillDraft { ..draft, original: Bill { ..bill_of(terms_of(5, 8)), id: 2 } }
+  expect stale.save(edit books, today) fails entry.Problem { .. }
   draft.save(edit books, today)
   draft.save(edit books, today)
-  expect books.bills.map(bill => bill.id) == [1, 2, 3]
+  expect books.bills.map(bill => bill.id) == [1, 2]
+}
+
+test "an edit keeps a verdict that was given while the form was open" {
+  var books = books_with([bill_of(terms_of(5, 8))])
+  draft = BillDraft { ..BillDraft.of(books.bills[0]), note: "Nuts" }
+  books.bills[0].verdict = :hold
+  draft.save(edit books, today)
+  expect books.bills == [Bill { ..bill_of(terms_of(5, 8)), note: "Nuts", verdict: :hold }]
 }

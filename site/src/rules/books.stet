@@ -46,12 +46,6 @@ pub fn Books.take_id(edit self) -> Id {
   @next_id - 1
 }
 
-// The id to save a form's item under. If the books were replaced while the form was open, its id
-// may now be some other kind of item's. So it only keeps an id that's in the list it's saved to.
-pub fn Books.id_for(edit self, edited: Id?, listed: [Id]) -> Id {
-  if edited is some(id) and listed.has(id) { id } else { @take_id() }
-}
-
 // Whether no two items share an id, and none has an id that's still to be given out. Two that
 // shared one would be ticked off together.
 pub spec fn Books.has_sound_ids(self) -> Bool {

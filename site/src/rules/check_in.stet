@@ -1,7 +1,7 @@
 // The Monday check-in: ticking off the money that has moved, and bringing the balance up to date.
 import ./books { Bill, Books, Customer, Id, Invoice, Payroll }
 import ./days { Day, SavedDay }
-import ./entry { refuse }
+import ./entry { out_of_date, refuse }
 import ./forecast { Flow }
 import ./money { Balance, Usd }
 
@@ -181,12 +181,14 @@ pub fn pay_today(edit books: Books, id: Id, today: SavedDay) {
   books.bills.remove(index)
 }
 
-// A blank `balance` accepts the one that follows from the ticks.
-pub data CheckInDraft { ticked: List<Id>, balance: Text = "", cushion: Text }
+// `listed` has the items as the form found them. A blank `balance` accepts the one that follows
+// from the ticks.
+pub data CheckInDraft { listed: List<Item>, ticked: List<Id>, balance: Text = "", cushion: Text }
 
 // Only payroll can be trusted to have happened by itself, so nothing else starts out ticked.
 pub fn CheckInDraft.of(books: Books, today: Day) -> CheckInDraft {
   CheckInDraft {
+    listed: open_items(books, today),
     ticked: books.payrolls.filter(payroll => payroll.day < today).map(payroll => payroll.id),
     cushion: if books.cushion > 0 { "{books.cushion}" } else { "" },
   }
@@ -211,6 +213,7 @@ pub fn CheckInDraft.save(self, edit books: Books, today: Day) {
     }
   }
 
+  if @has_stray_tick(books, today) { fail out_of_date("balance") }
   typed: Balance? = if @balance.is_blank() { none } else { entry.balance("balance", @balance) }
   cushion = entry.optional_amount("cushion", @cushion)
   if typed is some(cash) {
@@ -221,4 +224,14 @@ pub fn CheckInDraft.save(self, edit books: Books, today: Day) {
   }
 
   (books.cushion, books.cash_day) = (cushion, today)
+}
+
+// Whether a ticked id is now that of some item that the form didn't list when it was opened.
+fn CheckInDraft.has_stray_tick(self, books: Books, today: Day) -> Bool {
+  open_items(books, today).any(item => {
+    @ticked.has(item.id)
+      and not @listed.any(
+        was => (was.id, was.flow, was.title, was.day) == (item.id, item.flow, item.title, item.day)
+      )
+  })
 }

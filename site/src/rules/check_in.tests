@@ -20,9 +20,10 @@ test "ticking off just what was forecast leaves the later balances as they were"
 
 test "a bill that's marked paid twice, and ticked off as well, is paid once" {
   var books = books_with([decided(terms_of(100, 5), 5), decided(terms_of(30, 5), 5)])
+  draft = CheckInDraft { ..CheckInDraft.of(books, today), ticked: [0, 101, 101] }
   pay_today(edit books, 0, today)
   pay_today(edit books, 0, today)
-  CheckInDraft { ticked: [0, 101, 101], cushion: "" }.save(edit books, today)
+  draft.save(edit books, today)
   expect books.cash == 200 and books.bills.map(bill => bill.id) == [1]
 }
 

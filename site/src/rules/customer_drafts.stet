@@ -3,36 +3,51 @@
 import unicode
 import ./books { Books, Customer, Id, Invoice }
 import ./days { Day, date_of }
-import ./entry { refuse }
+import ./entry { out_of_date, refuse }
 
-// In both drafts, `id` is none for something new.
-pub data CustomerDraft { id: Id? = none, name: Text = "", days_late: Text = "" }
+// In both drafts, `original` is the item as the form found it, or none for something new.
+pub data CustomerDraft { original: Customer? = none, name: Text = "", days_late: Text = "" }
 
 pub data InvoiceDraft {
-  customer_id: Id,
-  id: Id? = none,
+  customer: Customer,
+  original: Invoice? = none,
   note: Text = "",
   amount: Text = "",
   due: Text = "",
 }
 
 pub fn CustomerDraft.of(customer: Customer) -> CustomerDraft {
-  CustomerDraft { id: customer.id, name: customer.name, days_late: "{customer.days_late}" }
+  CustomerDraft { original: customer, name: customer.name, days_late: "{customer.days_late}" }
 }
 
 pub fn CustomerDraft.save(self, edit books: Books) {
   claim if fails { books == old books }
   claim if (old books).has_sound_ids() { books.has_sound_ids() }
 
+  // An edit never brings back a customer who has gone, and is never saved over another.
+  claim @original is none or books.customers.size == old books.customers.size
+  claim every other in (old books).customers {
+    books.customers.has(other)
+      or (@original is some(was) and other == Customer { ..was, invoices: other.invoices })
+  }
+
   name = entry.name("name", @name)
+  index: Size? = if @original is some(was) {
+    place_of(books, was) else fail out_of_date("name")
+  } else {
+    none
+  }
+
   key = unicode.name_key(name)
-  if books.customers.any(other => other.id != @id and unicode.name_key(other.name) == key) {
+  if books.customers.any(
+    other => other.id != @original?.id and unicode.name_key(other.name) == key
+  ) {
     fail refuse("name", "There's already a customer with that name.")
   }
 
   days_late = entry.day_count("days-late", @days_late, 180)
-  if books.customers.find_where(customer => customer.id == @id) is some(index) {
-    edit customer = books.customers[index]
+  if index is some(at) {
+    edit customer = books.customers[at]
     (customer.name, customer.days_late) = (name, days_late)
   } else {
     id = books.take_id()
@@ -40,10 +55,15 @@ pub fn CustomerDraft.save(self, edit books: Books) {
   }
 }
 
+// Where this customer is in the books, unless more than their invoices has changed.
+fn place_of(books: Books, customer: Customer) -> Size? {
+  books.customers.find_where(other => other.id == customer.id and other.name == customer.name and other.days_late == customer.days_late)
+}
+
 pub fn InvoiceDraft.of(customer: Customer, invoice: Invoice) -> InvoiceDraft {
   InvoiceDraft {
-    customer_id: customer.id,
-    id: invoice.id,
+    customer,
+    original: invoice,
     note: invoice.note,
     amount: "{invoice.amount}",
     due: "{date_of(invoice.due)}",
@@ -54,12 +74,21 @@ pub fn InvoiceDraft.save(self, edit books: Books, today: Day) {
   claim if fails { books == old books }
   claim if (old books).has_sound_ids() { books.has_sound_ids() }
 
+  // A payment that has been ticked off is in the cash, so an edit must never bring it back.
+  claim if succeeds and @original is some(was) {
+    any customer in (old books).customers {
+      customer.id == @customer.id and customer.invoices.has(was)
+    }
+  }
+
   amount = entry.amount("amount", @amount)
   due = entry.day("due", @due, today)
-  index = books.customers.find_where(customer => customer.id == @customer_id)
-    else fail refuse("amount", "This customer has been deleted since the form was opened.")
+  index = place_of(books, @customer) else fail out_of_date("amount")
+  if @original is some(was) and not books.customers[index].invoices.has(was) {
+    fail out_of_date("amount")
+  }
 
-  id = books.id_for(@id, books.customers[index].invoices.map(other => other.id))
+  id = @original?.id else books.take_id()
   put_invoice(edit books.customers[index], Invoice { id, note: @note.trim(), due, amount })
 }
 

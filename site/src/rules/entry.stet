@@ -11,6 +11,12 @@ pub data Problem { field: Text, message: Text }
 
 pub fn refuse(field: Str, message: Str) -> Problem { Problem { field, message } }
 
+// Another tab, or an undo, can change the books while a form is open. The form's item may then be
+// gone, and its id may be some other item's.
+pub fn out_of_date(field: Str) -> Problem {
+  refuse(field, "This has been changed or removed since the form was opened, so it wasn't saved.")
+}
+
 pub fn name(field: Str, typed: Str) -> Text {
   trimmed = unicode.trim(typed)
   if trimmed.is_empty() { fail refuse(field, "Enter a name.") }

@@ -1,7 +1,7 @@
 // A payroll, or a run of them, as it's being typed.
 import ./books { Books, Id, Payroll }
 import ./days { Day, date_of, short_date }
-import ./entry { most_days_ahead, refuse }
+import ./entry { most_days_ahead, out_of_date, refuse }
 
 pub table Rhythm  | label: Str {
   once            | "Just once"
@@ -11,9 +11,9 @@ pub table Rhythm  | label: Str {
   monthly         | "Every month"
 }
 
-// `id` is none for a new payroll.
+// `original` is the payroll as the form found it, or none for a new one.
 pub data PayrollDraft {
-  id: Id? = none,
+  original: Payroll? = none,
   amount: Text = "",
   day: Text = "",
   rhythm: Rhythm = :once,
@@ -21,7 +21,7 @@ pub data PayrollDraft {
 }
 
 pub fn PayrollDraft.of(payroll: Payroll) -> PayrollDraft {
-  PayrollDraft { id: payroll.id, amount: "{payroll.amount}", day: "{date_of(payroll.day)}" }
+  PayrollDraft { original: payroll, amount: "{payroll.amount}", day: "{date_of(payroll.day)}" }
 }
 
 // Fails with the first problem, and then changes nothing.
@@ -30,38 +30,40 @@ pub fn PayrollDraft.save(self, edit books: Books, today: Day) {
   claim if (old books).has_sound_ids() { books.has_sound_ids() }
 
   // Only a payroll that's in the books is protected, so saving one mustn't lose another.
-  claim every other in (old books).payrolls { other.id == @id or books.payrolls.has(other) }
+  claim every other in (old books).payrolls { other == @original or books.payrolls.has(other) }
+
+  // An edit never brings back a payroll that has gone.
+  claim if succeeds and @original is some(was) { (old books).payrolls.has(was) }
 
   amount = entry.amount("amount", @amount)
   days = @days(today)
-  var payrolls = books.payrolls.filter(payroll => payroll.id != @id)
+  if @original is some(was) and not books.payrolls.has(was) { fail out_of_date("amount") }
+  var payrolls = books.payrolls.filter(payroll => payroll != @original)
   if payrolls.first_where(other => other.amount == amount and days.has(other.day)) is some(twin) {
     fail refuse("day", "That payroll is already entered for {short_date(twin.day)}.")
   }
 
-  listed = books.payrolls.map(payroll => payroll.id)
   spec kept = payrolls
   for done, day in days {
     invariant books == Books { ..old books, next_id: books.next_id }
       and books.next_id >= old books.next_id
     invariant every id: Id {
-      is_added =
-        old books.next_id <= id < books.next_id or (done > 0 and id == @id and listed.has(id))
+      is_added = old books.next_id <= id < books.next_id or (done > 0 and id == @original?.id)
       payrolls.count(payroll => payroll.id == id)
         <= kept.count(payroll => payroll.id == id) + (if is_added { 1 } else { 0 })
     }
 
-    payrolls.push(Payroll { id: books.id_for(@id, listed), day, amount })
+    payrolls.push(Payroll { id: @original?.id else books.take_id(), day, amount })
   }
 
   books.payrolls = payrolls.sorted_by(payroll => payroll.day)
 }
 
 fn PayrollDraft.days(self, today: Day) -> List<Day> {
-  claim if succeeds and @id is not none { result.size == 1 }
+  claim if succeeds and @original is not none { result.size == 1 }
 
   first = entry.day("day", @day, today)
-  if @rhythm == :once or @id is not none { return [first] }
+  if @rhythm == :once or @original is not none { return [first] }
 
   count = @count.trim().to_int() else 0
   if not (1 <= count <= 53) { fail refuse("count", "Enter a number from 1 to 53.") }

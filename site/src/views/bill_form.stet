@@ -11,12 +11,12 @@ pub view BillForm(start: BillDraft) {
       return show_problem(problem)
     }
 
-    state.open_bill(typed.id else state.books.bills.last()?.id)
+    state.open_bill(typed.original?.id else state.books.bills.last()?.id)
     close_form()
   }
 
   <FormDialog
-    title={if start.id is none { "New bill" } else { "Edit bill" }}
+    title={if start.original is none { "New bill" } else { "Edit bill" }}
     save_label="Save bill"
     on.save={save()}
   >

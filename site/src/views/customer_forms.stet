@@ -12,13 +12,13 @@ pub view CustomerForm(start: CustomerDraft) {
     close_form()
 
     // A customer does nothing for the forecast until a payment is expected from them.
-    if typed.id is none and state.books.customers.last() is some(added) {
-      editing.open(:invoice(InvoiceDraft { customer_id: added.id }))
+    if typed.original is none and state.books.customers.last() is some(added) {
+      editing.open(:invoice(InvoiceDraft { customer: added }))
     }
   }
 
   <FormDialog
-    title={if start.id is none { "New customer" } else { "Edit customer" }}
+    title={if start.original is none { "New customer" } else { "Edit customer" }}
     save_label="Save customer"
     on.save={save()}
   >
@@ -38,8 +38,6 @@ pub view CustomerForm(start: CustomerDraft) {
 
 pub view InvoiceForm(start: InvoiceDraft) {
   var draft = start
-  live name = state.books.customers.first_where(customer => customer.id == start.customer_id)?.name
-    else "a customer"
 
   fn save() {
     (typed, today) = (copy @draft, state.today)
@@ -50,7 +48,7 @@ pub view InvoiceForm(start: InvoiceDraft) {
     close_form()
   }
 
-  <FormDialog title="Payment from {@name}" save_label="Save payment" on.save={save()}>
+  <FormDialog title="Payment from {start.customer.name}" save_label="Save payment" on.save={save()}>
     <FieldRow>
       <Field
         id="amount"

@@ -40,7 +40,7 @@ view CustomerCard(customer: Customer) {
       <button
         class="ghost small add"
         aria-label="Add payment from {customer.name}"
-        on.click={editing.open(:invoice(InvoiceDraft { customer_id: customer.id }))}
+        on.click={editing.open(:invoice(InvoiceDraft { customer }))}
       >
         <Icon name={icons.plus}/>"Add payment"
       </button>

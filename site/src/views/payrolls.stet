@@ -73,7 +73,7 @@ pub view PayrollForm(start: PayrollDraft) {
   }
 
   <FormDialog
-    title={if start.id is none { "New payroll" } else { "Edit payroll" }}
+    title={if start.original is none { "New payroll" } else { "Edit payroll" }}
     save_label="Save payroll"
     on.save={save()}
   >
@@ -94,7 +94,7 @@ pub view PayrollForm(start: PayrollDraft) {
         hint="When it leaves the bank."
       />
     </FieldRow>
-    if start.id is none {
+    if start.original is none {
       <FieldRow>
         <label class="select-field">
           "Repeats"
