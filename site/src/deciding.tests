@@ -1,5 +1,7 @@
-import test_tabs { BrowserTab, css, open_tab }
-import ./visits { open_sample, texts }
+import test_tabs { BrowserTab, css, open_tab, wait }
+import ./rules/books { Bill, Books }
+import ./rules/fixtures { bill_of, books_with, terms_of, with_discount }
+import ./visits { open_sample, open_with, texts }
 
 with test_tabs
 
@@ -94,4 +96,29 @@ test "a notice's Undo goes once something else has changed" {
     and tab.is_visible("Undo")
   tab.type(css(".what-if select"), "3")
   expect not tab.is_visible("Undo")
+}
+
+const overtaken = "The figures changed while you were deciding, so nothing was decided."
+
+test "a yes to one bill's warning isn't taken for a bill in other books" {
+  first = open_sample()
+  pick(first, "today")
+
+  // This has the same id as the sample's first bill.
+  other = Bill { ..bill_of(terms_of(700, 30)), id: 1 }
+  second = open_with(Books { ..books_with([]), bills: [other] })
+  first.click("Pay anyway")
+  expect texts(second, ".headline h2") == ["Every payroll is covered"] and verdicts(second) == []
+  expect first.is_visible(overtaken)
+}
+
+test "a warning that's left open overnight doesn't get yesterday's discount" {
+  tab = open_with(books_with([bill_of(with_discount(terms_of(400, 0), 10, 0))]))
+  pick(tab, "today")
+  wait(15h + 1m)
+  tab.click("Pay anyway")
+  tab.click("Check in")
+  tab.click(css("summary"))
+  expect texts(tab, ".tick")[0] == "Acme Mar 1 −$400.00"
+  expect verdicts(tab) == [] and tab.is_visible(overtaken)
 }
