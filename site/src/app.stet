@@ -25,7 +25,7 @@ import ./views/top_bar { TopBar }
 const config = site.Config { base: "./" }
 
 // A choice that has a risk becomes a verdict only after the founder has confirmed it.
-claim before deciding.decide(_, choice) { choice.risk is none or dialog.confirm returned true }
+claim before deciding.decide(_, _, choice) { choice.risk is none or dialog.confirm returned true }
 
 view Page() {
   var listener = shortcuts.Listener()

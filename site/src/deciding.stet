@@ -6,7 +6,7 @@ import ./rules/choices { Choice }
 import ./rules/days { short_date }
 import ./rules/plan { Plan, Slot }
 import ./rules/queue { next_undecided, queue_order }
-import ./rules/verdicts { accept_suggestions, moved_suggestions, set_verdict }
+import ./rules/verdicts { accept_suggestions, give_verdict, moved_suggestions, set_verdict }
 import ./state
 import ./words { describe_risk }
 
@@ -14,6 +14,7 @@ import ./words { describe_risk }
 pub action choose(bill: Bill, choice: Choice) {
   skip if running
 
+  shown = copy state.plan
   if choice.risk is some(risk) {
     is_sure = await dialog.confirm(
       "Pay {bill.supplier} anyway?",
@@ -24,12 +25,15 @@ pub action choose(bill: Bill, choice: Choice) {
     if not is_sure { return }
   }
 
-  decide(bill.id, choice)
+  decide(shown, bill.id, choice)
 }
 
-fn decide(id: Id, choice: Choice) {
-  before = copy state.plan
-  state.change(books => set_verdict(edit books, id, choice.verdict()))
+fn decide(before: Plan, id: Id, choice: Choice) {
+  today = state.today
+  state.change(books => {
+    _ = give_verdict(edit books, today, before, id, choice.verdict())
+  })
+
   state.open_bill(next_undecided(state.books.bills, state.today, id))
   if state.books == before.books { return }
 

@@ -57,7 +57,11 @@ pub fn CustomerDraft.save(self, edit books: Books) {
 
 // Where this customer is in the books, unless more than their invoices has changed.
 fn place_of(books: Books, customer: Customer) -> Size? {
-  books.customers.find_where(other => other.id == customer.id and other.name == customer.name and other.days_late == customer.days_late)
+  books.customers.find_where(
+    other => other.id == customer.id
+      and other.name == customer.name
+      and other.days_late == customer.days_late
+  )
 }
 
 pub fn InvoiceDraft.of(customer: Customer, invoice: Invoice) -> InvoiceDraft {

@@ -22,6 +22,16 @@ pub fn set_verdict(edit books: Books, id: Id, verdict: Verdict?) {
   }
 }
 
+// Records a verdict that was weighed against `shown`. Returns whether it did.
+pub fn give_verdict(edit books: Books, today: Day, shown: Plan, id: Id, verdict: Verdict) -> Bool {
+  // Its low and its warning are true only of the books and the day that they were worked out for.
+  claim result == (old books == shown.books and today == shown.today)
+  claim if result { has_verdict_set(books, old books, id, verdict) } else { books == old books }
+
+  set_verdict(edit books, id, verdict)
+  true
+}
+
 // A day that was shown as safe is still safe for payroll once it's a verdict, however the other
 // bills are planned afterward.
 pub proof fn safe_verdict_leaves_no_payroll_short(
