@@ -1,5 +1,6 @@
 // What happens when the founder gives a verdict.
 import widgets/dialog
+import widgets/toasts
 import ./rules/asks { needs_asking, record_agreement, record_refusal }
 import ./rules/books { Bill, Id }
 import ./rules/choices { Choice }
@@ -30,9 +31,13 @@ pub action choose(bill: Bill, choice: Choice) {
 
 fn decide(before: Plan, id: Id, choice: Choice) {
   today = state.today
-  state.change(books => {
-    _ = give_verdict(edit books, today, before, id, choice.verdict())
-  })
+  if not state.change(books => give_verdict(edit books, today, before, id, choice.verdict())) {
+    toasts.show(
+      "The figures changed while you were deciding, so nothing was decided.",
+      kind: :error,
+    )
+    return
+  }
 
   state.open_bill(next_undecided(state.books.bills, state.today, id))
   if state.books == before.books { return }

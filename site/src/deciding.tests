@@ -122,3 +122,12 @@ test "a warning that's left open overnight doesn't get yesterday's discount" {
   expect texts(tab, ".tick")[0] == "Acme Mar 1 −$400.00"
   expect verdicts(tab) == [] and tab.is_visible(overtaken)
 }
+
+test "verdicts can still be given once the browser's storage is full" {
+  tab = open_with(books_with(List.filled(2, bill_of(terms_of(10, 5)))))
+  tab.set_storage_full(true)
+  tab.press("1")
+  tab.press("2")
+  expect verdicts(tab) == ["Pay today", "Pay Mar 6"]
+  expect tab.has_text(css("body"), "Your changes couldn't be saved on this device.")
+}

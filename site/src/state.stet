@@ -42,17 +42,19 @@ pub live open_index = @books.bills.find_where(bill => bill.id == @open_id)
 pub fn open_bill(id: Id?) { @chosen_id = id }
 
 // Changes the books, as one step that can be undone. If the change fails, nothing is saved.
-pub fn change<E>(make_change: pure fn(edit Books) fails E) fails E {
+pub fn change<R: Owned, E>(make_change: pure fn(edit Books) -> R fails E) -> R fails E {
   before = Snapshot { books: @books, open_id: @open_id }
-  @store.change(saved => {
+  answer = @store.change(saved => {
     var changed = saved.books else before.books
-    make_change(edit changed)
+    made = make_change(edit changed)
     saved.books = changed
+    made
   })
 
   // An earlier notice's Undo would now undo something else.
   announce.stop()
   if @books != before.books { @history.record(before) }
+  answer
 }
 
 // Says what the latest change did, and offers to undo it.

@@ -28,6 +28,7 @@ pub fn give_verdict(edit books: Books, today: Day, shown: Plan, id: Id, verdict:
   claim result == (old books == shown.books and today == shown.today)
   claim if result { has_verdict_set(books, old books, id, verdict) } else { books == old books }
 
+  if books != shown.books or today != shown.today { return false }
   set_verdict(edit books, id, verdict)
   true
 }
