@@ -1,4 +1,4 @@
-import test_tabs
+import test_tabs { BrowserTab, css }
 import ../rules/fixtures { bill_of, books_with, terms_of }
 import ../rules/terms { Terms }
 import ../visits { open_sample, open_with, texts }
@@ -30,4 +30,16 @@ test "an overdue bill has only today's figure, which includes its fee" {
 
 test "a row has the bill's full amount and its due date, whatever its other terms" {
   expect texts(open_sample(), ".bills tbody tr")[0].contains("$12,400.00 Mar 17 −$3,341.82")
+}
+
+fn with_bills(count: Size, page_size: Int) -> BrowserTab {
+  tab = open_with(books_with(List.filled_by(count, due => bill_of(terms_of(1, due)))))
+  tab.type("Rows per page", "{page_size}")
+  tab
+}
+
+test "the pages stay when a bill goes and the rest still need them" {
+  tab = with_bills(26, 10)
+  tab.click("Delete")
+  expect tab.count(css(".bills .plan")) == 10 and tab.is_visible("Next page")
 }
