@@ -43,3 +43,20 @@ test "the pages stay when a bill goes and the rest still need them" {
   tab.click("Delete")
   expect tab.count(css(".bills .plan")) == 10 and tab.is_visible("Next page")
 }
+
+test "every bill can be reached, at any page size and from any page" {
+  set_time_limit(120s)
+  count = each(26, 27)
+  tab = with_bills(count, each(10, 25, 50))
+  if each(true, false) and tab.is_enabled("Next page") { tab.click("Next page") }
+  tab.click("Delete")
+
+  if tab.is_visible("Page 1") { tab.click("Page 1") }
+  var rows = texts(tab, ".bills tbody tr")
+  while tab.is_visible("Next page") and tab.is_enabled("Next page") {
+    tab.click("Next page")
+    rows += texts(tab, ".bills tbody tr")
+  }
+
+  expect Set.of(rows).size == count - 1
+}
