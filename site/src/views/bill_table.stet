@@ -99,7 +99,7 @@ pub view BillTable() {
       }
     }
   </data_table.Table>
-  if @rows.size > rows_in_page { <data_table.Footer table={@table}/> }
+  if @rows.size > rows_in_page or @table.page_count > 1 { <data_table.Footer table={@table}/> }
 }
 
 view SupplierCell(row: BillRow) {
