@@ -60,3 +60,16 @@ test "a bill's form that outlasts its books doesn't get the bill ticked off with
   expect texts(first, ".cash") == ["$19,300.00"]
   expect first.is_visible("No unpaid bills")
 }
+
+test "restoring a backup that changes nothing doesn't offer to undo an earlier change" {
+  tab = open_with(books_with([]))
+  tab.click("Cash")
+  tab.click("Delete Slow Co")
+  tab.click("Back up")
+  tab.add_file("backup.json", "application/json", tab.downloads()[0].body)
+  tab.type(css("input[type=file]"), "backup.json")
+  tab.click("Replace")
+  expect tab.is_visible("Restored the backup.")
+  if tab.is_visible("Undo") { tab.click("Undo") }
+  expect texts(tab, ".customer h3") == []
+}
