@@ -1,0 +1,46 @@
+import test_tabs { BrowserTab, css }
+import ./rules/backup { write_backup }
+import ./rules/fixtures { books_with }
+import ./visits { open_sample }
+
+with test_tabs
+
+fn saved(tab: BrowserTab) -> Text? { tab.stored(:local, "pay-now-or-wait") }
+
+fn restore_file(tab: BrowserTab, contents: [u8]) {
+  tab.add_file("backup.json", "application/json", contents)
+  tab.type(css("input[type=file]"), "backup.json")
+  tab.click("Replace")
+}
+
+test "a notice's Undo takes back just what the notice reports" {
+  set_time_limit(120s)
+  tab = open_sample()
+  tab.click("Take all suggestions")
+  tab.click("Open Marlow & Finch")
+  before = saved(tab)
+
+  (screen, button) = each(
+    ("Bills", "Delete"),
+    ("Bills", css(".choice[data-timing=ask]")),
+    ("Calendar", "Mark Paper Kite Design paid"),
+    ("Ask for time", "They agreed, with no fee"),
+    ("Ask for time", "They said no"),
+    ("Cash", "Delete payroll on Mar 5"),
+    ("Cash", "Delete Juniper Schools"),
+    ("Cash", "Delete Juniper Schools payment due Mar 3"),
+    ("Cash", "Back up"),
+  )
+  tab.click(css("[role=tab]", showing: screen))
+  tab.click(button)
+  if tab.downloads().first() is some(backup) {
+    restore_file(
+      tab,
+      if each(true, false) { backup.body } else { write_backup(books_with([])).bytes },
+    )
+  }
+
+  expect tab.is_visible("Undo") or saved(tab) == before
+  if tab.is_visible("Undo") { tab.click("Undo") }
+  expect saved(tab) == before
+}
