@@ -21,6 +21,9 @@ pub var today = local_day()
 var chosen_id: Id? = none
 var history = undo.History<Snapshot>.new(max_steps: 100)
 
+// Whether the latest call of `change` made any difference, and so has a step in the history.
+var has_own_step = false
+
 // Undoing after another tab's change would erase that change.
 live store = storage.slot("pay-now-or-wait", Saved {}, on.outside_change: forget_history())
 
@@ -53,14 +56,16 @@ pub fn change<R: Owned, E>(make_change: pure fn(edit Books) -> R fails E) -> R f
 
   // An earlier notice's Undo would now undo something else.
   announce.stop()
-  if @books != before.books { @history.record(before) }
+  @has_own_step = @books != before.books
+  if @has_own_step { @history.record(before) }
   answer
 }
 
-// Says what the latest change did, and offers to undo it.
+// Says what the latest change did, and offers to undo it if it changed anything.
 pub action announce(text: Text) {
   restart if running
 
+  if not @has_own_step { return toasts.show(text) }
   if await toasts.show_with_button(text, "Undo") { step_back() }
 }
 
