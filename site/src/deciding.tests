@@ -1,6 +1,6 @@
 import test_tabs { BrowserTab, css, open_tab, wait }
 import ./rules/books { Bill, Books }
-import ./rules/fixtures { bill_of, books_with, terms_of, with_discount }
+import ./rules/fixtures { bill_of, books_with, decided, terms_of, with_discount }
 import ./visits { open_sample, open_with, texts }
 
 with test_tabs
@@ -130,4 +130,20 @@ test "verdicts can still be given once the browser's storage is full" {
   tab.press("2")
   expect verdicts(tab) == ["Pay today", "Pay Mar 6"]
   expect tab.has_text(css("body"), "Your changes couldn't be saved on this device.")
+}
+
+test "a bill that's opened again still has the day that was asked for" {
+  tab = open_with(books_with([decided(terms_of(100, 8), 30)]))
+  tab.click("Open Acme")
+  expect texts(tab, ".choice.planned :is(.title, .when)")
+    == ["Ask for more time Your verdict", "Wed, Mar 31 · $100.00"]
+  pick(tab, "ask")
+  expect verdicts(tab) == ["Ask for Mar 31"]
+}
+
+test "a bill that has a verdict is still offered a day to ask for" {
+  tab = open_with(books_with([decided(terms_of(100, 8), 8)]))
+  tab.click("Open Acme")
+  pick(tab, "ask")
+  expect verdicts(tab) == ["Ask for Mar 23"]
 }
