@@ -1,0 +1,73 @@
+// The proofs are about the rules' source, and the rules' tests run a native build of it. The page
+// is built separately, so this checks that it gives the same answers.
+import test_tabs { BrowserTab, css }
+import ./rules/asks { asks }
+import ./rules/calendar { calendar_days, events }
+import ./rules/check_in { open_items }
+import ./rules/choices { Choice, Outcome, choices_for, outcomes_by_day }
+import ./rules/days { long_date }
+import ./rules/fixtures { today }
+import ./rules/money { dollars }
+import ./rules/plan { Plan }
+import ./rules/planner { make_plan }
+import ./rules/queue { queue_order }
+import ./rules/summary { discounts_caught, late_fees }
+import ./rules/wide_books { wide_books }
+import ./visits { open_with, texts }
+import ./words { describe_risk, describe_slot, signed_dollars }
+
+with test_tabs
+
+fn outcome_of(choice: Choice) -> Text {
+  if choice.risk is some(risk) { return describe_risk(risk) }
+  if choice.day is none { "without this bill" } else { "Safe" }
+}
+
+fn expect_open_bill(tab: BrowserTab, plan: Plan, index: Size) {
+  choices = choices_for(plan, index)
+  expect texts(tab, ".choice .when").map(text => Text(text.cut_text(" · ").0))
+    == choices.map(choice => choice.day.map(long_date) else "With no date promised")
+  expect texts(tab, ".choice .lowest") == choices.map(choice => dollars(choice.lowest.balance))
+  expect texts(tab, ".choice .outcome") == choices.map(outcome_of)
+  expect tab.count(css(".choice.planned")) == 1
+
+  outcomes = outcomes_by_day(plan, index)
+  for outcome in Outcome.all {
+    expect tab.count(css(".track [data-outcome={outcome.name}]"))
+      == outcomes.count(other => other == outcome)
+  }
+}
+
+test "the page gives the rules' own answers, on generated books" {
+  set_time_limit(240s)
+  books = wide_books(u32(each(0..24)), today)
+  plan = make_plan(books, today)
+  tab = open_with(books)
+  expect texts(tab, ".figures dd")
+    == [books.cash, plan.forecast.lowest().balance, discounts_caught(plan), late_fees(plan)].map(
+      dollars
+    )
+
+  queue = queue_order(books.bills, today)
+  expect texts(tab, ".bills .plan").map(text => text.replace(" Suggested", ""))
+    == queue.map(index => describe_slot(plan.slots[index], today))
+  for place, index in queue {
+    tab.click(css(".bills tbody tr:nth-child({place + 1}) .row-link"))
+    expect_open_bill(tab, plan, index)
+  }
+
+  tab.click(css("[role=tab]", showing: "Ask for time"))
+  expect texts(tab, ".ask dd:first-of-type")
+    == asks(plan).map(slot => dollars(slot.bill.terms.amount))
+
+  tab.click("Calendar")
+  days = calendar_days(events(plan), today).filter(day => plan.forecast.covers(day))
+  expect texts(tab, ".day .balance") == days.map(day => dollars(plan.forecast.row_on(day).balance))
+  expect texts(tab, ".event b") == events(plan).map(event => signed_dollars(event.change))
+
+  tab.click(css(".cash"))
+  expect texts(tab, "form > .tick > span:last-child")
+    == open_items(books, today)
+      .filter(item => item.is_expected)
+      .map(item => signed_dollars(item.change))
+}
