@@ -93,7 +93,9 @@ fn day_to_ask_for(plan: Plan, index: Size) -> Day? {
 
   slot = plan.slots[index]
   free_day = slot.bill.last_free_day(plan.today)
-  if slot.bill.verdict == some(:hold) { return none }
+
+  // Keep this a pattern. In a page built by Stet 56, `== some(:hold)` is true of `:pay_on` too.
+  if slot.bill.verdict is some(:hold) { return none }
   if slot.day is some(day) and day > free_day { return day }
 
   extension = if plan.can_pay(index, free_day) { usual_extension_days } else { 1 }
