@@ -1,17 +1,21 @@
 // The proofs are about the rules' source, and the rules' tests run a native build of it. The page
 // is built separately, so this checks that it gives the same answers.
+import json
 import test_tabs { BrowserTab, css }
-import ./rules/asks { asks }
+import ./rules/asks { asks, record_agreement, record_refusal }
+import ./rules/books { Books }
 import ./rules/calendar { calendar_days, events }
-import ./rules/check_in { open_items }
+import ./rules/check_in { CheckInDraft, open_items }
 import ./rules/choices { Choice, Outcome, choices_for, outcomes_by_day }
 import ./rules/days { long_date }
 import ./rules/fixtures { today }
 import ./rules/money { dollars }
+import ./rules/payroll_draft { PayrollDraft }
 import ./rules/plan { Plan }
 import ./rules/planner { make_plan }
 import ./rules/queue { queue_order }
 import ./rules/summary { discounts_caught, late_fees }
+import ./rules/verdicts { accept_suggestions }
 import ./rules/wide_books { wide_books }
 import ./visits { open_with, texts }
 import ./words { describe_risk, describe_slot, signed_dollars }
@@ -70,4 +74,45 @@ test "the page gives the rules' own answers, on generated books" {
     == open_items(books, today)
       .filter(item => item.is_expected)
       .map(item => signed_dollars(item.change))
+}
+
+fn expect_saved(tab: BrowserTab, books: Books) {
+  expect tab.stored(:local, "pay-now-or-wait") == "\{\"books\":{json.encode(books)}}"
+}
+
+test "the page changes the books as the rules do, on generated books" {
+  set_time_limit(240s)
+  var books = wide_books(u32(each(0..12)), today)
+  tab = open_with(books)
+  if books.bills.any(bill => bill.verdict is none) { tab.click("Take all suggestions") }
+  plan = make_plan(books, today)
+  accept_suggestions(edit books, plan)
+  expect_saved(tab, books)
+
+  tab.click(css("[role=tab]", showing: "Ask for time"))
+  if asks(make_plan(books, today)).first() is some(slot) {
+    answer = if slot.day is none { "They said no" } else { "They agreed, with no fee" }
+    tab.click(css(".ask:first-of-type button", text: answer))
+    if slot.day is none {
+      record_refusal(edit books, slot.bill.id)
+    } else {
+      record_agreement(edit books, slot.bill.id)
+    }
+
+    expect_saved(tab, books)
+  }
+
+  tab.click("Cash")
+  if books.payrolls.first() is some(payroll) {
+    tab.click(css(".payrolls li:first-child [aria-label^=Edit]"))
+    tab.type("Amount ($)", "7.77")
+    tab.click("Save payroll")
+    PayrollDraft { ..PayrollDraft.of(payroll), amount: "7.77" }.save(edit books, today)
+    expect_saved(tab, books)
+  }
+
+  tab.click(css(".cash"))
+  tab.click("Save balance")
+  CheckInDraft.of(books, today).save(edit books, today)
+  expect_saved(tab, books)
 }
