@@ -1,6 +1,7 @@
 import test_tabs { css }
+import ./rules/backup { write_backup }
 import ./rules/books { Payroll }
-import ./rules/fixtures { books_with, today }
+import ./rules/fixtures { bill_of, books_with, terms_of, today }
 import ./visits { open_sample, open_with, texts }
 
 with test_tabs
@@ -72,4 +73,19 @@ test "restoring a backup that changes nothing doesn't offer to undo an earlier c
   expect tab.is_visible("Restored the backup.")
   if tab.is_visible("Undo") { tab.click("Undo") }
   expect texts(tab, ".customer h3") == []
+}
+
+test "a backup that's been edited to reach the limits of what can be saved is refused" {
+  end_of_2099 = 47_481
+  books = each(
+    Books { ..books_with([]), next_id: 1_000_000_000 },
+    Books { ..books_with([]), cash_day: end_of_2099 },
+    books_with([bill_of(terms_of(10, end_of_2099 - today))]),
+  )
+  tab = open_sample()
+  tab.click("Cash")
+  tab.add_file("edited.json", "application/json", write_backup(books).bytes)
+  tab.type(css("input[type=file]"), "edited.json")
+  expect tab.is_visible("That isn't a backup from this page, so nothing was changed.")
+  expect texts(tab, ".cash") == ["$41,250.80"]
 }
