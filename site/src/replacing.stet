@@ -28,7 +28,8 @@ pub action load_sample() {
 pub action restore(file: File) {
   skip if running
 
-  books = read_backup(await Files.read_text(file) else "") else {
+  text = await Files.read_text(file) else ""
+  books = read_backup(text, state.today) else {
     toasts.show("That isn't a backup from this page, so nothing was changed.", kind: :error)
     return
   }

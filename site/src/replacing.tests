@@ -89,3 +89,11 @@ test "a backup that's been edited to reach the limits of what can be saved is re
   expect tab.is_visible("That isn't a backup from this page, so nothing was changed.")
   expect texts(tab, ".cash") == ["$41,250.80"]
 }
+
+test "books that were last checked on the first day that can be saved can still be replaced" {
+  tab = open_with(Books { ..books_with([]), cash_day: 10_957 })
+  tab.click("Cash")
+  tab.click("Load the sample")
+  tab.click("Replace")
+  expect texts(tab, ".cash") == ["$41,250.80"]
+}

@@ -1,12 +1,25 @@
 // The books as a file.
 import json
 import ./books { Books, Id }
+import ./days { Day }
+import ./outlook { last_day_needed }
+
+// These are far past what the page itself writes, even with a year of grace after a year's wait.
+const most_forecast_days = 5 * 365
+const most_ids_taken = 500_000_000
 
 pub fn write_backup(books: Books) -> Text { json.pretty(json.encode(books)) }
 
 // A file may have been edited by hand, and two items with one id would be changed together.
-pub fn read_backup(text: Str) -> Books? {
+pub fn read_backup(text: Str, today: Day) -> Books? {
   claim if result is some(read) { read.has_sound_ids() }
+
+  // There's room to go on using the books, with no date or id near the end of its range.
+  claim if result is some(read) {
+    last_day_needed(read, today) <= today + most_forecast_days
+      and read.cash_day <= today + most_forecast_days
+      and read.next_id <= most_ids_taken
+  }
 
   books = try json.try_decode<Books>(text)
   ids = all_ids(books)

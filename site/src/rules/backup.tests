@@ -3,7 +3,7 @@ import ./sample { sample_books }
 
 test "a backup reads back as it was" (drawn: DrawnBooks) {
   books = drawn.books()
-  expect read_backup(write_backup(books)) == books
+  expect read_backup(write_backup(books), today) == books
 }
 
 test "a file that's damaged, or that breaks a rule, is refused" {
@@ -15,6 +15,6 @@ test "a file that's damaged, or that breaks a rule, is refused" {
     (`"amount":6200.00`, `"amount":-6200.00`),
     ("\"last_day\":{today + 1}", "\"last_day\":{today + 17}"),
   )
-  expect read_backup(sound) is not none and sound.contains(part)
-  expect read_backup(sound.replace(part, damaged)) is none
+  expect read_backup(sound, today) is not none and sound.contains(part)
+  expect read_backup(sound.replace(part, damaged), today) is none
 }
