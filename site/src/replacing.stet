@@ -39,7 +39,7 @@ pub action restore(file: File) {
 
 // Asks first, unless there's only the untouched sample to lose. Returns whether it went ahead.
 fn replace_with(replacement: Books, question: Str) -> Bool {
-  if state.books != sample_books(state.books.cash_day) {
+  if state.books != sample_books(state.today) {
     detail = "This replaces every bill, payroll and customer that's here now."
     if not await dialog.confirm(question, detail: detail, accept: "Replace", is_destructive: true) {
       return false

@@ -22,6 +22,8 @@ pub fn read_backup(text: Str, today: Day) -> Books? {
   }
 
   books = try json.try_decode<Books>(text)
+  latest = max(last_day_needed(books, today), books.cash_day)
+  if latest > today + most_forecast_days or books.next_id > most_ids_taken { return none }
   ids = all_ids(books)
   if Set.of(ids).size == ids.size and ids.all(id => id < books.next_id) { books } else { none }
 }
