@@ -6,6 +6,24 @@ late fees. It runs in the browser, keeps its data there, and has no server.
 
 It's written in Stet, whose pages are experimental, and has only been tried in Chromium.
 
+## Questions for the owner
+
+1. **What did a missed bill cost?** Say that its verdict was last week's discount day, at $90, and
+   it's now $115 with its fee. Mark paid takes off $115. A tick at the check-in takes off $90, as if
+   it had been paid on time. The check-in could ask which day it was paid.
+2. **Should a typed balance be questioned?** If it includes a customer's early payment that wasn't
+   ticked, that money counts twice until its usual day has passed, and a bill may be suggested that
+   the real cash can't meet. The check-in could ask about a balance that's higher than expected.
+3. **Should Take all suggestions hold the bills that have no day?** While a payroll is short that's
+   every undecided bill, even a critical one, and they stay held after the cash comes in. They could
+   be left in the queue.
+4. **Should dates show their year?** None does, so a bill that's mistyped as next February looks
+   like this February's. A supplier's yes can also move a due date past a year ahead, and then the
+   bill's form won't save until that date is changed.
+5. **Has anyone used two tabs with an early version?** That could save a bill under a payroll's id.
+   Such books aren't repaired: ticking off the payroll pays the bill too, and their backup is
+   refused. Deleting the bill and entering it again puts it right.
+
 ## Using it
 
 The first visit shows a sample startup. **Start with my own numbers** clears it.
@@ -32,6 +50,9 @@ To run it, with Node 22.15 or later:
 The proofs cover all inputs, for calls that return. Only that of `pay_today`, behind **Mark paid**,
 rules out a panic. They stop at the rules' answers, and don't cover what the page draws.
 
+They're also about the source, and Stet can build a page wrongly (see The code). That the page gives
+the same answers as the proved rules is only tested, on generated books.
+
 | Rule | What's proved | Where |
 |-|-|-|
 | No date is recommended if it would leave a forecast payroll short. | While a plan recommends any date, the cash and the expected receipts cover every payroll that's been entered, after all the plan's payments. No day of its forecast is overdrawn, and the cushion is kept from each recommended date on. The planner's plan is for just the books and the day that it was given. | `plan.stet`, `planner.stet` |
@@ -43,8 +64,9 @@ rules out a panic. They stop at the rules' answers, and don't cover what the pag
   that's judged safe leaves every payroll covered once it's a verdict, however the other bills are
   then planned, if no two items share an id. Taking all the suggestions gives each bill the day that
   it had, or holds it if it had none, and changes no day's balance. Both hold until the books or the
-  date change. A choice with a risk is taken only after a yes in a dialog, though that proof rests
-  on Stet's experimental model of a page.
+  date change, and a choice is recorded only if neither has changed since its plan was made. A
+  choice with a risk is taken only after a yes in a dialog, though that proof rests on Stet's
+  experimental model of a page.
 - **Warnings** (`choices.stet`, `forecast.stet`, `summary.stet`). A date's low is the lowest balance
   of the forecast with the bill moved there. Its warning has the gravest risk, the first day with
   that risk, and the sum that's missing that day. The headline reports a short payroll whenever
@@ -55,10 +77,12 @@ rules out a panic. They stop at the rules' answers, and don't cover what the pag
   grace, leaves no fee on the agreed day, and makes no day cost more.
 - **The check-in and Mark paid** (`check_in.stet`). Each ticked sum goes into the cash once, and
   just those items leave the books. A balance that's typed in is taken as it is. Mark paid takes off
-  today's price and removes that one bill. Sums are refused only if the balance would pass $1
-  trillion either way, and a refusal changes nothing.
+  today's price and removes that one bill. A sum is too large only if the balance would pass
+  $1 trillion either way, and a refusal changes nothing.
 - **Saving** (the drafts, `backup.stet`). No form or restored backup gives two items the same id. A
-  form that's refused changes nothing, and saving a payroll loses no other.
+  form that's refused changes nothing. An edit never brings back an item that has gone, and saving a
+  bill, a payroll or a customer overwrites no other. A restored backup's forecast ends within five
+  years.
 
 **These are only tested:**
 - That the planner finds good dates, or any at all. On generated books, no bill could be moved by
@@ -67,8 +91,9 @@ rules out a panic. They stop at the rules' answers, and don't cover what the pag
 - That the page gives the rules its current books, today's date and the bill that was pressed. Page
   tests compare the plan's books and day with the page's after every event.
 - Which other dates a bill lists, the slider's colors, the totals and the caveats.
-- Reading what's typed in forms, the calendar and its export, the notes to suppliers, that a backup
-  reads back as it was, and undo.
+- That a form accepts sound entries and saves what was typed, and that the check-in refuses a tick
+  whose item has been replaced.
+- The calendar and its export, the notes to suppliers, that a backup reads back as it was, and undo.
 - All that the page shows. Page tests read the figures, lists and chart back, and compare them with
   answers that were worked out separately.
 
@@ -102,6 +127,10 @@ within it, that a saved date is in the years 2000 to 2099, and that no sum or id
   that you enter, and warns when they run out. A date can be entered up to a year ahead.
 - **What's overdue is counted cautiously.** A payroll or payment that has passed without being
   ticked off counts today. A customer who's later than usual isn't counted at all.
+- **An open form or warning can be overtaken,** by another tab or an undo. A form isn't saved if its
+  item has changed or gone. A yes to a warning decides nothing if the books or the date have changed.
+- **A backup is refused** if it has a date some five years ahead, or ids that are shared or have
+  nearly run out.
 - **Balances are for the end of the day,** so a receipt can cover a payroll on the same day.
   Weekends and bank holidays are like any other day. Amounts are in dollars.
 
@@ -111,6 +140,10 @@ within it, that a saved date is in the years 2000 to 2099, and that no sum or id
   `Plan.recommend` can accept one.
 - `site/src/` has the state, and what each button does to it.
 - `site/src/views/` has the screens, with their styles and page tests beside them.
+
+In a page, Stet 56 builds `verdict == some(:hold)` so that it's true of `:pay_on` too, whatever is
+proved. So test an optional's case with `is`. `site/src/agreement.tests` compares the page with a
+native build of the rules.
 
 It uses Stet's look, data table, dialogs, toasts, tabs, tooltips, shortcuts, file button, icons and
 undo. The chart and the calendar are drawn by hand, since Stet has no part for either. The short
