@@ -128,7 +128,8 @@ within it, that a saved date is in the years 2000 to 2099, and that no sum or id
 - **What's overdue is counted cautiously.** A payroll or payment that has passed without being
   ticked off counts today. A customer who's later than usual isn't counted at all.
 - **An open form or warning can be overtaken,** by another tab or an undo. A form isn't saved if its
-  item has changed or gone. A yes to a warning decides nothing if the books or the date have changed.
+  item has changed or gone. A yes to a warning decides nothing if the books or the date have
+  changed.
 - **A backup is refused** if it has a date some five years ahead, or ids that are shared or have
   nearly run out.
 - **Balances are for the end of the day,** so a receipt can cover a payroll on the same day.

@@ -43,7 +43,13 @@ pub fn PayrollDraft.save(self, edit books: Books, today: Day) {
     fail refuse("day", "That payroll is already entered for {short_date(twin.day)}.")
   }
 
+  // The payroll that's edited gives up its id, so it can be put back under the same one.
   spec kept = payrolls
+  prove every id: Id {
+    kept.count(payroll => payroll.id == id) + (if id == @original?.id { 1 } else { 0 })
+      <= books.payrolls.count(payroll => payroll.id == id)
+  }
+
   for done, day in days {
     invariant books == Books { ..old books, next_id: books.next_id }
       and books.next_id >= old books.next_id
