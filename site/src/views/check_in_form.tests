@@ -1,5 +1,5 @@
 import test_tabs { BrowserTab, css, open_tab, wait }
-import ../rules/books { Books }
+import ../rules/books { Bill, Books, Customer, Invoice, Payroll }
 import ../rules/fixtures {
   bill_of, books_with, decided, ruinous_books, terms_of, today, with_discount,
 }
@@ -77,4 +77,63 @@ test "a bill that's ticked here while another tab marks it paid is paid once" {
   second.click("Mark Acme paid")
   first.click("Save balance")
   expect texts(first, ".cash") == ["$900.00"] and texts(second, ".cash") == ["$900.00"]
+}
+
+// Boards can't be paid without leaving payroll short, unless Northwind's payment counts twice.
+fn northwind_books(due: Int = 7) -> Books {
+  invoice = Invoice { id: 100, due: today + due, amount: 20_000 }
+  Books {
+    ..books_with([Bill { ..bill_of(terms_of(15_000, 9)), supplier: "Boards" }]),
+    cash: 5000,
+    payrolls: [Payroll { id: 101, day: today + 11, amount: 18_400 }],
+    customers: [Customer { id: 102, name: "Northwind", days_late: 0, invoices: [invoice] }],
+  }
+}
+
+fn save_balance(books: Books, typed: Str) -> BrowserTab {
+  tab = open_with(books)
+  tab.click(css(".cash"))
+  tab.type("In the bank now ($)", typed)
+  tab.click("Save balance")
+  tab
+}
+
+fn higher_by(excess: Str) -> Text {
+  "That's {excess} higher than the balance that follows from your ticks."
+}
+
+test "a higher balance isn't saved until the payment that's in it has been ticked" {
+  tab = save_balance(northwind_books(), "25,000")
+  expect texts(tab, ".cash") == ["$5,000.00"] and tab.is_disabled("Undo last change")
+  expect texts(tab, ".question .excess, .question .tick")
+    == [higher_by("$20,000.00"), "Northwind Mar 8 +$20,000.00"]
+  tab.click("Northwind, Mar 8")
+  tab.click("Save balance")
+  expect texts(tab, ".cash, .bills .plan") == ["$25,000.00", "Ask for time Suggested"]
+  tab.click("Cash")
+  expect texts(tab, ".invoices li") == [] and tab.is_visible("leaves $6,600.00")
+}
+
+test "a higher balance is saved as typed if none of the payments has come in" {
+  tab = save_balance(northwind_books(), "25,000")
+  tab.click("None of them has come in")
+  expect texts(tab, ".cash, .bills .plan") == ["$25,000.00", "Pay Mar 10 Suggested"]
+  tab.click("Cash")
+  expect tab.is_visible("Expected Mon, Mar 8") and tab.is_visible("leaves $11,600.00")
+}
+
+test "one cent more is asked about, and cancelling changes nothing" {
+  tab = save_balance(northwind_books(), "5,000.01")
+  expect texts(tab, ".question .excess") == [higher_by("$0.01")]
+  tab.click("Northwind, Mar 8")
+  tab.click("Cancel")
+  expect texts(tab, ".cash") == ["$5,000.00"] and tab.is_disabled("Undo last change")
+  tab.click(css(".cash"))
+  expect texts(tab, ".question") == []
+}
+
+test "a balance is saved at once if it's no higher, or if the forecast counts no payment" {
+  (due, typed) = each((7, "5,000"), (7, "4,000"), (-3, "25,000"))
+  tab = save_balance(northwind_books(due: due), typed)
+  expect texts(tab, ".cash") == ["${typed}.00"] and not tab.is_visible("Save balance")
 }
