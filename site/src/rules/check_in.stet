@@ -182,8 +182,14 @@ pub fn pay_today(edit books: Books, id: Id, today: SavedDay) {
 }
 
 // `listed` has the items as the form found them. A blank `balance` accepts the one that follows
-// from the ticks.
-pub data CheckInDraft { listed: List<Item>, ticked: List<Id>, balance: Text = "", cushion: Text }
+// from the ticks. `not_received` has the payments that the founder has said haven't come in.
+pub data CheckInDraft {
+  listed: List<Item>,
+  ticked: List<Id>,
+  balance: Text = "",
+  cushion: Text,
+  not_received: List<Invoice> = [],
+}
 
 // Only payroll can be trusted to have happened by itself, so nothing else starts out ticked.
 pub fn CheckInDraft.of(books: Books, today: Day) -> CheckInDraft {
@@ -210,6 +216,15 @@ pub fn CheckInDraft.save(self, edit books: Books, today: Day) {
       books.cash == settled_cash(old books, @ticked, today)
     } else {
       books.cash == entry.balance("balance", @balance)
+    }
+  }
+
+  // A balance that's higher than expected may have a payment in it, which mustn't count again.
+  claim if succeeds and books.cash > settled_cash(old books, @ticked, today) {
+    every customer in books.customers {
+      every invoice in customer.invoices {
+        books.arrival(customer, invoice, today) is none or @not_received.has(invoice)
+      }
     }
   }
 
