@@ -6,24 +6,6 @@ late fees. It runs in the browser, keeps its data there, and has no server.
 
 It's written in Stet, whose pages are experimental, and has only been tried in Chromium.
 
-## Questions for the owner
-
-1. **What did a missed bill cost?** Say that its verdict was last week's discount day, at $90, and
-   it's now $115 with its fee. Mark paid takes off $115. A tick at the check-in takes off $90, as if
-   it had been paid on time. The check-in could ask which day it was paid.
-2. **Should a typed balance be questioned?** If it includes a customer's early payment that wasn't
-   ticked, that money counts twice until its usual day has passed, and a bill may be suggested that
-   the real cash can't meet. The check-in could ask about a balance that's higher than expected.
-3. **Should Take all suggestions hold the bills that have no day?** While a payroll is short that's
-   every undecided bill, even a critical one, and they stay held after the cash comes in. They could
-   be left in the queue.
-4. **Should dates show their year?** None does, so a bill that's mistyped as next February looks
-   like this February's. A supplier's yes can also move a due date past a year ahead, and then the
-   bill's form won't save until that date is changed.
-5. **Has anyone used two tabs with an early version?** That could save a bill under a payroll's id.
-   Such books aren't repaired: ticking off the payroll pays the bill too, and their backup is
-   refused. Deleting the bill and entering it again puts it right.
-
 ## Using it
 
 The first visit shows a sample startup. **Start with my own numbers** clears it.
@@ -76,9 +58,11 @@ the same answers as the proved rules is only tested, on generated books.
   is put off past its terms, just once. A supplier's yes changes only that bill's due date and
   grace, leaves no fee on the agreed day, and makes no day cost more.
 - **The check-in and Mark paid** (`check_in.stet`). Each ticked sum goes into the cash once, and
-  just those items leave the books. A balance that's typed in is taken as it is. Mark paid takes off
-  today's price and removes that one bill. A sum is too large only if the balance would pass
-  $1 trillion either way, and a refusal changes nothing.
+  just those items leave the books. A typed balance is saved as it is. One that's higher than
+  expected is never saved beside an unticked payment that the forecast counts, unless the form says
+  that this payment hasn't come in. Mark paid takes off today's price and removes that one bill. A
+  sum is too large only if the balance would pass $1 trillion either way, and a refusal or a
+  question changes nothing.
 - **Saving** (the drafts, `backup.stet`). No form or restored backup gives two items the same id. A
   form that's refused changes nothing. An edit never brings back an item that has gone, and saving a
   bill, a payroll or a customer overwrites no other. A restored backup's forecast ends within five
@@ -93,6 +77,8 @@ the same answers as the proved rules is only tested, on generated books.
 - Which other dates a bill lists, the slider's colors, the totals and the caveats.
 - That a form accepts sound entries and saves what was typed, and that the check-in refuses a tick
   whose item has been replaced.
+- That the check-in asks about no other balance, and that only **None of them has come in** says
+  that a payment hasn't.
 - The calendar and its export, the notes to suppliers, that a backup reads back as it was, and undo.
 - All that the page shows. Page tests read the figures, lists and chart back, and compare them with
   answers that were worked out separately.
@@ -112,8 +98,12 @@ within it, that a saved date is in the years 2000 to 2099, and that no sum or id
   bill could be paid on that last free day, the search starts two weeks after it. A bill that's
   held, or is already planned past its terms, keeps what it has.
 - **A payroll is short** by all that its day ends overdrawn, which can be more than the payroll.
-- **A bill that's ticked off** at a check-in costs what it did on its verdict's day, or today if
-  that's sooner or it has no day.
+- **A bill that's ticked off** at a check-in is taken as paid on its verdict's day, so if you paid
+  on another day, type the bank's balance. If that day is still to come, or it has none, it's today.
+- **A typed balance that's higher than the ticks explain** isn't saved while a payment that the
+  forecast counts is unticked. Tick what has come in, or answer that none has. Other spending can
+  hide an early payment: if the balance is no higher, nothing is asked, and that payment counts
+  twice until you tick it or its usual day has passed.
 - **A late fee** is a flat sum, monthly interest or both. Interest is simple, and is charged for
   each 30 days or part since the due date. Percentages round to the nearest cent.
 - **A bill with no verdict** counts on its suggested date. Critical bills are fitted in first, and
@@ -132,6 +122,8 @@ within it, that a saved date is in the years 2000 to 2099, and that no sum or id
   changed.
 - **A backup is refused** if it has a date some five years ahead, or ids that are shared or have
   nearly run out.
+- **Saved books in which two items share an id aren't repaired.** The two are ticked off together,
+  so delete one and enter it again.
 - **Balances are for the end of the day,** so a receipt can cover a payroll on the same day.
   Weekends and bank holidays are like any other day. Amounts are in dollars.
 

@@ -200,7 +200,10 @@ pub fn CheckInDraft.of(books: Books, today: Day) -> CheckInDraft {
   }
 }
 
-// Fails with the first problem, and then changes nothing.
+// A typed balance is higher than expected, so has any of these payments come in?
+pub data Question { balance: Balance, payments: List<Invoice> }
+
+// Fails with the first problem, or else with a question, and then changes nothing.
 pub fn CheckInDraft.save(self, edit books: Books, today: Day) {
   claim if fails {
     books == old books
@@ -232,6 +235,12 @@ pub fn CheckInDraft.save(self, edit books: Books, today: Day) {
   typed: Balance? = if @balance.is_blank() { none } else { entry.balance("balance", @balance) }
   cushion = entry.optional_amount("cushion", @cushion)
   if typed is some(cash) {
+    payments = awaited(books, @ticked, today)
+    if cash > cash_after(books, @ticked, today)
+        and payments.any(payment => not @not_received.has(payment)) {
+      fail Question { balance: cash, payments }
+    }
+
     books.cash = cash
     strike_off(edit books, @ticked)
   } else {
@@ -239,6 +248,13 @@ pub fn CheckInDraft.save(self, edit books: Books, today: Day) {
   }
 
   (books.cushion, books.cash_day) = (cushion, today)
+}
+
+// The customers' payments that the forecast counts, and that aren't ticked.
+fn awaited(books: Books, ticked: [Id], today: Day) -> List<Invoice> {
+  books.customers.flat_map(customer => customer.invoices.filter(invoice => {
+    books.arrival(customer, invoice, today) is not none and not ticked.has(invoice.id)
+  }))
 }
 
 // Whether a ticked id is now that of some item that the form didn't list when it was opened.

@@ -1,4 +1,5 @@
 import ./fixtures { DrawnBooks, books_with, decided, terms_of, today }
+import ./model
 import ./plan { Plan }
 
 test "ticking off just what was forecast leaves the later balances as they were" (
@@ -30,4 +31,34 @@ test "a bill that's marked paid twice, and ticked off as well, is paid once" {
 test "a payroll starts out ticked only once its day is over" {
   expect CheckInDraft.of(books_with([]), today + 10).ticked == []
   expect CheckInDraft.of(books_with([decided(terms_of(100, 5), 5)]), today + 11).ticked == [101]
+}
+
+test "a typed balance is asked about just if it's higher, and a payment that counts is left" (
+  drawn: DrawnBooks,
+) {
+  var books = drawn.books()
+  ticked = open_items(books, today).map(item => item.id).filter(id => (id + drawn.seed) % 3 == 0)
+  var settled = copy books
+  settle(edit settled, ticked, today) catch _ { return }
+  excess = Usd.units(each(-1, 0, 1))
+  typed = settled.cash + excess
+
+  // The form takes no more than this.
+  if typed.units.abs() > 100_000_000_000 { return }
+
+  unpaid = Books { ..settled, cash: 0, bills: [], payrolls: [] }
+  cents_to_come = model.balance(unpaid, [], today, today + 9999)
+  draft = CheckInDraft { ..CheckInDraft.of(books, today), ticked, balance: "{typed}" }
+  var is_asked = false
+  draft.save(edit books, today) catch Question(question) {
+    is_asked = true
+    expect question.payments.sum(payment => payment.amount).units == cents_to_come
+    CheckInDraft { ..draft, not_received: question.payments }.save(edit books, today)
+  }
+
+  expect books.cash == typed and books.customers == settled.customers
+  is_any_left = settled.customers.any(
+    customer => customer.invoices.any(invoice => invoice.due + customer.days_late >= today)
+  )
+  expect is_asked == (excess > 0 and is_any_left)
 }

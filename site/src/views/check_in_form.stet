@@ -1,25 +1,43 @@
-import ../rules/books { Id }
-import ../rules/check_in { CheckInDraft, Item, cash_after, open_items }
+import ../rules/books { Id, Invoice }
+import ../rules/check_in { CheckInDraft, Item, Question, cash_after, open_items }
 import ../rules/days { short_date }
-import ../rules/money { dollars }
+import ../rules/entry { Problem }
+import ../rules/money { Usd, dollars }
 import ../state
 import ../words { signed_dollars }
 import ./form { Field, FieldRow, FormDialog, close_form, show_problem }
 
 pub view CheckInForm(start: CheckInDraft) {
   var draft = start
+  var question: Question? = none
   live items = open_items(state.books, state.today)
-  live expected = @items.filter(item => item.is_expected)
-  live early = @items.filter(item => not item.is_expected)
+  live asked = @items.filter(is_asked_about)
+  live expected = @items.filter(item => item.is_expected and not is_asked_about(item))
+  live early = @items.filter(item => not item.is_expected and not is_asked_about(item))
   live cash = cash_after(state.books, @draft.ticked, state.today)
 
-  fn save() {
-    (typed, today) = (copy @draft, state.today)
-    state.change(books => typed.save(edit books, today)) catch problem {
-      return show_problem(problem)
+  fn is_asked_about(item: Item) -> Bool {
+    @question is some(open) and open.payments.any(payment => payment.id == item.id)
+  }
+
+  fn save(not_received: List<Invoice> = []) {
+    (typed, today) = (CheckInDraft { ..@draft, not_received }, state.today)
+    state.change(books => typed.save(edit books, today)) catch failure {
+      return match failure {
+        Problem(problem) => show_problem(problem)
+        Question(raised) => ask(raised)
+      }
     }
 
     close_form()
+  }
+
+  fn ask(raised: Question) {
+    @question = raised
+
+    // A payment may have been added since the form was opened, and it too can be ticked.
+    @draft.listed += @asked
+    Window.focus("question")
   }
 
   <FormDialog title="Check in with the bank" save_label="Save balance" on.save={save()}>
@@ -48,6 +66,7 @@ pub view CheckInForm(start: CheckInDraft) {
         text={edit @draft.balance}
         placeholder={dollars(@cash)}
         hint="Leave it blank if {dollars(@cash)} is right."
+        on.input={@question = none}
         autofocus
       />
       <Field
@@ -59,7 +78,38 @@ pub view CheckInForm(start: CheckInDraft) {
         hint="A suggested payment leaves at least this."
       />
     </FieldRow>
+    if @question is some(open) and not @asked.is_empty() {
+      <EarlyPayments
+        excess={open.balance - @cash}
+        payments={@asked}
+        ticked={edit @draft.ticked}
+        on.deny={save(not_received: open.payments)}
+      />
+    }
   </FormDialog>
+}
+
+view EarlyPayments(excess: Usd, payments: List<Item>, edit ticked: List<Id>, on.deny) {
+  <section id="question" class="question" tabindex="-1" aria-label="Has a payment come in?">
+    <p class="excess" role="alert">
+      if excess > 0 {
+        "That's {dollars(excess)} higher than the balance that follows from your ticks."
+      } else {
+        "Your ticks now account for that balance."
+      }
+    </p>
+    <p>
+      "Has any of these payments come in? If so, tick it and save again, or it will count twice."
+    </p>
+    <Ticks items={payments} ticked={edit @ticked}/>
+    <button
+      type="button"
+      disabled={payments.any(item => @ticked.has(item.id))}
+      on.click={on.deny()}
+    >
+      "None of them has come in"
+    </button>
+  </section>
 }
 
 view Ticks(items: List<Item>, edit ticked: List<Id>) {

@@ -44,6 +44,7 @@ test "the bank's own figure and a cushion can be typed in" {
   expect texts(tab, "dialog [role=alert]") == ["Enter an amount such as 1,250.00."]
   tab.type("In the bank now ($)", "1,040.10")
   tab.click("Save balance")
+  tab.click("None of them has come in")
   expect texts(tab, ".cash") == ["$1,040.10"]
   expect texts(tab, ".choice .outcome")[1] == "$9.90 under your cushion on Mar 11"
 }
@@ -65,6 +66,7 @@ test "ticks that would take the balance past its limit need the bank's own figur
   expect tab.count(css(".bills .plan")) == 5
   tab.type("In the bank now ($)", "-20")
   tab.click("Save balance")
+  tab.click("None of them has come in")
   expect texts(tab, ".cash") == ["−$20.00"] and tab.count(css(".bills .plan")) == 1
 }
 
@@ -136,4 +138,44 @@ test "a balance is saved at once if it's no higher, or if the forecast counts no
   (due, typed) = each((7, "5,000"), (7, "4,000"), (-3, "25,000"))
   tab = save_balance(northwind_books(due: due), typed)
   expect texts(tab, ".cash") == ["${typed}.00"] and not tab.is_visible("Save balance")
+}
+
+test "a tick that explains only part of the balance is asked about the rest" {
+  var books = northwind_books()
+  books.customers[0].invoices += [
+    Invoice { id: 98, due: today, amount: 300 },
+    Invoice { id: 99, due: today - 1, amount: 40 },
+  ]
+  tab = save_balance(books, "25,100")
+  expect texts(tab, ".question .tick")
+    == ["Northwind Mar 1 +$300.00", "Northwind Mar 8 +$20,000.00"]
+  tab.click("Northwind, Mar 8")
+  expect tab.is_disabled("None of them has come in")
+  tab.click("Save balance")
+  expect texts(tab, ".cash, .question .excess, .question .tick")
+    == ["$5,000.00", higher_by("$100.00"), "Northwind Mar 1 +$300.00"]
+  tab.click("None of them has come in")
+  tab.click("Cash")
+  expect texts(tab, ".cash, .invoices .figure") == ["$25,100.00", "$300.00", "$40.00"]
+}
+
+test "the question goes if the balance is typed again" {
+  tab = save_balance(northwind_books(), "25,000")
+  expect tab.is_focused(css(".question"))
+  tab.type("In the bank now ($)", "6,000")
+  expect texts(tab, ".question") == []
+  tab.click("Save balance")
+  expect texts(tab, ".question .excess") == [higher_by("$1,000.00")]
+}
+
+test "an answer doesn't cover a payment that another tab has added since" {
+  first = save_balance(northwind_books(), "25,000")
+  var books = northwind_books()
+  books.customers[0].invoices.push(Invoice { id: 99, due: today + 9, amount: 20_000 })
+  _ = open_with(books)
+  first.click("None of them has come in")
+  expect texts(first, ".cash") == ["$5,000.00"] and first.count(css(".question .tick")) == 2
+  first.click("Northwind, Mar 10")
+  first.click("Save balance")
+  expect texts(first, ".cash") == ["$25,000.00"]
 }
