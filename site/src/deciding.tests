@@ -1,6 +1,8 @@
 import test_tabs { BrowserTab, css, open_tab, wait }
-import ./rules/books { Bill, Books }
-import ./rules/fixtures { bill_of, books_with, decided, terms_of, with_discount }
+import ./rules/books { Bill, Books, Payroll }
+import ./rules/fixtures { bill_of, books_with, decided, terms_of, today, with_discount }
+import ./rules/money { Usd }
+import ./rules/terms { Terms }
 import ./visits { open_sample, open_with, texts }
 
 with test_tabs
@@ -146,4 +148,46 @@ test "a bill that has a verdict is still offered a day to ask for" {
   tab.click("Open Acme")
   pick(tab, "ask")
   expect verdicts(tab) == ["Ask for Mar 23"]
+}
+
+const rent = Bill {
+  ..bill_of(Terms { ..terms_of(6200, 3), grace_days: 5, flat_fee: 310 }),
+  supplier: "Rent",
+  is_critical: true,
+}
+
+const hosting = Bill { ..bill_of(terms_of(80, 7)), supplier: "Hosting" }
+
+// Payroll takes $18,400 on Mar 5, and nothing comes in.
+fn before_payroll(cash: Usd, bills: [Bill]) -> BrowserTab {
+  payroll = Payroll { id: 101, day: today + 4, amount: 18_400 }
+  open_with(Books { ..books_with(bills), cash, payrolls: [payroll], customers: [] })
+}
+
+test "there's no suggestion to take while payroll is short, so the bills wait for the cash" {
+  tab = before_payroll(10_000, [rent, hosting])
+  expect tab.is_disabled("Take all suggestions")
+  tab.click(css(".cash"))
+  tab.type("In the bank now ($)", "100,000")
+  tab.click("Save balance")
+  expect texts(tab, ".bills .plan") == ["Pay Mar 4 Suggested", "Pay Mar 8 Suggested"]
+  expect tab.is_enabled("Take all suggestions")
+}
+
+fn balance_on_mar_8(tab: BrowserTab) -> List<Text> {
+  tab.click("Calendar")
+  balance = texts(tab, ".day:nth-child(8) header")
+  tab.click(css("[role=tab]", showing: "Bills"))
+  balance
+}
+
+test "taking all the suggestions leaves a bill with no day undecided, and it can still be held" {
+  tab = before_payroll(20_000, [rent, hosting])
+  expect balance_on_mar_8(tab) == ["Mar 8 $1,520.00"]
+  tab.click("Take all suggestions")
+  expect texts(tab, ".bills .plan") == ["Ask for time Suggested", "Pay Mar 8"]
+  expect tab.is_visible("Took 1 suggestion, and left 1 bill undecided.")
+  expect balance_on_mar_8(tab) == ["Mar 8 $1,520.00"] and tab.is_disabled("Take all suggestions")
+  pick(tab, "ask")
+  expect verdicts(tab) == ["Ask for time", "Pay Mar 8"]
 }
