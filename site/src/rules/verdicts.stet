@@ -85,6 +85,11 @@ pub fn accept_suggestions(edit books: Books, plan: Plan) {
   claim if old books == plan.books { has_accepted(books, plan) }
   claim every i, bill in (old books).bills { bill.verdict is none or books.bills.get(i) == bill }
 
+  // A held bill stays held when the cash comes in, so only the founder may hold one.
+  claim every i, bill in books.bills {
+    bill.verdict is not some(:hold) or (old books).bills.get(i) == bill
+  }
+
   for index, slot in plan.slots {
     if slot.bill.verdict is none and books.bills.get(index) == slot.bill {
       books.bills[index].verdict = if slot.day is some(day) { :pay_on(day) } else { :hold }
