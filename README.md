@@ -44,11 +44,13 @@ the same answers as the proved rules is only tested, on generated books.
 **These are proved too:**
 - **Verdicts** (`verdicts.stet`, `plan.stet`, `app.stet`). The plan never overrules one. A day
   that's judged safe leaves every payroll covered once it's a verdict, however the other bills are
-  then planned, if no two items share an id. Taking all the suggestions gives each bill the day that
-  it had, or holds it if it had none, and changes no day's balance. Both hold until the books or the
+  then planned, if no two items share an id. Taking all the suggestions makes each suggested day a
+  verdict, holds no bill, and changes no day's balance. Both hold until the books or the
   date change, and a choice is recorded only if neither has changed since its plan was made. A
   choice with a risk is taken only after a yes in a dialog, though that proof rests on Stet's
   experimental model of a page.
+- **The planner** (`planner.stet`) leaves an undecided bill with no day only if no day of the
+  forecast is safe for it, with the other bills where they are.
 - **Warnings** (`choices.stet`, `forecast.stet`, `summary.stet`). A date's low is the lowest balance
   of the forecast with the bill moved there. Its warning has the gravest risk, the first day with
   that risk, and the sum that's missing that day. The headline reports a short payroll whenever
@@ -69,7 +71,7 @@ the same answers as the proved rules is only tested, on generated books.
   years.
 
 **These are only tested:**
-- That the planner finds good dates, or any at all. On generated books, no bill could be moved by
+- That the planner finds good dates. On generated books, no bill could be moved by
   itself to a safe day that's cheaper or needs no asking. The planner is greedy, so the plan as a
   whole may not be the cheapest.
 - That the page gives the rules its current books, today's date and the bill that was pressed. Page
@@ -111,6 +113,8 @@ within it, that a saved date is in the years 2000 to 2099, and that no sum or id
   left. A bill's lows suppose that the others stay put, but after a verdict their suggestions may
   move, and the page says so.
 - **A bill that fits on no day** is left out of the forecast, and the top of the page gives the sum.
+- **Take all suggestions** takes those that have a day, even one past a bill's terms. The other
+  bills stay undecided, so they get a day once there's cash. Only you can hold a bill.
 - **An unsafe date** can be chosen after a warning. If that leaves any day overdrawn, nothing is
   recommended until it's put right.
 - **The forecast** runs for eight weeks, or to the last thing entered. It knows only the payrolls

@@ -84,15 +84,17 @@ test "the page changes the books as the rules do, on generated books" {
   set_time_limit(240s)
   var books = wide_books(u32(each(0..12)), today)
   tab = open_with(books)
-  if books.bills.any(bill => bill.verdict is none) { tab.click("Take all suggestions") }
   plan = make_plan(books, today)
+  if plan.slots.any(slot => slot.is_recommended()) { tab.click("Take all suggestions") }
   accept_suggestions(edit books, plan)
   expect_saved(tab, books)
 
   tab.click(css("[role=tab]", showing: "Ask for time"))
-  if asks(make_plan(books, today)).first() is some(slot) {
+  listed = asks(make_plan(books, today))
+  if listed.find_where(slot => slot.bill.verdict is not none) is some(place) {
+    slot = listed[place]
     answer = if slot.day is none { "They said no" } else { "They agreed, with no fee" }
-    tab.click(css(".ask:first-of-type button", text: answer))
+    tab.click(css(".ask:nth-of-type({place + 1}) button", text: answer))
     if slot.day is none {
       record_refusal(edit books, slot.bill.id)
     } else {

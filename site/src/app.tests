@@ -70,7 +70,10 @@ test "two hundred bills and a year of payrolls can be planned" {
   tab.press("s")
   tab.click("Take all suggestions")
   expect texts(tab, ".headline h2") == ["Every payroll is covered"]
-  expect tab.has_text(css(".progress"), "200 of 200 decided")
+
+  // There's no day for 53 bills, and the key held one of those.
+  expect tab.has_text(css(".headline"), "leaves out 53 bills")
+  expect tab.has_text(css(".progress"), "148 of 200 decided")
 }
 
 test "nothing that a person might press makes the page panic" {

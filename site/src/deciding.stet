@@ -78,12 +78,16 @@ pub fn reopen(id: Id) {
   state.open_bill(id)
 }
 
+// How many bills have a suggested day to take.
+pub live suggestion_count = state.plan.slots.count(slot => slot.is_recommended())
+
 pub fn accept_all() {
   plan = copy state.plan
-  count = plan.books.bills.count(bill => bill.verdict is none)
+  taken = @suggestion_count.with_noun("suggestion", "suggestions")
   state.change(books => accept_suggestions(edit books, plan))
   state.open_bill(none)
-  state.announce("Took {count.with_noun("suggestion", "suggestions")}.")
+  left = state.books.bills.count(bill => bill.verdict is none).with_noun("bill", "bills")
+  state.announce("Took {taken}, and left {left} undecided.")
 }
 
 pub fn agreed(bill: Bill) {

@@ -1,5 +1,5 @@
 // The forecast before any bill is paid, which has just the customers' payments and the payrolls.
-import ./books { Books, Customer, Invoice, Payroll }
+import ./books { Bill, Books, Customer, Invoice, Payroll }
 import ./days { Day }
 import ./forecast { Forecast }
 import ./money { Usd }
@@ -41,23 +41,89 @@ pub spec fn wages(payrolls: [Payroll], today: Day, from: Day, to: Day) -> Usd {
   })
 }
 
+// Whether a forecast that ended on `last` would be long enough.
+spec fn is_far_enough(books: Books, today: Day, last: Day) -> Bool {
+  last >= today + shortest_forecast_days - 1
+    and books.payrolls.all(payroll => payroll.day <= last)
+    and books.bills.all(bill => has_room_for(bill, today, last))
+    and books.customers.all(customer => arrive_by(books, customer, customer.invoices, today, last))
+}
+
+spec fn has_room_for(bill: Bill, today: Day, last: Day) -> Bool {
+  bill.last_free_day(today) + usual_extension_days <= last
+    and (bill.decided_day(today) else today) <= last
+}
+
+spec fn arrive_by(
+  books: Books,
+  customer: Customer,
+  invoices: [Invoice],
+  today: Day,
+  last: Day,
+) -> Bool {
+  invoices.all(invoice => (books.arrival(customer, invoice, today) else today) <= last)
+}
+
 // The forecast runs past everything in the books. If it had a fixed length, a bill could be put
 // off to its last day and leave a payroll short on the next.
 pub fn last_day_needed(books: Books, today: Day) -> Day {
+  claim every day: Day { (result <= day) == is_far_enough(books, today, day) }
+
   var last = today + shortest_forecast_days - 1
   for payroll in books.payrolls { last = max(last, payroll.day) }
-  for bill in books.bills {
+  spec after_payrolls = last
+  for done, bill in books.bills {
+    invariant every day: Day {
+      (last <= day)
+        == (after_payrolls <= day
+          and books.bills[..done].all(earlier => has_room_for(earlier, today, day)))
+    }
+
     last = max(last, bill.last_free_day(today) + usual_extension_days)
     last = max(last, bill.decided_day(today) else today)
   }
 
-  for customer in books.customers {
-    for invoice in customer.invoices {
+  spec after_bills = last
+  for done, customer in books.customers {
+    invariant every day: Day {
+      (last <= day)
+        == (after_bills <= day
+          and books.customers[..done].all(
+            earlier => arrive_by(books, earlier, earlier.invoices, today, day)
+          ))
+    }
+
+    spec so_far = last
+    for seen, invoice in customer.invoices {
+      invariant every day: Day {
+        (last <= day)
+          == (so_far <= day and arrive_by(books, customer, customer.invoices[..seen], today, day))
+      }
+
       last = max(last, books.arrival(customer, invoice, today) else today)
     }
   }
 
   last
+}
+
+// Verdicts whose days are within the forecast don't make it any longer.
+pub proof fn needs_no_more_days(after: Books, before: Books, today: Day) {
+  require after == Books { ..before, bills: after.bills } and after.bills.size == before.bills.size
+  require every i, bill in after.bills {
+    bill.terms == before.bills[i].terms
+      and (bill.decided_day(today) else today) <= last_day_needed(before, today)
+  }
+
+  claim last_day_needed(after, today) <= last_day_needed(before, today)
+
+  last = last_day_needed(before, today)
+  prove is_far_enough(before, today, last)
+  prove every i, bill in after.bills { has_room_for(bill, today, last) } by {
+    prove has_room_for(before.bills[i], today, last)
+  }
+
+  prove is_far_enough(after, today, last)
 }
 
 pub fn before_bills(books: Books, today: Day) -> Forecast {

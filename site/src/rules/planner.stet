@@ -4,9 +4,18 @@ import ./books { Bill, Books }
 import ./days { Day }
 import ./plan { Plan, Slot, waiting_needs_a_receipt }
 
+// Whether a bill that has no verdict is left with no day only if it fits on none.
+pub spec fn is_dated_if_it_fits(plan: Plan, index: Size) -> Bool {
+  slot = plan.slots[index]
+  slot.bill.verdict is not none
+    or slot.day is not none
+    or every row in plan.forecast.rows { not plan.is_safe_day(slot, row.day) }
+}
+
 pub fn make_plan(books: Books, today: Day) -> Plan {
   // All that's claimed of a Plan is about its own books and day, so they have to be these.
   claim result.books == books and result.today == today
+  claim every index in 0..result.slots.size { is_dated_if_it_fits(result, index) }
 
   var plan = Plan(books, today)
   queue = by_priority(books.bills, today)
@@ -26,6 +35,8 @@ pub fn make_plan(books: Books, today: Day) -> Plan {
 
 // The bills that have no verdict. Those whose lateness costs the most per dollar come first.
 fn by_priority(bills: [Bill], today: Day) -> List<Size> {
+  claim every index, bill in bills { bill.verdict is not none or result.has(index) }
+
   var queue = List<Size>()
   for index, bill in bills {
     if bill.verdict is none { queue.push(index) }
@@ -73,8 +84,12 @@ fn find_room(edit plan: Plan, queue: [Size]) {
 
 // Moves each bill to a better day, if there's cash for one. Returns whether any moved.
 fn improve(edit plan: Plan, queue: [Size]) -> Bool {
+  claim result or every index in queue { is_dated_if_it_fits(plan, index) }
+
   var has_moved = false
-  for index in queue {
+  for done, index in queue {
+    invariant has_moved or every earlier in queue[..done] { is_dated_if_it_fits(plan, earlier) }
+
     days = all_days(plan, index)
     better_days = days[..(days.find_where(day => day == plan.slots[index].day) else days.size)]
     if recommend_first(edit plan, index, better_days) { has_moved = true }
@@ -84,6 +99,9 @@ fn improve(edit plan: Plan, queue: [Size]) -> Bool {
 }
 
 fn recommend_first(edit plan: Plan, index: Size, days: [Day]) -> Bool {
+  claim result or identical(plan, old plan)
+  claim result or every day in days { not plan.is_safe_day(plan.slots[index], day) }
+
   day = first_safe_day(plan, index, days) else return false
   plan.recommend(index, day)
 }
@@ -98,8 +116,21 @@ fn first_safe_day(plan: Plan, index: Size, days: [Day]) -> Day? {
 
 // The days that are worth trying, best first.
 fn all_days(plan: Plan, index: Size) -> List<Day> {
+  spec slot = plan.slots[index]
+  claim if every day in result { not plan.is_safe_day(slot, day) } {
+    every row in plan.forecast.rows { not plan.is_safe_day(slot, row.day) }
+  }
+
   bill = plan.slots[index].bill
-  free_days(bill, plan.today) + days_from(plan, bill.last_free_day(plan.today) + 1)
+  first_late_day = bill.last_free_day(plan.today) + 1
+  days = free_days(bill, plan.today) + days_from(plan, first_late_day)
+
+  spec has_none = every day in days { not plan.is_safe_day(slot, day) }
+  prove every row in plan.forecast.rows { not (has_none and plan.is_safe_day(slot, row.day)) } by {
+    if has_none and row.day >= first_late_day { stays_unsafe(plan, index, first_late_day, row.day) }
+  }
+
+  days
 }
 
 fn free_days(bill: Bill, today: Day) -> List<Day> {

@@ -2,7 +2,8 @@
 import ./books { Bill, Books, Id, Verdict }
 import ./choices { Timing, weigh }
 import ./days { Day, SavedDay }
-import ./outlook { received }
+import ./outlook { needs_no_more_days, received }
+import ./planner { is_dated_if_it_fits }
 import ./plan { Plan, Slot, cash_left, pays_no_more, recommendations_leave_no_payroll_short }
 
 pub spec fn has_verdict_set(books: Books, before: Books, id: Id, verdict: Verdict?) -> Bool {
@@ -68,19 +69,19 @@ pub proof fn safe_verdict_leaves_no_payroll_short(
   }
 }
 
-// Whether `books` are the plan's, with a verdict for each bill that names its day in the plan.
+// Whether `books` are the plan's, with each recommended day as a verdict, and no other change.
 pub spec fn has_accepted(books: Books, plan: Plan) -> Bool {
   books == Books { ..plan.books, bills: books.bills }
     and books.bills.size == plan.slots.size
     and every i, bill in books.bills {
       bill == Bill { ..plan.slots[i].bill, verdict: bill.verdict }
-        and bill.verdict is not none
+        and (plan.slots[i].is_recommended() or bill == plan.slots[i].bill)
         and bill.decided_day(plan.today) == plan.slots[i].day
     }
 }
 
-// Makes each of the plan's suggestions a verdict. A bill that has changed since the plan was made
-// is left alone.
+// Makes each day that the plan recommends a verdict. A bill that has no day, or that has changed
+// since the plan was made, is left alone.
 pub fn accept_suggestions(edit books: Books, plan: Plan) {
   claim if old books == plan.books { has_accepted(books, plan) }
   claim every i, bill in (old books).bills { bill.verdict is none or books.bills.get(i) == bill }
@@ -91,8 +92,8 @@ pub fn accept_suggestions(edit books: Books, plan: Plan) {
   }
 
   for index, slot in plan.slots {
-    if slot.bill.verdict is none and books.bills.get(index) == slot.bill {
-      books.bills[index].verdict = if slot.day is some(day) { :pay_on(day) } else { :hold }
+    if slot.bill.verdict is none and slot.day is some(day) and books.bills.get(index) == slot.bill {
+      books.bills[index].verdict = :pay_on(day)
     }
   }
 }
@@ -100,12 +101,50 @@ pub fn accept_suggestions(edit books: Books, plan: Plan) {
 // Taking all the suggestions changes no day's balance, so payroll is as safe as it was.
 pub proof fn accepting_keeps_every_balance(plan: Plan, next: Plan, day: Day) {
   require has_accepted(next.books, plan) and next.today == plan.today
+  require every index in 0..plan.slots.size { is_dated_if_it_fits(plan, index) }
   claim cash_left(next.books, next.slots, next.today, day)
     == cash_left(plan.books, plan.slots, plan.today, day)
+
+  // The new plan pays for all that the old one did, so it has no room for a bill that had no day.
+  prove every index, slot in next.slots { slot.day == plan.slots[index].day } by {
+    if plan.slots[index].day is none and slot.day is some(found) {
+      fitted_before(plan, next, index, found)
+      prove is_dated_if_it_fits(plan, index) and plan.forecast.rows[found - plan.today].day == found
+    }
+  }
 
   // Neither plan pays more than the other.
   pays_no_more(next.slots, plan.slots, plan.today, day)
   pays_no_more(plan.slots, next.slots, plan.today, day)
+}
+
+// A day that's recommended once the suggestions have been taken was safe before that, too.
+proof fn fitted_before(plan: Plan, next: Plan, index: Size, day: Day) {
+  require has_accepted(next.books, plan) and next.today == plan.today
+  require index < plan.slots.size and plan.slots[index].day is none and next.slots[index].day == day
+  claim plan.forecast.covers(day) and plan.is_safe_day(plan.slots[index], day)
+
+  needs_no_more_days(next.books, plan.books, plan.today)
+  needs_no_more_days(plan.books, next.books, plan.today)
+  prove next.forecast.last_day() == plan.forecast.last_day()
+
+  (today, slot) = (plan.today, plan.slots[index])
+  tried = plan.slots.with_item_at(index, Slot { ..slot, day })
+  prove next.slots[index].is_recommended()
+  prove every row in plan.forecast.rows {
+    needed = if row.day < day {
+      0
+    } else {
+      slot.bill.terms.cents_on(day) + plan.books.cushion.units
+    }
+
+    plan.left_without(slot, row) >= needed
+  } by {
+    later = next.forecast.rows[row.day - today]
+    pays_no_more(tried, next.slots, today, row.day)
+    prove received(next.books, today, today, row.day) == received(plan.books, today, today, row.day)
+    prove later.day == row.day and later.balance <= cash_left(plan.books, tried, today, row.day)
+  }
 }
 
 // The bills with no verdict whose suggestion isn't what it was.

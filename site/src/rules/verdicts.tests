@@ -5,7 +5,9 @@ test "once all the suggestions are taken, each bill is on the day that it had" (
   var books = drawn.books()
   plan = make_plan(books, today)
   accept_suggestions(edit books, plan)
-  expect books.bills.all(bill => bill.verdict is not none)
+  expect books.bills.map(bill => bill.verdict is none)
+    == plan.slots.map(slot => slot.bill.verdict is none and slot.day is none)
+  expect make_plan(books, today).forecast == plan.forecast
   expect make_plan(books, today).slots.map(slot => slot.day) == plan.slots.map(slot => slot.day)
 }
 

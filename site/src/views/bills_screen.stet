@@ -31,7 +31,7 @@ pub view BillsScreen() {
             "{@decided} of {@total} decided. Each low assumes that the other bills go as planned."
           </p>
         </hgroup>
-        <button disabled={@decided == @total} on.click={deciding.accept_all()}>
+        <button disabled={deciding.suggestion_count == 0} on.click={deciding.accept_all()}>
           <Icon name={icons.check_check}/>"Take all suggestions"
         </button>
         <AddBillButton/>
