@@ -1,6 +1,6 @@
 import test_tabs { BrowserTab, css }
-import ../rules/books { Bill }
-import ../rules/fixtures { bill_of, books_with, terms_of }
+import ../rules/books { Bill, Books, Customer, Invoice, Payroll }
+import ../rules/fixtures { bill_of, books_with, decided, terms_of, today }
 import ../rules/terms { Terms }
 import ../visits { open_with, texts }
 
@@ -59,4 +59,97 @@ test "a bill that fits on no day is listed without one" {
   expect tab.has_text(css("blockquote"), "was due on Feb 26. We need more time to pay it.")
   tab.click("They gave new terms")
   expect tab.value("Due date") == "2027-02-26"
+}
+
+// The lawyer was asked to wait until a customer pays on Mar 21, and said no.
+fn refused_by_lawyer() -> BrowserTab {
+  bill = Bill { ..decided(Terms { ..terms_of(11_750, 2), flat_fee: 100 }, 20), supplier: "Lawyer" }
+  invoice = Invoice { id: 100, due: today + 20, amount: 20_000 }
+  tab = open_with(Books {
+    ..books_with([bill]),
+    cash: 25_000,
+    payrolls: [Payroll { id: 101, day: today + 4, amount: 18_400 }],
+    customers: [Customer { id: 102, name: "Northwind", days_late: 0, invoices: [invoice] }],
+  })
+
+  show_asks(tab)
+  tab.click("They said no")
+  tab
+}
+
+fn show_bills(tab: BrowserTab) { tab.click(css("[role=tab]", showing: "Bills")) }
+
+fn expect_lawyer_paid_late(tab: BrowserTab, subject: Str = "") {
+  show_asks(tab)
+  expect texts(tab, ".ask h3, .ask .badge") == ["Lawyer", "Refused"]
+  expect texts(tab, ".ask dt") == ["Owed", "Due", "Pay late", "Late fee"]
+  tab.click("Copy")
+  expect tab.copied()
+    == "Hello Lawyer,\n\nYour invoice for $11,750.00{subject} is due on Mar 3. We'll pay $11,850.00 on Sun, Mar 21, which includes the late fee.\n\nThank you."
+  expect (tab.attribute("Email", "href") else "").starts_with("mailto:?subject=Your%20invoice&")
+  tab.click("Calendar")
+  expect texts(tab, ".day:nth-child(21) header") == ["Mar 21 $14,750.00"]
+  show_bills(tab)
+  expect texts(tab, ".bills .plan") == ["Pay late Mar 21 Suggested"]
+  expect texts(tab, ".choice.planned .title") == ["Pay late Suggested"]
+  expect texts(tab, ".terms li")[0] == "Critical"
+}
+
+test "a refusal is remembered until the bill's terms change" {
+  set_time_limit(120s)
+  tab = refused_by_lawyer()
+  expect_lawyer_paid_late(tab)
+  tab.reload()
+  expect_lawyer_paid_late(tab)
+
+  tab.click("Cash")
+  tab.click("Back up")
+  tab.click("Load the sample")
+  tab.click("Replace")
+  tab.click("Cash")
+  tab.add_file("backup.json", "application/json", tab.downloads()[0].body)
+  tab.type(css("input[type=file]"), "backup.json")
+  expect_lawyer_paid_late(tab)
+
+  tab.click("Edit")
+  tab.type("What it's for", "Patent")
+  tab.click("Save bill")
+  expect_lawyer_paid_late(tab, subject: " (Patent)")
+
+  tab.click("Edit")
+  tab.type("Due date", "2027-03-10")
+  tab.click("Save bill")
+  expect texts(tab, ".bills .plan") == ["Ask for Mar 21 Suggested"]
+}
+
+test "a supplier who said no can't say it again, but can still come round" {
+  tab = refused_by_lawyer()
+  show_bills(tab)
+  tab.type("Try any day", "22")
+  tab.click("Pay late Mar 23")
+  expect tab.is_visible("Pay late Mar 23 (Lawyer).")
+  expect texts(tab, ".finished p")
+    == ["That makes 1 payment on the calendar, and 0 suppliers to ask for more time."]
+  show_asks(tab)
+  expect texts(tab, ".facts button") == ["They agreed, with no fee"]
+  tab.click("They agreed, with no fee")
+  show_bills(tab)
+  tab.click("Open Lawyer")
+  expect texts(tab, ".choice .title").last() == "Ask for more time"
+}
+
+test "a refused bill that fits on no day is left unpaid, and its note gives no date" {
+  tab = open_with(books_with([Bill { ..bill_of(terms_of(900, -3)), verdict: :hold }]))
+  show_asks(tab)
+  tab.click("They said no")
+  expect texts(tab, ".ask dt") == ["Owed", "Due", "Leave unpaid"]
+  expect tab.has_text(
+    css("blockquote"),
+    "was due on Feb 26. We can't give a date yet for paying it.",
+  )
+  show_bills(tab)
+  expect texts(tab, ".choice.planned .title, .bills .plan")
+    == ["Leave unpaid Suggested", "Leave unpaid Suggested"]
+  tab.click(css(".choice.planned"))
+  expect tab.is_visible("Leave unpaid (Acme).")
 }
