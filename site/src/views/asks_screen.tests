@@ -1,7 +1,9 @@
 import test_tabs { BrowserTab, css }
+import ../rules/asks { record_refusal }
 import ../rules/books { Bill, Books, Customer, Invoice, Payroll }
 import ../rules/fixtures { bill_of, books_with, decided, terms_of, today }
 import ../rules/terms { Terms }
+import ../rules/wide_books { wide_books }
 import ../visits { open_with, texts }
 
 with test_tabs
@@ -152,4 +154,34 @@ test "a refused bill that fits on no day is left unpaid, and its note gives no d
     == ["Leave unpaid Suggested", "Leave unpaid Suggested"]
   tab.click(css(".choice.planned"))
   expect tab.is_visible("Leave unpaid (Acme).")
+}
+
+// This reads all the words on the page, so that it also covers any that are added later.
+fn expect_no_asking(tab: BrowserTab) {
+  var shown = texts(tab, "main, .toast, dialog").join(" ")
+  for harmless in ["Suppliers to ask for more time", " 0 suppliers to ask", "nobody to ask"] {
+    shown = shown.replace(harmless, "")
+  }
+
+  expect shown.lower_ascii().split(' ').list().filter(word => word.starts_with("ask")) == []
+}
+
+test "once every supplier has said no, nothing says to ask, on generated books" {
+  set_time_limit(240s)
+  var books = wide_books(u32(each(0..10)), today)
+  for bill in copy books.bills { record_refusal(edit books, bill.id) }
+  tab = open_with(books)
+  for _ in books.bills {
+    tab.type("Try any day", "{tab.count(css(".track i")) - 1}")
+    tab.click("How it works")
+    expect_no_asking(tab)
+    tab.click("Close")
+    tab.click(css(".choice[data-timing=ask]"))
+    expect_no_asking(tab)
+  }
+
+  show_asks(tab)
+  expect_no_asking(tab)
+  expect not tab.is_visible("They said no")
+  for note in texts(tab, "blockquote") { expect not note.contains("?") }
 }
