@@ -57,8 +57,9 @@ the same answers as the proved rules is only tested, on generated books.
   there is one, blames the verdicts only if they cause it, and has the right day and balance.
 - **Asking for time** (`choices.stet`, `asks.stet`). The day that's offered is the one described
   below, and if the forecast has such a day, it's found. The list has each bill that has no day or
-  is put off past its terms, just once. A supplier's yes changes only that bill's due date and
-  grace, leaves no fee on the agreed day, and makes no day cost more.
+  is put off past its terms, just once. A supplier's yes changes only that bill's due date, grace
+  and refusal, leaves no fee on the agreed day, and makes no day cost more. A no marks just that
+  bill as refused, and its form clears the mark only if it changes the terms, and always then.
 - **The check-in and Mark paid** (`check_in.stet`). Each ticked sum goes into the cash once, and
   just those items leave the books. A typed balance is saved as it is. One that's higher than
   expected is never saved beside an unticked payment that the forecast counts, unless the form says
@@ -99,6 +100,10 @@ within it, that a saved date is in the years 2000 to 2099, and that no sum or id
 - **Ask for more time** offers the forecast's first safe day after the bill's last free one. If the
   bill could be paid on that last free day, the search starts two weeks after it. A bill that's
   held, or is already planned past its terms, keeps what it has.
+- **A refusal** sends the bill back to the queue as critical, and is remembered until its terms
+  change, as they do if the supplier agrees after all. Meanwhile a day past its terms reads "Pay
+  late", no day reads "Leave unpaid", and its note asks for nothing. It's on the Ask for time list,
+  marked as refused, unless it can now be paid within its terms.
 - **A payroll is short** by all that its day ends overdrawn, which can be more than the payroll.
 - **A bill that's ticked off** at a check-in is taken as paid on its verdict's day, so if you paid
   on another day, type the bank's balance. If that day is still to come, or it has none, it's today.

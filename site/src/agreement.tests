@@ -91,7 +91,8 @@ test "the page changes the books as the rules do, on generated books" {
 
   tab.click(css("[role=tab]", showing: "Ask for time"))
   listed = asks(make_plan(books, today))
-  if listed.find_where(slot => slot.bill.verdict is not none) is some(place) {
+  if listed.find_where(slot => slot.bill.verdict is not none and not slot.bill.is_refused)
+      is some(place) {
     slot = listed[place]
     answer = if slot.day is none { "They said no" } else { "They agreed, with no fee" }
     tab.click(css(".ask:nth-of-type({place + 1}) button", text: answer))

@@ -6,6 +6,7 @@ import ./rules/bill_draft { BillDraft }
 import ./rules/choices { choices_for }
 import ./screens
 import ./state
+import ./words { choice_title }
 
 pub type Action = accept | choose(Size) | browse(Int) | add_bill | undo | redo | help
 
@@ -22,14 +23,15 @@ pub live available: List<Command<Action>> = bill_commands() + [
 ]
 
 fn bill_commands() -> List<Command<Action>> {
-  if screens.current != :bills or @choices.is_empty() { return [] }
+  if screens.current != :bills { return [] }
+  bill = state.books.bills[state.open_index else return []]
   var commands: List<Command<Action>> = [
     Command { id: Action.accept, label: "Take the suggestion", keys: "s" },
   ]
   for place, choice in @choices {
     commands.push(Command {
       id: Action.choose(place),
-      label: choice.timing.title,
+      label: choice_title(bill, choice),
       keys: "{place + 1}",
     })
   }

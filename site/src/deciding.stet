@@ -9,7 +9,7 @@ import ./rules/plan { Plan, Slot }
 import ./rules/queue { next_undecided, queue_order }
 import ./rules/verdicts { accept_suggestions, give_verdict, moved_suggestions, set_verdict }
 import ./state
-import ./words { describe_risk }
+import ./words { describe_risk, describe_slot }
 
 // A date that isn't safe can still be chosen, but only on purpose.
 pub action choose(bill: Bill, choice: Choice) {
@@ -49,6 +49,10 @@ fn decide(before: Plan, id: Id, choice: Choice) {
 // As in "Pay Acme on Mar 4".
 fn instruction(slot: Slot) -> Text {
   supplier = slot.bill.supplier
+  if slot.bill.is_refused and needs_asking(slot, state.today) {
+    return "{describe_slot(slot, state.today)} ({supplier})"
+  }
+
   day = slot.day else return "Ask {supplier} for more time"
   if needs_asking(slot, state.today) { return "Ask {supplier} for {short_date(day)}" }
   if day == state.today { "Pay {supplier} today" } else { "Pay {supplier} on {short_date(day)}" }

@@ -97,3 +97,21 @@ test "books that were last checked on the first day that can be saved can still 
   tab.click("Replace")
   expect texts(tab, ".cash") == ["$41,250.80"]
 }
+
+// This is as it was written before a bill could be marked as refused.
+const earlier_books = `{"cash":1000.00,"cash_day":20878,"cushion":0.00,"extra_delay":0,"bills":[{"id":0,"supplier":"Acme","note":"","terms":{"amount":100.00,"due":20883,"grace_days":0,"flat_fee":0.00,"monthly_interest":0.00},"is_critical":false,"verdict":{"pay_on":20898}}],"payrolls":[],"customers":[],"next_id":2,"is_sample":false}`
+
+test "books that an earlier version saved or backed up still open" {
+  tab = open_sample()
+  if each(true, false) {
+    tab.store(:local, "pay-now-or-wait", "\{\"books\":{earlier_books}}")
+    tab.reload()
+  } else {
+    tab.click("Cash")
+    tab.add_file("backup.json", "application/json", earlier_books.bytes)
+    tab.type(css("input[type=file]"), "backup.json")
+    tab.click("Bills")
+  }
+
+  expect texts(tab, ".cash, .bills .plan") == ["$1,000.00", "Ask for Mar 21"]
+}

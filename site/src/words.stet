@@ -1,15 +1,32 @@
 // Phrases that several screens use.
 import ./rules/asks { needs_asking }
+import ./rules/books { Bill }
+import ./rules/choices { Choice }
 import ./rules/days { Day, short_date }
 import ./rules/forecast { Risk }
 import ./rules/money { Usd, dollars, plain_number }
 import ./rules/plan { Slot }
 import ./rules/terms { Terms }
 
+// What it's called to put a bill off to this day, or to none. Nobody is asked twice.
+pub fn putting_off(bill: Bill, day: Day?) -> Str {
+  if not bill.is_refused { return "Ask for" }
+  if day is none { "Leave unpaid" } else { "Pay late" }
+}
+
+pub fn choice_title(bill: Bill, choice: Choice) -> Str {
+  if bill.is_refused and choice.timing == :ask {
+    putting_off(bill, choice.day)
+  } else {
+    choice.timing.title
+  }
+}
+
 // What's planned for a bill, as in "Pay Jan 27" or "Ask for Feb 17".
 pub fn describe_slot(slot: Slot, today: Day) -> Text {
-  day = slot.day else return "Ask for time"
-  if needs_asking(slot, today) { return "Ask for {short_date(day)}" }
+  delay = putting_off(slot.bill, slot.day)
+  day = slot.day else return if slot.bill.is_refused { delay } else { "Ask for time" }
+  if needs_asking(slot, today) { return "{delay} {short_date(day)}" }
   if day == today { "Pay today" } else { "Pay {short_date(day)}" }
 }
 

@@ -28,9 +28,10 @@ pub fn message(slot: Slot, today: Day) -> Text {
   (bill, terms) = (slot.bill, slot.bill.terms)
   subject = if bill.note.is_empty() { "" } else { " ({bill.note})" }
   tense = if terms.due < today { "was" } else { "is" }
+  ending = if bill.is_refused { statement(slot) } else { request(slot) }
   [
     "Hello {bill.supplier},",
-    "Your invoice for {dollars(terms.amount)}{subject} {tense} due on {short_date(terms.due)}. {request(slot)}",
+    "Your invoice for {dollars(terms.amount)}{subject} {tense} due on {short_date(terms.due)}. {ending}",
     "Thank you.",
   ].join("\n\n")
 }
@@ -42,13 +43,21 @@ fn request(slot: Slot) -> Text {
   "Could we pay it in full on {long_date(day)}{waiver}?"
 }
 
+// A supplier who has said no is told what will happen, and isn't asked again.
+fn statement(slot: Slot) -> Text {
+  day = slot.day else return "We can't give a date yet for paying it."
+  terms = slot.bill.terms
+  fee = if terms.fee_on(day) > 0 { ", which includes the late fee" } else { "" }
+  "We'll pay {dollars(terms.price_on(day))} on {long_date(day)}{fee}."
+}
+
 // The day that was asked for becomes the due date, so there's no fee on it, and no grace after it.
 pub fn record_agreement(edit books: Books, id: Id) {
   claim books.has_bills_changed(old books, bill => {
     if bill.id == id
         and bill.verdict is some(:pay_on(day))
         and day > bill.terms.due + bill.terms.grace_days {
-      Bill { ..bill, terms: Terms { ..bill.terms, due: day, grace_days: 0 } }
+      Bill { ..bill, terms: Terms { ..bill.terms, due: day, grace_days: 0 }, is_refused: false }
     } else {
       bill
     }
@@ -68,6 +77,7 @@ pub fn record_agreement(edit books: Books, id: Id) {
   for edit bill in books.bills {
     if bill.id == id and bill.verdict is some(:pay_on(day)) and day > bill.terms.last_grace_day() {
       bill.terms = Terms { ..bill.terms, due: day, grace_days: 0 }
+      bill.is_refused = false
     }
   }
 }
@@ -75,10 +85,16 @@ pub fn record_agreement(edit books: Books, id: Id) {
 // A supplier who won't wait goes back in the queue, with the first call on the cash.
 pub fn record_refusal(edit books: Books, id: Id) {
   claim books.has_bills_changed(old books, bill => {
-    if bill.id == id { Bill { ..bill, is_critical: true, verdict: none } } else { bill }
+    if bill.id == id {
+      Bill { ..bill, is_critical: true, verdict: none, is_refused: true }
+    } else {
+      bill
+    }
   })
 
   for edit bill in books.bills {
-    if bill.id == id { (bill.is_critical, bill.verdict) = (true, none) }
+    if bill.id == id {
+      (bill.is_critical, bill.verdict, bill.is_refused) = (true, none, true)
+    }
   }
 }

@@ -41,8 +41,8 @@ pub fn BillDraft.of(bill: Bill) -> BillDraft {
   }
 }
 
-// Fails with the first problem, and then changes nothing. A verdict lasts only as long as the terms
-// that it was given on.
+// Fails with the first problem, and then changes nothing. A verdict or a refusal lasts only as long
+// as the terms that it was given on.
 pub fn BillDraft.save(self, edit books: Books, today: Day) {
   claim if fails { books == old books }
   claim if (old books).has_sound_ids() { books.has_sound_ids() }
@@ -51,18 +51,28 @@ pub fn BillDraft.save(self, edit books: Books, today: Day) {
   claim @original is none or books.bills.size == old books.bills.size
   claim every other in (old books).bills {
     books.bills.has(other)
-      or (@original is some(was) and other == Bill { ..was, verdict: other.verdict })
+      or (@original is some(was)
+        and other == Bill { ..was, verdict: other.verdict, is_refused: other.is_refused })
+  }
+
+  // A refusal is remembered until the terms change, and no longer.
+  claim every i, before in (old books).bills {
+    books.bills[i].is_refused == (before.is_refused and books.bills[i].terms == before.terms)
   }
 
   supplier = entry.name("supplier", @supplier)
   terms = @terms(today)
   (note, is_critical) = (@note.trim(), @is_critical)
   if @original is some(was) {
-    index = books.bills.find_where(bill => Bill { ..bill, verdict: was.verdict } == was)
-      else fail out_of_date("supplier")
+    index = books.bills.find_where(
+      bill => Bill { ..bill, verdict: was.verdict, is_refused: was.is_refused } == was
+    ) else fail out_of_date("supplier")
 
-    verdict = if terms == was.terms { books.bills[index].verdict } else { none }
-    books.bills[index] = Bill { id: was.id, supplier, note, terms, is_critical, verdict }
+    books.bills[index] = if terms == was.terms {
+      Bill { ..books.bills[index], supplier, note, is_critical }
+    } else {
+      Bill { id: was.id, supplier, note, terms, is_critical, verdict: none, is_refused: false }
+    }
   } else {
     id = books.take_id()
     books.bills.push(Bill { id, supplier, note, terms, is_critical })

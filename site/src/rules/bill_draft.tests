@@ -22,10 +22,11 @@ test "a bill from books that have since been replaced doesn't take a later bill'
   expect books.bills.map(bill => bill.id) == [1, 2]
 }
 
-test "an edit keeps a verdict that was given while the form was open" {
+test "an edit keeps a verdict or a refusal that was given while the form was open" {
   var books = books_with([bill_of(terms_of(5, 8))])
   draft = BillDraft { ..BillDraft.of(books.bills[0]), note: "Nuts" }
-  books.bills[0].verdict = :hold
+  (books.bills[0].verdict, books.bills[0].is_refused) = (:hold, true)
   draft.save(edit books, today)
-  expect books.bills == [Bill { ..bill_of(terms_of(5, 8)), note: "Nuts", verdict: :hold }]
+  expect books.bills
+    == [Bill { ..bill_of(terms_of(5, 8)), note: "Nuts", verdict: :hold, is_refused: true }]
 }

@@ -11,7 +11,8 @@ pub type DaysLate = Int where 0 <= it <= 180
 // To hold a bill is to ask its supplier for more time, without offering a date.
 pub type Verdict = pay_on(SavedDay) | hold
 
-// A critical bill gets the first call on the cash.
+// A critical bill gets the first call on the cash. `is_refused` is whether its supplier has said no
+// to more time, on these terms.
 pub data Bill {
   key id: Id,
   supplier: Text,
@@ -19,6 +20,7 @@ pub data Bill {
   terms: Terms,
   is_critical: Bool = false,
   verdict: Verdict? = none,
+  is_refused: Bool = false,
 }
 
 pub data Payroll { key id: Id, day: SavedDay, amount: Amount }

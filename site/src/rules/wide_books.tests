@@ -107,6 +107,7 @@ pub fn wide_books(seed: u32, today: Day) -> Books {
     books.customers.push(customer)
   }
 
+  for edit bill in books.bills { bill.is_refused = dice.one_in(5) }
   books
 }
 

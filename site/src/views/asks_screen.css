@@ -8,6 +8,7 @@
 
 .facts { display: grid; align-content: start; gap: 0.7rem }
 h3 { margin: 0; font-size: 1.2rem; overflow-wrap: anywhere }
+.badge { justify-self: start }
 dl { display: grid; grid-template-columns: auto 1fr; align-items: baseline; gap: 0.25rem 1.2rem; margin: 0 }
 dt { color: var(--muted-foreground) }
 dd { margin: 0 }

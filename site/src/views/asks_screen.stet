@@ -11,6 +11,7 @@ import ../rules/money { dollars }
 import ../rules/plan { Slot }
 import ../screens
 import ../state
+import ../words { putting_off }
 
 pub view AsksScreen() {
   live slots = asks(state.plan)
@@ -33,10 +34,14 @@ view AskCard(slot: Slot) {
   <article class="ask">
     <div class="facts">
       <h3>{slot.bill.supplier}</h3>
+      if slot.bill.is_refused { <span class="badge warning">"Refused"</span> }
       <Facts slot={slot}/>
       <Answers slot={slot}/>
     </div>
-    <Note text={message(slot, state.today)}/>
+    <Note
+      subject={if slot.bill.is_refused { "Your invoice" } else { "More time to pay your invoice" }}
+      text={message(slot, state.today)}
+    />
   </article>
 }
 
@@ -50,8 +55,8 @@ view Facts(slot: Slot) {
       {short_date(terms.due)}
       if terms.grace_days > 0 { ", with grace to {short_date(terms.last_grace_day())}" }
     </dd>
+    <dt>{putting_off(slot.bill, slot.day)}</dt>
     if slot.day is some(day) {
-      <dt>"Ask for"</dt>
       <dd>
         <b>{long_date(day)}</b>", {(day - terms.due).with_noun("day", "days")} after it's due"
       </dd>
@@ -60,7 +65,7 @@ view Facts(slot: Slot) {
         if terms.fee_on(day) > 0 { "{dollars(terms.fee_on(day))}" } else { "None" }
       </dd>
     } else {
-      <dt>"Ask for"</dt><dd class="warning">"No date yet, so it's not in the forecast"</dd>
+      <dd class="warning">"No date yet, so it's not in the forecast"</dd>
     }
   </dl>
 }
@@ -82,15 +87,17 @@ view Answers(slot: Slot) {
           <Icon name={icons.thumbs_up}/>"They agreed, with no fee"
         </button>
       }
-      <button class="small" on.click={deciding.refused(bill)}>
-        <Icon name={icons.thumbs_down}/>"They said no"
-      </button>
+      if not bill.is_refused {
+        <button class="small" on.click={deciding.refused(bill)}>
+          <Icon name={icons.thumbs_down}/>"They said no"
+        </button>
+      }
     }
   </div>
 }
 
-view Note(text: Text) {
-  live with_subject = web.with_query_param("mailto:", "subject", "More time to pay your invoice")
+view Note(subject: Str, text: Text) {
+  live with_subject = web.with_query_param("mailto:", "subject", subject)
 
   action copy_note() {
     skip if running

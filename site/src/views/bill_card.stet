@@ -8,7 +8,7 @@ import ../rules/days { long_date }
 import ../rules/money { dollars }
 import ../rules/plan { Slot }
 import ../state
-import ../words { describe_adjustment, describe_risk, describe_terms }
+import ../words { choice_title, describe_adjustment, describe_risk, describe_terms }
 
 // `on.point` says which choice has the pointer or the focus.
 pub view BillCard(slot: Slot, choices: List<Choice>, on.point: Timing?) {
@@ -101,7 +101,7 @@ view ChoiceButton(slot: Slot, choice: Choice, number: Int, ...button) {
   >
     <kbd aria-hidden="true">{number}</kbd>
     <span class="title">
-      <b>{choice.timing.title}</b>
+      <b>{choice_title(slot.bill, choice)}</b>
       if is_planned {
         <span class="badge primary">
           if is_decided { "Your verdict" } else { "Suggested" }

@@ -53,7 +53,7 @@ view NoBills() {
 }
 
 view AllDecided() {
-  live to_ask = asks(state.plan).size
+  live to_ask = asks(state.plan).count(slot => not slot.bill.is_refused)
 
   <div class="finished">
     <Icon name={icons.coffee}/>

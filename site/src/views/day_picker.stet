@@ -5,7 +5,7 @@ import ../rules/days { Day, long_date, short_date }
 import ../rules/money { dollars }
 import ../rules/plan { Slot }
 import ../state
-import ../words { describe_adjustment, describe_risk }
+import ../words { describe_adjustment, describe_risk, putting_off }
 
 table name_of(outcome: Outcome) -> Str {
   :discount => "Discount"
@@ -59,7 +59,7 @@ view Trial(index: Size, slot: Slot, day: Day) {
   </p>
   <button class="small" on.click={deciding.choose(slot.bill, @choice)}>
     if day > slot.bill.last_free_day(state.today) {
-      "Ask for {short_date(day)}"
+      "{putting_off(slot.bill, day)} {short_date(day)}"
     } else {
       "Pay on {short_date(day)}"
     }
