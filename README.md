@@ -124,6 +124,8 @@ within it, that a saved date is in the years 2000 to 2099, and that no sum or id
   recommended until it's put right.
 - **The forecast** runs for eight weeks, or to the last thing entered. It knows only the payrolls
   that you enter, and warns when they run out. A date can be entered up to a year ahead.
+- **A date outside this calendar year** shows its year, on the page and in notes. The chart's axis
+  leaves it out.
 - **What's overdue is counted cautiously.** A payroll or payment that has passed without being
   ticked off counts today. A customer who's later than usual isn't counted at all.
 - **An open form or warning can be overtaken,** by another tab or an undo. A form isn't saved if its

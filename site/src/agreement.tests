@@ -23,14 +23,15 @@ import ./words { describe_risk, describe_slot, signed_dollars }
 with test_tabs
 
 fn outcome_of(choice: Choice) -> Text {
-  if choice.risk is some(risk) { return describe_risk(risk) }
+  if choice.risk is some(risk) { return describe_risk(risk, today) }
   if choice.day is none { "without this bill" } else { "Safe" }
 }
 
 fn expect_open_bill(tab: BrowserTab, plan: Plan, index: Size) {
   choices = choices_for(plan, index)
-  expect texts(tab, ".choice .when").map(text => Text(text.cut_text(" · ").0))
-    == choices.map(choice => choice.day.map(long_date) else "With no date promised")
+  expect texts(tab, ".choice .when").map(text => Text(text.cut_text(" · ").0)) == choices.map(
+    choice => choice.day.map(day => long_date(day, today)) else "With no date promised"
+  )
   expect texts(tab, ".choice .lowest") == choices.map(choice => dollars(choice.lowest.balance))
   expect texts(tab, ".choice .outcome") == choices.map(outcome_of)
   expect tab.count(css(".choice.planned")) == 1

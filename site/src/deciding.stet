@@ -19,7 +19,7 @@ pub action choose(bill: Bill, choice: Choice) {
   if choice.risk is some(risk) {
     is_sure = await dialog.confirm(
       "Pay {bill.supplier} anyway?",
-      detail: "As things stand: {describe_risk(risk)}. Bills with no verdict will be put off to make room, if they can be.",
+      detail: "As things stand: {describe_risk(risk, state.today)}. Bills with no verdict will be put off to make room, if they can be.",
       accept: "Pay anyway",
       is_destructive: true,
     )
@@ -54,8 +54,12 @@ fn instruction(slot: Slot) -> Text {
   }
 
   day = slot.day else return "Ask {supplier} for more time"
-  if needs_asking(slot, state.today) { return "Ask {supplier} for {short_date(day)}" }
-  if day == state.today { "Pay {supplier} today" } else { "Pay {supplier} on {short_date(day)}" }
+  if needs_asking(slot, state.today) { return "Ask {supplier} for {short_date(day, state.today)}" }
+  if day == state.today {
+    "Pay {supplier} today"
+  } else {
+    "Pay {supplier} on {short_date(day, state.today)}"
+  }
 }
 
 // A sentence on the suggestions that have changed since `before`, if any have.

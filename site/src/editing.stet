@@ -45,7 +45,7 @@ pub fn delete_bill(bill: Bill) {
 
 pub fn delete_payroll(payroll: Payroll) {
   state.change(books => books.payrolls.retain(other => other.id != payroll.id))
-  state.announce("Deleted the payroll on {short_date(payroll.day)}.")
+  state.announce("Deleted the payroll on {short_date(payroll.day, state.today)}.")
 }
 
 pub fn delete_customer(customer: Customer) {

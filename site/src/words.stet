@@ -26,15 +26,16 @@ pub fn choice_title(bill: Bill, choice: Choice) -> Str {
 pub fn describe_slot(slot: Slot, today: Day) -> Text {
   delay = putting_off(slot.bill, slot.day)
   day = slot.day else return if slot.bill.is_refused { delay } else { "Ask for time" }
-  if needs_asking(slot, today) { return "{delay} {short_date(day)}" }
-  if day == today { "Pay today" } else { "Pay {short_date(day)}" }
+  if needs_asking(slot, today) { return "{delay} {short_date(day, today)}" }
+  if day == today { "Pay today" } else { "Pay {short_date(day, today)}" }
 }
 
-pub fn describe_risk(risk: Risk) -> Text {
+pub fn describe_risk(risk: Risk, today: Day) -> Text {
   match risk {
-    :payroll_short(day, missing) => "{short_date(day)} payroll {dollars(missing)} short"
-    :overdrawn(day, missing) => "{dollars(missing)} overdrawn on {short_date(day)}"
-    :under_cushion(day, missing) => "{dollars(missing)} under your cushion on {short_date(day)}"
+    :payroll_short(day, missing) => "{short_date(day, today)} payroll {dollars(missing)} short"
+    :overdrawn(day, missing) => "{dollars(missing)} overdrawn on {short_date(day, today)}"
+    :under_cushion(day, missing) =>
+      "{dollars(missing)} under your cushion on {short_date(day, today)}"
   }
 }
 
@@ -49,10 +50,10 @@ pub fn describe_terms(terms: Terms, today: Day) -> List<Text> {
   var parts = List<Text>()
   if terms.discount is some(offer) {
     ending = if offer.last_day < today { "ended" } else { "through" }
-    parts.push("{plain_number(offer.percent)}% off {ending} {short_date(offer.last_day)}")
+    parts.push("{plain_number(offer.percent)}% off {ending} {short_date(offer.last_day, today)}")
   }
 
-  parts.push("{if terms.due < today { "Was due" } else { "Due" }} {short_date(terms.due)}")
+  parts.push("{if terms.due < today { "Was due" } else { "Due" }} {short_date(terms.due, today)}")
   if terms.grace_days > 0 {
     parts.push("{terms.grace_days.with_noun("day", "days")} of grace")
   }

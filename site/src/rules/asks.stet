@@ -28,27 +28,27 @@ pub fn message(slot: Slot, today: Day) -> Text {
   (bill, terms) = (slot.bill, slot.bill.terms)
   subject = if bill.note.is_empty() { "" } else { " ({bill.note})" }
   tense = if terms.due < today { "was" } else { "is" }
-  ending = if bill.is_refused { statement(slot) } else { request(slot) }
+  ending = if bill.is_refused { statement(slot, today) } else { request(slot, today) }
   [
     "Hello {bill.supplier},",
-    "Your invoice for {dollars(terms.amount)}{subject} {tense} due on {short_date(terms.due)}. {ending}",
+    "Your invoice for {dollars(terms.amount)}{subject} {tense} due on {short_date(terms.due, today)}. {ending}",
     "Thank you.",
   ].join("\n\n")
 }
 
-fn request(slot: Slot) -> Text {
+fn request(slot: Slot, today: Day) -> Text {
   day = slot.day
     else return "We need more time to pay it. Could we talk this week, and agree on a schedule?"
   waiver = if slot.bill.terms.fee_on(day) > 0 { ", without a late fee" } else { "" }
-  "Could we pay it in full on {long_date(day)}{waiver}?"
+  "Could we pay it in full on {long_date(day, today)}{waiver}?"
 }
 
 // A supplier who has said no is told what will happen, and isn't asked again.
-fn statement(slot: Slot) -> Text {
+fn statement(slot: Slot, today: Day) -> Text {
   day = slot.day else return "We can't give a date yet for paying it."
   terms = slot.bill.terms
   fee = if terms.fee_on(day) > 0 { ", which includes the late fee" } else { "" }
-  "We'll pay {dollars(terms.price_on(day))} on {long_date(day)}{fee}."
+  "We'll pay {dollars(terms.price_on(day))} on {long_date(day, today)}{fee}."
 }
 
 // The day that was asked for becomes the due date, so there's no fee on it, and no grace after it.

@@ -20,14 +20,20 @@ pub fn monday_of(day: Day) -> Day { day - (date_of(day).weekday() - 1) }
 
 pub fn weekday_name(day: Day) -> Str { weekday_names[date_of(day).weekday() - 1] }
 
-// As in "Jan 11".
-pub fn short_date(day: Day) -> Text {
+// As in "Jan 11". Only the chart's axis leaves out every year like this, since it has no room.
+pub fn month_and_day(day: Day) -> Text {
   date = date_of(day)
   "{time.month_names[date.month - 1].first_bytes(3)} {date.day}"
 }
 
-// As in "Mon, Jan 11".
-pub fn long_date(day: Day) -> Text { "{weekday_name(day)}, {short_date(day)}" }
+// As in "Jan 11", or "Jan 11, 2028" if that isn't this year.
+pub fn short_date(day: Day, today: Day) -> Text {
+  year = date_of(day).year
+  if year == date_of(today).year { month_and_day(day) } else { "{month_and_day(day)}, {year}" }
+}
+
+// As in "Mon, Jan 11", with the year if that isn't this year.
+pub fn long_date(day: Day, today: Day) -> Text { "{weekday_name(day)}, {short_date(day, today)}" }
 
 // As in "today", "in 3 days" or "2 days ago".
 pub fn relative(day: Day, today: Day) -> Text {

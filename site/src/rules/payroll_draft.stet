@@ -40,7 +40,7 @@ pub fn PayrollDraft.save(self, edit books: Books, today: Day) {
   if @original is some(was) and not books.payrolls.has(was) { fail out_of_date("amount") }
   var payrolls = books.payrolls.filter(payroll => payroll != @original)
   if payrolls.first_where(other => other.amount == amount and days.has(other.day)) is some(twin) {
-    fail refuse("day", "That payroll is already entered for {short_date(twin.day)}.")
+    fail refuse("day", "That payroll is already entered for {short_date(twin.day, today)}.")
   }
 
   // The payroll that's edited gives up its id, so it can be put back under the same one.

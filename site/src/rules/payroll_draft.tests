@@ -3,7 +3,7 @@ import ./fixtures { books_with, today }
 fn dates_from(day: Str, rhythm: Rhythm, count: Str = "4") -> Text {
   var books = Books { ..books_with([]), payrolls: [] }
   PayrollDraft { amount: "100", day, rhythm, count }.save(edit books, today)
-  books.payrolls.map(payroll => short_date(payroll.day)).join(", ")
+  books.payrolls.map(payroll => short_date(payroll.day, today)).join(", ")
 }
 
 expect dates_from("2027-03-05", :once) == "Mar 5"

@@ -52,13 +52,16 @@ view Facts(slot: Slot) {
     <dt>"Owed"</dt><dd>{dollars(terms.amount)}</dd>
     <dt>"Due"</dt>
     <dd>
-      {short_date(terms.due)}
-      if terms.grace_days > 0 { ", with grace to {short_date(terms.last_grace_day())}" }
+      {short_date(terms.due, state.today)}
+      if terms.grace_days > 0 {
+        ", with grace to {short_date(terms.last_grace_day(), state.today)}"
+      }
     </dd>
     <dt>{putting_off(slot.bill, slot.day)}</dt>
     if slot.day is some(day) {
       <dd>
-        <b>{long_date(day)}</b>", {(day - terms.due).with_noun("day", "days")} after it's due"
+        <b>{long_date(day, state.today)}</b>
+        ", {(day - terms.due).with_noun("day", "days")} after it's due"
       </dd>
       <dt>"Late fee"</dt>
       <dd>

@@ -112,7 +112,7 @@ view ChoiceButton(slot: Slot, choice: Choice, number: Int, ...button) {
     <small class="when">{describe_payment(slot, choice)}</small>
     <small class="outcome">
       if choice.risk is some(risk) {
-        <Icon name={icons.triangle_alert}/>{describe_risk(risk)}
+        <Icon name={icons.triangle_alert}/>{describe_risk(risk, state.today)}
       } else if choice.day is none {
         <span class="muted">"without this bill"</span>
       } else {
@@ -125,5 +125,5 @@ view ChoiceButton(slot: Slot, choice: Choice, number: Int, ...button) {
 fn describe_payment(slot: Slot, choice: Choice) -> Text {
   day = choice.day else return "With no date promised"
   terms = slot.bill.terms
-  "{long_date(day)} · {describe_adjustment(terms, day) else dollars(terms.price_on(day))}"
+  "{long_date(day, state.today)} · {describe_adjustment(terms, day) else dollars(terms.price_on(day))}"
 }

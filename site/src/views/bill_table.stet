@@ -88,7 +88,7 @@ pub view BillTable() {
       match field {
         "supplier" => <SupplierCell row={row}/>
         "amount" => "{dollars(row.amount)}"
-        "due" => "{short_date(row.due.day_number())}"
+        "due" => "{short_date(row.due.day_number(), state.today)}"
         "if_today.balance" => <LowCell low={row.if_today}/>
         "if_due.balance" => <LowCell low={row.if_due}/>
         "if_grace.balance" => <LowCell

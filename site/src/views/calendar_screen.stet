@@ -52,7 +52,7 @@ view DayCell(day: Day, events: List<Event>) {
     aria-current={if day == state.today { "date" }}
   >
     <header>
-      <b><span class="weekday">"{weekday_name(day)}, "</span>{short_date(day)}</b>
+      <b><span class="weekday">"{weekday_name(day)}, "</span>{short_date(day, state.today)}</b>
       if state.plan.forecast.covers(day) {
         balance = state.plan.forecast.row_on(day).balance
         <small class="balance" class.danger={balance < 0}>{dollars(balance)}</small>
@@ -97,7 +97,7 @@ view ComingWeek(due: List<Event>) {
       for payment in due {
         <li>
           <span class="two-lines">
-            <b>{payment.title}</b><small>{long_date(payment.day)}</small>
+            <b>{payment.title}</b><small>{long_date(payment.day, state.today)}</small>
           </span>
           <b class="figure">{dollars(-payment.change)}</b>
           <button

@@ -25,7 +25,21 @@ path { fill: none; stroke-linejoin: round; vector-effect: non-scaling-stroke }
 
 .payroll { --mark: var(--success-mark); inset-block: 0; border-left: 1px dashed var(--mark) }
 .payroll.short { --mark: var(--destructive) }
-.payroll small { position: absolute; bottom: 100%; color: var(--success); font-weight: 600; translate: -50% }
+
+/* A year goes on a second line, so that it makes the label no wider. */
+.payroll small {
+  position: absolute;
+  bottom: 100%;
+  width: 3.9em;
+  padding-bottom: 0.2em;
+  color: var(--success);
+  font-weight: 600;
+  line-height: 1;
+  text-align: center;
+  white-space: normal;
+  translate: -50%;
+}
+
 .payroll.short small { color: var(--destructive) }
 
 .payroll i {

@@ -1,8 +1,9 @@
 // The daily balance as a picture. Lines are SVG that stretches to fit, and the labels are HTML over
 // it, so that text keeps its size on a phone.
-import ../rules/days { Day, long_date, short_date }
+import ../rules/days { Day, long_date, month_and_day, short_date }
 import ../rules/forecast { Forecast, Row }
 import ../rules/money { Usd, dollars, short_dollars }
+import ../state
 import ./chart_scale { Scale }
 
 // Beyond this many, the labels of payrolls would run into each other.
@@ -17,7 +18,7 @@ pub view Chart(shown: Forecast, planned: Forecast, scale: Scale, cushion: Usd, p
     <div
       class="plot"
       role="img"
-      aria-label="Daily balance. It's lowest on {long_date(lowest.day)}, at {dollars(lowest.balance)}."
+      aria-label="Daily balance. It's lowest on {long_date(lowest.day, state.today)}, at {dollars(lowest.balance)}."
       on.pointermove={@pointed = scale.day_at(event.x / max(event.width, 1.0))}
       on.pointerleave={@pointed = none}
     >
@@ -55,7 +56,7 @@ pub view Chart(shown: Forecast, planned: Forecast, scale: Scale, cushion: Usd, p
     </div>
     <div class="dates" aria-hidden="true">
       for day in scale.labeled_days() if scale.x(day) < 94.0 {
-        <span style.left="{scale.x(day)}%">{short_date(day)}</span>
+        <span style.left="{scale.x(day)}%">{month_and_day(day)}</span>
       }
     </div>
   </div>
@@ -87,7 +88,7 @@ view Payrolls(rows: List<Row>, scale: Scale) {
       class.short={row.balance < 0}
       style.left="{scale.x(row.day)}%"
     >
-      if not is_crowded { <small>{short_date(row.day)}</small> }
+      if not is_crowded { <small>{short_date(row.day, state.today)}</small> }
       <i style.top="{scale.y(row.balance)}%"></i>
     </span>
   }
@@ -96,7 +97,7 @@ view Payrolls(rows: List<Row>, scale: Scale) {
 view Readout(row: Row, scale: Scale) {
   <span class="readout" data-side={side_of(scale, row.day)} style.left="{scale.middle(row.day)}%">
     <dl>
-      <dt>{long_date(row.day)}</dt>
+      <dt>{long_date(row.day, state.today)}</dt>
       <dd><b>{dollars(row.balance)}</b></dd>
       if row.receipts > 0 { <dt>"Receipts"</dt><dd>"+{dollars(row.receipts)}"</dd> }
       if row.payroll > 0 { <dt>"Payroll"</dt><dd>{dollars(-row.payroll)}</dd> }

@@ -122,11 +122,11 @@ view Ticks(items: List<Item>, edit ticked: List<Id>) {
     <label class="tick">
       <input
         type="checkbox"
-        aria-label="{item.title}, {short_date(item.day)}"
+        aria-label="{item.title}, {short_date(item.day, state.today)}"
         checked={@ticked.has(item.id)}
         on.change={tick(item.id, checked)}
       />
-      <span>"{item.title} " <small class="muted">{short_date(item.day)}</small></span>
+      <span>"{item.title} " <small class="muted">{short_date(item.day, state.today)}</small></span>
       <span class.success={item.change > 0}>{signed_dollars(item.change)}</span>
     </label>
   }

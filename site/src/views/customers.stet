@@ -63,15 +63,15 @@ view InvoiceRow(customer: Customer, invoice: Invoice) {
   <li>
     <span class="two-lines">
       if @arrival is some(day) {
-        <b>"Expected {long_date(day)}"</b>
+        <b>"Expected {long_date(day, state.today)}"</b>
       } else {
         <b class="warning">"Later than usual, so not counted"</b>
       }
-      <small>"Due {short_date(invoice.due)}{note}"</small>
+      <small>"Due {short_date(invoice.due, state.today)}{note}"</small>
     </span>
     <b class="figure">{dollars(invoice.amount)}</b>
     <RowButtons
-      name="{customer.name} payment due {short_date(invoice.due)}"
+      name="{customer.name} payment due {short_date(invoice.due, state.today)}"
       on.revise={editing.open(:invoice(InvoiceDraft.of(customer, invoice)))}
       on.delete={editing.delete_invoice(customer, invoice)}
     />

@@ -25,7 +25,7 @@ pub view DayPicker(index: Size, slot: Slot, picked: Day?, on.pick: Day) {
       <input
         type="range"
         aria-label="Try any day"
-        aria-valuetext={long_date(day)}
+        aria-valuetext={long_date(day, state.today)}
         min="0"
         max={@outcomes.size - 1}
         value={day - state.today}
@@ -50,18 +50,20 @@ view Trial(index: Size, slot: Slot, day: Day) {
   adjustment = describe_adjustment(slot.bill.terms, day).map(text => ", {text}") else ""
 
   <p class="trial">
-    <span><b>{long_date(day)}</b>": {dollars(slot.bill.terms.price_on(day))}{adjustment}"</span>
+    <span>
+      <b>{long_date(day, state.today)}</b>": {dollars(slot.bill.terms.price_on(day))}{adjustment}"
+    </span>
     if @choice.risk is some(risk) {
-      <span class="danger">{describe_risk(risk)}</span>
+      <span class="danger">{describe_risk(risk, state.today)}</span>
     } else {
       <span class="success">"Safe, with a low of {dollars(@choice.lowest.balance)}"</span>
     }
   </p>
   <button class="small" on.click={deciding.choose(slot.bill, @choice)}>
     if day > slot.bill.last_free_day(state.today) {
-      "{putting_off(slot.bill, day)} {short_date(day)}"
+      "{putting_off(slot.bill, day)} {short_date(day, state.today)}"
     } else {
-      "Pay on {short_date(day)}"
+      "Pay on {short_date(day, state.today)}"
     }
   </button>
 }

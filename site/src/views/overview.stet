@@ -20,23 +20,23 @@ fn headline(plan: Plan) -> Headline {
   match summary.standing(plan) {
     :short_without_bills(row) => Headline {
       tone: :danger,
-      title: "Payroll on {short_date(row.day)} is {dollars(-row.balance)} short, even with no bills paid",
+      title: "Payroll on {short_date(row.day, plan.today)} is {dollars(-row.balance)} short, even with no bills paid",
       detail: "No date can be recommended until more cash comes in by then. Have you entered every payment that you expect?",
     }
     :short_by_verdicts(row) => Headline {
       tone: :danger,
-      title: "Your verdicts leave payroll on {short_date(row.day)} {dollars(-row.balance)} short",
+      title: "Your verdicts leave payroll on {short_date(row.day, plan.today)} {dollars(-row.balance)} short",
       detail: "No date can be recommended until you move a bill to after that day.",
     }
     :overdrawn(row) => Headline {
       tone: :danger,
-      title: "The account is {dollars(-row.balance)} overdrawn on {short_date(row.day)}",
+      title: "The account is {dollars(-row.balance)} overdrawn on {short_date(row.day, plan.today)}",
       detail: "No date can be recommended until that's put right.",
     }
     :covered(row) => Headline {
       tone: if summary.undated(plan).is_empty() { :success } else { :warning },
       title: "Every payroll is covered",
-      detail: "The tightest is on {long_date(row.day)}, and leaves {dollars(row.balance)}.{asking(plan)}",
+      detail: "The tightest is on {long_date(row.day, plan.today)}, and leaves {dollars(row.balance)}.{asking(plan)}",
     }
     :no_payroll => Headline {
       tone: :warning,
@@ -83,7 +83,7 @@ pub view Overview() {
         </dd>
       </div>
       <div>
-        <dt>"Lowest, {short_date(@lowest.day)}"</dt>
+        <dt>"Lowest, {short_date(@lowest.day, state.today)}"</dt>
         <dd class.danger={@lowest.balance < state.books.cushion}>{dollars(@lowest.balance)}</dd>
       </div>
       <div><dt>"Discounts"</dt><dd>{dollars(summary.discounts_caught(state.plan))}</dd></div>

@@ -35,7 +35,7 @@ view PayrollRow(payroll: Payroll) {
 
   <li>
     <span class="two-lines">
-      <b>{long_date(payroll.day)}</b>
+      <b>{long_date(payroll.day, state.today)}</b>
       <small>
         if payroll.day < state.today {
           "Not ticked off, so it counts today"
@@ -53,7 +53,7 @@ view PayrollRow(payroll: Payroll) {
       }
     </span>
     <RowButtons
-      name="payroll on {short_date(payroll.day)}"
+      name="payroll on {short_date(payroll.day, state.today)}"
       on.revise={editing.open(:payroll(PayrollDraft.of(payroll)))}
       on.delete={editing.delete_payroll(payroll)}
     />

@@ -55,7 +55,7 @@ test "a payroll on the last day that the form allows is protected too" {
   tab.type("Date", "2028-03-01")
   tab.click("Save payroll")
   tab.click(css("[role=tab]", showing: "Bills"))
-  short = "Mar 1 payroll $0.01 short"
+  short = "Mar 1, 2028 payroll $0.01 short"
   expect texts(tab, ".choice .outcome") == [short, short, "without this bill"]
   expect texts(tab, ".choice.planned .when") == ["With no date promised"]
 }
