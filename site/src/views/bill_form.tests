@@ -1,5 +1,6 @@
 import test_tabs { BrowserTab, css }
-import ../rules/fixtures { books_with }
+import ../rules/books { Books }
+import ../rules/fixtures { bill_of, books_with, terms_of }
 import ../visits { open_sample, open_with, texts }
 
 with test_tabs
@@ -89,4 +90,24 @@ test "a deleted bill can be brought back" {
     and tab.count(css(".bills .plan")) == 6
   tab.click("Undo")
   expect texts(tab, ".bill-card h3") == ["Kestrel Circuits"]
+}
+
+test "a date that a supplier agreed to can be over a year ahead, but one that's typed can't" {
+  bills = [bill_of(terms_of(1000, 360))]
+  tab = open_with(Books { ..books_with(bills), cash: 10_000, payrolls: [], customers: [] })
+  tab.click(css(".choice[data-timing=ask]"))
+  expect texts(tab, ".bills .plan") == ["Ask for Mar 9, 2028"]
+  tab.click("See who to ask")
+  tab.click("They agreed, with no fee")
+  tab.click("Bills")
+  tab.click("Open Acme")
+  tab.click("Edit")
+  tab.type("What it's for", "Patent")
+  tab.click("Save bill")
+  expect texts(tab, "dialog [role=alert]") == []
+  expect texts(tab, ".row-link, .bills .plan.badge") == ["Acme Patent", "Pay Mar 9, 2028"]
+  tab.click("Edit")
+  tab.type("Due date", "2028-03-10")
+  tab.click("Save bill")
+  expect texts(tab, "dialog [role=alert]") == ["Enter a date within the next year."]
 }
