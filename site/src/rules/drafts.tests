@@ -4,7 +4,9 @@ import ./bill_draft { BillDraft }
 import ./books { Bill, Books, Customer, Invoice, Payroll }
 import ./check_in { CheckInDraft, open_items, settle }
 import ./customer_drafts { CustomerDraft, InvoiceDraft }
-import ./fixtures { today }
+import ./days { date_of }
+import ./entry { Problem }
+import ./fixtures { bill_of, books_with, terms_of, today, with_discount }
 import ./payroll_draft { PayrollDraft }
 import ./wide_books { wide_books }
 
@@ -51,7 +53,8 @@ test "a form that's saved as it was opened changes nothing, whatever has happene
   first_seed: u32,
   second_seed: u32,
 ) {
-  opened = wide_books(first_seed, today)
+  // An agreement or a backup can put a date further ahead than a form would.
+  opened = wide_books(first_seed, today + each(0, 400))
   later = changed_books(opened, second_seed)
   expected = entries(later)
   for entry in entries(opened) {
@@ -85,4 +88,35 @@ test "a check-in strikes off only what was ticked, whatever has happened since" 
       and opened.payrolls.any(other => other.id == payroll.id and other.day == payroll.day)
     expect kept.has(entry) != was_ticked
   }
+}
+
+test "the one-year limit is on just the dates that are changed, in every form" {
+  (far, typed) = (today + 500, "{date_of(today + each(367, 499))}")
+  bill = bill_of(with_discount(terms_of(5, 500), 2, 500))
+  payroll = Payroll { id: 1, day: far, amount: 7 }
+  invoice = Invoice { id: 2, due: far, amount: 9 }
+  customer = Customer { id: 3, name: "Slow Co", days_late: 0, invoices: [invoice] }
+  opened = Books { ..books_with([bill]), payrolls: [payroll], customers: [customer] }
+  var books = copy opened
+  for entry in entries(opened) { expect save_as_opened(entry, edit books) }
+
+  too_far = "Enter a date within the next year."
+  expect BillDraft { ..BillDraft.of(bill), due: typed }.save(edit books, today) fails Problem {
+    field: "due",
+    message: too_far,
+  }
+
+  expect BillDraft { ..BillDraft.of(bill), discount_until: typed }.save(
+    edit books,
+    today,
+  ) fails Problem { field: "discount-until", message: too_far }
+  expect PayrollDraft { ..PayrollDraft.of(payroll), day: typed }.save(
+    edit books,
+    today,
+  ) fails Problem { field: "day", message: too_far }
+  expect InvoiceDraft { ..InvoiceDraft.of(customer, invoice), due: typed }.save(
+    edit books,
+    today,
+  ) fails Problem { field: "due", message: too_far }
+  expect books == opened
 }
