@@ -123,7 +123,8 @@ within it, that a saved date is in the years 2000 to 2099, and that no sum or id
 - **An unsafe date** can be chosen after a warning. If that leaves any day overdrawn, nothing is
   recommended until it's put right.
 - **The forecast** runs for eight weeks, or to the last thing entered. It knows only the payrolls
-  that you enter, and warns when they run out. A date can be entered up to a year ahead.
+  that you enter, and warns when they run out. A date that you enter or change can be up to a year
+  ahead. One that's already further, as an agreed day may be, can stay.
 - **A date outside this calendar year** shows its year, on the page and in notes. The chart's axis
   leaves it out.
 - **What's overdue is counted cautiously.** A payroll or payment that has passed without being

@@ -81,7 +81,7 @@ pub fn BillDraft.save(self, edit books: Books, today: Day) {
 
 fn BillDraft.terms(self, today: Day) -> Terms {
   amount = entry.amount("amount", @amount)
-  due = entry.day("due", @due, today)
+  due = entry.day("due", @due, @original?.terms.due, today)
   Terms {
     amount,
     due,
@@ -99,7 +99,8 @@ fn BillDraft.offer(self, due: Day, today: Day) -> Discount? {
     fail refuse("discount", "Enter the discount, or clear its last day.")
   }
 
-  last_day = entry.day("discount-until", @discount_until, today)
+  last_day =
+    entry.day("discount-until", @discount_until, @original?.terms.discount?.last_day, today)
   if last_day > due {
     fail refuse("discount-until", "A discount has to end by the due date.")
   }

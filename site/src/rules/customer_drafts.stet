@@ -86,7 +86,7 @@ pub fn InvoiceDraft.save(self, edit books: Books, today: Day) {
   }
 
   amount = entry.amount("amount", @amount)
-  due = entry.day("due", @due, today)
+  due = entry.day("due", @due, @original?.due, today)
   index = place_of(books, @customer) else fail out_of_date("amount")
   if @original is some(was) and not books.customers[index].invoices.has(was) {
     fail out_of_date("amount")

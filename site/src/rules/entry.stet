@@ -61,8 +61,12 @@ pub fn day_count(field: Str, typed: Str, most: Int) -> Int {
   fail refuse(field, "Enter a whole number of days, from 0 to {most}.")
 }
 
-pub fn day(field: Str, typed: Str, today: Day) -> SavedDay {
+// `was` is the date that the form started with, if any. Only a new or changed date has a limit.
+pub fn day(field: Str, typed: Str, was: Day?, today: Day) -> SavedDay {
   read = read_day(typed) else fail refuse(field, "Enter a whole date, and check its year.")
-  if read > today + most_days_ahead { fail refuse(field, "Enter a date within the next year.") }
+  if read != was and read > today + most_days_ahead {
+    fail refuse(field, "Enter a date within the next year.")
+  }
+
   read
 }

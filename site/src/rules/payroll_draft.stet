@@ -68,7 +68,7 @@ pub fn PayrollDraft.save(self, edit books: Books, today: Day) {
 fn PayrollDraft.days(self, today: Day) -> List<Day> {
   claim if succeeds and @original is not none { result.size == 1 }
 
-  first = entry.day("day", @day, today)
+  first = entry.day("day", @day, @original?.day, today)
   if @rhythm == :once or @original is not none { return [first] }
 
   count = @count.trim().to_int() else 0
