@@ -8,7 +8,9 @@ import widgets/tooltips
 import ./commands
 import ./deciding
 import ./editing
+import ./replacing
 import ./screens
+import ./state
 import ./views/asks_screen { AsksScreen }
 import ./views/bill_form { BillForm }
 import ./views/bills_screen { BillsScreen }
@@ -23,6 +25,17 @@ import ./views/payrolls { PayrollForm }
 import ./views/top_bar { TopBar }
 
 const config = site.Config { base: "./" }
+
+// A bill gets a day only from a verdict, from a suggestion, or with books that replace the old
+// ones.
+claim never uses state.change_days except [
+  state.change,
+  deciding.decide,
+  deciding.accept_all,
+  replacing.replace_with,
+]
+
+claim never uses Storage.set except [state.change_days, state.restore]
 
 // A choice that has a risk becomes a verdict only after the founder has confirmed it.
 claim before deciding.decide(_, _, choice) { choice.risk is none or dialog.confirm returned true }

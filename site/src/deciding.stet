@@ -31,7 +31,7 @@ pub action choose(bill: Bill, choice: Choice) {
 
 fn decide(before: Plan, id: Id, choice: Choice) {
   today = state.today
-  if not state.change(books => give_verdict(edit books, today, before, id, choice.verdict())) {
+  if not state.change_days(books => give_verdict(edit books, today, before, id, choice.verdict())) {
     toasts.show(
       "The figures changed while you were deciding, so nothing was decided.",
       kind: :error,
@@ -92,7 +92,7 @@ pub live suggestion_count = state.plan.slots.count(slot => slot.is_recommended()
 pub fn accept_all() {
   plan = copy state.plan
   taken = @suggestion_count.with_noun("suggestion", "suggestions")
-  state.change(books => accept_suggestions(edit books, plan))
+  state.change_days(books => accept_suggestions(edit books, plan))
   state.open_bill(none)
   left = state.books.bills.count(bill => bill.verdict is none).with_noun("bill", "bills")
   state.announce("Took {taken}, and left {left} undecided.")

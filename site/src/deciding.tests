@@ -191,3 +191,11 @@ test "taking all the suggestions leaves a bill with no day undecided, and it can
   pick(tab, "ask")
   expect verdicts(tab) == ["Ask for time", "Pay Mar 8"]
 }
+
+test "paying the rent today warns of the payroll first, and Cancel leaves it undecided" {
+  tab = before_payroll(20_000, [rent])
+  pick(tab, "today")
+  expect tab.has_text(css("dialog"), "As things stand: Mar 5 payroll $4,600.00 short.")
+  tab.click("Cancel")
+  expect texts(tab, ".bills .plan") == ["Ask for time Suggested"]
+}

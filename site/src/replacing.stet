@@ -46,7 +46,7 @@ fn replace_with(replacement: Books, question: Str) -> Bool {
     }
   }
 
-  state.change(books => books = replacement)
+  state.change_days(books => books = replacement)
   state.open_bill(none)
   true
 }

@@ -44,8 +44,27 @@ pub live open_index = @books.bills.find_where(bill => bill.id == @open_id)
 
 pub fn open_bill(id: Id?) { @chosen_id = id }
 
-// Changes the books, as one step that can be undone. If the change fails, nothing is saved.
+// Changes the books, as one step that can be undone. If the change fails, nothing is saved. Each
+// caller has to prove that it gives no bill a day, since that takes a test against the forecast.
 pub fn change<R: Owned, E>(make_change: pure fn(edit Books) -> R fails E) -> R fails E {
+  change_days(books => {
+    before = copy books
+    made = make_change(edit books)
+    must_give_no_day(before, books)
+    made
+  })
+}
+
+// To give a bill a day, call `deciding.choose`, which warns if it isn't safe.
+fn must_give_no_day(before: Books, after: Books) {
+  proved require every bill in after.bills {
+    bill.verdict is not some(:pay_on(_))
+      or any was in before.bills { was.id == bill.id and was.verdict == bill.verdict }
+  }
+}
+
+// The same as `change`, but it may give bills days. app.stet lists the functions that can call it.
+pub fn change_days<R: Owned, E>(make_change: pure fn(edit Books) -> R fails E) -> R fails E {
   before = Snapshot { books: @books, open_id: @open_id }
   answer = @store.change(saved => {
     var changed = saved.books else before.books
