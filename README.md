@@ -47,8 +47,8 @@ the same answers as the proved rules is only tested, on generated books.
   then planned, if no two items share an id. Taking all the suggestions makes each suggested day a
   verdict, holds no bill, and changes no day's balance. Both hold until the books or the
   date change, and a choice is recorded only if neither has changed since its plan was made.
-- **No button gives a bill an unsafe day without a warning** (`app.stet`, `state.stet`). A choice
-  with a risk is taken only after a yes in a dialog. No other change gives a bill a day, on any
+- **No button gives a bill an unsafe day without a warning** (`app.stet`, `state.stet`). A day
+  that isn't safe is taken only after a yes in a dialog. No other change gives a bill a day, on any
   screen, apart from taking the suggestions, and from Undo, Redo and Restore, which bring back
   earlier books as they were. These proofs rest on Stet's experimental model of a page.
 - **The planner** (`planner.stet`) leaves an undecided bill with no day only if no day of the

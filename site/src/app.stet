@@ -9,6 +9,7 @@ import ./commands
 import ./deciding
 import ./editing
 import ./replacing
+import ./rules/verdicts { is_safe_verdict }
 import ./screens
 import ./state
 import ./views/asks_screen { AsksScreen }
@@ -37,8 +38,10 @@ claim never uses state.change_days except [
 
 claim never uses Storage.set except [state.change_days, state.restore]
 
-// A choice that has a risk becomes a verdict only after the founder has confirmed it.
-claim before deciding.decide(_, _, choice) { choice.risk is none or dialog.confirm returned true }
+// A day that isn't safe for its bill becomes a verdict only after the founder has confirmed it.
+claim before deciding.decide(plan, index, verdict) {
+  is_safe_verdict(plan, index, verdict) or dialog.confirm returned true
+}
 
 view Page() {
   var listener = shortcuts.Listener()

@@ -65,5 +65,5 @@ fn accept() {
 }
 
 fn choose(place: Size) {
-  deciding.choose(state.books.bills[state.open_index else return], @choices[place])
+  deciding.choose(state.books.bills[state.open_index else return], @choices[place].verdict())
 }

@@ -2,8 +2,8 @@
 import widgets/dialog
 import widgets/toasts
 import ./rules/asks { needs_asking, record_agreement, record_refusal }
-import ./rules/books { Bill, Id }
-import ./rules/choices { Choice }
+import ./rules/books { Bill, Id, Verdict }
+import ./rules/choices { weigh }
 import ./rules/days { short_date }
 import ./rules/plan { Plan, Slot }
 import ./rules/queue { next_undecided, queue_order }
@@ -11,12 +11,14 @@ import ./rules/verdicts { accept_suggestions, give_verdict, moved_suggestions, s
 import ./state
 import ./words { describe_risk, describe_slot }
 
-// A date that isn't safe can still be chosen, but only on purpose.
-pub action choose(bill: Bill, choice: Choice) {
+// A date that isn't safe can still be chosen, but only on purpose. It's weighed here, so that no
+// caller can pass it off as safe.
+pub action choose(bill: Bill, verdict: Verdict) {
   skip if running
 
   shown = copy state.plan
-  if choice.risk is some(risk) {
+  index = shown.slots.find_where(slot => slot.bill == bill) else return
+  if verdict is :pay_on(day) and weigh(shown, index, :other, day).risk is some(risk) {
     is_sure = await dialog.confirm(
       "Pay {bill.supplier} anyway?",
       detail: "As things stand: {describe_risk(risk, state.today)}. Bills with no verdict will be put off to make room, if they can be.",
@@ -26,12 +28,12 @@ pub action choose(bill: Bill, choice: Choice) {
     if not is_sure { return }
   }
 
-  decide(shown, bill.id, choice)
+  decide(shown, index, verdict)
 }
 
-fn decide(before: Plan, id: Id, choice: Choice) {
-  today = state.today
-  if not state.change_days(books => give_verdict(edit books, today, before, id, choice.verdict())) {
+fn decide(before: Plan, index: Size, verdict: Verdict) {
+  (id, today) = (before.slots[index].bill.id, state.today)
+  if not state.change_days(books => give_verdict(edit books, today, before, id, verdict)) {
     toasts.show(
       "The figures changed while you were deciding, so nothing was decided.",
       kind: :error,

@@ -32,6 +32,7 @@ pub fn weigh(plan: Plan, index: Size, timing: Timing, day: Day) -> Choice {
   claim result.day == day and result.timing == timing
   claim rows.has(result.lowest) and every row in rows { result.lowest.balance <= row.balance }
   claim result.risk == plan.with_payment(index, day).risk(plan.books.cushion, day)
+  claim (result.risk is none) == plan.is_safe_day(plan.slots[index], day)
 
   // A day that's shown as safe overdraws nothing.
   claim if result.risk is none {

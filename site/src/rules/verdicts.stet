@@ -23,6 +23,11 @@ pub fn set_verdict(edit books: Books, id: Id, verdict: Verdict?) {
   }
 }
 
+// Holding a bill pays nothing, so only a day can be unsafe.
+pub spec fn is_safe_verdict(plan: Plan, index: Size, verdict: Verdict) -> Bool {
+  if verdict is :pay_on(day) { plan.is_safe_day(plan.slots[index], day) }
+}
+
 // Records a verdict that was weighed against `shown`. Returns whether it did.
 pub fn give_verdict(edit books: Books, today: Day, shown: Plan, id: Id, verdict: Verdict) -> Bool {
   // Its low and its warning are true only of the books and the day that they were worked out for.

@@ -96,7 +96,7 @@ view ChoiceButton(slot: Slot, choice: Choice, number: Int, ...button) {
     class.planned={is_planned}
     class.risky={choice.risk is not none}
     data-timing={choice.timing}
-    on.click={deciding.choose(slot.bill, choice)}
+    on.click={deciding.choose(slot.bill, choice.verdict())}
     ...
   >
     <kbd aria-hidden="true">{number}</kbd>

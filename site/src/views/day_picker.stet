@@ -59,7 +59,7 @@ view Trial(index: Size, slot: Slot, day: Day) {
       <span class="success">"Safe, with a low of {dollars(@choice.lowest.balance)}"</span>
     }
   </p>
-  <button class="small" on.click={deciding.choose(slot.bill, @choice)}>
+  <button class="small" on.click={deciding.choose(slot.bill, :pay_on(day))}>
     if day > slot.bill.last_free_day(state.today) {
       "{putting_off(slot.bill, day)} {short_date(day, state.today)}"
     } else {
