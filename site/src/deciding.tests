@@ -1,3 +1,4 @@
+import json
 import test_tabs { BrowserTab, css, open_tab, wait }
 import ./rules/books { Bill, Books, Payroll }
 import ./rules/fixtures { bill_of, books_with, decided, terms_of, today, with_discount }
@@ -198,4 +199,14 @@ test "paying the rent today warns of the payroll first, and Cancel leaves it und
   expect tab.has_text(css("dialog"), "As things stand: Mar 5 payroll $4,600.00 short.")
   tab.click("Cancel")
   expect texts(tab, ".bills .plan") == ["Ask for time Suggested"]
+}
+
+test "suggestions aren't taken for books that another tab has just changed" {
+  books = books_with([bill_of(terms_of(300, 5))])
+  tab = open_with(books)
+  poorer = "\{\"books\":{json.encode(Books { ..books, cash: 700 })}}"
+  tab.store(:local, "pay-now-or-wait", poorer, is_heard: false)
+  tab.click("Take all suggestions")
+  expect texts(tab, ".headline h2, .cash") == ["Every payroll is covered", "$700.00"]
+  expect verdicts(tab) == [] and tab.is_visible(overtaken)
 }
