@@ -88,7 +88,8 @@ pub spec fn has_accepted(books: Books, plan: Plan) -> Bool {
 // Makes each day that the plan recommends a verdict. A bill that has no day, or that has changed
 // since the plan was made, is left alone.
 pub fn accept_suggestions(edit books: Books, plan: Plan) {
-  claim if old books == plan.books { has_accepted(books, plan) }
+  // A suggested day is safe only in the books that it was worked out for.
+  claim if old books == plan.books { has_accepted(books, plan) } else { books == old books }
   claim every i, bill in (old books).bills { bill.verdict is none or books.bills.get(i) == bill }
 
   // A held bill stays held when the cash comes in, so only the founder may hold one.
