@@ -87,7 +87,7 @@ test "the page changes the books as the rules do, on generated books" {
   tab = open_with(books)
   plan = make_plan(books, today)
   if plan.slots.any(slot => slot.is_recommended()) { tab.click("Take all suggestions") }
-  accept_suggestions(edit books, plan)
+  expect accept_suggestions(edit books, plan)
   expect_saved(tab, books)
 
   tab.click(css("[role=tab]", showing: "Ask for time"))

@@ -34,11 +34,7 @@ pub action choose(bill: Bill, verdict: Verdict) {
 fn decide(before: Plan, index: Size, verdict: Verdict) {
   (id, today) = (before.slots[index].bill.id, state.today)
   if not state.change_days(books => give_verdict(edit books, today, before, id, verdict)) {
-    toasts.show(
-      "The figures changed while you were deciding, so nothing was decided.",
-      kind: :error,
-    )
-    return
+    return say_overtaken()
   }
 
   state.open_bill(next_undecided(state.books.bills, state.today, id))
@@ -46,6 +42,10 @@ fn decide(before: Plan, index: Size, verdict: Verdict) {
 
   slot = state.plan.slots.first_where(slot => slot.bill.id == id) else return
   state.announce("{instruction(slot)}.{knock_on(before)}")
+}
+
+fn say_overtaken() {
+  toasts.show("The figures changed while you were deciding, so nothing was decided.", kind: :error)
 }
 
 // As in "Pay Acme on Mar 4".
@@ -94,7 +94,7 @@ pub live suggestion_count = state.plan.slots.count(slot => slot.is_recommended()
 pub fn accept_all() {
   plan = copy state.plan
   taken = @suggestion_count.with_noun("suggestion", "suggestions")
-  state.change_days(books => accept_suggestions(edit books, plan))
+  if not state.change_days(books => accept_suggestions(edit books, plan)) { return say_overtaken() }
   state.open_bill(none)
   left = state.books.bills.count(bill => bill.verdict is none).with_noun("bill", "bills")
   state.announce("Took {taken}, and left {left} undecided.")

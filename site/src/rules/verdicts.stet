@@ -85,11 +85,12 @@ pub spec fn has_accepted(books: Books, plan: Plan) -> Bool {
     }
 }
 
-// Makes each day that the plan recommends a verdict. A bill that has no day, or that has changed
-// since the plan was made, is left alone.
-pub fn accept_suggestions(edit books: Books, plan: Plan) {
+// Makes each day that the plan recommends a verdict. A bill that has no day is left alone.
+// Returns false if the books have changed since the plan was made.
+pub fn accept_suggestions(edit books: Books, plan: Plan) -> Bool {
   // A suggested day is safe only in the books that it was worked out for.
-  claim if old books == plan.books { has_accepted(books, plan) } else { books == old books }
+  claim result == (old books == plan.books)
+  claim if result { has_accepted(books, plan) } else { books == old books }
   claim every i, bill in (old books).bills { bill.verdict is none or books.bills.get(i) == bill }
 
   // A held bill stays held when the cash comes in, so only the founder may hold one.
@@ -97,11 +98,14 @@ pub fn accept_suggestions(edit books: Books, plan: Plan) {
     bill.verdict is not some(:hold) or (old books).bills.get(i) == bill
   }
 
+  if books != plan.books { return false }
   for index, slot in plan.slots {
-    if slot.bill.verdict is none and slot.day is some(day) and books.bills.get(index) == slot.bill {
+    if slot.bill.verdict is none and slot.day is some(day) {
       books.bills[index].verdict = :pay_on(day)
     }
   }
+
+  true
 }
 
 // Taking all the suggestions changes no day's balance, so payroll is as safe as it was.
