@@ -60,3 +60,13 @@ test "every bill can be reached, at any page size and from any page" {
 
   expect Set.of(rows).size == count - 1
 }
+
+test "at any width, a bill's figures are in columns or have room for their labels" {
+  set_time_limit(120s)
+  tab = open_sample()
+  for width in [360, 640, 641, 700, 768, 769, 800, 1040, 1041] {
+    tab.resize(width, 900)
+    lows = tab.bounding_boxes(css(".bills tbody tr:first-child .low"))
+    expect lows[0].x - tab.bounding_box(css(".bills table")).x > 100.0
+  }
+}
