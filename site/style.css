@@ -69,7 +69,7 @@ h1, h2, h3 { font-family: var(--font-heading) }
 .bills tr:not(:hover, :has([aria-current])) { --row-background: var(--card) }
 
 /* On a tablet, the table's seven columns fit only if they're packed closer. */
-@media (641px <= width <= 1040px) {
+@media (768px < width <= 1040px) {
   .bills :is(th, td):not(:first-child) { padding-inline: 1.1rem 0 }
   .bills th button { line-height: 1.2; text-align: inherit; white-space: normal }
 }
