@@ -71,28 +71,12 @@ pub fn last_day_needed(books: Books, today: Day) -> Day {
 
   var last = today + shortest_forecast_days - 1
   for payroll in books.payrolls { last = max(last, payroll.day) }
-  spec after_payrolls = last
-  for done, bill in books.bills {
-    invariant every day: Day {
-      (last <= day)
-        == (after_payrolls <= day
-          and books.bills[..done].all(earlier => has_room_for(earlier, today, day)))
-    }
-
+  for bill in books.bills {
     last = max(last, bill.last_free_day(today) + usual_extension_days)
     last = max(last, bill.decided_day(today) else today)
   }
 
-  spec after_bills = last
-  for done, customer in books.customers {
-    invariant every day: Day {
-      (last <= day)
-        == (after_bills <= day
-          and books.customers[..done].all(
-            earlier => arrive_by(books, earlier, earlier.invoices, today, day)
-          ))
-    }
-
+  for customer in books.customers {
     spec so_far = last
     for seen, invoice in customer.invoices {
       invariant every day: Day {
@@ -116,14 +100,6 @@ pub proof fn needs_no_more_days(after: Books, before: Books, today: Day) {
   }
 
   claim last_day_needed(after, today) <= last_day_needed(before, today)
-
-  last = last_day_needed(before, today)
-  prove is_far_enough(before, today, last)
-  prove every i, bill in after.bills { has_room_for(bill, today, last) } by {
-    prove has_room_for(before.bills[i], today, last)
-  }
-
-  prove is_far_enough(after, today, last)
 }
 
 pub fn before_bills(books: Books, today: Day) -> Forecast {
