@@ -45,12 +45,14 @@ the same answers as the proved rules is only tested, on generated books.
 - **Verdicts** (`verdicts.stet`, `plan.stet`, `app.stet`). The plan never overrules one. A day
   that's judged safe leaves every payroll covered once it's a verdict, however the other bills are
   then planned, if no two items share an id. Taking all the suggestions makes each suggested day a
-  verdict, holds no bill, and changes no day's balance. Both hold until the books or the
-  date change, and a choice is recorded only if neither has changed since its plan was made.
-- **No button gives a bill an unsafe day without a warning** (`app.stet`, `state.stet`). A day
-  that isn't safe is taken only after a yes in a dialog. No other change gives a bill a day, on any
-  screen, apart from taking the suggestions, and from Undo, Redo and Restore, which bring back
-  earlier books as they were. These proofs rest on Stet's experimental model of a page.
+  verdict, holds no bill, and changes no day's balance. Both are true until the books or the date
+  change. A choice is recorded only if neither has changed since its plan was made, and the
+  suggestions are taken only if the books haven't.
+- **Unsafe days** (`app.stet`, `state.stet`). A day that isn't safe is accepted as a verdict only
+  after a yes in a dialog. No other button, on any screen, can give a bill a day, apart from taking
+  the suggestions, and from Undo, Redo, Restore and the like, which put whole books in place. What
+  the dialog says, and that those buttons do no more than that, is only tested. These proofs rest on
+  Stet's experimental model of a page.
 - **The planner** (`planner.stet`) leaves an undecided bill with no day only if no day of the
   forecast is safe for it, with the other bills where they are.
 - **Warnings** (`choices.stet`, `forecast.stet`, `summary.stet`). A date's low is the lowest balance
@@ -61,7 +63,7 @@ the same answers as the proved rules is only tested, on generated books.
   below, and if the forecast has such a day, it's found. The list has each bill that has no day or
   is put off past its terms, just once. A supplier's yes changes only that bill's due date, grace
   and refusal, leaves no fee on the agreed day, and makes no day cost more. A no marks just that
-  bill as refused, and its form clears the mark only if it changes the terms, and always then.
+  bill as refused. Editing the bill clears the mark if the terms change, and otherwise keeps it.
 - **The check-in and Mark paid** (`check_in.stet`). Each ticked sum goes into the cash once, and
   just those items leave the books. A typed balance is saved as it is. One that's higher than
   expected is never saved beside an unticked payment that the forecast counts, unless the form says
@@ -74,23 +76,24 @@ the same answers as the proved rules is only tested, on generated books.
   years.
 
 **These are only tested:**
-- That the planner finds good dates. On generated books, no bill could be moved by
-  itself to a safe day that's cheaper or needs no asking. The planner is greedy, so the plan as a
-  whole may not be the cheapest.
+- That the planner finds good dates. On generated books, no bill could be moved by itself to a safe
+  day that's cheaper or needs no asking. The planner is greedy, so the plan as a whole may not be
+  the cheapest.
 - That the page gives the rules its current books, today's date and the bill that was pressed. Page
   tests compare the plan's books and day with the page's after every event.
 - Which other dates a bill lists, the slider's colors, the totals and the caveats.
-- That a form accepts sound entries and saves what was typed, and that the check-in refuses a tick
-  whose item has been replaced.
+- That a form accepts sound entries and saves what was typed, that it limits only a new or changed
+  date to a year, and that the check-in refuses a tick whose item has been replaced.
 - That the check-in asks about no other balance, and that only **None of them has come in** says
   that a payment hasn't.
 - The calendar and its export, the notes to suppliers, that a backup reads back as it was, and undo.
 - All that the page shows. Page tests read the figures, lists and chart back, and compare them with
-  answers that were worked out separately.
+  answers that were worked out separately. Two of them read every word, for a date that lacks its
+  year, or for advice to ask a supplier who has refused.
 
-Generated books have up to 53 payrolls, dates a year ahead, amounts up to $1 billion, held bills and
-overdrawn accounts. Their balances, lows and short payrolls are compared with a slow model that
-shares no code with the rules.
+Generated books have up to 53 payrolls, dates a year ahead, amounts up to $1 billion, held and refused
+bills, and overdrawn accounts. Their balances, lows and short payrolls are compared with a slow
+model that shares no code with the rules.
 
 **These are checked on every call,** and would panic: that a day which is entered in a forecast lies
 within it, that a saved date is in the years 2000 to 2099, and that no sum or id overflows.
@@ -123,7 +126,7 @@ within it, that a saved date is in the years 2000 to 2099, and that no sum or id
 - **Take all suggestions** takes those that have a day, even one past a bill's terms. The other
   bills stay undecided, so they get a day once there's cash. Only you can hold a bill.
 - **An unsafe date** can be chosen after a warning. If that leaves any day overdrawn, nothing is
-  recommended until it's put right.
+  recommended until it's put right. Mark paid doesn't warn, since the money has already gone.
 - **The forecast** runs for eight weeks, or to the last thing entered. It knows only the payrolls
   that you enter, and warns when they run out. A date that you enter or change can be up to a year
   ahead. One that's already further, as an agreed day may be, can stay.
@@ -137,7 +140,7 @@ within it, that a saved date is in the years 2000 to 2099, and that no sum or id
 - **A backup is refused** if it has a date some five years ahead, or ids that are shared or have
   nearly run out.
 - **Saved books in which two items share an id aren't repaired.** The two are ticked off together,
-  so delete one and enter it again.
+  and their backup is refused, so delete one and enter it again.
 - **Balances are for the end of the day,** so a receipt can cover a payroll on the same day.
   Weekends and bank holidays are like any other day. Amounts are in dollars.
 
@@ -145,7 +148,8 @@ within it, that a saved date is in the years 2000 to 2099, and that no sum or id
 
 - `site/src/rules/` has the rules, with no vars or views. `planner.stet` proposes dates, and only
   `Plan.recommend` can accept one.
-- `site/src/` has the state, and what each button does to it.
+- `site/src/` has the state, and what each button does to it. A button that gives a bill a day has
+  to call `deciding.choose`, or else a proof fails or the page doesn't build.
 - `site/src/views/` has the screens, with their styles and page tests beside them.
 
 In a page, Stet 56 builds `verdict == some(:hold)` so that it's true of `:pay_on` too, whatever is
