@@ -20,6 +20,11 @@ The first visit shows a sample startup. **Start with my own numbers** clears it.
    write to, with a note for each and buttons for their answers.
 4. Next Monday, **Check in**: tick off what has happened, and correct the balance.
 
+A new bill, payroll or payment can repeat. **Plan ahead**, at the top of the page, sets how far the
+forecast looks: 8, 13 or 26 weeks, or Everything. **With weeks chosen, a payroll past the forecast's
+end isn't a forecast payroll, and blocks nothing.** A suggestion can then leave it short, and the
+top of the page warns if it would.
+
 To run it, with Node 22.15 or later:
 
     stet run --watch                 # serves it at http://127.0.0.1:8080
@@ -127,9 +132,10 @@ within it, that a saved date is in the years 2000 to 2099, and that no sum or id
   bills stay undecided, so they get a day once there's cash. Only you can hold a bill.
 - **An unsafe date** can be chosen after a warning. If that leaves any day overdrawn, nothing is
   recommended until it's put right. Mark paid doesn't warn, since the money has already gone.
-- **The forecast** runs for eight weeks, or to the last thing entered. It knows only the payrolls
-  that you enter, and warns when they run out. A date that you enter or change can be up to a year
-  ahead. One that's already further, as an agreed day may be, can stay.
+- **The forecast** runs for eight weeks, or to the last thing entered, unless Plan ahead cuts it
+  short. It knows only the payrolls that you enter, and warns when they run out. A date that you
+  enter or change can be up to a year ahead. One that's already further, as an agreed day may be,
+  can stay.
 - **A date outside this calendar year** shows its year, on the page and in notes. The chart's axis
   leaves it out.
 - **What's overdue is counted cautiously.** A payroll or payment that has passed without being
@@ -143,6 +149,43 @@ within it, that a saved date is in the years 2000 to 2099, and that no sum or id
   and their backup is refused, so delete one and enter it again.
 - **Balances are for the end of the day,** so a receipt can cover a payroll on the same day.
   Weekends and bank holidays are like any other day. Amounts are in dollars.
+
+### Runs
+
+- **A run** has 1 to 53 bills, payrolls or payments, none more than a year ahead. Each is an
+  ordinary item. A discount ends the same number of days before each due date. Payrolls that were
+  entered before there were runs belong to none.
+- **A run's bill is named with its due date,** as in "Rent (due Mar 4)", wherever that date isn't
+  already beside it.
+- **This and later ones** goes by the order in which the run was made, even if dates have moved
+  since. It's one step for Undo. An edit passes on only the fields whose values you changed, and
+  never a due date or a payday. A bill whose terms change loses its verdict and its refusal.
+- **A changed last day of a discount** is passed on as the number of days before the due date in the
+  form.
+- **If one edit is refused, none is made.** That happens if a payroll would get a twin, or if you
+  change just a discount's rate or just its last day, and a later bill has no discount.
+
+### Plan ahead
+
+- **The setting** is saved with the books. It's Everything in new books, old books and old backups.
+- **The weeks begin today.** The forecast ends on the first payroll on or after their last day, or
+  on that day if there's none, but never later than with Everything. Suggestions, lows, totals, the
+  chart and the calendar use only those days.
+- **A day past the end** isn't offered, and its low reads "Later". A verdict for such a day stays in
+  the queue, on the Ask for time list and in the export. The check-in still lists payments past the
+  end, and asks about them.
+- **An undecided bill whose last free day is past the end** is suggested only for its discount's
+  last day or its due date, if that's in the forecast, is safe, and makes no other bill late. A due
+  date that has passed isn't in the forecast.
+- **Otherwise it reads "Later",** even if its supplier has refused, since it's still within its
+  terms. It comes last in the queue, isn't counted as undecided or undated, and isn't on the Ask for
+  time list. Open it from the queue to decide it.
+- **Past the end,** the balance is carried on with each verdict on its day and each "Later" bill on
+  its last free day. Held and undated bills are still left out. The top of the page warns of the
+  first payroll there that would be short.
+- **The headline points to Plan ahead** if a shorter setting would leave out the short payroll that
+  it names.
+- **The chart** leaves out a payroll's label if it would run into the one before.
 
 ## The code
 
