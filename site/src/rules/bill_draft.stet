@@ -1,8 +1,9 @@
-// A bill as it's being typed, and how it gets into the books.
+// A bill, or a run of them, as it's being typed, and how it gets into the books.
 import ./books { Bill, Books }
 import ./days { Day, date_of }
 import ./entry { out_of_date, refuse }
 import ./money { Rate, Usd, plain_number }
+import ./runs { Rhythm, new_run, run_days }
 import ./terms { Discount, Terms }
 
 // `original` is the bill as the form found it, or none for a new one.
@@ -18,6 +19,8 @@ pub data BillDraft {
   flat_fee: Text = "",
   monthly_interest: Text = "",
   is_critical: Bool = false,
+  rhythm: Rhythm = :once,
+  count: Text = "4",
 }
 
 pub fn BillDraft.of(bill: Bill) -> BillDraft {
@@ -71,12 +74,29 @@ pub fn BillDraft.save(self, edit books: Books, today: Day) {
     books.bills[index] = if terms == was.terms {
       Bill { ..books.bills[index], supplier, note, is_critical }
     } else {
-      Bill { id: was.id, supplier, note, terms, is_critical, verdict: none, is_refused: false }
+      Bill { ..was, supplier, note, terms, is_critical, verdict: none, is_refused: false }
     }
   } else {
-    id = books.take_id()
-    books.bills.push(Bill { id, supplier, note, terms, is_critical })
+    days = run_days(terms.due, @rhythm, @count, today)
+    run = new_run(books, days)
+    for due in days {
+      id = books.take_id()
+      books.bills.push(Bill { id, supplier, note, terms: moved_to(terms, due), is_critical, run })
+    }
   }
+}
+
+// The same terms, for a bill that's due on another day.
+fn moved_to(terms: Terms, due: Day) -> Terms {
+  claim result == Terms { ..terms, due, discount: result.discount }
+  claim result.discount?.percent == terms.discount?.percent
+  claim if result.discount is some(moved) and terms.discount is some(offer) {
+    due - moved.last_day == terms.due - offer.last_day
+  }
+
+  discount =
+    terms.discount.map(offer => Discount { ..offer, last_day: offer.last_day + due - terms.due })
+  Terms { ..terms, due, discount }
 }
 
 fn BillDraft.terms(self, today: Day) -> Terms {

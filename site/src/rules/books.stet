@@ -11,6 +11,10 @@ pub type DaysLate = Int where 0 <= it <= 180
 // To hold a bill is to ask its supplier for more time, without offering a date.
 pub type Verdict = pay_on(SavedDay) | hold
 
+// The items of a run all have the id of its first, which may since have gone. Their own ids rise in
+// the order in which the run was made.
+pub type Run = Id?
+
 // A critical bill gets the first call on the cash. `is_refused` is whether its supplier has said no
 // to more time, on these terms.
 pub data Bill {
@@ -21,10 +25,11 @@ pub data Bill {
   is_critical: Bool = false,
   verdict: Verdict? = none,
   is_refused: Bool = false,
+  run: Run = none,
 }
 
-pub data Payroll { key id: Id, day: SavedDay, amount: Amount }
-pub data Invoice { key id: Id, note: Text = "", due: SavedDay, amount: Amount }
+pub data Payroll { key id: Id, day: SavedDay, amount: Amount, run: Run = none }
+pub data Invoice { key id: Id, note: Text = "", due: SavedDay, amount: Amount, run: Run = none }
 pub data Customer { key id: Id, name: Text, days_late: DaysLate, invoices: List<Invoice> = [] }
 
 // `cash` was last checked against the bank on `cash_day`. `extra_delay` is a what-if, in which

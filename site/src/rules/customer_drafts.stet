@@ -4,6 +4,7 @@ import unicode
 import ./books { Books, Customer, Id, Invoice }
 import ./days { Day, date_of }
 import ./entry { out_of_date, refuse }
+import ./runs { Rhythm, new_run, run_days }
 
 // In both drafts, `original` is the item as the form found it, or none for something new.
 pub data CustomerDraft { original: Customer? = none, name: Text = "", days_late: Text = "" }
@@ -14,6 +15,8 @@ pub data InvoiceDraft {
   note: Text = "",
   amount: Text = "",
   due: Text = "",
+  rhythm: Rhythm = :once,
+  count: Text = "4",
 }
 
 pub fn CustomerDraft.of(customer: Customer) -> CustomerDraft {
@@ -88,12 +91,18 @@ pub fn InvoiceDraft.save(self, edit books: Books, today: Day) {
   amount = entry.amount("amount", @amount)
   due = entry.day("due", @due, @original?.due, today)
   index = place_of(books, @customer) else fail out_of_date("amount")
-  if @original is some(was) and not books.customers[index].invoices.has(was) {
-    fail out_of_date("amount")
+  note = @note.trim()
+  if @original is some(was) {
+    if not books.customers[index].invoices.has(was) { fail out_of_date("amount") }
+    put_invoice(edit books.customers[index], Invoice { ..was, note, due, amount })
+  } else {
+    days = run_days(due, @rhythm, @count, today)
+    run = new_run(books, days)
+    for day in days {
+      id = books.take_id()
+      put_invoice(edit books.customers[index], Invoice { id, note, due: day, amount, run })
+    }
   }
-
-  id = @original?.id else books.take_id()
-  put_invoice(edit books.customers[index], Invoice { id, note: @note.trim(), due, amount })
 }
 
 // Adds an invoice, in place of any that has its id.

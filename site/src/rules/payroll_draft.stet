@@ -1,15 +1,8 @@
 // A payroll, or a run of them, as it's being typed.
 import ./books { Books, Id, Payroll }
 import ./days { Day, date_of, short_date }
-import ./entry { most_days_ahead, out_of_date, refuse }
-
-pub table Rhythm  | label: Str {
-  once            | "Just once"
-  weekly          | "Every week"
-  every_two_weeks | "Every two weeks"
-  twice_a_month   | "On the 15th and the last day"
-  monthly         | "Every month"
-}
+import ./entry { out_of_date, refuse }
+import ./runs { Rhythm, new_run, run_days }
 
 // `original` is the payroll as the form found it, or none for a new one.
 pub data PayrollDraft {
@@ -50,6 +43,7 @@ pub fn PayrollDraft.save(self, edit books: Books, today: Day) {
       <= books.payrolls.count(payroll => payroll.id == id)
   }
 
+  run = if @original is some(was) { was.run } else { new_run(books, days) }
   for done, day in days {
     invariant books == Books { ..old books, next_id: books.next_id }
       and books.next_id >= old books.next_id
@@ -59,7 +53,7 @@ pub fn PayrollDraft.save(self, edit books: Books, today: Day) {
         <= kept.count(payroll => payroll.id == id) + (if is_added { 1 } else { 0 })
     }
 
-    payrolls.push(Payroll { id: @original?.id else books.take_id(), day, amount })
+    payrolls.push(Payroll { id: @original?.id else books.take_id(), day, amount, run })
   }
 
   books.payrolls = payrolls.sorted_by(payroll => payroll.day)
@@ -69,31 +63,5 @@ fn PayrollDraft.days(self, today: Day) -> List<Day> {
   claim if succeeds and @original is not none { result.size == 1 }
 
   first = entry.day("day", @day, @original?.day, today)
-  if @rhythm == :once or @original is not none { return [first] }
-
-  count = @count.trim().to_int() else 0
-  if not (1 <= count <= 53) { fail refuse("count", "Enter a number from 1 to 53.") }
-  var days: List<Day> = [first]
-  while days.size < count { days.push(next_day(@rhythm, days)) }
-  if days.any(day => day > today + most_days_ahead) {
-    fail refuse("count", "That runs past a year from now. Enter fewer.")
-  }
-
-  days
-}
-
-// Months are counted from the first date, so that a run on the 31st returns to it after February.
-fn next_day(rhythm: Rhythm, days: [Day]) -> Day {
-  (first, last) = (days[0], days[days.size - 1])
-  match rhythm {
-    :once | :weekly => last + 7
-    :every_two_weeks => last + 14
-    :twice_a_month => next_half_month(last)
-    :monthly => (date_of(first).plus_months(days.size) else panic("it's within years")).day_number()
-  }
-}
-
-fn next_half_month(day: Day) -> Day {
-  next = date_of(day + 1)
-  (if next.day <= 15 { next.with_day(15) } else { next.year_month().last_day() }).day_number()
+  if @original is none { run_days(first, @rhythm, @count, today) } else { [first] }
 }

@@ -1,6 +1,6 @@
 import ../rules/bill_draft { BillDraft }
 import ../state
-import ./form { Field, FieldRow, FormDialog, close_form, show_problem }
+import ./form { Field, FieldRow, FormDialog, RepeatFields, close_form, show_problem }
 
 pub view BillForm(start: BillDraft) {
   var draft = start
@@ -11,7 +11,8 @@ pub view BillForm(start: BillDraft) {
       return show_problem(problem)
     }
 
-    state.open_bill(typed.original?.id else state.books.bills.last()?.id)
+    added = state.books.bills.last()
+    state.open_bill(typed.original?.id else added?.run else added?.id)
     close_form()
   }
 
@@ -34,6 +35,9 @@ pub view BillForm(start: BillDraft) {
       <Field id="amount" label="Amount ($)" text={edit @draft.amount} inputmode="decimal"/>
       <Field id="due" label="Due date" text={edit @draft.due} type="date"/>
     </FieldRow>
+    if start.original is none {
+      <RepeatFields plural="Bills" rhythm={edit @draft.rhythm} count={edit @draft.count}/>
+    }
     <h3 class="form-heading">"If you pay early"</h3>
     <FieldRow>
       <Field

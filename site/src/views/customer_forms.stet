@@ -1,7 +1,7 @@
 import ../editing
 import ../rules/customer_drafts { CustomerDraft, InvoiceDraft }
 import ../state
-import ./form { Field, FieldRow, FormDialog, close_form, show_problem }
+import ./form { Field, FieldRow, FormDialog, RepeatFields, close_form, show_problem }
 
 pub view CustomerForm(start: CustomerDraft) {
   var draft = start
@@ -65,6 +65,9 @@ pub view InvoiceForm(start: InvoiceDraft) {
         hint="Or the date that they last promised."
       />
     </FieldRow>
+    if start.original is none {
+      <RepeatFields plural="Payments" rhythm={edit @draft.rhythm} count={edit @draft.count}/>
+    }
     <Field
       id="note"
       label="What it's for"

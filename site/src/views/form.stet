@@ -2,6 +2,7 @@
 import widgets/dialog
 import ../editing
 import ../rules/entry { Problem }
+import ../rules/runs { Rhythm }
 
 // Only one form is open at a time, and this is what's wrong with it.
 var problem: Problem? = none
@@ -51,3 +52,22 @@ pub view Field(id: HtmlName, label: Str, edit text: Text, hint: Str = "", ...inp
 
 // Fields side by side.
 pub view FieldRow(children: view()) { <div class="field-row">children()</div> }
+
+// How a new item repeats. `plural` is what several of them are called.
+pub view RepeatFields(plural: Str, edit rhythm: Rhythm, edit count: Text) {
+  <FieldRow>
+    <label class="select-field">
+      "Repeats"
+      <select value={edit @rhythm}>
+        for choice in Rhythm.all { <option value={choice.name}>{choice.label}</option> }
+      </select>
+    </label>
+    <Field
+      id="count"
+      label="{plural} in all"
+      text={edit @count}
+      inputmode="numeric"
+      disabled={@rhythm == :once}
+    />
+  </FieldRow>
+}

@@ -4,9 +4,9 @@ import ../editing
 import ../rules/books { Payroll }
 import ../rules/days { long_date, relative, short_date }
 import ../rules/money { dollars }
-import ../rules/payroll_draft { PayrollDraft, Rhythm }
+import ../rules/payroll_draft { PayrollDraft }
 import ../state
-import ./form { Field, FieldRow, FormDialog, close_form, show_problem }
+import ./form { Field, FieldRow, FormDialog, RepeatFields, close_form, show_problem }
 import ./row_buttons { RowButtons }
 
 pub view Payrolls() {
@@ -95,21 +95,7 @@ pub view PayrollForm(start: PayrollDraft) {
       />
     </FieldRow>
     if start.original is none {
-      <FieldRow>
-        <label class="select-field">
-          "Repeats"
-          <select value={edit @draft.rhythm}>
-            for rhythm in Rhythm.all { <option value={rhythm.name}>{rhythm.label}</option> }
-          </select>
-        </label>
-        <Field
-          id="count"
-          label="Payrolls in all"
-          text={edit @draft.count}
-          inputmode="numeric"
-          disabled={@draft.rhythm == :once}
-        />
-      </FieldRow>
+      <RepeatFields plural="Payrolls" rhythm={edit @draft.rhythm} count={edit @draft.count}/>
     }
   </FormDialog>
 }

@@ -1,0 +1,89 @@
+// Bills, payrolls and payments that repeat, as the founder meets them on the page.
+import test_tabs { BrowserTab, css }
+import ./rules/books { Bill, Books, Customer, Invoice, Payroll }
+import ./rules/fixtures { bill_of, books_with, terms_of, today }
+import ./rules/money { Usd }
+import ./rules/terms { Terms }
+import ./visits { open_with, texts }
+
+with test_tabs
+
+fn with_cash(cash: Usd) -> BrowserTab { open_with(Books { cash, cash_day: today }) }
+
+fn repeat_monthly(tab: BrowserTab, plural: Str, count: Int) {
+  tab.type(css("dialog select"), "monthly")
+  tab.type("{plural} in all", "{count}")
+}
+
+fn start_bill(tab: BrowserTab, supplier: Str, amount: Str, due: Str) {
+  tab.click("Add a bill")
+  tab.type("Supplier", supplier)
+  tab.type("Amount ($)", amount)
+  tab.type("Due date", due)
+}
+
+fn plans(tab: BrowserTab) -> List<Text> { texts(tab, ".bills .plan") }
+fn due_dates(tab: BrowserTab) -> List<Text> { texts(tab, ".bills tbody tr > :nth-child(3)") }
+
+test "next month's rent has its call on the cash once the rent repeats" {
+  lawyer = Bill { ..bill_of(Terms { ..terms_of(6000, 9), flat_fee: 100 }), supplier: "Lawyer" }
+  invoice = Invoice { id: 100, due: today + 45, amount: 10_000 }
+  tab = open_with(Books {
+    ..books_with([lawyer]),
+    cash: 30_000,
+    payrolls: [11, 39].map(day => Payroll { id: day, day: today + day, amount: 8000 }),
+    customers: [Customer { id: 102, name: "Northwind", days_late: 0, invoices: [invoice] }],
+  })
+
+  start_bill(tab, "Rent", "6,200", "2027-03-04")
+  tab.click("Critical: pay this ahead of other bills")
+  if each(true, false) {
+    tab.click("Save bill")
+    expect plans(tab) == ["Pay Mar 4 Suggested", "Pay Mar 10 Suggested"]
+    return
+  }
+
+  repeat_monthly(tab, "Bills", 2)
+  tab.click("Save bill")
+  expect plans(tab) == ["Pay Mar 4 Suggested", "Ask for Apr 15 Suggested", "Pay Apr 4 Suggested"]
+  expect texts(tab, ".terms li") == ["Critical", "Due Mar 4", "No late fee"]
+  tab.click("Calendar")
+  expect texts(tab, ".day:nth-child(46) header") == ["Apr 15 $5,500.00"]
+}
+
+test "a run's discounts end the same number of days early, and it can't go past a year" {
+  tab = with_cash(10_000)
+  start_bill(tab, "Boards", "1,000", "2027-03-31")
+  tab.type("Discount (%)", "2")
+  tab.type("Its last day", "2027-03-21")
+  repeat_monthly(tab, "Bills", 13)
+  tab.click("Save bill")
+  expect texts(tab, "dialog [role=alert]") == ["That runs past a year from now. Enter fewer."]
+  expect plans(tab) == [] and tab.is_disabled("Undo last change")
+  tab.type("Bills in all", "3")
+  tab.click("Save bill")
+  expect due_dates(tab) == ["Mar 31", "Apr 30", "May 31"]
+  expect plans(tab) == ["Pay Mar 21 Suggested", "Pay Apr 20 Suggested", "Pay May 21 Suggested"]
+  expect texts(tab, ".figures dd")[2] == "$60.00"
+  tab.click("Undo last change")
+  expect plans(tab) == []
+}
+
+fn with_retainer(count: Int) -> BrowserTab {
+  tab = with_cash(10_000)
+  tab.click("Cash")
+  tab.click("Add customer")
+  tab.type("Name", "Orbit")
+  tab.type("Days late, usually", "10")
+  tab.click("Save customer")
+  tab.type("Amount ($)", "5,000")
+  tab.type("Due date", "2027-03-15")
+  repeat_monthly(tab, "Payments", count)
+  tab.click("Save payment")
+  tab
+}
+
+test "each payment of a run counts as late as its customer usually is" {
+  expect texts(with_retainer(2), ".invoices li")
+    == ["Expected Thu, Mar 25 Due Mar 15 $5,000.00", "Expected Sun, Apr 25 Due Apr 15 $5,000.00"]
+}
