@@ -20,7 +20,7 @@ pub action choose(bill: Bill, verdict: Verdict) {
   index = shown.slots.find_where(slot => slot.bill == bill) else return
   if verdict is :pay_on(day) and weigh(shown, index, :other, day).risk is some(risk) {
     is_sure = await dialog.confirm(
-      "Pay {bill.supplier} anyway?",
+      "Pay {bill.title(state.today)} anyway?",
       detail: "As things stand: {describe_risk(risk, state.today)}. Bills with no verdict will be put off to make room, if they can be.",
       accept: "Pay anyway",
       is_destructive: true,
@@ -50,7 +50,7 @@ fn say_overtaken() {
 
 // As in "Pay Acme on Mar 4".
 fn instruction(slot: Slot) -> Text {
-  supplier = slot.bill.supplier
+  supplier = slot.bill.title(state.today)
   if slot.bill.is_refused and needs_asking(slot, state.today) {
     return "{describe_slot(slot, state.today)} ({supplier})"
   }
@@ -102,11 +102,11 @@ pub fn accept_all() {
 
 pub fn agreed(bill: Bill) {
   state.change(books => record_agreement(edit books, bill.id))
-  state.announce("The date that {bill.supplier} agreed to is now the due date.")
+  state.announce("The date that {bill.title(state.today)} agreed to is now the due date.")
 }
 
 pub fn refused(bill: Bill) {
   before = copy state.plan
   state.change(books => record_refusal(edit books, bill.id))
-  state.announce("{bill.supplier} is back in the queue, as critical.{knock_on(before)}")
+  state.announce("{bill.title(state.today)} is back in the queue, as critical.{knock_on(before)}")
 }

@@ -34,13 +34,13 @@ pub fn mark_paid(id: Id) {
   }
 
   state.announce(
-    "Paid {bill.supplier}, and took {dollars(bill.terms.price_on(today))} off the balance."
+    "Paid {bill.title(today)}, and took {dollars(bill.terms.price_on(today))} off the balance."
   )
 }
 
 pub fn delete_bill(bill: Bill) {
   state.change(books => books.bills.retain(other => other.id != bill.id))
-  state.announce("Deleted the bill from {bill.supplier}.")
+  state.announce("Deleted the bill from {bill.title(state.today)}.")
 }
 
 pub fn delete_payroll(payroll: Payroll) {

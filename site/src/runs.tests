@@ -87,3 +87,50 @@ test "each payment of a run counts as late as its customer usually is" {
   expect texts(with_retainer(2), ".invoices li")
     == ["Expected Thu, Mar 25 Due Mar 15 $5,000.00", "Expected Sun, Apr 25 Due Apr 15 $5,000.00"]
 }
+
+// Rent of $6,200 is due on the 4th, from March to June.
+fn with_rents(cash: Usd = 50_000) -> BrowserTab {
+  tab = with_cash(cash)
+  start_bill(tab, "Rent", "6,200", "2027-03-04")
+  repeat_monthly(tab, "Bills", 4)
+  tab.click("Save bill")
+  tab
+}
+
+fn open_rent(tab: BrowserTab, due: Str) { tab.click("Open Rent (due {due})") }
+
+test "a run's bills are told apart by their due dates, even if they're paid on the same day" {
+  tab = with_rents(cash: 12_400)
+  tab.press("1")
+  expect tab.is_visible("Pay Rent (due Mar 4) today.")
+  tab.press("1")
+  open_rent(tab, "Jun 4")
+  tab.press("1")
+  expect tab.has_text(css("dialog"), "Pay Rent (due Jun 4) anyway?")
+  tab.click("Cancel")
+
+  tab.click("Calendar")
+  both: List<Text> = ["Rent (due Mar 4)", "Rent (due Apr 4)"]
+  expect texts(tab, ".event span") == both and texts(tab, ".coming-week .two-lines b") == both
+  tab.click("Add to my calendar")
+  expect tab.downloads()[0].text().contains(`SUMMARY:Pay Rent (due Apr 4) $6\,200.00`)
+  tab.click("Mark Rent (due Apr 4) paid")
+  expect tab.is_visible("Paid Rent (due Apr 4), and took $6,200.00 off the balance.")
+
+  tab.click(css(".cash"))
+  tab.click("Rent (due Mar 4), Mar 1")
+  tab.click("Save balance")
+  tab.click(css("[role=tab]", showing: "Bills"))
+  expect due_dates(tab) == ["May 4", "Jun 4"] and texts(tab, ".cash") == ["$0.00"]
+}
+
+test "a supplier's answer is about just one bill of a run" {
+  tab = with_rents(cash: 0)
+  open_rent(tab, "May 4")
+  tab.press("s")
+  tab.click(css("[role=tab]", showing: "Ask for time"))
+  tab.click("They said no")
+  expect tab.has_text(css("body"), "Rent (due May 4) is back in the queue, as critical.")
+  expect texts(tab, ".ask dd:nth-of-type(2), .ask .badge")
+    == ["Mar 4", "Apr 4", "Refused", "May 4", "Jun 4"]
+}

@@ -1,7 +1,7 @@
 // Everything that the founder has entered. An item stays in the books until its money has moved,
 // so nothing here is in `cash` yet.
 import json { Json }
-import ./days { Day, SavedDay }
+import ./days { Day, SavedDay, short_date }
 import ./money { Amount, Balance }
 import ./terms { Terms }
 
@@ -92,6 +92,11 @@ pub fn Books.arrival(self, customer: Customer, invoice: Invoice, today: Day) -> 
 
   usual_day = customer.usual_day(invoice)
   if usual_day < today { none } else { usual_day + @extra_delay }
+}
+
+// What a bill is called. Those of a run have the same supplier, so their due dates tell them apart.
+pub fn Bill.title(self, today: Day) -> Text {
+  if @run is none { @supplier } else { "{@supplier} (due {short_date(@terms.due, today)})" }
 }
 
 // The last day on which the bill can be paid without asking the supplier for more time.

@@ -60,7 +60,7 @@ pub fn payments(plan: Plan) -> List<Event> {
       id: bill.id,
       day,
       flow: :bill,
-      title: bill.supplier,
+      title: bill.title(plan.today),
       change,
       is_tentative: slot.is_recommended(),
     })

@@ -68,7 +68,7 @@ fn bill_item(bill: Bill, today: Day) -> Item {
   Item {
     id: bill.id,
     flow: :bill,
-    title: bill.supplier,
+    title: bill.title(today),
     day: planned else bill.terms.due,
     change: -bill.terms.price_on(min(planned else today, today)),
     is_expected: planned is some(day) and day <= today,

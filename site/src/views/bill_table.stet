@@ -19,6 +19,7 @@ const rows_in_page = 25
 data BillRow {
   id: Id,
   supplier: Text,
+  title: Text,
   note: Text,
   amount: Usd,
   due: time.Date,
@@ -40,6 +41,7 @@ fn row_for(plan: Plan, index: Size) -> BillRow {
   BillRow {
     id: slot.bill.id,
     supplier: slot.bill.supplier,
+    title: slot.bill.title(plan.today),
     note: slot.bill.note,
     amount: terms.amount,
     due: date_of(terms.due),
@@ -105,7 +107,7 @@ pub view BillTable() {
 view SupplierCell(row: BillRow) {
   <button
     class="plain row-link two-lines"
-    aria-label="Open {row.supplier}"
+    aria-label="Open {row.title}"
     aria-current={if state.open_id == row.id { "true" }}
     on.click={screens.show_bill(row.id)}
   >
