@@ -134,3 +134,87 @@ test "a supplier's answer is about just one bill of a run" {
   expect texts(tab, ".ask dd:nth-of-type(2), .ask .badge")
     == ["Mar 4", "Apr 4", "Refused", "May 4", "Jun 4"]
 }
+
+fn amounts(tab: BrowserTab) -> List<Text> { texts(tab, ".bills tbody tr > :nth-child(2)") }
+fn saved(tab: BrowserTab) -> Text? { tab.stored(:local, "pay-now-or-wait") }
+
+fn fee_of(tab: BrowserTab, due: Str) -> Text? {
+  open_rent(tab, due)
+  texts(tab, ".terms li").last()
+}
+
+test "an edit of this and later ones passes on just what was changed, and is one step to undo" {
+  tab = with_rents()
+  tab.click("Take all suggestions")
+  open_rent(tab, "May 4")
+  tab.click("Edit")
+  expect tab.is_checked("Just this one")
+  tab.type("Late fee ($)", "50")
+  tab.click("Save bill")
+  tab.reload()
+  before = saved(tab)
+
+  open_rent(tab, "Apr 4")
+  tab.click("Edit")
+  tab.type("Amount ($)", "6,500")
+  tab.type("Due date", "2027-04-06")
+  tab.click("This and later ones")
+  tab.click("Save bill")
+  expect amounts(tab) == ["$6,200.00", "$6,500.00", "$6,500.00", "$6,500.00"]
+  expect due_dates(tab) == ["Mar 4", "Apr 6", "May 4", "Jun 4"]
+  expect texts(tab, ".bills .plan.badge") == ["Pay Mar 4"]
+  expect ["Mar 4", "Apr 6", "May 4", "Jun 4"].map(due => fee_of(tab, due))
+    == ["No late fee", "No late fee", "$50.00 if late", "No late fee"]
+
+  tab.click("Undo last change")
+  expect saved(tab) == before
+  expect plans(tab) == ["Pay Mar 4", "Pay Apr 4", "Pay May 4 Suggested", "Pay Jun 4"]
+}
+
+test "a bill that's in no run has no later ones to offer" {
+  tab = open_with(books_with([bill_of(terms_of(10, 5))]))
+  tab.click("Edit")
+  expect not tab.is_visible("This and later ones")
+}
+
+test "a raise goes to the later payments of a run, in the order in which it was made" {
+  tab = with_retainer(3)
+  tab.click("Edit Orbit payment due Mar 15")
+  tab.type("Due date", "2027-06-01")
+  tab.click("Save payment")
+  tab.click("Edit Orbit payment due Apr 15")
+  tab.type("Amount ($)", "5,500")
+  tab.click("This and later ones")
+  tab.click("Save payment")
+  expect texts(tab, ".invoices small, .invoices .figure")
+    == ["Due Apr 15", "$5,500.00", "Due May 15", "$5,500.00", "Due Jun 1", "$5,000.00"]
+}
+
+// Payrolls of $200 on the 5th, from March to May, beside one of $700 on May 5 that's in no run.
+fn with_payrolls() -> BrowserTab {
+  lone = Payroll { id: 1, day: today + 65, amount: 700 }
+  tab = open_with(Books { cash: 9000, cash_day: today, payrolls: [lone], next_id: 2 })
+  tab.click("Cash")
+  tab.click("Add payroll")
+  tab.type("Amount ($)", "200")
+  tab.type("Date", "2027-03-05")
+  repeat_monthly(tab, "Payrolls", 3)
+  tab.click("Save payroll")
+  tab
+}
+
+test "no payroll of a run is changed if a later one would get a twin" {
+  tab = with_payrolls()
+  before = saved(tab)
+  tab.click("Edit payroll on Apr 5")
+  tab.type("Amount ($)", "700")
+  tab.type("Date", "2027-04-02")
+  tab.click("This and later ones")
+  tab.click("Save payroll")
+  expect texts(tab, "dialog [role=alert]") == ["That payroll is already entered for May 5."]
+  expect saved(tab) == before
+  tab.type("Amount ($)", "300")
+  tab.click("Save payroll")
+  expect texts(tab, ".payrolls b").chunks(2).map(row => row.join(" "))
+    == ["Fri, Mar 5 $200.00", "Fri, Apr 2 $300.00", "Wed, May 5 $700.00", "Wed, May 5 $300.00"]
+}

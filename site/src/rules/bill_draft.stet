@@ -1,9 +1,9 @@
 // A bill, or a run of them, as it's being typed, and how it gets into the books.
 import ./books { Bill, Books }
-import ./days { Day, date_of }
+import ./days { Day, date_of, short_date }
 import ./entry { out_of_date, refuse }
 import ./money { Rate, Usd, plain_number }
-import ./runs { Rhythm, new_run, run_days }
+import ./runs { Reach, Rhythm, new_run, passed_on, run_days }
 import ./terms { Discount, Terms }
 
 // `original` is the bill as the form found it, or none for a new one.
@@ -21,6 +21,7 @@ pub data BillDraft {
   is_critical: Bool = false,
   rhythm: Rhythm = :once,
   count: Text = "4",
+  reach: Reach = :just_this,
 }
 
 pub fn BillDraft.of(bill: Bill) -> BillDraft {
@@ -50,12 +51,17 @@ pub fn BillDraft.save(self, edit books: Books, today: Day) {
   claim if fails { books == old books }
   claim if (old books).has_sound_ids() { books.has_sound_ids() }
 
-  // An edit never brings back a bill that has gone, and is never saved over any but its own.
+  claim books == Books { ..old books, bills: books.bills, next_id: books.next_id }
+
+  // An edit never brings back a bill that has gone. It changes no bill but its own and the later
+  // ones that it's for, and those keep their due dates.
   claim @original is none or books.bills.size == old books.bills.size
-  claim every other in (old books).bills {
-    books.bills.has(other)
+  claim every i, other in (old books).bills {
+    books.bills[i] == other
       or (@original is some(was)
-        and other == Bill { ..was, verdict: other.verdict, is_refused: other.is_refused })
+        and (other == Bill { ..was, verdict: other.verdict, is_refused: other.is_refused }
+          or (@reach.goes_on_to(was.place(), other.place())
+            and books.bills[i].terms.due == other.terms.due)))
   }
 
   // A refusal is remembered until the terms change, and no longer.
@@ -71,11 +77,14 @@ pub fn BillDraft.save(self, edit books: Books, today: Day) {
       bill => Bill { ..bill, verdict: was.verdict, is_refused: was.is_refused } == was
     ) else fail out_of_date("supplier")
 
-    books.bills[index] = if terms == was.terms {
-      Bill { ..books.bills[index], supplier, note, is_critical }
-    } else {
-      Bill { ..was, supplier, note, terms, is_critical, verdict: none, is_refused: false }
+    now = Bill { ..with_terms(books.bills[index], terms), supplier, note, is_critical }
+    var bills = copy books.bills
+    for edit bill in bills {
+      if @reach.goes_on_to(was.place(), bill.place()) { bill = follow_edit(bill, was, now, today) }
     }
+
+    bills[index] = now
+    books.bills = bills
   } else {
     days = run_days(terms.due, @rhythm, @count, today)
     run = new_run(books, days)
@@ -84,6 +93,54 @@ pub fn BillDraft.save(self, edit books: Books, today: Day) {
       books.bills.push(Bill { id, supplier, note, terms: moved_to(terms, due), is_critical, run })
     }
   }
+}
+
+fn with_terms(bill: Bill, terms: Terms) -> Bill {
+  if terms == bill.terms { bill } else { Bill { ..bill, terms, verdict: none, is_refused: false } }
+}
+
+// A later bill of the run, once the form has taken an earlier one from `was` to `now`.
+fn follow_edit(later: Bill, was: Bill, now: Bill, today: Day) -> Bill {
+  (own, before, after) = (later.terms, was.terms, now.terms)
+  discount = follow_offer(own, before, after, today) catch problem {
+    fail refuse(
+      problem.field,
+      "Nothing was saved, because of the one due {short_date(own.due, today)}. {problem.message}",
+    )
+  }
+
+  terms = Terms {
+    amount: passed_on(own.amount, before.amount, after.amount),
+    due: own.due,
+    discount,
+    grace_days: passed_on(own.grace_days, before.grace_days, after.grace_days),
+    flat_fee: passed_on(own.flat_fee, before.flat_fee, after.flat_fee),
+    monthly_interest: passed_on(
+      own.monthly_interest, before.monthly_interest, after.monthly_interest,
+    ),
+  }
+
+  Bill {
+    ..with_terms(later, terms),
+    supplier: passed_on(later.supplier, was.supplier, now.supplier),
+    note: passed_on(later.note, was.note, now.note),
+    is_critical: passed_on(later.is_critical, was.is_critical, now.is_critical),
+  }
+}
+
+// A discount's rate and its last day are two fields, and either can be changed without the other.
+fn follow_offer(own: Terms, before: Terms, after: Terms, today: Day) -> Discount? {
+  if after.discount == before.discount { return own.discount }
+  offer = after.discount else return none
+  percent = passed_on(own.discount?.percent, before.discount?.percent, some(offer.percent))
+    else fail refuse("discount-until", "It has no discount to change.")
+  if offer.last_day == before.discount?.last_day {
+    kept = own.discount else fail refuse("discount", "It has no discount to change.")
+    return Discount { ..kept, percent }
+  }
+
+  typed = "{date_of(own.due - (after.due - offer.last_day))}"
+  Discount { percent, last_day: entry.day("discount-until", typed, own.discount?.last_day, today) }
 }
 
 // The same terms, for a bill that's due on another day.

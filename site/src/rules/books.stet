@@ -32,6 +32,13 @@ pub data Payroll { key id: Id, day: SavedDay, amount: Amount, run: Run = none }
 pub data Invoice { key id: Id, note: Text = "", due: SavedDay, amount: Amount, run: Run = none }
 pub data Customer { key id: Id, name: Text, days_late: DaysLate, invoices: List<Invoice> = [] }
 
+// Where an item stands in its run.
+pub data Place { run: Run, id: Id }
+
+pub fn Bill.place(self) -> Place { Place { run: @run, id: @id } }
+pub fn Payroll.place(self) -> Place { Place { run: @run, id: @id } }
+pub fn Invoice.place(self) -> Place { Place { run: @run, id: @id } }
+
 // `cash` was last checked against the bank on `cash_day`. `extra_delay` is a what-if, in which
 // every customer is that many days later than usual.
 pub data Books {

@@ -4,7 +4,7 @@ import unicode
 import ./books { Books, Customer, Id, Invoice }
 import ./days { Day, date_of }
 import ./entry { out_of_date, refuse }
-import ./runs { Rhythm, new_run, run_days }
+import ./runs { Reach, Rhythm, new_run, passed_on, run_days }
 
 // In both drafts, `original` is the item as the form found it, or none for something new.
 pub data CustomerDraft { original: Customer? = none, name: Text = "", days_late: Text = "" }
@@ -17,6 +17,7 @@ pub data InvoiceDraft {
   due: Text = "",
   rhythm: Rhythm = :once,
   count: Text = "4",
+  reach: Reach = :just_this,
 }
 
 pub fn CustomerDraft.of(customer: Customer) -> CustomerDraft {
@@ -88,13 +89,35 @@ pub fn InvoiceDraft.save(self, edit books: Books, today: Day) {
     }
   }
 
+  // No other payment is changed, unless it's a later one that the edit is for.
+  claim books == Books { ..old books, customers: books.customers, next_id: books.next_id }
+  claim if @original is some(was) {
+    every i, customer in (old books).customers {
+      every other in customer.invoices {
+        books.customers[i].invoices.has(other)
+          or other.id == was.id
+          or @reach.goes_on_to(was.place(), other.place())
+      }
+    }
+  }
+
   amount = entry.amount("amount", @amount)
   due = entry.day("due", @due, @original?.due, today)
   index = place_of(books, @customer) else fail out_of_date("amount")
   note = @note.trim()
   if @original is some(was) {
     if not books.customers[index].invoices.has(was) { fail out_of_date("amount") }
-    put_invoice(edit books.customers[index], Invoice { ..was, note, due, amount })
+    now = Invoice { ..was, note, due, amount }
+    edit customer = books.customers[index]
+    customer.invoices = customer.invoices.map(other => {
+      if @reach.goes_on_to(was.place(), other.place()) {
+        follow_edit(other, was, now)
+      } else {
+        other
+      }
+    })
+
+    put_invoice(edit customer, now)
   } else {
     days = run_days(due, @rhythm, @count, today)
     run = new_run(books, days)
@@ -102,6 +125,15 @@ pub fn InvoiceDraft.save(self, edit books: Books, today: Day) {
       id = books.take_id()
       put_invoice(edit books.customers[index], Invoice { id, note, due: day, amount, run })
     }
+  }
+}
+
+// A later payment of the run, once the form has taken an earlier one from `was` to `now`.
+fn follow_edit(later: Invoice, was: Invoice, now: Invoice) -> Invoice {
+  Invoice {
+    ..later,
+    note: passed_on(later.note, was.note, now.note),
+    amount: passed_on(later.amount, was.amount, now.amount),
   }
 }
 

@@ -1,5 +1,5 @@
 // Runs of bills, payrolls or payments, which are entered once and repeat.
-import ./books { Books, Run }
+import ./books { Books, Place, Run }
 import ./days { Day, date_of }
 import ./entry { most_days_ahead, refuse }
 
@@ -45,4 +45,30 @@ fn next_half_month(day: Day) -> Day {
 // The run of the items that are about to be added on these days. One item alone makes no run.
 pub fn new_run(books: Books, days: [Day]) -> Run {
   if days.size > 1 { books.next_id } else { none }
+}
+
+// How much of a run an edit or a deletion is for.
+pub table Reach  | label: Str {
+  just_this      | "Just this one"
+  this_and_later | "This and later ones"
+}
+
+// Whether what's done to the item at `chosen` is done to the one at `other` too.
+pub fn Reach.goes_on_to(self, chosen: Place, other: Place) -> Bool {
+  // It never reaches an earlier item, one of another run, or one that's in no run.
+  claim if result {
+    other.id > chosen.id and other.run is some(run) and chosen.run == run
+  }
+
+  claim if self == :just_this { not result }
+
+  self == :this_and_later
+    and chosen.run is not none
+    and other.run == chosen.run
+    and other.id > chosen.id
+}
+
+// A field of a later item, once the form has taken that field from `was` to `now`.
+pub fn passed_on<T: Equal + Copy>(own: T, was: T, now: T) -> T {
+  if now == was { own } else { now }
 }

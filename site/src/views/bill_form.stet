@@ -1,6 +1,6 @@
 import ../rules/bill_draft { BillDraft }
 import ../state
-import ./form { Field, FieldRow, FormDialog, RepeatFields, close_form, show_problem }
+import ./form { Field, FieldRow, FormDialog, ReachField, RepeatFields, close_form, show_problem }
 
 pub view BillForm(start: BillDraft) {
   var draft = start
@@ -85,5 +85,12 @@ pub view BillForm(start: BillDraft) {
       <input type="checkbox" checked={edit @draft.is_critical}/>
       "Critical: pay this ahead of other bills"
     </label>
+    if start.original?.run is not none {
+      <ReachField
+        legend="Save for"
+        reach={edit @draft.reach}
+        hint="Later ones get only what you changed, and keep their due dates."
+      />
+    }
   </FormDialog>
 }

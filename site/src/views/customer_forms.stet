@@ -1,7 +1,7 @@
 import ../editing
 import ../rules/customer_drafts { CustomerDraft, InvoiceDraft }
 import ../state
-import ./form { Field, FieldRow, FormDialog, RepeatFields, close_form, show_problem }
+import ./form { Field, FieldRow, FormDialog, ReachField, RepeatFields, close_form, show_problem }
 
 pub view CustomerForm(start: CustomerDraft) {
   var draft = start
@@ -75,5 +75,12 @@ pub view InvoiceForm(start: InvoiceDraft) {
       maxlength="80"
       placeholder="Optional"
     />
+    if start.original?.run is not none {
+      <ReachField
+        legend="Save for"
+        reach={edit @draft.reach}
+        hint="Later ones get only what you changed, and keep their due dates."
+      />
+    }
   </FormDialog>
 }

@@ -2,7 +2,7 @@
 import widgets/dialog
 import ../editing
 import ../rules/entry { Problem }
-import ../rules/runs { Rhythm }
+import ../rules/runs { Reach, Rhythm }
 
 // Only one form is open at a time, and this is what's wrong with it.
 var problem: Problem? = none
@@ -70,4 +70,18 @@ pub view RepeatFields(plural: Str, edit rhythm: Rhythm, edit count: Text) {
       disabled={@rhythm == :once}
     />
   </FieldRow>
+}
+
+// How much of a run is to be changed or deleted.
+pub view ReachField(legend: Str, edit reach: Reach, hint: Str = "") {
+  <fieldset class="reach">
+    <legend>{legend}</legend>
+    for choice in Reach.all {
+      <label>
+        <input type="radio" name="reach" checked={@reach == choice} on.change={@reach = choice}/>
+        {choice.label}
+      </label>
+    }
+    if @reach == :this_and_later and not hint.is_empty() { <small>{hint}</small> }
+  </fieldset>
 }

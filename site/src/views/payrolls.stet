@@ -6,7 +6,7 @@ import ../rules/days { long_date, relative, short_date }
 import ../rules/money { dollars }
 import ../rules/payroll_draft { PayrollDraft }
 import ../state
-import ./form { Field, FieldRow, FormDialog, RepeatFields, close_form, show_problem }
+import ./form { Field, FieldRow, FormDialog, ReachField, RepeatFields, close_form, show_problem }
 import ./row_buttons { RowButtons }
 
 pub view Payrolls() {
@@ -96,6 +96,13 @@ pub view PayrollForm(start: PayrollDraft) {
     </FieldRow>
     if start.original is none {
       <RepeatFields plural="Payrolls" rhythm={edit @draft.rhythm} count={edit @draft.count}/>
+    }
+    if start.original?.run is not none {
+      <ReachField
+        legend="Save for"
+        reach={edit @draft.reach}
+        hint="Later ones get a changed amount, but keep their dates."
+      />
     }
   </FormDialog>
 }
