@@ -19,6 +19,7 @@ import ./views/calendar_screen { CalendarScreen }
 import ./views/cash_screen { CashScreen }
 import ./views/check_in_form { CheckInForm }
 import ./views/customer_forms { CustomerForm, InvoiceForm }
+import ./views/delete_form { DeleteForm }
 import ./views/help { Help }
 import ./views/notices { Notices }
 import ./views/overview { Overview }
@@ -84,5 +85,6 @@ view OpenForm() {
     :customer(draft) => <CustomerForm start={draft}/>
     :invoice(draft) => <InvoiceForm start={draft}/>
     :check_in(draft) => <CheckInForm start={draft}/>
+    :delete(target) => <DeleteForm target={target}/>
   }
 }

@@ -1,13 +1,15 @@
 // Which form is open, and the changes to the books that need no form.
 import widgets/toasts
 import ./rules/bill_draft { BillDraft }
-import ./rules/books { Bill, Customer, Id, Invoice, Payroll }
+import ./rules/books { Customer, Id }
 import ./rules/check_in { CheckInDraft, pay_today }
 import ./rules/customer_drafts { CustomerDraft, InvoiceDraft }
-import ./rules/days { short_date }
+import ./rules/deletion { Target }
 import ./rules/money { dollars }
 import ./rules/payroll_draft { PayrollDraft }
+import ./rules/runs { Reach }
 import ./state
+import ./words { describe_target }
 
 // Each case has what the form starts out with.
 pub type Form =
@@ -16,6 +18,7 @@ pub type Form =
   | customer(CustomerDraft)
   | invoice(InvoiceDraft)
   | check_in(CheckInDraft)
+  | delete(Target)
 
 pub var form: Form? = none
 
@@ -38,25 +41,21 @@ pub fn mark_paid(id: Id) {
   )
 }
 
-pub fn delete_bill(bill: Bill) {
-  state.change(books => books.bills.retain(other => other.id != bill.id))
-  state.announce("Deleted the bill from {bill.title(state.today)}.")
+// One of a run isn't deleted until the founder has said whether the later ones go too.
+pub fn delete(target: Target) {
+  if target.place().run is none { delete_now(target, :just_this) } else { open(:delete(target)) }
 }
 
-pub fn delete_payroll(payroll: Payroll) {
-  state.change(books => books.payrolls.retain(other => other.id != payroll.id))
-  state.announce("Deleted the payroll on {short_date(payroll.day, state.today)}.")
+pub fn delete_now(target: Target, reach: Reach) {
+  if not state.change(books => deletion.delete(edit books, target, reach)) {
+    return toasts.show("That has been changed or removed since, so nothing was deleted.", kind: :error)
+  }
+
+  later = if reach == :this_and_later { ", and any later ones" } else { "" }
+  state.announce("Deleted {describe_target(target, state.today)}{later}.")
 }
 
 pub fn delete_customer(customer: Customer) {
   state.change(books => books.customers.retain(other => other.id != customer.id))
   state.announce("Deleted {customer.name}, and the payments expected from them.")
-}
-
-pub fn delete_invoice(customer: Customer, invoice: Invoice) {
-  state.change(books => {
-    for edit owner in books.customers { owner.invoices.retain(other => other.id != invoice.id) }
-  })
-
-  state.announce("Deleted a payment from {customer.name}.")
 }

@@ -1,5 +1,5 @@
 // Bills, payrolls and payments that repeat, as the founder meets them on the page.
-import test_tabs { BrowserTab, css }
+import test_tabs { BrowserTab, css, open_tab }
 import ./rules/books { Bill, Books, Customer, Invoice, Payroll }
 import ./rules/fixtures { bill_of, books_with, terms_of, today }
 import ./rules/money { Usd }
@@ -217,4 +217,72 @@ test "no payroll of a run is changed if a later one would get a twin" {
   tab.click("Save payroll")
   expect texts(tab, ".payrolls b").chunks(2).map(row => row.join(" "))
     == ["Fri, Mar 5 $200.00", "Fri, Apr 2 $300.00", "Wed, May 5 $700.00", "Wed, May 5 $300.00"]
+}
+
+fn confirm_delete(tab: BrowserTab, reach: Str) {
+  tab.click(reach)
+  tab.click(css("dialog button", text: "Delete"))
+}
+
+test "deleting this and later ones leaves the earlier ones, each of which is paid by itself" {
+  tab = with_rents()
+  tab.click("Take all suggestions")
+  before = saved(tab)
+  open_rent(tab, "May 4")
+  tab.click("Delete")
+  expect texts(tab, "dialog h2") == ["Delete the bill from Rent (due May 4)?"]
+  tab.click("Cancel")
+  expect saved(tab) == before
+
+  tab.click("Delete")
+  confirm_delete(tab, "This and later ones")
+  expect due_dates(tab) == ["Mar 4", "Apr 4"]
+  tab.click("Undo")
+  expect saved(tab) == before
+  tab.click("Redo")
+
+  tab.click("Calendar")
+  tab.click("Mark Rent (due Mar 4) paid")
+  tab.click("Bills")
+  expect due_dates(tab) == ["Apr 4"] and texts(tab, ".cash") == ["$43,800.00"]
+}
+
+test "deleting just this one leaves the rest of the run together" {
+  tab = with_rents()
+  tab.click("Delete")
+  confirm_delete(tab, "Just this one")
+  expect due_dates(tab) == ["Apr 4", "May 4", "Jun 4"]
+  tab.click("Delete")
+  confirm_delete(tab, "This and later ones")
+  expect due_dates(tab) == []
+}
+
+test "later payrolls are deleted in the run's own order, and none outside it" {
+  tab = with_payrolls()
+  tab.click("Edit payroll on Mar 5")
+  tab.type("Date", "2027-06-01")
+  tab.click("Save payroll")
+  tab.click("Delete payroll on Apr 5")
+  confirm_delete(tab, "This and later ones")
+  expect texts(tab, ".payrolls b") == ["Wed, May 5", "$700.00", "Tue, Jun 1", "$200.00"]
+}
+
+test "later payments are deleted with one of their run" {
+  tab = with_retainer(3)
+  tab.click("Delete Orbit payment due Apr 15")
+  confirm_delete(tab, "This and later ones")
+  expect texts(tab, ".invoices small") == ["Due Mar 15"]
+  expect tab.is_visible("Deleted the payment from Orbit (due Apr 15), and any later ones.")
+}
+
+test "nothing is deleted if another tab has changed the bill since Delete was pressed" {
+  first = with_rents()
+  first.click("Delete")
+  second = open_tab("/")
+  second.click("Edit")
+  second.type("Amount ($)", "7")
+  second.click("Save bill")
+  confirm_delete(first, "This and later ones")
+  expect due_dates(second).size == 4
+  expect first.is_visible("That has been changed or removed since, so nothing was deleted.")
 }

@@ -3,6 +3,7 @@ import ./rules/asks { needs_asking }
 import ./rules/books { Bill }
 import ./rules/choices { Choice }
 import ./rules/days { Day, short_date }
+import ./rules/deletion { Target }
 import ./rules/forecast { Risk }
 import ./rules/money { Usd, dollars, plain_number }
 import ./rules/plan { Slot }
@@ -28,6 +29,18 @@ pub fn describe_slot(slot: Slot, today: Day) -> Text {
   day = slot.day else return if slot.bill.is_refused { delay } else { "Ask for time" }
   if needs_asking(slot, today) { return "{delay} {short_date(day, today)}" }
   if day == today { "Pay today" } else { "Pay {short_date(day, today)}" }
+}
+
+pub fn describe_target(target: Target, today: Day) -> Text {
+  match target {
+    :bill(bill) => "the bill from {bill.title(today)}"
+    :payroll(payroll) => "the payroll on {short_date(payroll.day, today)}"
+    :invoice(customer, invoice) => if invoice.run is none {
+      "a payment from {customer.name}"
+    } else {
+      "the payment from {customer.name} (due {short_date(invoice.due, today)})"
+    }
+  }
 }
 
 pub fn describe_risk(risk: Risk, today: Day) -> Text {

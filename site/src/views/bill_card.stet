@@ -46,7 +46,7 @@ pub view BillCard(slot: Slot, choices: List<Choice>, on.point: Timing?) {
       <button class="ghost small" on.click={editing.open(:bill(BillDraft.of(bill)))}>
         <Icon name={icons.pencil}/>"Edit"
       </button>
-      <button class="ghost small" on.click={editing.delete_bill(bill)}>
+      <button class="ghost small" on.click={editing.delete(:bill(bill))}>
         <Icon name={icons.trash_2}/>"Delete"
       </button>
       if bill.verdict is not none {

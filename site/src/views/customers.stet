@@ -73,7 +73,7 @@ view InvoiceRow(customer: Customer, invoice: Invoice) {
     <RowButtons
       name="{customer.name} payment due {short_date(invoice.due, state.today)}"
       on.revise={editing.open(:invoice(InvoiceDraft.of(customer, invoice)))}
-      on.delete={editing.delete_invoice(customer, invoice)}
+      on.delete={editing.delete(:invoice(customer, invoice))}
     />
   </li>
 }

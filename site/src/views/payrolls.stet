@@ -55,7 +55,7 @@ view PayrollRow(payroll: Payroll) {
     <RowButtons
       name="payroll on {short_date(payroll.day, state.today)}"
       on.revise={editing.open(:payroll(PayrollDraft.of(payroll)))}
-      on.delete={editing.delete_payroll(payroll)}
+      on.delete={editing.delete(:payroll(payroll))}
     />
   </li>
 }
