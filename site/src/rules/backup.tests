@@ -2,7 +2,7 @@ import ./fixtures { DrawnBooks, today }
 import ./sample { sample_books }
 
 test "a backup reads back as it was" (drawn: DrawnBooks) {
-  books = drawn.books()
+  books = drawn.any_books()
   expect read_backup(write_backup(books), today) == books
 }
 

@@ -39,6 +39,14 @@ pub fn Bill.place(self) -> Place { Place { run: @run, id: @id } }
 pub fn Payroll.place(self) -> Place { Place { run: @run, id: @id } }
 pub fn Invoice.place(self) -> Place { Place { run: @run, id: @id } }
 
+// How far ahead the forecast looks, from the shortest setting to the longest.
+pub table PlanAhead | weeks: Int? | label: Str {
+  eight_weeks       | 8           | "8 weeks"
+  thirteen_weeks    | 13          | "13 weeks"
+  twenty_six_weeks  | 26          | "26 weeks"
+  everything        | none        | "Everything"
+}
+
 // `cash` was last checked against the bank on `cash_day`. `extra_delay` is a what-if, in which
 // every customer is that many days later than usual.
 pub data Books {
@@ -51,6 +59,7 @@ pub data Books {
   customers: List<Customer> = [],
   next_id: Id = 1,
   is_sample: Bool = false,
+  plan_ahead: PlanAhead = :everything,
 }
 
 pub Books is Json

@@ -22,8 +22,12 @@ fn Target.is_in(self, books: Books) -> Bool {
 }
 
 fn is_kept(other: Place, chosen: Place, reach: Reach) -> Bool {
-  claim result == not (other.id == chosen.id
-    or (reach == :this_and_later and other.run is some(run) and chosen.run == run and other.id > chosen.id))
+  claim result
+    == not (other.id == chosen.id
+      or (reach == :this_and_later
+        and other.run is some(run)
+        and chosen.run == run
+        and other.id > chosen.id))
 
   other.id != chosen.id and not reach.goes_on_to(chosen, other)
 }
@@ -39,13 +43,15 @@ pub fn delete(edit books: Books, target: Target, reach: Reach) -> Bool {
       :bill(_) => books == Books { ..before, bills: books.bills }
         and books.bills == before.bills.filter(bill => is_kept(bill.place(), chosen, reach))
       :payroll(_) => books == Books { ..before, payrolls: books.payrolls }
-        and books.payrolls == before.payrolls.filter(payroll => is_kept(payroll.place(), chosen, reach))
+        and books.payrolls
+          == before.payrolls.filter(payroll => is_kept(payroll.place(), chosen, reach))
       :invoice(_, _) => books == Books { ..before, customers: books.customers }
         and books.customers.size == before.customers.size
         and every i, customer in books.customers {
           was = before.customers[i]
           customer == Customer { ..was, invoices: customer.invoices }
-            and customer.invoices == was.invoices.filter(invoice => is_kept(invoice.place(), chosen, reach))
+            and customer.invoices
+              == was.invoices.filter(invoice => is_kept(invoice.place(), chosen, reach))
         }
     }
   }

@@ -1,5 +1,5 @@
 // Small books for the rules' tests. Days are given as a number of days from today.
-import ./books { Bill, Books, Customer, Invoice, Payroll }
+import ./books { Bill, Books, Customer, Invoice, Payroll, PlanAhead }
 import ./money { Amount, Percent, Rate, Usd }
 import ./terms { Discount, Terms }
 import ./wide_books { wide_books }
@@ -84,6 +84,31 @@ fn DrawnBill.bill(self, id: Int) -> Bill {
 // A test that calls this runs on both kinds of books, so it should call it just once.
 pub fn DrawnBooks.books(self) -> Books {
   if each(true, false) { @small_books() } else { wide_books(@seed, today) }
+}
+
+// The same, with weeks chosen. In the small books, some bills are put off so that they straddle the
+// end, and compete for the cash with those that don't.
+pub fn DrawnBooks.books_in_weeks(self) -> Books {
+  if each(true, false) {
+    return Books { ..wide_books(@seed, today), plan_ahead: PlanAhead.all[@seed % 3] }
+  }
+
+  var books = Books { ..@small_books(), plan_ahead: :eight_weeks }
+  for edit bill in books.bills {
+    match (bill.id + @seed) % 4 {
+      0 => bill.terms.grace_days += 60
+      1 => bill.terms.due += 60
+      else => {}
+    }
+  }
+
+  books.payrolls.push(Payroll { id: 102, day: today + 75 + @seed % 40, amount: 150 })
+  books
+}
+
+// A test that calls this runs with Everything and with weeks.
+pub fn DrawnBooks.any_books(self) -> Books {
+  if each(true, false) { @books() } else { @books_in_weeks() }
 }
 
 fn DrawnBooks.small_books(self) -> Books {

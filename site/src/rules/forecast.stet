@@ -51,9 +51,10 @@ pub fn Forecast.row_on(self, day: Day) -> Row {
   @rows[day - @first_day]
 }
 
-// Enters money that moves on one day. A negative amount takes back an earlier entry.
+// Enters money that moves on one day. A negative amount takes back an earlier entry, and money that
+// moves past the end changes nothing.
 pub fn Forecast.enter(edit self, flow: Flow, day: Day, amount: Usd) {
-  require @covers(day)
+  require day >= @first_day
   claim @first_day == old @first_day and @opening == old @opening and @rows.size == old @rows.size
   claim every i, row in @rows { row == (old @rows)[i].with_entry(flow, day, amount) }
 

@@ -41,3 +41,34 @@ pub fn balance(books: Books, pay_days: [Day?], today: Day, day: Day) -> Int {
 
   cents
 }
+
+// The forecast's last day, found by walking through the days.
+pub fn last_day(books: Books, today: Day) -> Day {
+  var needed: List<Day> = [today + 55]
+  for payroll in books.payrolls { needed.push(payroll.day) }
+  for bill in books.bills {
+    needed.push(bill.terms.due + bill.terms.grace_days + 14)
+    if bill.verdict is some(:pay_on(day)) { needed.push(day) }
+  }
+
+  for customer in books.customers {
+    for invoice in customer.invoices {
+      usual_day = invoice.due + customer.days_late
+      if usual_day >= today { needed.push(usual_day + books.extra_delay) }
+    }
+  }
+
+  everything = needed.max() else panic("there's always the eighth week")
+  last_of_weeks = today + match books.plan_ahead {
+    :eight_weeks => 55
+    :thirteen_weeks => 90
+    :twenty_six_weeks => 181
+    :everything => return everything
+  }
+
+  for day in last_of_weeks..=everything {
+    if books.payrolls.any(payroll => payroll.day == day) { return day }
+  }
+
+  min(last_of_weeks, everything)
+}

@@ -1,5 +1,5 @@
 // The forecast before any bill is paid, which has just the customers' payments and the payrolls.
-import ./books { Bill, Books, Customer, Invoice, Payroll }
+import ./books { Bill, Books, Customer, Invoice, Payroll, PlanAhead }
 import ./days { Day }
 import ./forecast { Forecast }
 import ./money { Usd }
@@ -64,8 +64,7 @@ spec fn arrive_by(
   invoices.all(invoice => (books.arrival(customer, invoice, today) else today) <= last)
 }
 
-// The forecast runs past everything in the books. If it had a fixed length, a bill could be put
-// off to its last day and leave a payroll short on the next.
+// With Everything, the forecast runs to this day, which is past everything in the books.
 pub fn last_day_needed(books: Books, today: Day) -> Day {
   claim every day: Day { (result <= day) == is_far_enough(books, today, day) }
 
@@ -91,6 +90,35 @@ pub fn last_day_needed(books: Books, today: Day) -> Day {
   last
 }
 
+// Weeks run on to the next payroll. If they didn't, a bill could be put off to their last day and
+// leave a payroll short on the next.
+pub fn forecast_end(books: Books, today: Day, ahead: PlanAhead) -> Day {
+  spec everything = last_day_needed(books, today)
+  claim today <= result <= everything
+  claim if ahead.weeks is some(weeks) {
+    last = today + 7 * weeks - 1
+    if books.payrolls.any(payroll => payroll.day >= last) {
+      result >= last
+        and books.payrolls.any(payroll => payroll.day == result)
+        and books.payrolls.all(payroll => payroll.day < last or payroll.day >= result)
+    } else {
+      result == min(last, everything)
+    }
+  } else {
+    result == everything
+  }
+
+  // A payroll is left out only if the forecast ends on another.
+  claim books.payrolls.all(payroll => payroll.day <= result)
+    or books.payrolls.any(payroll => payroll.day == result)
+
+  needed = last_day_needed(books, today)
+  last_of_weeks = today + 7 * (ahead.weeks else return needed) - 1
+  next =
+    books.payrolls.filter(payroll => payroll.day >= last_of_weeks).min_by(payroll => payroll.day)
+  min(next?.day else last_of_weeks, needed)
+}
+
 // Verdicts whose days are within the forecast don't make it any longer.
 pub proof fn needs_no_more_days(after: Books, before: Books, today: Day) {
   require after == Books { ..before, bills: after.bills } and after.bills.size == before.bills.size
@@ -103,9 +131,12 @@ pub proof fn needs_no_more_days(after: Books, before: Books, today: Day) {
 }
 
 pub fn before_bills(books: Books, today: Day) -> Forecast {
+  before_bills_through(books, today, forecast_end(books, today, books.plan_ahead))
+}
+
+pub fn before_bills_through(books: Books, today: Day, last_day: Day) -> Forecast {
   claim result.first_day == today and result.opening == books.cash
-  claim result.last_day() == last_day_needed(books, today)
-  claim every payroll in books.payrolls { result.covers(payroll.forecast_day(today)) }
+  claim result.last_day() == last_day
   claim every row in result.rows {
     row.receipts == received(books, today, row.day, row.day)
       and row.payroll == wages(books.payrolls, today, row.day, row.day)
@@ -116,7 +147,7 @@ pub fn before_bills(books: Books, today: Day) -> Forecast {
           - wages(books.payrolls, today, today, row.day)
   }
 
-  var forecast = Forecast(books.cash, today, last_day_needed(books, today))
+  var forecast = Forecast(books.cash, today, last_day)
   enter_payrolls(edit forecast, books.payrolls, today)
   enter_receipts(edit forecast, books, today)
   forecast

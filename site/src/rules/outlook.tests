@@ -1,3 +1,5 @@
+import ./terms { Terms }
+
 const today = 20_829
 
 fn books() -> Books {
@@ -45,4 +47,20 @@ test "the forecast lasts eight weeks, or else until the last payroll" {
   far_off = Books { ..books(), payrolls: [Payroll { id: 1, day: today + 300, amount: 700 }] }
   expect before_bills(far_off, today).rows.last()?.balance == 505.25
   expect before_bills(far_off, today).last_day() == today + 300
+}
+
+fn end_with(ahead: PlanAhead, paydays: [Int]) -> Int {
+  payrolls = paydays.map(day => Payroll { id: day, day: today + day, amount: 700 })
+  bill = Bill { id: 0, supplier: "Acme", terms: Terms { amount: 5, due: today + 100 } }
+  forecast_end(Books { ..books(), payrolls, bills: [bill] }, today, ahead) - today
+}
+
+test "weeks end on the first payroll on or after their last day, or else on that day" {
+  expect end_with(:eight_weeks, [54]) == 55 and end_with(:thirteen_weeks, []) == 90
+  expect end_with(:eight_weeks, [70, 55, 54]) == 55 and end_with(:eight_weeks, [70, 56, 54]) == 56
+  expect end_with(:twenty_six_weeks, [300, 180, 181]) == 181
+}
+
+test "weeks never end later than Everything does" {
+  expect end_with(:everything, [54]) == 114 and end_with(:twenty_six_weeks, [54]) == 114
 }

@@ -1,16 +1,31 @@
 // A day for each bill, and the forecast that follows. A bill's day comes from the founder's
 // verdict, or else from `Plan.recommend`, which is the only way in which a date is ever
 // recommended.
-import ./books { Bill, Books }
+import ./books { Bill, Books, Payroll }
 import ./days { Day }
 import ./forecast { Forecast, Row }
 import ./money { Usd }
-import ./outlook { before_bills, last_day_needed, received, wages }
+import ./outlook { before_bills, forecast_end, received, wages }
 
-// A bill with no day is left out of the forecast.
+// A bill with no day is left out of the forecast, and so is one whose verdict is past its end.
 pub data Slot { bill: Bill, day: Day? }
 
 pub fn Slot.is_recommended(self) -> Bool { @bill.verdict is none and @day is not none }
+
+// A bill is distant if it can be paid without asking after the forecast's last day.
+pub fn is_distant(bill: Bill, forecast: Forecast) -> Bool {
+  claim result == (bill.terms.due + bill.terms.grace_days > forecast.last_day())
+
+  bill.terms.last_grace_day() > forecast.last_day()
+}
+
+// A distant bill needs no day yet, so it's suggested only for one that its terms name.
+pub fn may_suggest(bill: Bill, forecast: Forecast, day: Day) -> Bool {
+  forecast.covers(day)
+    and (not is_distant(bill, forecast)
+      or day == bill.terms.due
+      or day == bill.terms.discount?.last_day)
+}
 
 pub spec fn paid(slots: [Slot], from: Day, to: Day) -> Usd {
   slots.sum(slot => paid_for(slot, from, to))
@@ -58,18 +73,20 @@ pub type Plan {
   claim every slot in @slots {
     slot.bill.verdict is none or slot.day == slot.bill.decided_day(@today)
   }
-  // The forecast takes in every payroll and payment, and has just what the books and the slots say.
+  // The forecast ends where Plan ahead says, and has just what the books and the slots say.
   claim @forecast.first_day == @today and @forecast.opening == @books.cash
-  claim @forecast.last_day() == last_day_needed(@books, @today)
-  claim every payroll in @books.payrolls { @forecast.covers(payroll.forecast_day(@today)) }
-  claim every slot in @slots {
-    if slot.day is some(day) { @forecast.covers(day) }
-  }
+  claim @forecast.last_day() == forecast_end(@books, @today, @books.plan_ahead)
   claim every row in @forecast.rows {
     row.receipts == received(@books, @today, row.day, row.day)
       and row.payroll == wages(@books.payrolls, @today, row.day, row.day)
       and row.bills == paid(@slots, row.day, row.day)
       and row.balance == cash_left(@books, @slots, @today, row.day)
+  }
+  // Only a verdict can be past the end.
+  claim every slot in @slots {
+    if slot.bill.verdict is none and slot.day is some(day) {
+      may_suggest(slot.bill, @forecast, day)
+    }
   }
   // While any date is recommended, no day is overdrawn.
   claim if @slots.any(slot => slot.is_recommended()) {
@@ -82,22 +99,44 @@ pub type Plan {
     }
   }
 
-pub spec fn Plan.covers_every_payroll(self) -> Bool {
+// Whether a bill reads "Later", which means that it has no day and doesn't need one yet.
+pub fn Plan.is_later(self, slot: Slot) -> Bool {
+  slot.bill.verdict is none and slot.day is none and is_distant(slot.bill, @forecast)
+}
+
+pub spec fn Plan.covers_forecast_payrolls(self) -> Bool {
   every payroll in @books.payrolls {
-    cash_left(@books, @slots, @today, payroll.forecast_day(@today)) >= 0
+    payroll.day > @forecast.last_day()
+      or cash_left(@books, @slots, @today, payroll.forecast_day(@today)) >= 0
   }
 }
 
 pub proof fn recommendations_leave_no_payroll_short(plan: Plan) {
   require plan.slots.any(slot => slot.is_recommended())
-  claim plan.covers_every_payroll()
+  claim plan.covers_forecast_payrolls()
 
   prove every payroll in plan.books.payrolls {
-    cash_left(plan.books, plan.slots, plan.today, payroll.forecast_day(plan.today)) >= 0
+    payroll.day > plan.forecast.last_day()
+      or cash_left(plan.books, plan.slots, plan.today, payroll.forecast_day(plan.today)) >= 0
   } by {
-    row = plan.forecast.rows[payroll.forecast_day(plan.today) - plan.today]
-    prove row.day == payroll.forecast_day(plan.today) and row.balance >= 0
+    if payroll.day <= plan.forecast.last_day() {
+      row = plan.forecast.rows[payroll.forecast_day(plan.today) - plan.today]
+      prove row.day == payroll.forecast_day(plan.today) and row.balance >= 0
+    }
   }
+}
+
+pub proof fn everything_leaves_out_no_payroll(plan: Plan) {
+  require plan.books.plan_ahead == :everything
+  claim every payroll in plan.books.payrolls { payroll.day <= plan.forecast.last_day() }
+}
+
+// Whatever the setting, the forecast has the first payroll on or after a recommended day.
+pub proof fn next_payroll_is_in_the_forecast(plan: Plan, index: Size, day: Day, next: Payroll) {
+  require index < plan.slots.size and plan.slots[index].is_recommended()
+  require plan.slots[index].day == day and plan.books.payrolls.has(next)
+  require every payroll in plan.books.payrolls { payroll.day < day or payroll.day >= next.day }
+  claim plan.forecast.covers(day) and next.day <= plan.forecast.last_day()
 }
 
 // A plan that has the founder's verdicts, and no recommendations yet.
@@ -112,9 +151,6 @@ pub fn Plan.new(books: Books, today: Day) -> Plan {
 
 fn enter_bills(edit forecast: Forecast, slots: [Slot]) {
   claim forecast.has_gained(old forecast, :bill, (from, to) => paid(slots, from, to))
-  claim every slot in slots {
-    if slot.day is some(day) { forecast.covers(day) }
-  }
 
   for done, slot in slots {
     invariant forecast.has_gained(old forecast, :bill, (from, to) => paid(slots[..done], from, to))
@@ -146,15 +182,17 @@ pub fn Plan.with_payment(self, index: Size, day: Day) -> Forecast {
   forecast
 }
 
-// Recommends this day for a bill that has no verdict, if the cash allows. Returns whether it did.
+// Recommends this day for a bill that has no verdict, if the forecast and the cash allow. Returns
+// whether it did.
 pub fn Plan.recommend(edit self, index: Size, day: Day) -> Bool {
   require @slots[index].bill.verdict is none
   claim @books == old @books and @today == old @today
-  claim result == (old self).can_pay(index, day)
+  claim result
+    == (may_suggest(@slots[index].bill, old @forecast, day) and (old self).can_pay(index, day))
   claim if result { @slots[index].day == day } else { identical(self, old self) }
   claim every other, slot in @slots { other == index or slot == (old @slots)[other] }
 
-  if not @can_pay(index, day) { return false }
+  if not (may_suggest(@slots[index].bill, @forecast, day) and @can_pay(index, day)) { return false }
   @forecast = @with_payment(index, day)
   @slots[index].day = day
 

@@ -2,14 +2,18 @@
 // `Plan.recommend` decides, so a mistake here can cost a discount but can't cost a payroll.
 import ./books { Bill, Books }
 import ./days { Day }
-import ./plan { Plan, Slot, waiting_needs_a_receipt }
+import ./plan { Plan, Slot, is_distant, may_suggest, waiting_needs_a_receipt }
 
-// Whether a bill that has no verdict is left with no day only if it fits on none.
+// Whether a bill that has no verdict is left with no day only if it fits on none that it may have.
 pub spec fn is_dated_if_it_fits(plan: Plan, index: Size) -> Bool {
   slot = plan.slots[index]
-  slot.bill.verdict is not none
-    or slot.day is not none
-    or every row in plan.forecast.rows { not plan.is_safe_day(slot, row.day) }
+  slot.bill.verdict is not none or slot.day is not none or fits_on_no_day(plan, slot)
+}
+
+spec fn fits_on_no_day(plan: Plan, slot: Slot) -> Bool {
+  every row in plan.forecast.rows {
+    not (may_suggest(slot.bill, plan.forecast, row.day) and plan.is_safe_day(slot, row.day))
+  }
 }
 
 pub fn make_plan(books: Books, today: Day) -> Plan {
@@ -19,18 +23,45 @@ pub fn make_plan(books: Books, today: Day) -> Plan {
 
   var plan = Plan(books, today)
   queue = by_priority(books.bills, today)
-  find_room(edit plan, queue.filter(index => books.bills[index].is_critical))
-  find_room(edit plan, queue.filter(index => not books.bills[index].is_critical))
+  near = queue.filter(index => not is_distant(books.bills[index], plan.forecast))
+  find_room(edit plan, near.filter(index => books.bills[index].is_critical))
+  find_room(edit plan, near.filter(index => not books.bills[index].is_critical))
 
   // Discounts come after that, so that catching one never makes another bill late.
-  for index in queue.sorted_by(index => -discount_percent(books.bills[index])) {
-    day = discount_day(books.bills[index], today) else continue
-    if plan.slots[index].day is not none { _ = plan.recommend(index, day) }
-  }
+  if near.size < queue.size { settle_near_bills(edit plan, near, queue) }
+  take_discounts(edit plan, queue)
 
   // Each move is to a better day, so this ends. A saving on one bill can make room for another.
   while improve(edit plan, queue) {}
   plan
+}
+
+// Gives the near bills their final days, so that the distant ones get only the cash that's left.
+// A distant bill's discount can compete with theirs, unless one of them would be late for it.
+fn settle_near_bills(edit plan: Plan, near: [Size], queue: [Size]) {
+  var shared = copy plan
+  take_discounts(edit shared, queue)
+  while improve(edit shared, near) {}
+
+  take_discounts(edit plan, near)
+  while improve(edit plan, near) {}
+  if not near.any(index => is_put_off(shared, plan, index)) { plan = shared }
+}
+
+// Whether a bill is late in `plan`, and later than it is in `other`.
+fn is_put_off(plan: Plan, other: Plan, index: Size) -> Bool {
+  slot = plan.slots[index]
+  other_day = other.slots[index].day else return false
+  (slot.day else return true) > max(other_day, slot.bill.last_free_day(plan.today))
+}
+
+// The best rates come first.
+fn take_discounts(edit plan: Plan, queue: [Size]) {
+  for index in queue.sorted_by(index => -discount_percent(plan.slots[index].bill)) {
+    slot = plan.slots[index]
+    day = discount_day(slot.bill, plan.today) else continue
+    if slot.day is not none or plan.is_later(slot) { _ = plan.recommend(index, day) }
+  }
 }
 
 // The bills that have no verdict. Those whose lateness costs the most per dollar come first.
@@ -100,7 +131,9 @@ fn improve(edit plan: Plan, queue: [Size]) -> Bool {
 
 fn recommend_first(edit plan: Plan, index: Size, days: [Day]) -> Bool {
   claim result or identical(plan, old plan)
-  claim result or every day in days { not plan.is_safe_day(plan.slots[index], day) }
+  claim result
+    or days.all(day => not plan.is_safe_day(plan.slots[index], day))
+    or days.any(day => not may_suggest(plan.slots[index].bill, plan.forecast, day))
 
   day = first_safe_day(plan, index, days) else return false
   plan.recommend(index, day)
@@ -117,11 +150,14 @@ fn first_safe_day(plan: Plan, index: Size, days: [Day]) -> Day? {
 // The days that are worth trying, best first.
 fn all_days(plan: Plan, index: Size) -> List<Day> {
   spec slot = plan.slots[index]
-  claim if every day in result { not plan.is_safe_day(slot, day) } {
-    every row in plan.forecast.rows { not plan.is_safe_day(slot, row.day) }
-  }
+  claim every day in result { may_suggest(slot.bill, plan.forecast, day) }
+  claim if every day in result { not plan.is_safe_day(slot, day) } { fits_on_no_day(plan, slot) }
 
   bill = plan.slots[index].bill
+  if is_distant(bill, plan.forecast) {
+    return free_days(bill, plan.today).filter(day => may_suggest(bill, plan.forecast, day))
+  }
+
   first_late_day = bill.last_free_day(plan.today) + 1
   days = free_days(bill, plan.today) + days_from(plan, first_late_day)
 

@@ -89,9 +89,9 @@ test "every balance is the model's, in which a recommendation leaves no payroll 
 test "no bill has a safe day that's cheaper, or that would save asking for time" (
   drawn: DrawnBooks,
 ) {
-  plan = make_plan(drawn.books(), today)
+  plan = make_plan(drawn.any_books(), today)
   for index, slot in plan.slots {
-    if slot.bill.verdict is not none { continue }
+    if slot.bill.verdict is not none or is_distant(slot.bill, plan.forecast) { continue }
     (terms, free_day) = (slot.bill.terms, slot.bill.last_free_day(today))
     for day in today..=plan.forecast.last_day() {
       if not plan.can_pay(index, day) { continue }
@@ -103,7 +103,7 @@ test "no bill has a safe day that's cheaper, or that would save asking for time"
 }
 
 test "a recommended date leaves the cushion from that day on" (drawn: DrawnBooks) {
-  plan = make_plan(drawn.books(), today)
+  plan = make_plan(drawn.any_books(), today)
   for slot in plan.slots {
     if slot.is_recommended() and slot.day is some(day) {
       expect plan.forecast.risk(plan.books.cushion, day) is none
@@ -113,7 +113,7 @@ test "a recommended date leaves the cushion from that day on" (drawn: DrawnBooks
 
 // A discount that's been taken frees cash for good, which may rightly let a more pressing bill in.
 test "without discounts, taking a recommendation doesn't move the others" (drawn: DrawnBooks) {
-  var plain = drawn.books()
+  var plain = drawn.any_books()
   for edit bill in plain.bills { bill.terms.discount = none }
   plan = make_plan(plain, today)
   for index, slot in plan.slots {
@@ -123,5 +123,86 @@ test "without discounts, taking a recommendation doesn't move the others" (drawn
       expect make_plan(books, today).slots.map(other => other.day)
         == plan.slots.map(other => other.day)
     }
+  }
+}
+
+// Eight weeks end on day 55.
+fn days_in_eight_weeks(bills: [Bill]) -> List<Int?> {
+  plan = make_plan(Books { ..books_with(bills), plan_ahead: :eight_weeks }, today)
+  plan.slots.map(slot => slot.day.map(day => day - today))
+}
+
+fn with_long_grace(terms: Terms) -> Terms { Terms { ..terms, grace_days: 90 } }
+
+test "a distant bill is suggested for its discount's last day or its due date, or not at all" {
+  bills = [
+    terms_of(10, 55),
+    terms_of(10, 56),
+    with_discount(terms_of(10, 80), 2, 55),
+    with_discount(terms_of(10, 80), 2, 56),
+    with_long_grace(terms_of(10, 5)),
+    with_long_grace(terms_of(10, -1)),
+    with_long_grace(terms_of(400, 5)),
+    with_long_grace(with_discount(terms_of(400, 25), 2, 5)),
+  ]
+  expect days_in_eight_weeks(bills.map(bill_of)) == [55, none, 55, none, 5, none, none, 25]
+}
+
+test "a distant bill doesn't make another late, even if it's critical" {
+  distant = each(with_discount(terms_of(200, 80), 5, 2), with_long_grace(terms_of(200, 2)))
+  critical = Bill { ..bill_of(distant), is_critical: true }
+  expect days_in_eight_weeks([critical, bill_of(terms_of(200, 5))]) == [none, 5]
+}
+
+test "a distant bill's discount is caught if another bill can use its grace, or has a worse rate" {
+  distant = bill_of(with_discount(terms_of(200, 80), 5, 2))
+  (near, day) = each(
+    (Terms { ..terms_of(200, 5), grace_days: 18 }, 23),
+    (with_discount(terms_of(200, 25), 1, 2), 25),
+  )
+  expect days_in_eight_weeks([distant, bill_of(near)]) == [2, day]
+}
+
+test "a distant bill's discount doesn't take the cash that another discount frees for a near bill" {
+  critical = Bill { ..bill_of(with_discount(terms_of(700, 25), 2, 22)), is_critical: true }
+  distant = bill_of(with_discount(terms_of(50, 80), 5, 22))
+  expect days_in_eight_weeks([critical, distant, bill_of(terms_of(110, 25))]) == [22, none, 25]
+}
+
+test "with weeks, the end and the balances are the model's, and the next payroll is protected" (
+  drawn: DrawnBooks,
+) {
+  books = drawn.books_in_weeks()
+  plan = make_plan(books, today)
+  (pay_days, last_day) = (plan.slots.map(slot => slot.day), model.last_day(books, today))
+  expect plan.forecast.last_day() == last_day
+  for row in plan.forecast.rows {
+    expect row.balance.units == model.balance(books, pay_days, today, row.day)
+  }
+
+  paydays = books.payrolls.map(payroll => max(payroll.day, today))
+  for slot in plan.slots {
+    if slot.is_recommended() and slot.day is some(day) {
+      expect (paydays.filter(payday => payday >= day).min() else day) <= last_day
+      expect paydays.all(
+        payday => payday > last_day or model.balance(books, pay_days, today, payday) >= 0
+      )
+    }
+  }
+}
+
+test "no bill is late, or later than it would be, because of a distant bill's suggestion" (
+  drawn: DrawnBooks,
+) {
+  var books = drawn.books_in_weeks()
+  plan = make_plan(books, today)
+  for edit bill in books.bills {
+    if bill.verdict is none and is_distant(bill, plan.forecast) { bill.verdict = :hold }
+  }
+
+  for index, slot in make_plan(books, today).slots {
+    day = slot.day else continue
+    expect plan.slots[index].day is some(planned)
+      and planned <= max(day, slot.bill.last_free_day(today))
   }
 }

@@ -52,7 +52,7 @@ pub proof fn safe_verdict_leaves_no_payroll_short(
   require weigh(plan, index, timing, day).risk is none
   require has_verdict_set(next.books, plan.books, plan.slots[index].bill.id, :pay_on(day))
   require next.today == plan.today
-  claim next.covers_every_payroll()
+  claim next.covers_forecast_payrolls()
 
   if next.slots.any(slot => slot.is_recommended()) {
     recommendations_leave_no_payroll_short(next)
@@ -62,14 +62,18 @@ pub proof fn safe_verdict_leaves_no_payroll_short(
     }
 
     prove every payroll in next.books.payrolls {
-      cash_left(next.books, next.slots, next.today, payroll.forecast_day(next.today)) >= 0
+      payroll.day > next.forecast.last_day()
+        or cash_left(next.books, next.slots, next.today, payroll.forecast_day(next.today)) >= 0
     } by {
-      (today, payday) = (plan.today, payroll.forecast_day(plan.today))
-      tried = plan.slots.with_item_at(index, Slot { ..plan.slots[index], day })
-      row = plan.with_payment(index, day).rows[payday - today]
-      prove row.balance >= 0 and row.balance == cash_left(plan.books, tried, today, payday)
-      pays_no_more(next.slots, tried, today, payday)
-      prove received(next.books, today, today, payday) == received(plan.books, today, today, payday)
+      if payroll.day <= next.forecast.last_day() {
+        (today, payday) = (plan.today, payroll.forecast_day(plan.today))
+        tried = plan.slots.with_item_at(index, Slot { ..plan.slots[index], day })
+        row = plan.with_payment(index, day).rows[payday - today]
+        prove row.balance >= 0 and row.balance == cash_left(plan.books, tried, today, payday)
+        pays_no_more(next.slots, tried, today, payday)
+        prove received(next.books, today, today, payday)
+          == received(plan.books, today, today, payday)
+      }
     }
   }
 }

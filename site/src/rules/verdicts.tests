@@ -2,7 +2,7 @@ import ./fixtures { DrawnBooks, bill_of, books_with, terms_of, today }
 import ./planner { make_plan }
 
 test "once all the suggestions are taken, each bill is on the day that it had" (drawn: DrawnBooks) {
-  var books = drawn.books()
+  var books = drawn.any_books()
   plan = make_plan(books, today)
   expect accept_suggestions(edit books, plan)
   expect books.bills.map(bill => bill.verdict is none)
