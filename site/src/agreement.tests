@@ -53,9 +53,9 @@ test "the page gives the rules' own answers, on generated books" {
       dollars
     )
 
-  queue = queue_order(books.bills, today)
+  queue = queue_order(plan)
   expect texts(tab, ".bills .plan").map(text => text.replace(" Suggested", ""))
-    == queue.map(index => describe_slot(plan.slots[index], today))
+    == queue.map(index => describe_slot(plan, plan.slots[index]))
   for place, index in queue {
     tab.click(css(".bills tbody tr:nth-child({place + 1}) .row-link"))
     expect_open_bill(tab, plan, index)

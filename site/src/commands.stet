@@ -31,7 +31,7 @@ fn bill_commands() -> List<Command<Action>> {
   for place, choice in @choices {
     commands.push(Command {
       id: Action.choose(place),
-      label: choice_title(bill, choice),
+      label: choice_title(bill, choice.timing, choice.day),
       keys: "{place + 1}",
     })
   }
@@ -58,7 +58,7 @@ pub fn close_help() { @shows_help = false }
 
 fn accept() {
   slot = state.plan.slots[state.open_index else return]
-  if slot.bill.verdict is not none { return }
+  if slot.bill.verdict is not none or state.plan.is_later(slot) { return }
   choose(
     @choices.find_where(choice => choice.day == slot.day) else panic("the planned day is a choice")
   )

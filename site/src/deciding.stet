@@ -6,7 +6,7 @@ import ./rules/books { Bill, Id, Verdict }
 import ./rules/choices { weigh }
 import ./rules/days { short_date }
 import ./rules/plan { Plan, Slot }
-import ./rules/queue { next_undecided, queue_order }
+import ./rules/queue { next_undecided, queue_order, undecided_count }
 import ./rules/verdicts { accept_suggestions, give_verdict, moved_suggestions, set_verdict }
 import ./state
 import ./words { describe_risk, describe_slot }
@@ -37,7 +37,7 @@ fn decide(before: Plan, index: Size, verdict: Verdict) {
     return say_overtaken()
   }
 
-  state.open_bill(next_undecided(state.books.bills, state.today, id))
+  state.open_bill(next_undecided(state.plan, id))
   if state.books == before.books { return }
 
   slot = state.plan.slots.first_where(slot => slot.bill.id == id) else return
@@ -51,8 +51,9 @@ fn say_overtaken() {
 // As in "Pay Acme on Mar 4".
 fn instruction(slot: Slot) -> Text {
   supplier = slot.bill.title(state.today)
+  if state.plan.is_later(slot) { return "Leave {supplier} until later" }
   if slot.bill.is_refused and needs_asking(slot, state.today) {
-    return "{describe_slot(slot, state.today)} ({supplier})"
+    return "{describe_slot(state.plan, slot)} ({supplier})"
   }
 
   day = slot.day else return "Ask {supplier} for more time"
@@ -73,12 +74,11 @@ fn knock_on(before: Plan) -> Text {
 }
 
 // The open bill's place in the queue, counting from 0.
-pub live place =
-  queue_order(state.books.bills, state.today).find_where(index => index == state.open_index)
+pub live place = queue_order(state.plan).find_where(index => index == state.open_index)
 
 // Opens the bill that's this many places further on, going round at either end.
 pub fn browse(step: Int) {
-  order = queue_order(state.books.bills, state.today)
+  order = queue_order(state.plan)
   start = @place else return
   state.open_bill(state.books.bills[order[(start + step).floor_mod(order.size)]].id)
 }
@@ -96,7 +96,7 @@ pub fn accept_all() {
   taken = @suggestion_count.with_noun("suggestion", "suggestions")
   if not state.change_days(books => accept_suggestions(edit books, plan)) { return say_overtaken() }
   state.open_bill(none)
-  left = state.books.bills.count(bill => bill.verdict is none).with_noun("bill", "bills")
+  left = undecided_count(state.plan).with_noun("bill", "bills")
   state.announce("Took {taken}, and left {left} undecided.")
 }
 

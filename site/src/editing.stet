@@ -48,7 +48,10 @@ pub fn delete(target: Target) {
 
 pub fn delete_now(target: Target, reach: Reach) {
   if not state.change(books => deletion.delete(edit books, target, reach)) {
-    return toasts.show("That has been changed or removed since, so nothing was deleted.", kind: :error)
+    return toasts.show(
+      "That has been changed or removed since, so nothing was deleted.",
+      kind: :error,
+    )
   }
 
   later = if reach == :this_and_later { ", and any later ones" } else { "" }

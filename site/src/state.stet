@@ -37,8 +37,8 @@ pub live can_redo = @history.can_redo()
 tested claim @plan.books == @books and @plan.today == @today
 
 // The bill that's open is the one that was chosen, or else the first that needs a verdict.
-pub live open_id: Id? = @books.bills.first_where(bill => bill.id == @chosen_id)?.id
-  else next_undecided(@books.bills, @today, none)
+pub live open_id: Id? =
+  @books.bills.first_where(bill => bill.id == @chosen_id)?.id else next_undecided(@plan, none)
 
 pub live open_index = @books.bills.find_where(bill => bill.id == @open_id)
 

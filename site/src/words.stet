@@ -1,12 +1,12 @@
 // Phrases that several screens use.
 import ./rules/asks { needs_asking }
 import ./rules/books { Bill }
-import ./rules/choices { Choice }
+import ./rules/choices { Timing }
 import ./rules/days { Day, short_date }
 import ./rules/deletion { Target }
 import ./rules/forecast { Risk }
 import ./rules/money { Usd, dollars, plain_number }
-import ./rules/plan { Slot }
+import ./rules/plan { Plan, Slot }
 import ./rules/terms { Terms }
 
 // What it's called to put a bill off to this day, or to none. Nobody is asked twice.
@@ -15,17 +15,14 @@ pub fn putting_off(bill: Bill, day: Day?) -> Str {
   if day is none { "Leave unpaid" } else { "Pay late" }
 }
 
-pub fn choice_title(bill: Bill, choice: Choice) -> Str {
-  if bill.is_refused and choice.timing == :ask {
-    putting_off(bill, choice.day)
-  } else {
-    choice.timing.title
-  }
+pub fn choice_title(bill: Bill, timing: Timing, day: Day?) -> Str {
+  if bill.is_refused and timing == :ask { putting_off(bill, day) } else { timing.title }
 }
 
 // What's planned for a bill, as in "Pay Jan 27" or "Ask for Feb 17".
-pub fn describe_slot(slot: Slot, today: Day) -> Text {
-  delay = putting_off(slot.bill, slot.day)
+pub fn describe_slot(plan: Plan, slot: Slot) -> Text {
+  if plan.is_later(slot) { return "Later" }
+  (delay, today) = (putting_off(slot.bill, slot.day), plan.today)
   day = slot.day else return if slot.bill.is_refused { delay } else { "Ask for time" }
   if needs_asking(slot, today) { return "{delay} {short_date(day, today)}" }
   if day == today { "Pay today" } else { "Pay {short_date(day, today)}" }

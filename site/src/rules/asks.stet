@@ -12,14 +12,19 @@ pub fn needs_asking(slot: Slot, today: Day) -> Bool {
 
 // The most urgent come first.
 pub fn asks(plan: Plan) -> List<Slot> {
-  // The list has each bill that isn't paid today or within its terms, just once.
+  // The list has each bill that isn't paid today or within its terms, just once. It leaves out an
+  // undecided bill whose terms run past the end of the forecast.
   claim is_permutation(result, plan.slots.filter(slot => {
-    not (slot.day is some(day)
-      and (day <= plan.today or day <= slot.bill.terms.due + slot.bill.terms.grace_days))
+    last_grace_day = slot.bill.terms.due + slot.bill.terms.grace_days
+    if slot.day is some(day) {
+      day > plan.today and day > last_grace_day
+    } else {
+      slot.bill.verdict is not none or last_grace_day <= plan.forecast.last_day()
+    }
   }))
 
   plan.slots
-    .filter(slot => needs_asking(slot, plan.today))
+    .filter(slot => needs_asking(slot, plan.today) and not plan.is_later(slot))
     .sorted_by(slot => slot.bill.terms.last_grace_day())
 }
 

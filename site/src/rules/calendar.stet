@@ -29,7 +29,9 @@ pub fn events(plan: Plan) -> List<Event> {
     })
   }
 
-  (all + payments(plan)).sorted_by(event => event.day)
+  (all + payments(plan))
+    .filter(event => plan.forecast.covers(event.day))
+    .sorted_by(event => event.day)
 }
 
 fn receipt_events(plan: Plan) -> List<Event> {
@@ -50,7 +52,7 @@ fn receipt_events(plan: Plan) -> List<Event> {
   all
 }
 
-// The bills that have a day, by date.
+// The bills that have a day, by date, even if it's past the end of the forecast.
 pub fn payments(plan: Plan) -> List<Event> {
   var all = List<Event>()
   for slot in plan.slots {

@@ -43,11 +43,26 @@ pub fn weigh(plan: Plan, index: Size, timing: Timing, day: Day) -> Choice {
   Choice { timing, day, lowest: forecast.lowest(), risk: forecast.risk(plan.books.cushion, day) }
 }
 
-// The choices in order of date. The day that the bill has in the plan is always among them.
+// The choices in order of date. The day that the bill has in the plan is among them, unless it's
+// past the end.
 pub fn choices_for(plan: Plan, index: Size) -> List<Choice> {
-  var choices = named_days(plan, index).map(((timing, day)) => weigh(plan, index, timing, day))
-  choices.push(ask_for_time(plan, index))
+  claim every choice in result {
+    if choice.day is some(day) { plan.forecast.covers(day) }
+  }
+
+  var choices = named_days(plan, index)
+    .filter(entry => plan.forecast.covers(entry.1))
+    .map(((timing, day)) => weigh(plan, index, timing, day))
+  if ask_for_time(plan, index) is some(choice) { choices.push(choice) }
   choices
+}
+
+// The days that would be choices too, if the forecast went that far.
+pub fn days_past_the_end(plan: Plan, index: Size) -> List<(Timing, Day)> {
+  slot = plan.slots[index]
+  var days = named_days(plan, index)
+  if slot.day is some(day) and day > slot.bill.last_free_day(plan.today) { days.push((:ask, day)) }
+  days.filter(entry => not plan.forecast.covers(entry.1))
 }
 
 fn named_days(plan: Plan, index: Size) -> List<(Timing, Day)> {
@@ -82,10 +97,21 @@ pub spec fn is_day_to_ask_for(plan: Plan, slot: Slot, offered: Day?) -> Bool {
   is_first_safe_day(plan, slot, first, offered)
 }
 
-fn ask_for_time(plan: Plan, index: Size) -> Choice {
-  claim result.timing == :ask and is_day_to_ask_for(plan, plan.slots[index], result.day)
+// There's nothing to offer if the founder has already asked for a day past the end.
+fn ask_for_time(plan: Plan, index: Size) -> Choice? {
+  spec slot = plan.slots[index]
+  claim if result is some(choice) {
+    choice.timing == :ask and is_day_to_ask_for(plan, slot, choice.day)
+  } else {
+    is_day_to_ask_for(plan, slot, slot.day)
+      and slot.day is some(day)
+      and not plan.forecast.covers(day)
+  }
 
-  if day_to_ask_for(plan, index) is some(day) { return weigh(plan, index, :ask, day) }
+  if day_to_ask_for(plan, index) is some(day) {
+    return if plan.forecast.covers(day) { weigh(plan, index, :ask, day) } else { none }
+  }
+
   Choice { timing: :ask, day: none, lowest: plan.without(index).lowest(), risk: none }
 }
 
@@ -105,7 +131,11 @@ fn day_to_ask_for(plan: Plan, index: Size) -> Day? {
 
 // The forecast that goes with a choice's day.
 pub fn forecast_for(plan: Plan, index: Size, day: Day?) -> Forecast {
-  if day is some(chosen) { plan.with_payment(index, chosen) } else { plan.without(index) }
+  if day is some(chosen) and plan.forecast.covers(chosen) {
+    plan.with_payment(index, chosen)
+  } else {
+    plan.without(index)
+  }
 }
 
 // How a bill would fare if it were paid on a certain day.

@@ -45,16 +45,18 @@ test "every day has an outcome" {
 test "the planned day is a choice just once, and it's safe if it's recommended" (
   drawn: DrawnBooks,
 ) {
-  plan = make_plan(drawn.books(), today)
+  plan = make_plan(drawn.any_books(), today)
   for index, slot in plan.slots {
     planned = choices_for(plan, index).filter(choice => choice.day == slot.day)
-    expect planned.size == 1
+    past_the_end = days_past_the_end(plan, index).count(entry => entry.1 == slot.day)
+    is_past = slot.day is some(day) and day > plan.forecast.last_day()
+    expect (planned.size, past_the_end) == if is_past { (0, 1) } else { (1, 0) }
     if slot.is_recommended() { expect planned[0].risk is none }
   }
 }
 
 test "a day's outcome agrees with weighing that day" (drawn: DrawnBooks) {
-  plan = make_plan(drawn.books(), today)
+  plan = make_plan(drawn.any_books(), today)
   if plan.slots.is_empty() { return }
   for offset, outcome in outcomes_by_day(plan, 0) {
     expect (outcome == :unsafe) == (weigh(plan, 0, :other, today + offset).risk is not none)
@@ -64,13 +66,14 @@ test "a day's outcome agrees with weighing that day" (drawn: DrawnBooks) {
 test "each choice's low, and the day and the sum of a short payroll, are the model's" (
   drawn: DrawnBooks,
 ) {
-  books = drawn.books()
+  books = drawn.any_books()
   plan = make_plan(books, today)
   if books.bills.is_empty() { return }
   index = drawn.seed % books.bills.size
   var pay_days = plan.slots.map(slot => slot.day)
-  payroll_days =
-    books.payrolls.filter(payroll => payroll.amount > 0).map(payroll => max(payroll.day, today))
+  payroll_days = books.payrolls
+    .filter(payroll => payroll.amount > 0 and payroll.day <= model.last_day(books, today))
+    .map(payroll => max(payroll.day, today))
   for choice in choices_for(plan, index) {
     pay_days[index] = choice.day
     balances = plan.forecast.rows.map(row => model.balance(books, pay_days, today, row.day))

@@ -8,16 +8,26 @@ import ./plan { Plan, Slot, cash_left }
 // A plan that looks no further than this says little about payroll.
 const days_of_payroll_wanted = 21
 
+// The day on which the forecast counts a bill, if it does.
+fn counted_day(plan: Plan, slot: Slot) -> Day? {
+  day = try slot.day
+  if plan.forecast.covers(day) { day } else { none }
+}
+
 pub fn discounts_caught(plan: Plan) -> Usd {
-  plan.slots.sum(slot => slot.day.map(day => slot.bill.terms.discount_on(day)) else 0)
+  plan.slots.sum(
+    slot => counted_day(plan, slot).map(day => slot.bill.terms.discount_on(day)) else 0
+  )
 }
 
 pub fn late_fees(plan: Plan) -> Usd {
-  plan.slots.sum(slot => slot.day.map(day => slot.bill.terms.fee_on(day)) else 0)
+  plan.slots.sum(slot => counted_day(plan, slot).map(day => slot.bill.terms.fee_on(day)) else 0)
 }
 
-// The bills that the forecast leaves out, because they have no day.
-pub fn undated(plan: Plan) -> List<Slot> { plan.slots.filter(slot => slot.day is none) }
+// The bills that the forecast leaves out, because they need a day and have none.
+pub fn undated(plan: Plan) -> List<Slot> {
+  plan.slots.filter(slot => slot.day is none and not plan.is_later(slot))
+}
 
 // What those bills would cost today.
 pub fn undated_total(plan: Plan) -> Usd {

@@ -17,7 +17,7 @@ footer { display: flex; flex-wrap: wrap; gap: 0.25rem; margin-top: auto }
   font-size: 0.78rem;
 }
 
-.choice {
+.choice, .later-day {
   display: grid;
   grid-template: "key title lowest" "key when outcome" / auto 1fr auto;
   align-items: center;
@@ -31,8 +31,9 @@ footer { display: flex; flex-wrap: wrap; gap: 0.25rem; margin-top: auto }
 }
 
 .choice:hover { background: var(--muted); border-color: var(--input) }
-.choice.planned { background: var(--selected); border-color: var(--ring) }
-.choice b { font-weight: 600 }
+.later-day { column-gap: 0; border-style: dashed; color: var(--muted-foreground) }
+.planned:is(.choice, .later-day) { background: var(--selected); border-color: var(--ring) }
+.choices b { font-weight: 600 }
 kbd { grid-area: key }
 .title { grid-area: title; display: flex; flex-wrap: wrap; align-items: center; gap: 0 0.4rem }
 .title .badge { background: var(--primary); color: var(--primary-foreground) }
@@ -52,6 +53,6 @@ kbd { grid-area: key }
 
 @media (max-width: 640px) {
   kbd { display: none }
-  .choice { grid-template: "title lowest" "when when" "outcome outcome" / 1fr auto }
+  .choice, .later-day { grid-template: "title lowest" "when when" "outcome outcome" / 1fr auto }
   .outcome { justify-content: start }
 }

@@ -4,14 +4,19 @@ import ../deciding
 import ../editing
 import ../rules/bill_draft { BillDraft }
 import ../rules/choices { Choice, Timing }
-import ../rules/days { long_date }
+import ../rules/days { Day, long_date }
 import ../rules/money { dollars }
 import ../rules/plan { Slot }
 import ../state
 import ../words { choice_title, describe_adjustment, describe_risk, describe_terms }
 
 // `on.point` says which choice has the pointer or the focus.
-pub view BillCard(slot: Slot, choices: List<Choice>, on.point: Timing?) {
+pub view BillCard(
+  slot: Slot,
+  choices: List<Choice>,
+  later_days: List<(Timing, Day)>,
+  on.point: Timing?,
+) {
   bill = slot.bill
 
   <article class="bill-card" aria-label="Open bill">
@@ -41,7 +46,13 @@ pub view BillCard(slot: Slot, choices: List<Choice>, on.point: Timing?) {
           on.blur={on.point(none)}
         />
       }
+      for (timing, day) in later_days key day { <LaterDay slot={slot} timing={timing} day={day}/> }
     </div>
+    if state.plan.is_later(slot) {
+      <p class="muted for-later">
+        "Later: this can wait until after the forecast ends, so no day is suggested."
+      </p>
+    }
     <footer>
       <button class="ghost small" on.click={editing.open(:bill(BillDraft.of(bill)))}>
         <Icon name={icons.pencil}/>"Edit"
@@ -88,7 +99,7 @@ view Arrow(id: HtmlName, label: Str, icon: icons.Drawing, step: Int) {
 }
 
 view ChoiceButton(slot: Slot, choice: Choice, number: Int, ...button) {
-  is_planned = choice.day == slot.day
+  is_planned = choice.day == slot.day and not state.plan.is_later(slot)
   is_decided = slot.bill.verdict is not none
 
   <button
@@ -101,7 +112,7 @@ view ChoiceButton(slot: Slot, choice: Choice, number: Int, ...button) {
   >
     <kbd aria-hidden="true">{number}</kbd>
     <span class="title">
-      <b>{choice_title(slot.bill, choice)}</b>
+      <b>{choice_title(slot.bill, choice.timing, choice.day)}</b>
       if is_planned {
         <span class="badge primary">
           if is_decided { "Your verdict" } else { "Suggested" }
@@ -109,7 +120,7 @@ view ChoiceButton(slot: Slot, choice: Choice, number: Int, ...button) {
       }
     </span>
     <b class="lowest">{dollars(choice.lowest.balance)}</b>
-    <small class="when">{describe_payment(slot, choice)}</small>
+    <small class="when">{describe_payment(slot, choice.day)}</small>
     <small class="outcome">
       if choice.risk is some(risk) {
         <Icon name={icons.triangle_alert}/>{describe_risk(risk, state.today)}
@@ -122,8 +133,20 @@ view ChoiceButton(slot: Slot, choice: Choice, number: Int, ...button) {
   </button>
 }
 
-fn describe_payment(slot: Slot, choice: Choice) -> Text {
-  day = choice.day else return "With no date promised"
+// A day past the end of the forecast, which can't be tested and so can't be chosen.
+view LaterDay(slot: Slot, timing: Timing, day: Day) {
+  <div class="later-day" class.planned={slot.day == day}>
+    <span class="title">
+      <b>{choice_title(slot.bill, timing, day)}</b>
+      if slot.day == day { <span class="badge primary">"Your verdict"</span> }
+    </span>
+    <b class="lowest">"Later"</b>
+    <small class="when">{describe_payment(slot, day)}</small>
+  </div>
+}
+
+fn describe_payment(slot: Slot, paid_on: Day?) -> Text {
+  day = paid_on else return "With no date promised"
   terms = slot.bill.terms
   "{long_date(day, state.today)} · {describe_adjustment(terms, day) else dollars(terms.price_on(day))}"
 }

@@ -15,7 +15,7 @@ import ../words { describe_slot }
 
 const rows_in_page = 25
 
-// A `Low` is none if its day has passed, or if the bill has no grace period.
+// A `Low` is none if its day has passed or is past the end, or if the bill has no grace period.
 data BillRow {
   id: Id,
   supplier: Text,
@@ -26,9 +26,11 @@ data BillRow {
   if_today: Low?,
   if_due: Low?,
   if_grace: Low?,
-  has_grace: Bool,
+  without_due: Text,
+  without_grace: Text,
   plan: Text,
   is_decided: Bool,
+  is_later: Bool,
 }
 
 BillRow is fields.Fields
@@ -52,16 +54,26 @@ fn row_for(plan: Plan, index: Size) -> BillRow {
     } else {
       none
     },
-    has_grace: terms.grace_days > 0,
-    plan: describe_slot(slot, plan.today),
+    without_due: why_no_low(plan, terms.due),
+    without_grace: if terms.grace_days > 0 {
+      why_no_low(plan, terms.last_grace_day())
+    } else {
+      "No grace"
+    },
+    plan: describe_slot(plan, slot),
     is_decided: slot.bill.verdict is not none,
+    is_later: plan.is_later(slot),
   }
 }
 
 fn low_for(plan: Plan, index: Size, day: Day) -> Low? {
-  if day < plan.today { return none }
+  if not plan.forecast.covers(day) { return none }
   choice = weigh(plan, index, :other, day)
   Low { balance: choice.lowest.balance, warning: warning_for(choice) }
+}
+
+fn why_no_low(plan: Plan, day: Day) -> Str {
+  if day < plan.today { "Passed" } else { "Later" }
 }
 
 fn warning_for(choice: Choice) -> Str {
@@ -73,7 +85,7 @@ fn warning_for(choice: Choice) -> Str {
 }
 
 pub view BillTable() {
-  live rows = queue_order(state.books.bills, state.today).map(index => row_for(state.plan, index))
+  live rows = queue_order(state.plan).map(index => row_for(state.plan, index))
   live columns = [
     data_table.column("supplier", "Supplier"),
     data_table.column("amount", "Amount"),
@@ -92,11 +104,8 @@ pub view BillTable() {
         "amount" => "{dollars(row.amount)}"
         "due" => "{short_date(row.due.day_number(), state.today)}"
         "if_today.balance" => <LowCell low={row.if_today}/>
-        "if_due.balance" => <LowCell low={row.if_due}/>
-        "if_grace.balance" => <LowCell
-          low={row.if_grace}
-          absent={if row.has_grace { "Passed" } else { "No grace" }}
-        />
+        "if_due.balance" => <LowCell low={row.if_due} absent={row.without_due}/>
+        "if_grace.balance" => <LowCell low={row.if_grace} absent={row.without_grace}/>
         else => <PlanBadge row={row}/>
       }
     }
@@ -116,7 +125,7 @@ view SupplierCell(row: BillRow) {
   </button>
 }
 
-view LowCell(low: Low?, absent: Str = "Passed") {
+view LowCell(low: Low?, absent: Str = "") {
   if low is some(found) {
     <span class="two-lines low" class.danger={not found.warning.is_empty()}>
       {dollars(found.balance)}
@@ -130,6 +139,8 @@ view LowCell(low: Low?, absent: Str = "Passed") {
 view PlanBadge(row: BillRow) {
   if row.is_decided {
     <span class="badge primary plan"><Icon name={icons.check}/>{row.plan}</span>
+  } else if row.is_later {
+    <span class="muted plan">{row.plan}</span>
   } else {
     <span class="two-lines plan">{row.plan}<small>"Suggested"</small></span>
   }

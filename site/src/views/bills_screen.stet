@@ -5,6 +5,7 @@ import ../editing
 import ../rules/asks { asks }
 import ../rules/bill_draft { BillDraft }
 import ../rules/calendar { payments }
+import ../rules/queue { later_count }
 import ../screens
 import ../state
 import ./bill_table { BillTable }
@@ -13,6 +14,8 @@ import ./desk { Desk, PlannedForecast }
 pub view BillsScreen() {
   live total = state.books.bills.size
   live decided = state.books.bills.count(bill => bill.verdict is not none)
+  live later = later_count(state.plan)
+  live for_later = if @later == 0 { "" } else { ", and {@later} for later" }
 
   <section id="desk" class="desk panel" tabindex="-1" aria-label="Decide">
     if state.open_index is some(index) and state.plan.slots.get(index) is some(slot) {
@@ -28,7 +31,7 @@ pub view BillsScreen() {
         <hgroup>
           <h2>"Unpaid bills"</h2>
           <p class="progress">
-            "{@decided} of {@total} decided. Each low assumes that the other bills go as planned."
+            "{@decided} of {@total - @later} decided{@for_later}. Each low assumes that the other bills go as planned."
           </p>
         </hgroup>
         <button disabled={deciding.suggestion_count == 0} on.click={deciding.accept_all()}>
@@ -54,13 +57,22 @@ view NoBills() {
 
 view AllDecided() {
   live to_ask = asks(state.plan).count(slot => not slot.bill.is_refused)
+  live later = later_count(state.plan)
+  live paid = payments(state.plan).count(payment => state.plan.forecast.covers(payment.day))
 
   <div class="finished">
     <Icon name={icons.coffee}/>
-    <h3>"Every bill has a verdict"</h3>
+    <h3>
+      if @later == 0 { "Every bill has a verdict" } else { "No bill needs a verdict yet" }
+    </h3>
     <p class="muted">
-      "That makes {payments(state.plan).size.with_noun("payment", "payments")} on the calendar, and {@to_ask.with_noun("supplier", "suppliers")} to ask for more time."
+      "That makes {@paid.with_noun("payment", "payments")} on the calendar, and {@to_ask.with_noun("supplier", "suppliers")} to ask for more time."
     </p>
+    if @later > 0 {
+      <p class="muted">
+        "{@later.with_noun("bill", "bills")} can wait until after the forecast ends."
+      </p>
+    }
     <div class="row">
       <button on.click={screens.show(:calendar)}>"See the calendar"</button>
       if @to_ask > 0 {

@@ -18,7 +18,7 @@
 .day header { display: flex; flex-wrap: wrap; align-items: baseline; justify-content: space-between; gap: 0 0.4rem }
 .day header b { font-weight: 600 }
 .day[aria-current] { box-shadow: inset 0 0 0 2px var(--ring) }
-.day.past { background: var(--muted) }
+.day.past, .day.later { background: var(--muted) }
 .quiet header { color: var(--muted-foreground) }
 .quiet header b { font-weight: 400 }
 .balance { font-size: 0.75rem }

@@ -49,6 +49,7 @@ view DayCell(day: Day, events: List<Event>) {
     class="day"
     class.quiet={events.is_empty()}
     class.past={day < state.today}
+    class.later={day > state.plan.forecast.last_day() and state.books.plan_ahead != :everything}
     aria-current={if day == state.today { "date" }}
   >
     <header>

@@ -36,7 +36,7 @@ pub view Chart(shown: Forecast, planned: Forecast, scale: Scale, cushion: Usd, p
         }
       </svg>
       <Payrolls rows={shown.rows.filter(row => row.payroll > 0)} scale={scale}/>
-      if pay_day is some(day) {
+      if pay_day is some(day) and shown.covers(day) {
         <span class="pay-day" style.left="{scale.x(day)}%" data-side={side_of(scale, day)}>
           <b>"This bill"</b>
         </span>

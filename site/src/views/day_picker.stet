@@ -14,10 +14,11 @@ table name_of(outcome: Outcome) -> Str {
   :unsafe   => "Not safe"
 }
 
-// `picked` is the day that the slider was moved to. Until then, it rests on the bill's planned day.
+// `picked` is the day that the slider was moved to. Until then, it rests on the bill's planned day,
+// or as near to that as it can go.
 pub view DayPicker(index: Size, slot: Slot, picked: Day?, on.pick: Day) {
   live outcomes = outcomes_by_day(state.plan, index)
-  day = picked else slot.day else state.today
+  day = min(picked else slot.day else state.today, state.plan.forecast.last_day())
 
   <div class="day-picker">
     <div class="track" style.--days="{@outcomes.size}">

@@ -1,6 +1,6 @@
 // The open bill beside the forecast, which previews whichever choice is pointed at.
 import ../rules/books { DaysLate }
-import ../rules/choices { choices_for, forecast_for, Timing }
+import ../rules/choices { choices_for, days_past_the_end, forecast_for, Timing }
 import ../rules/days { Day }
 import ../rules/plan { Slot }
 import ../state
@@ -30,7 +30,12 @@ pub view Desk(index: Size, slot: Slot) {
   live scale =
     scale_for(@choices.map(choice => forecast_for(state.plan, index, choice.day)) + [@shown])
 
-  <BillCard slot={slot} choices={@choices} on.point={@pointed = value}/>
+  <BillCard
+    slot={slot}
+    choices={@choices}
+    later_days={days_past_the_end(state.plan, index)}
+    on.point={@pointed = value}
+  />
   <div class="forecast">
     <Legend/>
     <Chart

@@ -3,7 +3,7 @@ import icons { Icon }
 import ../editing
 import ../rules/books { Payroll }
 import ../rules/days { long_date, relative, short_date }
-import ../rules/money { dollars }
+import ../rules/money { Usd, dollars }
 import ../rules/payroll_draft { PayrollDraft }
 import ../state
 import ./form { Field, FieldRow, FormDialog, ReachField, RepeatFields, close_form, show_problem }
@@ -11,10 +11,20 @@ import ./row_buttons { RowButtons }
 
 pub view Payrolls() {
   live last_amount = state.books.payrolls.last().map(payroll => "{payroll.amount}") else ""
+  live exception = if state.books.payrolls.any(
+    payroll => payroll.day > state.plan.forecast.last_day()
+  ) {
+    ", apart from those marked Later"
+  } else {
+    ""
+  }
 
   <section class="panel">
     <header>
-      <hgroup><h2>"Payroll"</h2><p>"No suggested date leaves one of these short."</p></hgroup>
+      <hgroup>
+        <h2>"Payroll"</h2>
+        <p>"No suggested date leaves one of these short{@exception}."</p>
+      </hgroup>
       <button on.click={editing.open(:payroll(PayrollDraft { amount: @last_amount }))}>
         <Icon name={icons.plus}/>"Add payroll"
       </button>
@@ -31,7 +41,12 @@ pub view Payrolls() {
 }
 
 view PayrollRow(payroll: Payroll) {
-  live left = state.plan.forecast.row_on(payroll.forecast_day(state.today)).balance
+  live day = payroll.forecast_day(state.today)
+  live left: Usd? = if state.plan.forecast.covers(@day) {
+    state.plan.forecast.row_on(@day).balance
+  } else {
+    none
+  }
 
   <li>
     <span class="two-lines">
@@ -46,10 +61,10 @@ view PayrollRow(payroll: Payroll) {
     </span>
     <span class="two-lines figure">
       <b>{dollars(payroll.amount)}</b>
-      if @left < 0 {
-        <small class="danger">"{dollars(-@left)} short"</small>
-      } else {
-        <small class="success">"leaves {dollars(@left)}"</small>
+      match @left {
+        none => <small>"Later"</small>
+        some(left) if left < 0 => <small class="danger">"{dollars(-left)} short"</small>
+        some(left) => <small class="success">"leaves {dollars(left)}"</small>
       }
     </span>
     <RowButtons

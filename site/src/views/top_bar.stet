@@ -2,6 +2,7 @@ import icons { Icon }
 import widgets/tabs
 import ../commands
 import ../rules/asks { asks }
+import ../rules/queue { undecided_count }
 import ../screens { Screen }
 import ../state
 
@@ -42,7 +43,7 @@ view Tool(label: Str, icon: icons.Drawing, ...button) {
 
 view ScreenLabel(screen: Screen) {
   live waiting = match screen {
-    :bills => state.books.bills.count(bill => bill.verdict is none)
+    :bills => undecided_count(state.plan)
     :asks => asks(state.plan).size
     :calendar | :cash => 0
   }

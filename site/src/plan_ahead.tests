@@ -1,0 +1,112 @@
+// Planning for some weeks ahead, as the founder meets it on the page.
+import test_tabs { BrowserTab, css }
+import ./rules/books { Bill, Books, Customer, Invoice, Payroll }
+import ./rules/fixtures { bill_of, books_with, decided, terms_of, today, with_discount }
+import ./rules/money { Amount, Usd }
+import ./rules/terms { Terms }
+import ./visits { open_with, texts }
+
+with test_tabs
+
+// Each payroll is a number of days from today, and an amount.
+fn in_eight_weeks(cash: Usd, bills: [Bill], payrolls: [(Int, Amount)] = []) -> Books {
+  Books {
+    ..books_with(bills),
+    cash,
+    payrolls: payrolls.map(((day, amount)) => Payroll { id: 200 + day, day: today + day, amount }),
+    customers: [],
+    next_id: 600,
+    plan_ahead: :eight_weeks,
+  }
+}
+
+fn plans(tab: BrowserTab) -> List<Text> { texts(tab, ".bills .plan") }
+fn show(tab: BrowserTab, screen: Str) { tab.click(css("[role=tab]", showing: screen)) }
+
+// Due on May 28, with 2% off through Mar 11.
+const boards = Bill { ..bill_of(with_discount(terms_of(5000, 88), 2, 10)), supplier: "Boards" }
+
+test "a bill that's due past the end is suggested for its discount, and no later day is offered" {
+  tab = open_with(in_eight_weeks(10_000, [boards]))
+  expect plans(tab) == ["Pay Mar 11 Suggested"] and texts(tab, "[role=tab] .badge") == ["1"]
+  expect texts(tab, ".bills .low") == ["$5,100.00", "Later", "No grace"]
+  expect texts(tab, ".choice .when")
+    == ["Mon, Mar 1 · saves $100.00", "Thu, Mar 11 · saves $100.00", "With no date promised"]
+  expect texts(tab, ".later-day") == ["On the due date Later Fri, May 28 · $5,000.00"]
+  expect tab.count(css(".track i")) == 56
+  tab.click("Calendar")
+  expect texts(tab, ".day:not(.quiet)") == ["Mar 11 $5,100.00 Boards −$4,900.00"]
+}
+
+test "a bill that can wait reads Later, and is neither undecided, undated nor one to ask about" {
+  tab = open_with(in_eight_weeks(4000, [Bill { ..boards, is_refused: each(false, true) }]))
+  expect plans(tab) == ["Later"] and texts(tab, "[role=tab] .badge, .caveat") == []
+  expect tab.is_visible("No bill needs a verdict yet") and tab.is_disabled("Take all suggestions")
+  expect tab.has_text(css(".progress"), "0 of 0 decided, and 1 for later.")
+  show(tab, "Ask for time")
+  expect texts(tab, ".ask") == []
+}
+
+test "a bill that reads Later has no suggestion to take, but can still be decided" {
+  tab = open_with(in_eight_weeks(9000, [bill_of(terms_of(5000, 88))]))
+  tab.click("Open Acme")
+  tab.press("s")
+  expect plans(tab) == ["Later"] and texts(tab, ".choice.planned") == []
+  tab.press("1")
+  expect plans(tab) == ["Pay today"]
+}
+
+test "a verdict that takes the cash for a distant bill's discount says so" {
+  tab = open_with(in_eight_weeks(5000, [boards, bill_of(terms_of(500, 99))]))
+  tab.click("Open Acme")
+  tab.press("1")
+  tab.click("Pay anyway")
+  expect tab.is_visible("Pay Acme today. Now suggested: Leave Boards until later.")
+}
+
+// The founder has asked to pay on Jun 1, and payroll is on Apr 30 and Jun 11.
+fn lawyer_books() -> Books {
+  lawyer = Bill { ..decided(terms_of(12_000, 2), 92), supplier: "Lawyer" }
+  in_eight_weeks(30_000, [lawyer], payrolls: [(60, 10_000), (102, 10_000)])
+}
+
+fn expect_lawyer_asked(tab: BrowserTab) {
+  show(tab, "Bills")
+  expect plans(tab) == ["Ask for Jun 1"]
+  show(tab, "Ask for time")
+  expect texts(tab, ".ask h3, .ask dd b") == ["Lawyer", "Tue, Jun 1"]
+  tab.click("Calendar")
+  expect texts(tab, ".day:not(.quiet)") == ["Apr 30 $20,000.00 Payroll −$10,000.00"]
+  tab.click("Add to my calendar")
+  expect tab.downloads().last()?.text().contains("DTSTART;VALUE=DATE:20270601") == true
+}
+
+test "a verdict past the end is kept, but isn't on the chart or the calendar" {
+  tab = open_with(lawyer_books())
+  expect tab.has_text(css(".finished"), "0 payments on the calendar, and 1 supplier to ask")
+  tab.click("Open Lawyer")
+  expect texts(tab, ".choice .title, .pay-day") == ["Pay today", "On the due date"]
+  expect texts(tab, ".later-day")
+    == ["Ask for more time Your verdict Later Tue, Jun 1 · $12,000.00"]
+  expect_lawyer_asked(tab)
+  tab.click("Cash")
+  expect texts(tab, ".payrolls .figure small") == ["leaves $20,000.00", "Later"]
+}
+
+test "the totals leave out a discount or a fee that's past the end" {
+  (day, discounts, fees) = each((55, "$2.00", "$15.00"), (56, "$0.00", "$0.00"))
+  late = decided(Terms { ..terms_of(100, 2), flat_fee: 15 }, day)
+  early = decided(with_discount(terms_of(100, 70), 2, 60), day)
+  expect texts(open_with(in_eight_weeks(1000, [late, early])), ".figures dd")[2..]
+    == [discounts, fees]
+}
+
+test "the check-in asks about a payment that's past the end" {
+  invoice = Invoice { id: 100, due: today + 92, amount: 20_000 }
+  customer = Customer { id: 102, name: "Northwind", days_late: 0, invoices: [invoice] }
+  tab = open_with(Books { ..in_eight_weeks(5000, []), customers: [customer] })
+  tab.click(css(".cash"))
+  tab.type("In the bank now ($)", "25,000")
+  tab.click("Save balance")
+  expect texts(tab, ".cash, .question .tick") == ["$5,000.00", "Northwind Jun 1 +$20,000.00"]
+}
