@@ -110,3 +110,45 @@ test "the check-in asks about a payment that's past the end" {
   tab.click("Save balance")
   expect texts(tab, ".cash, .question .tick") == ["$5,000.00", "Northwind Jun 1 +$20,000.00"]
 }
+
+fn tone(tab: BrowserTab) -> Text? { tab.attribute(css(".headline"), "data-tone") }
+
+fn would_be_short(day: Str, missing: Str) -> Text {
+  "Past the end of the forecast, payroll on {day} would be {missing} short."
+}
+
+test "a payroll just past the weeks is protected, until an earlier one ends the forecast" {
+  bill = Bill { ..bill_of(terms_of(5000, 53)), supplier: "Boards" }
+  tab = open_with(in_eight_weeks(20_000, [bill], payrolls: [(60, 18_400)]))
+  expect plans(tab) == ["Ask for time Suggested"] and tab.count(css(".track i")) == 61
+  expect texts(tab, ".choice[data-timing=due] .outcome") == ["Apr 30 payroll $3,400.00 short"]
+  expect texts(tab, ".headline h2, .short-later") == ["Every payroll is covered"]
+
+  tab.click("Cash")
+  tab.click("Add payroll")
+  tab.type("Amount ($)", "1,000")
+  tab.type("Date", "2027-04-25")
+  tab.click("Save payroll")
+  show(tab, "Bills")
+  expect plans(tab) == ["Pay Apr 23 Suggested"] and tone(tab) == "warning"
+  expect texts(tab, ".headline h2, .short-later")
+    == ["Payroll is covered through Apr 25", would_be_short("Apr 30", "$4,400.00")]
+}
+
+test "a bill that reads Later counts on its last free day, to the cent" {
+  (cash, grace_days, is_short) =
+    each((Usd(300), 10, false), (Usd(299.99), 10, true), (Usd(299.99), 11, false))
+  bill = bill_of(Terms { ..terms_of(100, 60), grace_days })
+  tab = open_with(in_eight_weeks(cash, [bill], payrolls: [(55, 100), (70, 100)]))
+  expect texts(tab, ".short-later")
+    == if is_short { [would_be_short("May 10", "$0.01")] } else { [] }
+  expect tone(tab) == if is_short { "warning" } else { "success" }
+}
+
+test "an overdraft in the forecast doesn't hide a short payroll past its end" {
+  invoice = Invoice { id: 100, due: today + 9, amount: 200 }
+  customer = Customer { id: 102, name: "Northwind", days_late: 0, invoices: [invoice] }
+  books = in_eight_weeks(-50, [], payrolls: [(55, 100), (70, 100)])
+  expect texts(open_with(Books { ..books, customers: [customer] }), ".headline h2, .short-later")
+    == ["The account is $50.00 overdrawn on Mar 1", would_be_short("May 10", "$50.00")]
+}

@@ -5,7 +5,9 @@ import ./books { Bill, Books, Payroll }
 import ./days { Day }
 import ./forecast { Forecast, Row }
 import ./money { Usd }
-import ./outlook { before_bills, forecast_end, received, wages }
+import ./outlook {
+  before_bills, before_bills_through, forecast_end, last_day_needed, received, wages,
+}
 
 // A bill with no day is left out of the forecast, and so is one whose verdict is past its end.
 pub data Slot { bill: Bill, day: Day? }
@@ -158,6 +160,34 @@ fn enter_bills(edit forecast: Forecast, slots: [Slot]) {
     day = slot.day else continue
     forecast.enter(:bill, day, slot.bill.terms.price_on(day))
   }
+}
+
+// The slots, with each bill that reads "Later" on its last free day.
+pub fn Plan.carried_slots(self) -> List<Slot> {
+  claim result.size == @slots.size
+  claim every i, slot in @slots {
+    free_day = slot.bill.terms.due + slot.bill.terms.grace_days
+    is_moved = slot.bill.verdict is none and slot.day is none and free_day > @forecast.last_day()
+    result[i].bill == slot.bill
+      and (if is_moved { result[i].day == free_day } else { result[i] == slot })
+  }
+
+  @slots.map(slot => {
+    if @is_later(slot) { Slot { ..slot, day: slot.bill.last_free_day(@today) } } else { slot }
+  })
+}
+
+// The balance, carried on past the end through everything that's been entered.
+pub fn Plan.carried_on(self) -> Forecast {
+  claim result.first_day == @today and result.last_day() == last_day_needed(@books, @today)
+  claim every row in result.rows {
+    row.payroll == wages(@books.payrolls, @today, row.day, row.day)
+      and row.balance == cash_left(@books, @carried_slots(), @today, row.day)
+  }
+
+  var forecast = before_bills_through(@books, @today, last_day_needed(@books, @today))
+  enter_bills(edit forecast, @carried_slots())
+  forecast
 }
 
 // The forecast if one bill weren't paid at all.

@@ -1,4 +1,5 @@
 // The totals of a plan, and how it stands.
+import ./books { Payroll }
 import ./days { Day }
 import ./forecast { Row }
 import ./money { Usd }
@@ -106,3 +107,39 @@ pub fn standing(plan: Plan) -> Standing {
 }
 
 fn is_short(row: Row) -> Bool { row.payroll > 0 and row.balance < 0 }
+
+spec fn left_if_carried_on(plan: Plan, day: Day) -> Usd {
+  cash_left(plan.books, plan.carried_slots(), plan.today, day)
+}
+
+spec fn would_be_short(plan: Plan, payroll: Payroll) -> Bool {
+  payroll.amount > 0 and left_if_carried_on(plan, payroll.forecast_day(plan.today)) < 0
+}
+
+// The day of the first payroll past the end of the forecast that would be short, if any would.
+pub fn short_past_the_end(plan: Plan) -> Row? {
+  claim if result is some(shown) {
+    shown.day > plan.forecast.last_day()
+      and shown.balance == left_if_carried_on(plan, shown.day)
+      and any payroll in plan.books.payrolls {
+        payroll.day == shown.day and would_be_short(plan, payroll)
+      }
+  }
+
+  claim every payroll in plan.books.payrolls {
+    if payroll.day > plan.forecast.last_day() and would_be_short(plan, payroll) {
+      result is some(shown) and shown.day <= payroll.day
+    }
+  }
+
+  last_day = plan.forecast.last_day()
+  if plan.books.payrolls.all(payroll => payroll.day <= last_day) { return none }
+  plan.carried_on().rows.first_where(row => row.day > last_day and is_short(row))
+}
+
+// Whatever the setting, there's a warning if the plan would leave any payroll short.
+pub proof fn no_short_payroll_goes_unreported(plan: Plan, payroll: Payroll) {
+  require plan.books.payrolls.has(payroll) and would_be_short(plan, payroll)
+  claim standing(plan) is :short_without_bills(_) | :short_by_verdicts(_)
+    or short_past_the_end(plan) is not none
+}

@@ -16,7 +16,7 @@ table Tone | icon: icons.Drawing {
 
 data Headline { tone: Tone, title: Text, detail: Text }
 
-fn headline(plan: Plan) -> Headline {
+fn headline(plan: Plan, is_short_later: Bool) -> Headline {
   match summary.standing(plan) {
     :short_without_bills(row) => Headline {
       tone: :danger,
@@ -34,8 +34,16 @@ fn headline(plan: Plan) -> Headline {
       detail: "No date can be recommended until that's put right.",
     }
     :covered(row) => Headline {
-      tone: if summary.undated(plan).is_empty() { :success } else { :warning },
-      title: "Every payroll is covered",
+      tone: if summary.undated(plan).is_empty() and not is_short_later {
+        :success
+      } else {
+        :warning
+      },
+      title: if is_short_later {
+        "Payroll is covered through {short_date(plan.forecast.last_day(), plan.today)}"
+      } else {
+        "Every payroll is covered"
+      },
       detail: "The tightest is on {long_date(row.day, plan.today)}, and leaves {dollars(row.balance)}.{asking(plan)}",
     }
     :no_payroll => Headline {
@@ -56,7 +64,8 @@ fn asking(plan: Plan) -> Text {
 }
 
 pub view Overview() {
-  live heading = headline(state.plan)
+  live short_later = summary.short_past_the_end(state.plan)
+  live heading = headline(state.plan, @short_later is not none)
   live lowest = state.plan.forecast.lowest()
   live fees = summary.late_fees(state.plan)
 
@@ -66,6 +75,11 @@ pub view Overview() {
       <div role="status">
         <h2>{@heading.title}</h2>
         <p>{@heading.detail}</p>
+        if @short_later is some(row) {
+          <p class="danger caveat short-later">
+            "Past the end of the forecast, payroll on {short_date(row.day, state.today)} would be {dollars(-row.balance)} short."
+          </p>
+        }
         <Caveats/>
       </div>
     </div>
