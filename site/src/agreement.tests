@@ -3,10 +3,10 @@
 import json
 import test_tabs { BrowserTab, css }
 import ./rules/asks { asks, record_agreement, record_refusal }
-import ./rules/books { Books }
+import ./rules/books { Books, PlanAhead }
 import ./rules/calendar { calendar_days, events }
 import ./rules/check_in { CheckInDraft, open_items }
-import ./rules/choices { Choice, Outcome, choices_for, outcomes_by_day }
+import ./rules/choices { Choice, Outcome, choices_for, days_past_the_end, outcomes_by_day }
 import ./rules/days { long_date }
 import ./rules/fixtures { today }
 import ./rules/money { dollars }
@@ -14,7 +14,7 @@ import ./rules/payroll_draft { PayrollDraft }
 import ./rules/plan { Plan }
 import ./rules/planner { make_plan }
 import ./rules/queue { queue_order }
-import ./rules/summary { discounts_caught, late_fees }
+import ./rules/summary { discounts_caught, late_fees, short_past_the_end }
 import ./rules/verdicts { accept_suggestions }
 import ./rules/wide_books { wide_books }
 import ./visits { open_with, texts }
@@ -34,7 +34,8 @@ fn expect_open_bill(tab: BrowserTab, plan: Plan, index: Size) {
   )
   expect texts(tab, ".choice .lowest") == choices.map(choice => dollars(choice.lowest.balance))
   expect texts(tab, ".choice .outcome") == choices.map(outcome_of)
-  expect tab.count(css(".choice.planned")) == 1
+  expect tab.count(css(".later-day")) == days_past_the_end(plan, index).size
+  expect tab.count(css(".choices .planned")) == if plan.is_later(plan.slots[index]) { 0 } else { 1 }
 
   outcomes = outcomes_by_day(plan, index)
   for outcome in Outcome.all {
@@ -45,9 +46,19 @@ fn expect_open_bill(tab: BrowserTab, plan: Plan, index: Size) {
 
 test "the page gives the rules' own answers, on generated books" {
   set_time_limit(240s)
-  books = wide_books(u32(each(0..24)), today)
+  expect_same_answers(wide_books(u32(each(0..24)), today))
+}
+
+test "the page gives the rules' own answers with weeks chosen, on generated books" {
+  set_time_limit(240s)
+  seed = each(0..18)
+  expect_same_answers(Books { ..wide_books(u32(seed), today), plan_ahead: PlanAhead.all[seed % 3] })
+}
+
+fn expect_same_answers(books: Books) {
   plan = make_plan(books, today)
   tab = open_with(books)
+  expect texts(tab, ".short-later").size == if short_past_the_end(plan) is none { 0 } else { 1 }
   expect texts(tab, ".figures dd")
     == [books.cash, plan.forecast.lowest().balance, discounts_caught(plan), late_fees(plan)].map(
       dollars

@@ -1,6 +1,7 @@
 // Planning for some weeks ahead, as the founder meets it on the page.
-import test_tabs { BrowserTab, css }
-import ./rules/books { Bill, Books, Customer, Invoice, Payroll }
+import json
+import test_tabs { BrowserTab, css, open_tab, wait }
+import ./rules/books { Bill, Books, Customer, Invoice, Payroll, PlanAhead }
 import ./rules/fixtures { bill_of, books_with, decided, terms_of, today, with_discount }
 import ./rules/money { Amount, Usd }
 import ./rules/terms { Terms }
@@ -105,6 +106,7 @@ test "the check-in asks about a payment that's past the end" {
   invoice = Invoice { id: 100, due: today + 92, amount: 20_000 }
   customer = Customer { id: 102, name: "Northwind", days_late: 0, invoices: [invoice] }
   tab = open_with(Books { ..in_eight_weeks(5000, []), customers: [customer] })
+  expect ending(tab) == "The forecast ends on Sun, Apr 25, at $5,000.00."
   tab.click(css(".cash"))
   tab.type("In the bank now ($)", "25,000")
   tab.click("Save balance")
@@ -151,4 +153,112 @@ test "an overdraft in the forecast doesn't hide a short payroll past its end" {
   books = in_eight_weeks(-50, [], payrolls: [(55, 100), (70, 100)])
   expect texts(open_with(Books { ..books, customers: [customer] }), ".headline h2, .short-later")
     == ["The account is $50.00 overdrawn on Mar 1", would_be_short("May 10", "$50.00")]
+}
+
+fn plan_for(tab: BrowserTab, ahead: PlanAhead) { tab.type("Plan ahead", ahead.name) }
+fn ending(tab: BrowserTab) -> Text { texts(tab, ".plan-ahead p").join("") }
+
+// There's $150,000, and payroll every two weeks to Aug 20, but no payment is expected after April.
+fn half_a_year() -> Books {
+  rents = [3, 34, 64, 95, 125, 156].map(due => Bill {
+    ..bill_of(terms_of(6200, due)),
+    supplier: "Rent",
+    is_critical: true,
+    run: 1,
+  })
+
+  invoices: List<Invoice> = [
+    Invoice { id: 100, due: today + 22, amount: 21_500 },
+    Invoice { id: 101, due: today + 35, amount: 26_000 },
+  ]
+
+  Books {
+    ..books_with([Bill { ..bill_of(terms_of(80, 7)), supplier: "Hosting" }] + rents),
+    cash: 150_000,
+    payrolls: List.filled_by(13, i => Payroll {
+      id: 20 + i,
+      day: today + 4 + 14 * i,
+      amount: 18_400,
+    }),
+    customers: [Customer { id: 102, name: "Northwind", days_late: 0, invoices }],
+  }
+}
+
+const pointer = "To leave that payroll out of the forecast, set Plan ahead to 13 weeks."
+
+test "a short payroll in July blocks every bill, and the headline points to Plan ahead" {
+  tab = open_with(half_a_year())
+  expect tab.value("Plan ahead") == "everything" and ending(tab) == ""
+  if each(false, true) {
+    plan_for(tab, :twenty_six_weeks)
+    expect ending(tab) == "The forecast ends on Fri, Aug 20, at −$41,700.00."
+  }
+
+  expect texts(tab, ".headline h2, .short-later")
+    == ["Payroll on Jul 23 is $4,900.00 short, even with no bills paid"]
+  expect plans(tab) == List.filled(7, Text("Ask for time Suggested"))
+  expect tab.has_text(css(".headline"), pointer)
+}
+
+test "the headline points to Plan ahead only if a shorter setting would leave that payroll out" {
+  (payday, is_pointed_to) = each((55, false), (56, true))
+  (cash, blamed) = each((Usd(100), "even with no bills paid"), (Usd(120), "Your verdicts"))
+  books = in_eight_weeks(cash, [decided(terms_of(60, 5), 5)], payrolls: [(payday, 110)])
+  small = Payroll { id: 99, day: today + 55, amount: 1 }
+  tab = open_with(Books { ..books, payrolls: books.payrolls + [small], plan_ahead: :everything })
+  expect tab.has_text(css(".headline h2"), blamed)
+  expect tab.has_text(css(".headline"), "set Plan ahead to 8 weeks.") == is_pointed_to
+}
+
+test "with fewer weeks the near bills get their days, and the page warns of July" {
+  tab = open_with(half_a_year())
+  plan_for(tab, :eight_weeks)
+  expect ending(tab) == "The forecast ends on Fri, Apr 30, at $93,020.00."
+  warning = would_be_short("Jul 9", "$17,580.00")
+  expect texts(tab, ".caveat") == [warning]
+
+  plan_for(tab, :thirteen_weeks)
+  expect ending(tab) == "The forecast ends on Fri, Jun 11, at $25,420.00."
+  expect texts(tab, ".headline h2, .caveat") == ["Payroll is covered through Jun 11", warning]
+  expect tone(tab) == "warning" and texts(tab, "[role=tab] .badge") == ["5"]
+  expect plans(tab).map(text => text.replace(" Suggested", "?"))
+    == ["Pay Mar 4?", "Pay Mar 8?", "Pay Apr 4?", "Pay May 4?", "Pay Jun 4?", "Later", "Later"]
+  tab.click("Take all suggestions")
+  expect tab.is_visible("Took 5 suggestions, and left 0 bills undecided.")
+  expect texts(tab, "[role=tab] .badge") == [] and texts(tab, ".caveat") == [warning]
+}
+
+test "the weeks move on with the date, and a bill comes into them" {
+  first = open_with(in_eight_weeks(10_000, [boards]))
+  expect ending(first) == "The forecast ends on Sun, Apr 25, at $5,100.00."
+  first.close()
+  wait(24h * 35)
+  tab = open_tab("/")
+  expect plans(tab) == ["Pay May 28 Suggested"]
+  expect ending(tab) == "The forecast ends on Sun, May 30, at $5,000.00."
+}
+
+fn expect_june_short(tab: BrowserTab) {
+  expect ending(tab) == "The forecast ends on Fri, Apr 30, at $20,000.00."
+  expect texts(tab, ".short-later") == [would_be_short("Jun 11", "$2,000.00")]
+  expect_lawyer_asked(tab)
+}
+
+test "the setting changes no verdict, and is kept by a reload and by a backup" {
+  tab = open_with(Books { ..lawyer_books(), plan_ahead: :everything })
+  plan_for(tab, :eight_weeks)
+  expect tab.stored(:local, "pay-now-or-wait") == "\{\"books\":{json.encode(lawyer_books())}}"
+  expect_june_short(tab)
+  tab.reload()
+  expect_june_short(tab)
+
+  tab.click("Cash")
+  tab.click("Back up")
+  tab.click("Load the sample")
+  tab.click("Replace")
+  expect tab.value("Plan ahead") == "everything"
+  tab.click("Cash")
+  tab.add_file("backup.json", "application/json", tab.downloads().last()?.body else [])
+  tab.type(css("input[type=file]"), "backup.json")
+  expect_june_short(tab)
 }

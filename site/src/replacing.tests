@@ -114,4 +114,5 @@ test "books that an earlier version saved or backed up still open" {
   }
 
   expect texts(tab, ".cash, .bills .plan") == ["$1,000.00", "Ask for Mar 21"]
+  expect tab.value("Plan ahead") == "everything"
 }

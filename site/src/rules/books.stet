@@ -69,6 +69,13 @@ pub fn Books.take_id(edit self) -> Id {
   @next_id - 1
 }
 
+pub fn Books.set_plan_ahead(edit self, plan_ahead: PlanAhead) {
+  // No item or verdict changes with it.
+  claim self == Books { ..old self, plan_ahead }
+
+  @plan_ahead = plan_ahead
+}
+
 // Whether no two items share an id, and none has an id that's still to be given out. Two that
 // shared one would be ticked off together.
 pub spec fn Books.has_sound_ids(self) -> Bool {

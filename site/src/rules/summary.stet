@@ -1,9 +1,9 @@
 // The totals of a plan, and how it stands.
-import ./books { Payroll }
+import ./books { Payroll, PlanAhead }
 import ./days { Day }
 import ./forecast { Row }
 import ./money { Usd }
-import ./outlook { before_bills }
+import ./outlook { before_bills, forecast_end }
 import ./plan { Plan, Slot, cash_left }
 
 // A plan that looks no further than this says little about payroll.
@@ -107,6 +107,11 @@ pub fn standing(plan: Plan) -> Standing {
 }
 
 fn is_short(row: Row) -> Bool { row.payroll > 0 and row.balance < 0 }
+
+// The longest setting whose forecast would end before this day, if any would.
+pub fn setting_that_leaves_out(plan: Plan, day: Day) -> PlanAhead? {
+  PlanAhead.all.last_where(ahead => forecast_end(plan.books, plan.today, ahead) < day)
+}
 
 spec fn left_if_carried_on(plan: Plan, day: Day) -> Usd {
   cash_left(plan.books, plan.carried_slots(), plan.today, day)

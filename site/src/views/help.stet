@@ -18,6 +18,9 @@ pub view Help() {
         "Bills with no verdict count on their suggested dates, and those move to fit around your verdicts."
       </li>
       <li>"Suggestions avoid lateness first, and then catch what discounts they can."</li>
+      <li>
+        "Plan ahead sets where the forecast ends. A payroll past that blocks nothing, but you're warned if it would be short."
+      </li>
     </ul>
     <h3>"Keys"</h3>
     <shortcuts.Sheet commands={commands.available}/>

@@ -3,7 +3,7 @@
   flex-wrap: wrap;
   align-items: center;
   justify-content: space-between;
-  gap: 1rem 2.5rem;
+  gap: 0.7rem 2.5rem;
 }
 
 .headline { display: flex; flex: 1 1 24rem; align-items: center; gap: 0.9rem }
@@ -34,6 +34,9 @@ dd { margin: 0; font-size: 1.2rem; font-weight: 600 }
 .cash { display: inline-flex; align-items: center; gap: 0.35rem; font: inherit }
 .cash :global(svg) { color: var(--primary-text); font-size: 0.8rem }
 .cash:hover { color: var(--primary-text) }
+
+.plan-ahead { display: flex; flex: 1 0 100%; flex-wrap: wrap; align-items: center; gap: 0.3rem 0.6rem; font-size: 0.9rem }
+.plan-ahead select { width: auto; min-height: 1.9rem; padding-block: 0 }
 
 @media (max-width: 640px) {
   h2 { font-size: 1.25rem }

@@ -2,7 +2,8 @@
 import icons { Icon }
 import ../editing
 import ../rules/asks { asks }
-import ../rules/days { long_date, short_date }
+import ../rules/books { PlanAhead }
+import ../rules/days { Day, long_date, short_date }
 import ../rules/money { dollars }
 import ../rules/plan { Plan }
 import ../rules/summary
@@ -21,12 +22,12 @@ fn headline(plan: Plan, is_short_later: Bool) -> Headline {
     :short_without_bills(row) => Headline {
       tone: :danger,
       title: "Payroll on {short_date(row.day, plan.today)} is {dollars(-row.balance)} short, even with no bills paid",
-      detail: "No date can be recommended until more cash comes in by then. Have you entered every payment that you expect?",
+      detail: "No date can be recommended until more cash comes in by then. Have you entered every payment that you expect?{way_out(plan, row.day)}",
     }
     :short_by_verdicts(row) => Headline {
       tone: :danger,
       title: "Your verdicts leave payroll on {short_date(row.day, plan.today)} {dollars(-row.balance)} short",
-      detail: "No date can be recommended until you move a bill to after that day.",
+      detail: "No date can be recommended until you move a bill to after that day.{way_out(plan, row.day)}",
     }
     :overdrawn(row) => Headline {
       tone: :danger,
@@ -52,6 +53,11 @@ fn headline(plan: Plan, is_short_later: Bool) -> Headline {
       detail: "Add your payroll dates under Cash, and each bill will be tested against them.",
     }
   }
+}
+
+fn way_out(plan: Plan, short_day: Day) -> Text {
+  shorter = summary.setting_that_leaves_out(plan, short_day) else return ""
+  " To leave that payroll out of the forecast, set Plan ahead to {shorter.label}."
 }
 
 fn asking(plan: Plan) -> Text {
@@ -103,7 +109,26 @@ pub view Overview() {
       <div><dt>"Discounts"</dt><dd>{dollars(summary.discounts_caught(state.plan))}</dd></div>
       <div><dt>"Late fees"</dt><dd class.warning={@fees > 0}>{dollars(@fees)}</dd></div>
     </dl>
+    <PlanAheadField/>
   </section>
+}
+
+view PlanAheadField() {
+  live last = state.plan.forecast.row_on(state.plan.forecast.last_day())
+
+  fn choose(ahead: PlanAhead) { state.change(books => books.set_plan_ahead(ahead)) }
+
+  <div class="plan-ahead">
+    <label for="plan-ahead">"Plan ahead"</label>
+    <select id="plan-ahead" value={state.books.plan_ahead} on.change={choose(value)}>
+      for ahead in PlanAhead.all { <option value={ahead.name}>{ahead.label}</option> }
+    </select>
+    if state.books.plan_ahead != :everything {
+      <p>
+        "The forecast ends on {long_date(@last.day, state.today)}, at {dollars(@last.balance)}."
+      </p>
+    }
+  </div>
 }
 
 // What the forecast supposes or leaves out, without which the headline could mislead.
