@@ -6,7 +6,7 @@
   font-size: 0.75rem;
 }
 
-.plot { position: relative; flex: 1; min-height: 13rem; cursor: crosshair }
+.plot { position: relative; flex: 1; min-height: 13rem; cursor: crosshair; container-type: inline-size }
 .plot > *, .dates > * { position: absolute; white-space: nowrap; pointer-events: none }
 small { color: var(--muted-foreground); font-size: inherit }
 
@@ -26,13 +26,15 @@ path { fill: none; stroke-linejoin: round; vector-effect: non-scaling-stroke }
 .payroll { --mark: var(--success-mark); inset-block: 0; border-left: 1px dashed var(--mark) }
 .payroll.short { --mark: var(--destructive) }
 
-/* A year goes on a second line, so that it makes the label no wider. */
+/* A year goes on a second line, so that it makes the label no wider. On a narrow chart, the text
+   shrinks to keep the label within the 16% that chart_scale.stet allows it. */
 .payroll small {
   position: absolute;
   bottom: 100%;
   width: 3.9em;
   padding-bottom: 0.2em;
   color: var(--success);
+  font-size: min(1em, 16cqw / 3.9);
   font-weight: 600;
   line-height: 1;
   text-align: center;
@@ -103,5 +105,4 @@ path { fill: none; stroke-linejoin: round; vector-effect: non-scaling-stroke }
 
 @media (max-width: 640px) {
   .dates > :nth-child(even) { display: none }
-  .payroll small { font-size: 0.62rem }
 }

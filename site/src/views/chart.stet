@@ -6,8 +6,8 @@ import ../rules/money { Usd, dollars, short_dollars }
 import ../state
 import ./chart_scale { Scale }
 
-// Beyond this many, the labels of payrolls would run into each other.
-const most_payroll_labels = 7
+// Beyond this many, the payrolls' lines would hide the balance, so most are left out.
+const most_payroll_lines = 7
 
 // `planned` is drawn faintly behind `shown` while they differ. `pay_day` marks the open bill.
 pub view Chart(shown: Forecast, planned: Forecast, scale: Scale, cushion: Usd, pay_day: Day?) {
@@ -79,16 +79,17 @@ view Grid(scale: Scale, cushion: Usd) {
 }
 
 view Payrolls(rows: List<Row>, scale: Scale) {
-  is_crowded = rows.size > most_payroll_labels
+  is_crowded = rows.size > most_payroll_lines
+  labeled = scale.labeled_paydays(rows.map(row => row.day))
 
   for row in rows key row.day {
     <span
       class="payroll"
-      class.crowded={is_crowded}
+      class.crowded={is_crowded and not labeled.has(row.day)}
       class.short={row.balance < 0}
       style.left="{scale.x(row.day)}%"
     >
-      if not is_crowded { <small>{short_date(row.day, state.today)}</small> }
+      if labeled.has(row.day) { <small>{short_date(row.day, state.today)}</small> }
       <i style.top="{scale.y(row.balance)}%"></i>
     </span>
   }

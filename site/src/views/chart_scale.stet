@@ -7,6 +7,9 @@ const least_top_cents = 100_000
 const most_gridlines = 6
 const most_date_labels = 9
 
+// chart.css keeps a payroll's label within this percentage of the chart's width.
+const payroll_label_width = 16
+
 pub data Scale { first_day: Day, day_count: Int, bottom: Usd, top: Usd, step: Usd }
 
 // A scale that has room for zero and for all of these forecasts, which cover the same days.
@@ -70,6 +73,25 @@ pub fn Scale.labeled_days(self) -> List<Day> {
   while day < @first_day + @day_count {
     days.push(day)
     day += stride
+  }
+
+  days
+}
+
+// Those of the paydays, which are in order, whose labels have room beside the one before.
+pub fn Scale.labeled_paydays(self, paydays: [Day]) -> List<Day> {
+  claim every day in result { paydays.has(day) }
+  claim every i in 1..result.size {
+    (result[i] - result[i - 1]) * 100 >= payroll_label_width * @day_count
+  }
+
+  var days = List<Day>()
+  for day in paydays {
+    if days.last() is some(last) and (day - last) * 100 < payroll_label_width * @day_count {
+      continue
+    }
+
+    days.push(day)
   }
 
   days

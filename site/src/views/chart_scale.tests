@@ -17,3 +17,8 @@ test "any balance is on the chart, along with zero and a few gridlines" (cents: 
   expect 2 <= scale.gridlines().size <= 8
   expect scale.labeled_days().size <= 9
 }
+
+test "a payday is labeled only if there's room since the last one that was" {
+  scale = Scale { first_day: 0, day_count: 100, bottom: -100, top: 100, step: 50 }
+  expect scale.labeled_paydays([0, 1, 15, 16, 31, 33, 99]) == [0, 16, 33, 99]
+}

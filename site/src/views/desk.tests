@@ -1,5 +1,7 @@
 import test_tabs { css }
-import ../visits { open_sample, texts }
+import ../rules/books { Books, Payroll }
+import ../rules/fixtures { today }
+import ../visits { open_sample, open_with, texts }
 
 with test_tabs
 
@@ -72,4 +74,23 @@ test "the chart's marks are at the right dates and heights" {
   first_payroll_day = (dot.x + dot.width / 2.0 - plot.x) * 56.0 / plot.width
   left_after_it = (zero - dot.y - dot.height / 2.0) * 40_000.0 / (zero - top)
   expect (first_payroll_day - 4.0).abs() < 0.2 and (left_after_it - 11_994.80).abs() < 300.0
+}
+
+test "payroll labels don't overlap, at any width, however close the paydays are" {
+  set_time_limit(120s)
+  paydays: List<Int> = if each(true, false) {
+    [4, 11, 12, 300, 360, 361, 366]
+  } else {
+    List.filled_by(53, week => 2 + week * 7)
+  }
+
+  payrolls = paydays.map(day => Payroll { id: day, day: today + day, amount: 10 })
+  tab = open_with(Books { cash: 9000, cash_day: today, payrolls, next_id: 400 })
+  for width in [320, 360, 641, 921, 1280] {
+    tab.resize(width, 900)
+    labels = tab.bounding_boxes(css(".payroll small"))
+    expect labels.size >= 3 and tab.count(css(".payroll i")) == paydays.size
+    for i in 1..labels.size { expect labels[i - 1].x + labels[i - 1].width <= labels[i].x }
+    expect not tab.overflows_horizontally(css("html"))
+  }
 }
