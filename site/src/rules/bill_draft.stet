@@ -1,5 +1,5 @@
 // A bill, or a run of them, as it's being typed, and how it gets into the books.
-import ./books { Bill, Books }
+import ./books { Bill, Books, Id }
 import ./days { Day, date_of, short_date }
 import ./entry { out_of_date, refuse }
 import ./money { Rate, Usd, plain_number }
@@ -50,7 +50,6 @@ pub fn BillDraft.of(bill: Bill) -> BillDraft {
 pub fn BillDraft.save(self, edit books: Books, today: Day) {
   claim if fails { books == old books }
   claim if (old books).has_sound_ids() { books.has_sound_ids() }
-
   claim books == Books { ..old books, bills: books.bills, next_id: books.next_id }
 
   // An edit never brings back a bill that has gone. It changes no bill but its own and the later
@@ -61,7 +60,7 @@ pub fn BillDraft.save(self, edit books: Books, today: Day) {
       or (@original is some(was)
         and (other == Bill { ..was, verdict: other.verdict, is_refused: other.is_refused }
           or (@reach.goes_on_to(was.place(), other.place())
-            and books.bills[i].terms.due == other.terms.due)))
+            and is_followed(books.bills[i], other))))
   }
 
   // A refusal is remembered until the terms change, and no longer.
@@ -78,21 +77,67 @@ pub fn BillDraft.save(self, edit books: Books, today: Day) {
     ) else fail out_of_date("supplier")
 
     now = Bill { ..with_terms(books.bills[index], terms), supplier, note, is_critical }
-    var bills = copy books.bills
-    for edit bill in bills {
-      if @reach.goes_on_to(was.place(), bill.place()) { bill = follow_edit(bill, was, now, today) }
-    }
-
-    bills[index] = now
-    books.bills = bills
+    books.bills = pass_on_edit(books.bills, was, now, @reach, today)
+    books.bills[index] = now
   } else {
     days = run_days(terms.due, @rhythm, @count, today)
-    run = new_run(books, days)
-    for due in days {
-      id = books.take_id()
-      books.bills.push(Bill { id, supplier, note, terms: moved_to(terms, due), is_critical, run })
+    add_run(edit books, Bill { id: 0, supplier, note, terms, is_critical }, days)
+  }
+}
+
+// Adds a bill like `first` for each of these due dates.
+fn add_run(edit books: Books, first: Bill, days: [Day]) {
+  claim books == Books { ..old books, bills: books.bills, next_id: books.next_id }
+  claim if (old books).has_sound_ids() { books.has_sound_ids() }
+  claim books.bills.size == old books.bills.size + days.size
+  claim every i, bill in books.bills {
+    if i < old books.bills.size {
+      bill == (old books).bills[i]
+    } else {
+      bill.verdict == first.verdict
     }
   }
+
+  run = new_run(books, days)
+  for due in days {
+    id = books.take_id()
+    books.bills.push(Bill { ..first, id, terms: moved_to(first.terms, due), run })
+  }
+}
+
+// Whether `after` is `before` with only such changes as one bill's edit can make to a later one.
+spec fn is_followed(after: Bill, before: Bill) -> Bool {
+  after.id == before.id
+    and after.run == before.run
+    and after.terms.due == before.terms.due
+    and if after.terms == before.terms {
+      after.verdict == before.verdict and after.is_refused == before.is_refused
+    } else {
+      after.verdict is none and not after.is_refused
+    }
+}
+
+fn pass_on_edit(bills: [Bill], was: Bill, now: Bill, reach: Reach, today: Day) -> List<Bill> {
+  claim if succeeds {
+    result.size == bills.size and every i, bill in result {
+      bill == bills[i]
+        or (reach.goes_on_to(was.place(), bills[i].place()) and is_followed(bill, bills[i]))
+    }
+  }
+
+  claim if succeeds {
+    every id: Id {
+      result.count(bill => bill.id == id) == bills.count(bill => bill.id == id)
+    }
+  }
+
+  var changed = List<Bill>()
+  for bill in bills {
+    is_reached = reach.goes_on_to(was.place(), bill.place())
+    changed.push(if is_reached { follow_edit(bill, was, now, today) } else { bill })
+  }
+
+  changed
 }
 
 fn with_terms(bill: Bill, terms: Terms) -> Bill {
@@ -101,6 +146,8 @@ fn with_terms(bill: Bill, terms: Terms) -> Bill {
 
 // A later bill of the run, once the form has taken an earlier one from `was` to `now`.
 fn follow_edit(later: Bill, was: Bill, now: Bill, today: Day) -> Bill {
+  claim if succeeds { is_followed(result, later) }
+
   (own, before, after) = (later.terms, was.terms, now.terms)
   discount = follow_offer(own, before, after, today) catch problem {
     fail refuse(

@@ -67,6 +67,7 @@ spec fn arrive_by(
 // With Everything, the forecast runs to this day, which is past everything in the books.
 pub fn last_day_needed(books: Books, today: Day) -> Day {
   claim every day: Day { (result <= day) == is_far_enough(books, today, day) }
+  claim is_far_enough(books, today, result)
 
   var last = today + shortest_forecast_days - 1
   for payroll in books.payrolls { last = max(last, payroll.day) }
@@ -117,6 +118,13 @@ pub fn forecast_end(books: Books, today: Day, ahead: PlanAhead) -> Day {
   next =
     books.payrolls.filter(payroll => payroll.day >= last_of_weeks).min_by(payroll => payroll.day)
   min(next?.day else last_of_weeks, needed)
+}
+
+// Which payrolls are in the forecast doesn't depend on the bills.
+pub proof fn has_the_same_payrolls(after: Books, before: Books, today: Day, payroll: Payroll) {
+  require after == Books { ..before, bills: after.bills } and before.payrolls.has(payroll)
+  require payroll.day <= forecast_end(after, today, after.plan_ahead)
+  claim payroll.day <= forecast_end(before, today, before.plan_ahead)
 }
 
 // Verdicts whose days are within the forecast don't make it any longer.

@@ -23,7 +23,6 @@ pub fn PayrollDraft.of(payroll: Payroll) -> PayrollDraft {
 pub fn PayrollDraft.save(self, edit books: Books, today: Day) {
   claim if fails { books == old books }
   claim if (old books).has_sound_ids() { books.has_sound_ids() }
-
   claim books == Books { ..old books, payrolls: books.payrolls, next_id: books.next_id }
 
   // Only a payroll that's in the books is protected, so saving one mustn't lose another. The later

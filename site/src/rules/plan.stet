@@ -78,6 +78,9 @@ pub type Plan {
   // The forecast ends where Plan ahead says, and has just what the books and the slots say.
   claim @forecast.first_day == @today and @forecast.opening == @books.cash
   claim @forecast.last_day() == forecast_end(@books, @today, @books.plan_ahead)
+  claim if @books.plan_ahead == :everything {
+    every payroll in @books.payrolls { @forecast.covers(payroll.forecast_day(@today)) }
+  }
   claim every row in @forecast.rows {
     row.receipts == received(@books, @today, row.day, row.day)
       and row.payroll == wages(@books.payrolls, @today, row.day, row.day)
@@ -128,11 +131,6 @@ pub proof fn recommendations_leave_no_payroll_short(plan: Plan) {
   }
 }
 
-pub proof fn everything_leaves_out_no_payroll(plan: Plan) {
-  require plan.books.plan_ahead == :everything
-  claim every payroll in plan.books.payrolls { payroll.day <= plan.forecast.last_day() }
-}
-
 // Whatever the setting, the forecast has the first payroll on or after a recommended day.
 pub proof fn next_payroll_is_in_the_forecast(plan: Plan, index: Size, day: Day, next: Payroll) {
   require index < plan.slots.size and plan.slots[index].is_recommended()
@@ -162,19 +160,20 @@ fn enter_bills(edit forecast: Forecast, slots: [Slot]) {
   }
 }
 
-// The slots, with each bill that reads "Later" on its last free day.
-pub fn Plan.carried_slots(self) -> List<Slot> {
-  claim result.size == @slots.size
-  claim every i, slot in @slots {
-    free_day = slot.bill.terms.due + slot.bill.terms.grace_days
-    is_moved = slot.bill.verdict is none and slot.day is none and free_day > @forecast.last_day()
-    result[i].bill == slot.bill
-      and (if is_moved { result[i].day == free_day } else { result[i] == slot })
-  }
+// What's left at the end of a day, if each bill that reads "Later" is paid on its last free day.
+pub spec fn Plan.left_if_carried_on(self, day: Day) -> Usd {
+  cash_left(@books, @slots, @today, day) - @slots.sum(slot => @owed_later(slot, day))
+}
 
-  @slots.map(slot => {
-    if @is_later(slot) { Slot { ..slot, day: slot.bill.last_free_day(@today) } } else { slot }
-  })
+spec fn Plan.owed_later(self, slot: Slot, day: Day) -> Usd {
+  free_day = slot.bill.terms.due + slot.bill.terms.grace_days
+  if slot.bill.verdict is none
+      and slot.day is none
+      and @today + @forecast.rows.size <= free_day <= day {
+    Usd.units(1) * slot.bill.terms.cents_on(free_day)
+  } else {
+    0
+  }
 }
 
 // The balance, carried on past the end through everything that's been entered.
@@ -182,12 +181,32 @@ pub fn Plan.carried_on(self) -> Forecast {
   claim result.first_day == @today and result.last_day() == last_day_needed(@books, @today)
   claim every row in result.rows {
     row.payroll == wages(@books.payrolls, @today, row.day, row.day)
-      and row.balance == cash_left(@books, @carried_slots(), @today, row.day)
+      and row.balance == @left_if_carried_on(row.day)
   }
 
   var forecast = before_bills_through(@books, @today, last_day_needed(@books, @today))
-  enter_bills(edit forecast, @carried_slots())
+  enter_bills(edit forecast, @slots)
+  enter_bills(edit forecast, @later_payments())
   forecast
+}
+
+fn Plan.later_payments(self) -> List<Slot> {
+  claim every day: Day {
+    paid(result, @today, day) == @slots.sum(slot => @owed_later(slot, day))
+  }
+
+  var payments = List<Slot>()
+  for done, slot in @slots {
+    invariant every day: Day {
+      paid(payments, @today, day) == @slots[..done].sum(earlier => @owed_later(earlier, day))
+    }
+
+    if @is_later(slot) {
+      payments.push(Slot { ..slot, day: slot.bill.last_free_day(@today) })
+    }
+  }
+
+  payments
 }
 
 // The forecast if one bill weren't paid at all.

@@ -113,19 +113,15 @@ pub fn setting_that_leaves_out(plan: Plan, day: Day) -> PlanAhead? {
   PlanAhead.all.last_where(ahead => forecast_end(plan.books, plan.today, ahead) < day)
 }
 
-spec fn left_if_carried_on(plan: Plan, day: Day) -> Usd {
-  cash_left(plan.books, plan.carried_slots(), plan.today, day)
-}
-
 spec fn would_be_short(plan: Plan, payroll: Payroll) -> Bool {
-  payroll.amount > 0 and left_if_carried_on(plan, payroll.forecast_day(plan.today)) < 0
+  payroll.amount > 0 and plan.left_if_carried_on(payroll.forecast_day(plan.today)) < 0
 }
 
 // The day of the first payroll past the end of the forecast that would be short, if any would.
 pub fn short_past_the_end(plan: Plan) -> Row? {
   claim if result is some(shown) {
     shown.day > plan.forecast.last_day()
-      and shown.balance == left_if_carried_on(plan, shown.day)
+      and shown.balance == plan.left_if_carried_on(shown.day)
       and any payroll in plan.books.payrolls {
         payroll.day == shown.day and would_be_short(plan, payroll)
       }
@@ -139,12 +135,28 @@ pub fn short_past_the_end(plan: Plan) -> Row? {
 
   last_day = plan.forecast.last_day()
   if plan.books.payrolls.all(payroll => payroll.day <= last_day) { return none }
-  plan.carried_on().rows.first_where(row => row.day > last_day and is_short(row))
+  carried = plan.carried_on()
+  prove every payroll in plan.books.payrolls {
+    if payroll.day > last_day and would_be_short(plan, payroll) {
+      carried.covers(payroll.day) and is_short(carried.rows[payroll.day - plan.today])
+    }
+  }
+
+  carried.rows.first_where(row => row.day > last_day and is_short(row))
 }
 
 // Whatever the setting, there's a warning if the plan would leave any payroll short.
 pub proof fn no_short_payroll_goes_unreported(plan: Plan, payroll: Payroll) {
   require plan.books.payrolls.has(payroll) and would_be_short(plan, payroll)
-  claim standing(plan) is :short_without_bills(_) | :short_by_verdicts(_)
-    or short_past_the_end(plan) is not none
+  claim if standing(plan) returns headline {
+    if short_past_the_end(plan) returns warning {
+      headline is :short_without_bills(_) | :short_by_verdicts(_) or warning is not none
+    }
+  }
+
+  if payroll.day <= plan.forecast.last_day() {
+    row = plan.forecast.rows[payroll.forecast_day(plan.today) - plan.today]
+    prove plan.left_if_carried_on(row.day) == row.balance
+    prove row.day == payroll.forecast_day(plan.today) and row.payroll > 0 and row.balance < 0
+  }
 }

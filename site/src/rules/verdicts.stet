@@ -2,9 +2,11 @@
 import ./books { Bill, Books, Id, Verdict }
 import ./choices { Timing, weigh }
 import ./days { Day, SavedDay }
-import ./outlook { needs_no_more_days, received }
+import ./outlook { has_the_same_payrolls, needs_no_more_days, received }
 import ./planner { is_dated_if_it_fits }
-import ./plan { Plan, Slot, cash_left, pays_no_more, recommendations_leave_no_payroll_short }
+import ./plan {
+  Plan, Slot, cash_left, may_suggest, pays_no_more, recommendations_leave_no_payroll_short,
+}
 
 pub spec fn has_verdict_set(books: Books, before: Books, id: Id, verdict: Verdict?) -> Bool {
   books.has_bills_changed(before, bill => if bill.id == id {
@@ -66,6 +68,7 @@ pub proof fn safe_verdict_leaves_no_payroll_short(
         or cash_left(next.books, next.slots, next.today, payroll.forecast_day(next.today)) >= 0
     } by {
       if payroll.day <= next.forecast.last_day() {
+        has_the_same_payrolls(next.books, plan.books, plan.today, payroll)
         (today, payday) = (plan.today, payroll.forecast_day(plan.today))
         tried = plan.slots.with_item_at(index, Slot { ..plan.slots[index], day })
         row = plan.with_payment(index, day).rows[payday - today]
@@ -136,7 +139,8 @@ pub proof fn accepting_keeps_every_balance(plan: Plan, next: Plan, day: Day) {
 proof fn fitted_before(plan: Plan, next: Plan, index: Size, day: Day) {
   require has_accepted(next.books, plan) and next.today == plan.today
   require index < plan.slots.size and plan.slots[index].day is none and next.slots[index].day == day
-  claim plan.forecast.covers(day) and plan.is_safe_day(plan.slots[index], day)
+  claim may_suggest(plan.slots[index].bill, plan.forecast, day)
+  claim plan.is_safe_day(plan.slots[index], day)
 
   needs_no_more_days(next.books, plan.books, plan.today)
   needs_no_more_days(plan.books, next.books, plan.today)
