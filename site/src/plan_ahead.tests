@@ -262,3 +262,10 @@ test "the setting changes no verdict, and is kept by a reload and by a backup" {
   tab.type(css("input[type=file]"), "backup.json")
   expect_june_short(tab)
 }
+
+test "nothing that a person might press makes the page panic, with a run and weeks chosen" {
+  set_time_limit(240s)
+  var books = Books { ..half_a_year(), plan_ahead: :eight_weeks }
+  books.bills[0].verdict = :pay_on(today + 100)
+  open_with(books).run_random_steps(120)
+}

@@ -286,3 +286,25 @@ test "nothing is deleted if another tab has changed the bill since Delete was pr
   expect due_dates(second).size == 4
   expect first.is_visible("That has been changed or removed since, so nothing was deleted.")
 }
+
+// A page is built separately from the rules, and Stet has got `==` on optionals wrong in one.
+test "on the page too, a new discount reaches the later bills of its own run and no other" {
+  tab = with_rents()
+  start_bill(tab, "Retainer", "100", "2027-03-20")
+  repeat_monthly(tab, "Bills", 2)
+  tab.click("Save bill")
+  for (due, percent, last_day) in [
+    ("Apr 4", "1", "2027-03-30"), ("May 4", "1", "2027-05-03"), ("May 4", "3", "2027-05-03"),
+  ] {
+    open_rent(tab, due)
+    tab.click("Edit")
+    tab.type("Discount (%)", percent)
+    tab.type("Its last day", last_day)
+    tab.click("This and later ones")
+    tab.click("Save bill")
+  }
+
+  expect plans(tab).map(text => text.replace(" Suggested", ""))
+    == ["Pay Mar 4", "Pay Mar 20", "Pay Mar 30", "Pay Apr 20", "Pay May 3", "Pay Jun 3"]
+  expect texts(tab, ".figures dd")[2] == "$434.00"
+}
