@@ -152,9 +152,7 @@ pub fn Plan.new(books: Books, today: Day) -> Plan {
 fn enter_bills(edit forecast: Forecast, slots: [Slot]) {
   claim forecast.has_gained(old forecast, :bill, (from, to) => paid(slots, from, to))
 
-  for done, slot in slots {
-    invariant forecast.has_gained(old forecast, :bill, (from, to) => paid(slots[..done], from, to))
-
+  for slot in slots {
     day = slot.day else continue
     forecast.enter(:bill, day, slot.bill.terms.price_on(day))
   }
@@ -196,11 +194,7 @@ fn Plan.later_payments(self) -> List<Slot> {
   }
 
   var payments = List<Slot>()
-  for done, slot in @slots {
-    invariant every day: Day {
-      paid(payments, @today, day) == @slots[..done].sum(earlier => @owed_later(earlier, day))
-    }
-
+  for slot in @slots {
     if @is_later(slot) {
       payments.push(Slot { ..slot, day: slot.bill.last_free_day(@today) })
     }

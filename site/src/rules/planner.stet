@@ -144,6 +144,13 @@ fn first_safe_day(plan: Plan, index: Size, days: [Day]) -> Day? {
 
   if days.is_empty() { return none }
   (others, terms) = (plan.without(index), plan.slots[index].bill.terms)
+
+  // This step keeps the proof quick.
+  prove every i, row in others.rows {
+    row.day == plan.forecast.rows[i].day
+      and row.balance.units == plan.left_without(plan.slots[index], plan.forecast.rows[i])
+  }
+
   days.first_where(day => others.can_afford(day, terms.price_on(day), plan.books.cushion))
 }
 
