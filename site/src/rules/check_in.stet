@@ -250,7 +250,7 @@ pub fn CheckInDraft.save(self, edit books: Books, today: Day) {
   (books.cushion, books.cash_day) = (cushion, today)
 }
 
-// The customers' payments that the forecast counts, and that aren't ticked.
+// The customers' payments that are still expected, even past the forecast's end, and aren't ticked.
 fn awaited(books: Books, ticked: [Id], today: Day) -> List<Invoice> {
   books.customers.flat_map(customer => customer.invoices.filter(invoice => {
     books.arrival(customer, invoice, today) is not none and not ticked.has(invoice.id)

@@ -23,6 +23,15 @@ pub fn is_distant(bill: Bill, forecast: Forecast) -> Bool {
 
 // A distant bill needs no day yet, so it's suggested only for one that its terms name.
 pub fn may_suggest(bill: Bill, forecast: Forecast, day: Day) -> Bool {
+  spec terms = bill.terms
+  claim if not forecast.covers(day) {
+    not result
+  } else if terms.due + terms.grace_days <= forecast.last_day() {
+    result
+  } else {
+    result == (day == terms.due or (terms.discount is some(offer) and day == offer.last_day))
+  }
+
   forecast.covers(day)
     and (not is_distant(bill, forecast)
       or day == bill.terms.due
