@@ -42,51 +42,66 @@ the same answers as the proved rules is only tested, on generated books.
 
 | Rule | What's proved | Where |
 |-|-|-|
-| No date is recommended if it would leave a forecast payroll short. | While a plan recommends any date, the cash and the expected receipts cover every payroll that's been entered, after all the plan's payments. No day of its forecast is overdrawn, and the cushion is kept from each recommended date on. The planner's plan is for just the books and the day that it was given. | `plan.stet`, `planner.stet` |
+| No date is recommended if it would leave a forecast payroll short. | While a plan recommends any date, the cash and the expected receipts cover every payroll in its forecast, after all the plan's payments. The forecast has the first payroll on or after each recommended date, and with Everything it has them all. No day of its forecast is overdrawn, and the cushion is kept from each recommended date on. The planner's plan is for just the books and the day that it was given. | `plan.stet`, `planner.stet` |
+| Whatever the setting, a payroll that would be short is warned of. | If the plan would leave any entered payroll short, with each "Later" bill on its last free day, the rules report a short payroll. For those past the end, they give the first and its shortfall. | `summary.stet`, `plan.stet` |
 | Discounts and late fees apply only on the days their terms allow. | A discount is given through its last day and never after. There's no fee through the last day of grace, and the full fee from the next. The forecast counts each payment at its own day's price. | `terms.stet`, `plan.stet` |
 | Each day's balance is the previous one plus receipts minus payments, to the cent. | That holds in every forecast. A plan's receipts and payments for a day are just those in the books and the plan, each counted once. | `forecast.stet`, `outlook.stet`, `plan.stet` |
 
 **These are proved too:**
 - **Verdicts** (`verdicts.stet`, `plan.stet`, `app.stet`). The plan never overrules one. A day
-  that's judged safe leaves every payroll covered once it's a verdict, however the other bills are
-  then planned, if no two items share an id. Taking all the suggestions makes each suggested day a
-  verdict, holds no bill, and changes no day's balance. Both are true until the books or the date
-  change. A choice is recorded only if neither has changed since its plan was made, and the
-  suggestions are taken only if the books haven't.
+  that's judged safe leaves every forecast payroll covered once it's a verdict, however the other
+  bills are then planned, if no two items share an id. Taking all the suggestions makes each
+  suggested day a verdict, holds no bill, and changes no day's balance. Both are true until the
+  books or the date change. A choice is recorded only if neither has changed since its plan was
+  made, and the suggestions are taken only if the books haven't.
 - **Unsafe days** (`app.stet`, `state.stet`). A day that isn't safe is accepted as a verdict only
   after a yes in a dialog. No other button, on any screen, can give a bill a day, apart from taking
   the suggestions, and from Undo, Redo, Restore and the like, which put whole books in place. What
   the dialog says, and that those buttons do no more than that, is only tested. These proofs rest on
   Stet's experimental model of a page.
 - **The planner** (`planner.stet`) leaves an undecided bill with no day only if no day of the
-  forecast is safe for it, with the other bills where they are.
+  forecast is safe for it, with the other bills where they are. If its last free day is past the
+  end, only its discount's last day and its due date count, and it's never suggested for another.
+- **Plan ahead** (`outlook.stet`, `books.stet`, `choices.stet`). The forecast ends on the day that's
+  described below. Changing the setting changes nothing else in the books. No choice that's listed
+  for a bill, and no suggestion, is past the end.
+- **This and later ones** (`runs.stet`, the drafts, `deletion.stet`). An edit leaves every earlier
+  item, and every item outside the run, as it was. Later bills and payrolls keep their dates. A
+  deletion removes just the item, and the later ones of its run if they were asked for, or nothing
+  if the item has changed since. That's if no two items share an id, and "later" means a higher id
+  in the same run.
 - **Warnings** (`choices.stet`, `forecast.stet`, `summary.stet`). A date's low is the lowest balance
   of the forecast with the bill moved there. Its warning has the gravest risk, the first day with
-  that risk, and the sum that's missing that day. The headline reports a short payroll whenever
-  there is one, blames the verdicts only if they cause it, and has the right day and balance.
+  that risk, and the sum that's missing that day. The headline reports a short payroll whenever the
+  forecast has one, blames the verdicts only if they cause it, and has the right day and balance.
 - **Asking for time** (`choices.stet`, `asks.stet`). The day that's offered is the one described
   below, and if the forecast has such a day, it's found. The list has each bill that has no day or
-  is put off past its terms, just once. A supplier's yes changes only that bill's due date, grace
-  and refusal, leaves no fee on the agreed day, and makes no day cost more. A no marks just that
-  bill as refused. Editing the bill clears the mark if the terms change, and otherwise keeps it.
+  is put off past its terms, just once, apart from those that read "Later". A supplier's yes changes
+  only that bill's due date, grace and refusal, leaves no fee on the agreed day, and makes no day
+  cost more. A no marks just that bill as refused. Editing the bill clears the mark if the terms
+  change, and otherwise keeps it.
 - **The check-in and Mark paid** (`check_in.stet`). Each ticked sum goes into the cash once, and
   just those items leave the books. A typed balance is saved as it is. One that's higher than
-  expected is never saved beside an unticked payment that the forecast counts, unless the form says
-  that this payment hasn't come in. Mark paid takes off today's price and removes that one bill. A
-  sum is too large only if the balance would pass $1 trillion either way, and a refusal or a
-  question changes nothing.
+  expected is never saved beside an unticked payment that's still expected, even past the end,
+  unless the form says that this payment hasn't come in. Mark paid takes off today's price and
+  removes that one bill. A sum is too large only if the balance would pass $1 trillion either way,
+  and a refusal or a question changes nothing.
 - **Saving** (the drafts, `backup.stet`). No form or restored backup gives two items the same id. A
   form that's refused changes nothing. An edit never brings back an item that has gone, and saving a
-  bill, a payroll or a customer overwrites no other. A restored backup's forecast ends within five
-  years.
+  bill, a payroll or a customer overwrites no other, apart from the later ones that it's for. A
+  restored backup's forecast ends within five years.
 
 **These are only tested:**
 - That the planner finds good dates. On generated books, no bill could be moved by itself to a safe
-  day that's cheaper or needs no asking. The planner is greedy, so the plan as a whole may not be
-  the cheapest.
+  day that's cheaper or needs no asking, apart from one whose last free day is past the end. The
+  planner is greedy, so the plan as a whole may not be the cheapest.
+- That a suggestion for a bill whose last free day is past the end makes no other bill late.
+- A run's dates and limits, and that its ids rise in order. That later ones get just the fields that
+  were changed: on generated edits of bills, the result is the same as editing each in its own form.
+- The queue's order, which bills count as undecided, and when the headline points to Plan ahead.
 - That the page gives the rules its current books, today's date and the bill that was pressed. Page
   tests compare the plan's books and day with the page's after every event.
-- Which other dates a bill lists, the slider's colors, the totals and the caveats.
+- Which other dates a bill lists, the slider's days and colors, the totals and the caveats.
 - That a form accepts sound entries and saves what was typed, that it limits only a new or changed
   date to a year, and that the check-in refuses a tick whose item has been replaced.
 - That the check-in asks about no other balance, and that only **None of them has come in** says
@@ -96,12 +111,13 @@ the same answers as the proved rules is only tested, on generated books.
   answers that were worked out separately. Two of them read every word, for a date that lacks its
   year, or for advice to ask a supplier who has refused.
 
-Generated books have up to 53 payrolls, dates a year ahead, amounts up to $1 billion, held and refused
-bills, and overdrawn accounts. Their balances, lows and short payrolls are compared with a slow
-model that shares no code with the rules.
+Generated books have up to 53 payrolls, dates a year ahead, amounts up to $1 billion, held and
+refused bills, overdrawn accounts, and each setting of Plan ahead. Their last days, balances, lows
+and short payrolls are compared with a slow model that shares no code with the rules.
 
-**These are checked on every call,** and would panic: that a day which is entered in a forecast lies
-within it, that a saved date is in the years 2000 to 2099, and that no sum or id overflows.
+**These are checked on every call,** and would panic: that no money is entered in a forecast before
+today, that a day which is weighed lies within it, that a saved date is in the years 2000 to 2099,
+and that no sum or id overflows.
 
 ## What it takes the brief to mean
 
@@ -109,7 +125,8 @@ within it, that a saved date is in the years 2000 to 2099, and that no sum or id
   is a request for more time, and includes the fee until the supplier agrees to drop it.
 - **Ask for more time** offers the forecast's first safe day after the bill's last free one. If the
   bill could be paid on that last free day, the search starts two weeks after it. A bill that's
-  held, or is already planned past its terms, keeps what it has.
+  held, or is already planned past its terms, keeps what it has. If the forecast has no such day,
+  the offer is to ask with no date.
 - **A refusal** sends the bill back to the queue as critical, and is remembered until its terms
   change, as they do if the supplier agrees after all. Meanwhile a day past its terms reads "Pay
   late", no day reads "Leave unpaid", and its note asks for nothing. It's on the Ask for time list,
@@ -117,8 +134,8 @@ within it, that a saved date is in the years 2000 to 2099, and that no sum or id
 - **A payroll is short** by all that its day ends overdrawn, which can be more than the payroll.
 - **A bill that's ticked off** at a check-in is taken as paid on its verdict's day, so if you paid
   on another day, type the bank's balance. If that day is still to come, or it has none, it's today.
-- **A typed balance that's higher than the ticks explain** isn't saved while a payment that the
-  forecast counts is unticked. Tick what has come in, or answer that none has. Other spending can
+- **A typed balance that's higher than the ticks explain** isn't saved while a payment that's still
+  expected is unticked. Tick what has come in, or answer that none has. Other spending can
   hide an early payment: if the balance is no higher, nothing is asked, and that payment counts
   twice until you tick it or its usual day has passed.
 - **A late fee** is a flat sum, monthly interest or both. Interest is simple, and is charged for
@@ -127,7 +144,8 @@ within it, that a saved date is in the years 2000 to 2099, and that no sum or id
   then those whose lateness costs the most per dollar. Discounts are taken with the cash that's
   left. A bill's lows suppose that the others stay put, but after a verdict their suggestions may
   move, and the page says so.
-- **A bill that fits on no day** is left out of the forecast, and the top of the page gives the sum.
+- **A bill that fits on no day** is left out of the forecast, and the top of the page gives the sum,
+  unless it reads "Later".
 - **Take all suggestions** takes those that have a day, even one past a bill's terms. The other
   bills stay undecided, so they get a day once there's cash. Only you can hold a bill.
 - **An unsafe date** can be chosen after a warning. If that leaves any day overdrawn, nothing is
@@ -140,13 +158,14 @@ within it, that a saved date is in the years 2000 to 2099, and that no sum or id
   leaves it out.
 - **What's overdue is counted cautiously.** A payroll or payment that has passed without being
   ticked off counts today. A customer who's later than usual isn't counted at all.
-- **An open form or warning can be overtaken,** by another tab or an undo. A form isn't saved if its
-  item has changed or gone. A yes to a warning decides nothing if the books or the date have
-  changed.
+- **An open form or warning can be overtaken,** by another tab or an undo. A form isn't saved, and
+  nothing is deleted, if its item has changed or gone. A yes to a warning decides nothing if the
+  books or the date have changed.
 - **A backup is refused** if it has a date some five years ahead, or ids that are shared or have
   nearly run out.
 - **Saved books in which two items share an id aren't repaired.** The two are ticked off together,
   and their backup is refused, so delete one and enter it again.
+- **The chart** leaves out a payroll's label if it would run into the one before.
 - **Balances are for the end of the day,** so a receipt can cover a payroll on the same day.
   Weekends and bank holidays are like any other day. Amounts are in dollars.
 
@@ -185,7 +204,6 @@ within it, that a saved date is in the years 2000 to 2099, and that no sum or id
   first payroll there that would be short.
 - **The headline points to Plan ahead** if a shorter setting would leave out the short payroll that
   it names.
-- **The chart** leaves out a payroll's label if it would run into the one before.
 
 ## The code
 
