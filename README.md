@@ -167,7 +167,26 @@ and that no sum or id overflows.
   and their backup is refused, so delete one and enter it again.
 - **The chart** leaves out a payroll's label if it would run into the one before.
 - **Balances are for the end of the day,** so a receipt can cover a payroll on the same day.
-  Weekends and bank holidays are like any other day. Amounts are in dollars.
+  Amounts are in dollars.
+- **"Suppliers to ask"** counts each name once, whatever its capitals, and leaves out bills that
+  were refused. The Ask for time list and its badge go by bills.
+
+### Weekends
+
+- **A suggestion for a Saturday or Sunday within a bill's terms moves to the Friday just before.**
+  That goes for a discount's last day, a due date and the last day of grace, with any setting of
+  Plan ahead. The bill costs no more there. No verdict moves, and no terms change.
+- **It stays on the weekend if that Friday has passed, or isn't safe,** as when the money for it
+  comes in on the Saturday. Payroll and the cushion come first. The forecast then counts it on the
+  weekend day and at that day's price, though the bank won't send it until Monday.
+- **Fridays get the cash that's left** once every bill has its day, so no other suggestion moves to
+  make room. If there's not enough for all, they go in the order in which bills are fitted in.
+- **The card lists that Friday while it's the bill's suggestion or verdict.** It's called "The
+  Friday before", however it was chosen, unless it has another name there, such as "Pay today". The
+  weekend day can still be chosen.
+- **Nothing else avoids a weekend:** not a day past a bill's terms, a payroll or a customer's
+  payment. A bill that reads "Later" still does, even if its Friday is in the forecast.
+- **Bank holidays are ordinary days.** The page doesn't know them, and may suggest one.
 
 ### Runs
 
@@ -194,8 +213,8 @@ and that no sum or id overflows.
   the queue, on the Ask for time list and in the export. The check-in still lists payments past the
   end, and asks about them.
 - **An undecided bill whose last free day is past the end** is suggested only for its discount's
-  last day or its due date, if that's in the forecast, is safe, and makes no other bill late. A due
-  date that has passed isn't in the forecast.
+  last day or its due date, if that's in the forecast, is safe, and makes no other bill late. A
+  weekend day then moves to its Friday. A due date that has passed isn't in the forecast.
 - **Otherwise it reads "Later",** even if its supplier has refused, since it's still within its
   terms. It comes last in the queue, isn't counted as undecided or undated, and isn't on the Ask for
   time list. Open it from the queue to decide it.
