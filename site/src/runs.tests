@@ -99,6 +99,22 @@ fn with_rents(cash: Usd = 50_000) -> BrowserTab {
 
 fn open_rent(tab: BrowserTab, due: Str) { tab.click("Open Rent (due {due})") }
 
+test "three held rents are one supplier to ask, and three bills on the list" {
+  tab = with_cash(0)
+  start_bill(tab, "Rent", "6,200", "2027-03-04")
+  repeat_monthly(tab, "Bills", 3)
+  tab.click("Save bill")
+  start_bill(tab, "Lawyer", "1,000", "2027-03-10")
+  tab.click("Save bill")
+  for _ in 0..4 { tab.press("s") }
+  expect plans(tab) == List.filled(4, Text("Ask for time"))
+  expect texts(tab, ".finished p")
+    == ["That makes 0 payments on the calendar, and 2 suppliers to ask for more time."]
+  expect texts(tab, "[role=tab] .badge") == ["4"]
+  tab.click("See who to ask")
+  expect tab.count(css(".ask")) == 4
+}
+
 test "a run's bills are told apart by their due dates, even if they're paid on the same day" {
   tab = with_rents(cash: 12_400)
   tab.press("1")

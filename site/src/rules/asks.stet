@@ -1,4 +1,5 @@
 // The suppliers to ask for more time, what to say to them, and what to do with their answers.
+import unicode
 import ./books { Bill, Books, Id }
 import ./days { long_date, short_date, Day, SavedDay }
 import ./money { dollars }
@@ -26,6 +27,12 @@ pub fn asks(plan: Plan) -> List<Slot> {
   plan.slots
     .filter(slot => needs_asking(slot, plan.today) and not plan.is_later(slot))
     .sorted_by(slot => slot.bill.terms.last_grace_day())
+}
+
+// A name counts once, however many bills it has. Nobody is asked again about a refused bill.
+pub fn count_suppliers_to_ask(plan: Plan) -> Size {
+  to_ask = asks(plan).filter(slot => not slot.bill.is_refused)
+  Set.of(to_ask.map(slot => unicode.name_key(slot.bill.supplier))).size
 }
 
 // A note to send. It doesn't mention payroll or the balance, which are no business of a supplier's.

@@ -2,7 +2,7 @@
 import icons { Icon }
 import ../deciding
 import ../editing
-import ../rules/asks { asks }
+import ../rules/asks { count_suppliers_to_ask }
 import ../rules/bill_draft { BillDraft }
 import ../rules/calendar { payments }
 import ../rules/queue { later_count }
@@ -56,7 +56,7 @@ view NoBills() {
 }
 
 view AllDecided() {
-  live to_ask = asks(state.plan).count(slot => not slot.bill.is_refused)
+  live to_ask = count_suppliers_to_ask(state.plan)
   live later = later_count(state.plan)
   live paid = payments(state.plan).count(payment => state.plan.forecast.covers(payment.day))
 
