@@ -1,6 +1,6 @@
 // The ways to deal with one bill, each tested against the forecast.
 import ./books { Verdict }
-import ./days { Day }
+import ./days { Day, friday_before }
 import ./forecast { Forecast, Risk, Row }
 import ./outlook { usual_extension_days }
 import ./plan { Plan, Slot }
@@ -11,6 +11,7 @@ pub table Timing | title: Str {
   discount       | "Last discount day"
   due            | "On the due date"
   grace          | "After the grace period"
+  friday         | "The Friday before"
   other          | "On your own date"
   ask            | "Ask for more time"
 }
@@ -72,6 +73,7 @@ fn named_days(plan: Plan, index: Size) -> List<(Timing, Day)> {
     (:due, slot.bill.terms.due),
     (:grace, slot.bill.terms.last_grace_day()),
     (:discount, discount_day(slot.bill, plan.today)),
+    (:friday, planned_friday(slot)),
     (:other, slot.day),
   ]
 
@@ -83,6 +85,14 @@ fn named_days(plan: Plan, index: Size) -> List<(Timing, Day)> {
   }
 
   named.sorted_by(entry => entry.1)
+}
+
+// The bill's day, if that's the Friday before a weekend day that its terms name. It goes by the
+// date alone, so that a suggestion keeps its name as a verdict.
+fn planned_friday(slot: Slot) -> Day? {
+  (planned, terms) = (try slot.day, slot.bill.terms)
+  named: List<Day> = [terms.discount?.last_day else terms.due, terms.due, terms.last_grace_day()]
+  if named.any(day => friday_before(day) == planned) { planned } else { none }
 }
 
 // A bill that's held, or is planned past its terms, keeps what it has. Any other is offered the

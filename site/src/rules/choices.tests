@@ -35,6 +35,22 @@ test "a day of the founder's own is among the choices" {
   expect outline([decided(terms_of(100, 8), 30)])[2] == "ask 30 300.00"
 }
 
+// Days 4 and 11 are Fridays.
+test "the Friday before a weekend day of the terms is named, unless it has a name already" {
+  (terms, listed) = each(
+    (terms_of(100, 5), "today friday due ask"),
+    (terms_of(100, 6), "today friday due ask"),
+    (with_discount(terms_of(100, 9), 2, 6), "today friday discount due ask"),
+    (Terms { ..terms_of(100, 2), grace_days: 3 }, "today due friday grace ask"),
+    (Terms { ..terms_of(100, 4), grace_days: 2 }, "today due grace ask"),
+    (with_discount(terms_of(100, 6), 2, 4), "today discount due ask"),
+    (terms_of(100, 7), "today other due ask"),
+    (terms_of(100, 12), "today other due ask"),
+  )
+  choices = choices_for(make_plan(books_with([decided(terms, 4)]), today), 0)
+  expect choices.map(choice => choice.timing.name).join(" ") == listed
+}
+
 test "every day has an outcome" {
   plan =
     make_plan(books_with([bill_of(generous), bill_of(with_discount(terms_of(10, 8), 5, 2))]), today)

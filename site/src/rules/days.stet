@@ -7,6 +7,8 @@ pub type Day = Int
 // A day that can be saved, which is one in the years 2000 to 2099.
 pub type SavedDay = Day where 10_957 <= it <= 47_481
 
+const first_friday = 1  // 2 January 1970
+
 const weekday_names: [Str; 7] = ["Mon", "Tue", "Wed", "Thu", "Fri", "Sat", "Sun"]
 
 pub fn date_of(day: Day) -> time.Date { time.Date.from_day_number(day) }
@@ -17,6 +19,15 @@ pub fn read_day(text: Str) -> SavedDay? {
 }
 
 pub fn monday_of(day: Day) -> Day { day - (date_of(day).weekday() - 1) }
+
+// The Friday just before a Saturday or a Sunday. Other days have none.
+pub fn friday_before(day: Day) -> Day? {
+  match (day - first_friday).floor_mod(7) {
+    1 => day - 1
+    2 => day - 2
+    else => none
+  }
+}
 
 pub fn weekday_name(day: Day) -> Str { weekday_names[date_of(day).weekday() - 1] }
 

@@ -16,3 +16,10 @@ expect monday_of(monday + 6) == monday and monday_of(monday + 7) == monday + 7
 
 expect [-2, -1, 0, 1, 9].map(offset => relative(monday + offset, monday))
   == ["2 days ago", "yesterday", "today", "tomorrow", "in 9 days"]
+
+test "just the calendar's Saturdays and Sundays have a Friday before" (day: SavedDay) {
+  expect friday_before(day) == if date_of(day).weekday() >= 6 { monday_of(day) + 4 } else { none }
+}
+
+expect List.filled_by(7, offset => friday_before(monday + offset))
+  == [none, none, none, none, none, monday + 4, monday + 4]
