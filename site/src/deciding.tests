@@ -131,7 +131,7 @@ test "verdicts can still be given once the browser's storage is full" {
   tab.set_storage_full(true)
   tab.press("1")
   tab.press("2")
-  expect verdicts(tab) == ["Pay today", "Pay Mar 6"]
+  expect verdicts(tab) == ["Pay today", "Pay Mar 5"]
   expect tab.has_text(css("body"), "Your changes couldn't be saved on this device.")
 }
 

@@ -222,7 +222,7 @@ test "with fewer weeks the near bills get their days, and the page warns of July
   expect texts(tab, ".headline h2, .caveat") == ["Payroll is covered through Jun 11", warning]
   expect tone(tab) == "warning" and texts(tab, "[role=tab] .badge") == ["5"]
   expect plans(tab).map(text => text.replace(" Suggested", "?"))
-    == ["Pay Mar 4?", "Pay Mar 8?", "Pay Apr 4?", "Pay May 4?", "Pay Jun 4?", "Later", "Later"]
+    == ["Pay Mar 4?", "Pay Mar 8?", "Pay Apr 2?", "Pay May 4?", "Pay Jun 4?", "Later", "Later"]
   tab.click("Take all suggestions")
   expect tab.is_visible("Took 5 suggestions, and left 0 bills undecided.")
   expect texts(tab, "[role=tab] .badge") == [] and texts(tab, ".caveat") == [warning]

@@ -45,7 +45,7 @@ test "next month's rent has its call on the cash once the rent repeats" {
 
   repeat_monthly(tab, "Bills", 2)
   tab.click("Save bill")
-  expect plans(tab) == ["Pay Mar 4 Suggested", "Ask for Apr 15 Suggested", "Pay Apr 4 Suggested"]
+  expect plans(tab) == ["Pay Mar 4 Suggested", "Ask for Apr 15 Suggested", "Pay Apr 2 Suggested"]
   expect texts(tab, ".terms li") == ["Critical", "Due Mar 4", "No late fee"]
   tab.click("Calendar")
   expect texts(tab, ".day:nth-child(46) header") == ["Apr 15 $5,500.00"]
@@ -63,7 +63,7 @@ test "a run's discounts end the same number of days early, and it can't go past 
   tab.type("Bills in all", "3")
   tab.click("Save bill")
   expect due_dates(tab) == ["Mar 31", "Apr 30", "May 31"]
-  expect plans(tab) == ["Pay Mar 21 Suggested", "Pay Apr 20 Suggested", "Pay May 21 Suggested"]
+  expect plans(tab) == ["Pay Mar 19 Suggested", "Pay Apr 20 Suggested", "Pay May 21 Suggested"]
   expect texts(tab, ".figures dd")[2] == "$60.00"
   tab.click("Undo last change")
   expect plans(tab) == []
@@ -184,7 +184,7 @@ test "an edit of this and later ones passes on just what was changed, and is one
 
   tab.click("Undo last change")
   expect saved(tab) == before
-  expect plans(tab) == ["Pay Mar 4", "Pay Apr 4", "Pay May 4 Suggested", "Pay Jun 4"]
+  expect plans(tab) == ["Pay Mar 4", "Pay Apr 2", "Pay May 4 Suggested", "Pay Jun 4"]
 }
 
 test "a bill that's in no run has no later ones to offer" {
@@ -321,6 +321,6 @@ test "on the page too, a new discount reaches the later bills of its own run and
   }
 
   expect plans(tab).map(text => text.replace(" Suggested", ""))
-    == ["Pay Mar 4", "Pay Mar 20", "Pay Mar 30", "Pay Apr 20", "Pay May 3", "Pay Jun 3"]
+    == ["Pay Mar 4", "Pay Mar 19", "Pay Mar 30", "Pay Apr 20", "Pay May 3", "Pay Jun 3"]
   expect texts(tab, ".figures dd")[2] == "$434.00"
 }

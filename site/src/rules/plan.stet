@@ -2,7 +2,7 @@
 // verdict, or else from `Plan.recommend`, which is the only way in which a date is ever
 // recommended.
 import ./books { Bill, Books, Payroll }
-import ./days { Day }
+import ./days { Day, friday_before }
 import ./forecast { Forecast, Row }
 import ./money { Usd }
 import ./outlook {
@@ -21,7 +21,8 @@ pub fn is_distant(bill: Bill, forecast: Forecast) -> Bool {
   bill.terms.last_grace_day() > forecast.last_day()
 }
 
-// A distant bill needs no day yet, so it's suggested only for one that its terms name.
+// A distant bill needs no day yet, so it's suggested only for one that its terms name, or for the
+// Friday before that.
 pub fn may_suggest(bill: Bill, forecast: Forecast, day: Day) -> Bool {
   spec terms = bill.terms
   claim if not forecast.covers(day) {
@@ -29,13 +30,20 @@ pub fn may_suggest(bill: Bill, forecast: Forecast, day: Day) -> Bool {
   } else if terms.due + terms.grace_days <= forecast.last_day() {
     result
   } else {
-    result == (day == terms.due or (terms.discount is some(offer) and day == offer.last_day))
+    result
+      == (stands_for(day, terms.due, forecast)
+        or (terms.discount is some(offer) and stands_for(day, offer.last_day, forecast)))
   }
 
   forecast.covers(day)
     and (not is_distant(bill, forecast)
-      or day == bill.terms.due
-      or day == bill.terms.discount?.last_day)
+      or stands_for(day, bill.terms.due, forecast)
+      or (bill.terms.discount is some(offer) and stands_for(day, offer.last_day, forecast)))
+}
+
+// A weekend day that's past the end doesn't bring its bill into the forecast.
+fn stands_for(day: Day, named: Day, forecast: Forecast) -> Bool {
+  day == named or (forecast.covers(named) and friday_before(named) == day)
 }
 
 pub spec fn paid(slots: [Slot], from: Day, to: Day) -> Usd {

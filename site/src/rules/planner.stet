@@ -1,7 +1,7 @@
 // Looks for good dates for the bills that have no verdict. It only proposes them, and
 // `Plan.recommend` decides, so a mistake here can cost a discount but can't cost a payroll.
 import ./books { Bill, Books }
-import ./days { Day }
+import ./days { Day, friday_before }
 import ./plan { Plan, Slot, is_distant, may_suggest, waiting_needs_a_receipt }
 
 // Whether a bill that has no verdict is left with no day only if it fits on none that it may have.
@@ -21,6 +21,17 @@ pub fn make_plan(books: Books, today: Day) -> Plan {
   claim result.books == books and result.today == today
   claim every index in 0..result.slots.size { is_dated_if_it_fits(result, index) }
 
+  // Fridays come last, so that they get only the cash that no other bill needs.
+  var plan = plan_by_terms(books, today)
+  move_to_fridays(edit plan)
+  plan
+}
+
+// The plan for a bank that sent payments on every day of the week.
+fn plan_by_terms(books: Books, today: Day) -> Plan {
+  claim result.books == books and result.today == today
+  claim every index in 0..result.slots.size { is_dated_if_it_fits(result, index) }
+
   var plan = Plan(books, today)
   queue = by_priority(books.bills, today)
   near = queue.filter(index => not is_distant(books.bills[index], plan.forecast))
@@ -34,6 +45,18 @@ pub fn make_plan(books: Books, today: Day) -> Plan {
   // Each move is to a better day, so this ends. A saving on one bill can make room for another.
   while improve(edit plan, queue) {}
   plan
+}
+
+// A payment that's set for a weekend goes out on Monday, which may be too late for its terms. It
+// stays there only if `Plan.recommend` refuses its Friday, which has then passed or isn't safe.
+fn move_to_fridays(edit plan: Plan) {
+  for index in by_priority(plan.books.bills, plan.today) {
+    slot = plan.slots[index]
+    day = slot.day else continue
+    if day <= slot.bill.terms.last_grace_day() and friday_before(day) is some(friday) {
+      _ = plan.recommend(index, friday)
+    }
+  }
 }
 
 // Gives the near bills their final days, so that the distant ones get only the cash that's left.

@@ -1,8 +1,11 @@
 import ./books { Payroll }
+import ./days { date_of, monday_of }
 import ./fixtures { DrawnBooks, bill_of, books_with, terms_of, today, with_discount }
 import ./model
+import ./money { Usd }
 import ./terms { Terms }
 
+// Today is a Monday, so day 4 is a Friday, and days 5 and 6 are its weekend.
 fn planned_days(bills: [Bill]) -> List<Int?> {
   make_plan(books_with(bills), today).slots.map(slot => slot.day.map(day => day - today))
 }
@@ -12,7 +15,7 @@ test "with cash to spare, a bill is paid on its discount's last day, or else whe
   expired = with_discount(terms_of(50, 7), 2, -1)
   bills =
     [with_discount(terms_of(50, 30), 2, 3), with_grace, expired, terms_of(50, -4)].map(bill_of)
-  expect planned_days(bills) == [3, 6, 7, 0]
+  expect planned_days(bills) == [3, 4, 7, 0]
 }
 
 test "a grace period carries a bill past payroll" {
@@ -25,17 +28,17 @@ test "a bill that can't be paid in time waits for the customer, and one that's t
 
 test "the bill with a late fee is paid on time, and the one without waits" {
   with_fee = Terms { ..terms_of(200, 6), flat_fee: 10 }
-  expect planned_days([bill_of(terms_of(200, 5)), bill_of(with_fee)]) == [20, 6]
+  expect planned_days([bill_of(terms_of(200, 5)), bill_of(with_fee)]) == [20, 4]
 }
 
 test "a critical bill goes ahead of one with a late fee" {
   critical = Bill { ..bill_of(terms_of(200, 5)), is_critical: true }
-  expect planned_days([bill_of(Terms { ..terms_of(200, 6), flat_fee: 10 }), critical]) == [20, 5]
+  expect planned_days([bill_of(Terms { ..terms_of(200, 6), flat_fee: 10 }), critical]) == [20, 4]
 }
 
 test "a discount is let go if it would make another bill late" {
   tempting = with_discount(terms_of(200, 30), 5, 2)
-  expect planned_days([bill_of(tempting), bill_of(terms_of(200, 5))]) == [30, 5]
+  expect planned_days([bill_of(tempting), bill_of(terms_of(200, 5))]) == [30, 4]
 }
 
 test "when there's cash for one of two discounts, the better rate gets it" {
@@ -58,7 +61,7 @@ test "cash that a discount frees goes to the most pressing bill" {
 test "a payroll is protected to the cent, however far ahead it is" {
   var books = books_with([bill_of(terms_of(200, 5)), bill_of(terms_of(0.01, 6))])
   books.payrolls.push(Payroll { id: 99, day: today + each(56, 120, 366), amount: 600 })
-  expect make_plan(books, today).slots.map(slot => slot.day) == [today + 5, none]
+  expect make_plan(books, today).slots.map(slot => slot.day) == [today + 4, none]
 }
 
 test "the cushion is kept" {
@@ -126,7 +129,7 @@ test "without discounts, taking a recommendation doesn't move the others" (drawn
   }
 }
 
-// Eight weeks end on day 55.
+// Eight weeks end on day 55, which is a Sunday.
 fn days_in_eight_weeks(bills: [Bill]) -> List<Int?> {
   plan = make_plan(Books { ..books_with(bills), plan_ahead: :eight_weeks }, today)
   plan.slots.map(slot => slot.day.map(day => day - today))
@@ -145,13 +148,13 @@ test "a distant bill is suggested for its discount's last day or its due date, o
     with_long_grace(terms_of(400, 5)),
     with_long_grace(with_discount(terms_of(400, 25), 2, 5)),
   ]
-  expect days_in_eight_weeks(bills.map(bill_of)) == [55, none, 55, none, 5, none, none, 25]
+  expect days_in_eight_weeks(bills.map(bill_of)) == [53, none, 53, none, 4, none, none, 25]
 }
 
 test "a distant bill doesn't make another late, even if it's critical" {
   distant = each(with_discount(terms_of(200, 80), 5, 2), with_long_grace(terms_of(200, 2)))
   critical = Bill { ..bill_of(distant), is_critical: true }
-  expect days_in_eight_weeks([critical, bill_of(terms_of(200, 5))]) == [none, 5]
+  expect days_in_eight_weeks([critical, bill_of(terms_of(200, 5))]) == [none, 4]
 }
 
 test "a distant bill's discount is caught if another bill can use its grace, or has a worse rate" {
@@ -204,5 +207,78 @@ test "no bill is late, or later than it would be, because of a distant bill's su
     day = slot.day else continue
     expect plan.slots[index].day is some(planned)
       and planned <= max(day, slot.bill.last_free_day(today))
+  }
+}
+
+test "a weekend day moves to its Friday, whichever part of the terms it comes from" {
+  bills = [
+    with_discount(terms_of(10, 30), 2, 12),
+    terms_of(10, 13),
+    Terms { ..terms_of(400, 8), grace_days: 18 },
+    Terms { ..terms_of(10, 9), grace_days: 3 },
+  ]
+  expect planned_days(bills.map(bill_of)) == [11, 11, 25, 9]
+}
+
+test "a weekend day stays once its Friday has passed" {
+  (days_on, day) = each((4, 4), (5, 6), (6, 6), (12, 12))
+  plan = make_plan(books_with([bill_of(terms_of(10, 6))]), today + days_on)
+  expect plan.slots[0].day == today + day
+}
+
+// The customer pays on Sunday, day 20.
+test "a weekend day stays if its Friday would be a cent short, of cash or of the cushion" {
+  (amount, cushion, day) = each(
+    (Usd(300), Usd(0), 18),
+    (Usd(300.01), Usd(0), 20),
+    (Usd(250), Usd(50), 18),
+    (Usd(250), Usd(50.01), 20),
+  )
+  books = Books { ..books_with([bill_of(terms_of(amount, 20))]), cushion }
+  expect make_plan(books, today).slots[0].day == today + day
+}
+
+test "a Friday takes no cash from a weekday suggestion, even for a critical bill" {
+  critical = Bill { ..bill_of(terms_of(200, 20)), is_critical: true }
+  other =
+    each(Terms { ..terms_of(200, 17), grace_days: 7 }, with_discount(terms_of(200, 30), 2, 17))
+  expect planned_days([critical, bill_of(other)]) == [20, 17]
+}
+
+test "when there's cash for one of two bills on a Friday, the more pressing gets it" {
+  with_fee = Terms { ..terms_of(200, 20), flat_fee: 10 }
+  expect planned_days([bill_of(terms_of(200, 20)), bill_of(with_fee)]) == [20, 18]
+}
+
+// Whether the model has no day overdrawn, and the cushion kept from `from` on.
+fn is_safe_in_model(books: Books, pay_days: [Day?], from: Day) -> Bool {
+  for day in today..=model.last_day(books, today) {
+    needed = if day < from { 0 } else { books.cushion.units }
+    if model.balance(books, pay_days, today, day) < needed { return false }
+  }
+
+  true
+}
+
+test "just the weekend suggestions with a safe Friday move, at the same price" (drawn: DrawnBooks) {
+  books = drawn.any_books()
+  pay_days = make_plan(books, today).slots.map(slot => slot.day)
+  for index, was in plan_by_terms(books, today).slots {
+    (terms, day) = (was.bill.terms, was.day else today)
+    friday = monday_of(day) + 4
+    is_wanted = was.is_recommended()
+      and date_of(day).weekday() >= 6
+      and day <= terms.due + terms.grace_days
+      and friday >= today
+
+    var tried = copy pay_days
+    tried[index] = friday
+    if is_wanted and is_safe_in_model(books, tried, friday) {
+      expect pay_days[index] == friday and model.price(terms, friday) == model.price(terms, day)
+      tried[index] = day
+      expect is_safe_in_model(books, tried, day)
+    } else {
+      expect pay_days[index] == was.day
+    }
   }
 }
