@@ -22,6 +22,15 @@ pub fn monday_of(day: Day) -> Day { day - (date_of(day).weekday() - 1) }
 
 // The Friday just before a Saturday or a Sunday. Other days have none.
 pub fn friday_before(day: Day) -> Day? {
+  claim if result is some(friday) { 1 <= day - friday <= 2 }
+  claim if SavedDay.of(day) is not none {
+    if result is some(friday) {
+      date_of(friday).weekday() == 5
+    } else {
+      date_of(day).weekday() <= 5
+    }
+  }
+
   match (day - first_friday).floor_mod(7) {
     1 => day - 1
     2 => day - 2

@@ -30,9 +30,9 @@ pub fn may_suggest(bill: Bill, forecast: Forecast, day: Day) -> Bool {
   } else if terms.due + terms.grace_days <= forecast.last_day() {
     result
   } else {
-    result
-      == (stands_for(day, terms.due, forecast)
-        or (terms.discount is some(offer) and stands_for(day, offer.last_day, forecast)))
+    result == any named in [terms.due, terms.discount?.last_day else terms.due] {
+      named <= forecast.last_day() and (day == named or day == friday_before(named))
+    }
   }
 
   forecast.covers(day)

@@ -16,10 +16,52 @@ spec fn fits_on_no_day(plan: Plan, slot: Slot) -> Bool {
   }
 }
 
+// Whether a bill is suggested for a day past its discount only if the discount's last isn't safe.
+spec fn misses_no_discount(plan: Plan, index: Size) -> Bool {
+  slot = plan.slots[index]
+  if slot.bill.verdict is none
+      and slot.day is some(day)
+      and slot.bill.terms.discount is some(offer) {
+    not (plan.today <= offer.last_day < day and plan.is_safe_day(slot, offer.last_day))
+  }
+}
+
+spec fn is_settled(plan: Plan, index: Size) -> Bool {
+  is_dated_if_it_fits(plan, index) and misses_no_discount(plan, index)
+}
+
+// Whether a bill is suggested for a weekend within its terms only if that Friday won't do.
+spec fn misses_no_friday(plan: Plan, index: Size) -> Bool {
+  slot = plan.slots[index]
+  if slot.bill.verdict is none and slot.day is some(day) and friday_before(day) is some(friday) {
+    day > slot.bill.terms.due + slot.bill.terms.grace_days
+      or friday < plan.today
+      or not plan.is_safe_day(slot, friday)
+  }
+}
+
+// Whether a slot is as it was, or has had its suggestion moved from a weekend within its terms to
+// the Friday before, at the same price.
+spec fn is_same_or_on_friday(slot: Slot, was: Slot) -> Bool {
+  terms = was.bill.terms
+  slot == was
+    or (slot.bill == was.bill
+      and was.bill.verdict is none
+      and was.day is some(day)
+      and day <= terms.due + terms.grace_days
+      and friday_before(day) is some(friday)
+      and slot.day == friday
+      and terms.cents_on(friday) == terms.cents_on(day))
+}
+
 pub fn make_plan(books: Books, today: Day) -> Plan {
   // All that's claimed of a Plan is about its own books and day, so they have to be these.
   claim result.books == books and result.today == today
   claim every index in 0..result.slots.size { is_dated_if_it_fits(result, index) }
+  claim every index in 0..result.slots.size { misses_no_friday(result, index) }
+  claim every index, slot in result.slots {
+    is_same_or_on_friday(slot, plan_by_terms(books, today).slots[index])
+  }
 
   // Fridays come last, so that they get only the cash that no other bill needs.
   var plan = plan_by_terms(books, today)
@@ -30,7 +72,7 @@ pub fn make_plan(books: Books, today: Day) -> Plan {
 // The plan for a bank that sent payments on every day of the week.
 fn plan_by_terms(books: Books, today: Day) -> Plan {
   claim result.books == books and result.today == today
-  claim every index in 0..result.slots.size { is_dated_if_it_fits(result, index) }
+  claim every index in 0..result.slots.size { is_settled(result, index) }
 
   var plan = Plan(books, today)
   queue = by_priority(books.bills, today)
@@ -50,12 +92,74 @@ fn plan_by_terms(books: Books, today: Day) -> Plan {
 // A payment that's set for a weekend goes out on Monday, which may be too late for its terms. It
 // stays there only if `Plan.recommend` refuses its Friday, which has then passed or isn't safe.
 fn move_to_fridays(edit plan: Plan) {
-  for index in by_priority(plan.books.bills, plan.today) {
-    slot = plan.slots[index]
-    day = slot.day else continue
-    if day <= slot.bill.terms.last_grace_day() and friday_before(day) is some(friday) {
-      _ = plan.recommend(index, friday)
+  proved require every index in 0..plan.slots.size { is_settled(plan, index) }
+  claim plan.books == old plan.books and plan.today == old plan.today
+  claim every index, slot in plan.slots { is_same_or_on_friday(slot, (old plan).slots[index]) }
+  claim every index in 0..plan.slots.size { is_settled(plan, index) }
+  claim every index in 0..plan.slots.size { misses_no_friday(plan, index) }
+
+  queue = by_priority(plan.books.bills, plan.today)
+  for done, index in queue {
+    invariant plan.books == old plan.books and plan.today == old plan.today
+    invariant every i, slot in plan.slots { is_same_or_on_friday(slot, (old plan).slots[i]) }
+    invariant every i in 0..plan.slots.size { is_settled(plan, i) }
+    invariant every earlier in queue[..done] { misses_no_friday(plan, earlier) }
+
+    move_to_friday(edit plan, index)
+  }
+}
+
+fn move_to_friday(edit plan: Plan, index: Size) {
+  proved require every i in 0..plan.slots.size { is_settled(plan, i) }
+  claim plan.books == old plan.books and plan.today == old plan.today
+  claim every i, slot in plan.slots { is_same_or_on_friday(slot, (old plan).slots[i]) }
+  claim every i in 0..plan.slots.size { is_settled(plan, i) }
+  claim misses_no_friday(plan, index)
+  claim every i in 0..plan.slots.size {
+    if misses_no_friday(old plan, i) { misses_no_friday(plan, i) }
+  }
+
+  slot = plan.slots[index]
+  day = slot.day else return
+  if day <= slot.bill.terms.last_grace_day() and friday_before(day) is some(friday) {
+    spec before = plan
+    if plan.recommend(index, friday) {
+      // If Friday were cheaper, the bill would have been given its discount's last day.
+      spec terms = before.slots[index].bill.terms
+      prove terms.cents_on(friday) == terms.cents_on(day)
+      prove every i in 0..plan.slots.size { has_no_new_safe_day(plan, before, i) } by {
+        paying_sooner_makes_no_room(plan, before, index, day, friday, i)
+      }
     }
+  }
+}
+
+spec fn has_no_new_safe_day(plan: Plan, before: Plan, index: Size) -> Bool {
+  every day: Day {
+    if plan.is_safe_day(plan.slots[index], day) { before.is_safe_day(before.slots[index], day) }
+  }
+}
+
+proof fn paying_sooner_makes_no_room(
+  plan: Plan,
+  before: Plan,
+  moved: Size,
+  from: Day,
+  to: Day,
+  index: Size,
+) {
+  require plan.books == before.books and plan.today == before.today
+  require index < plan.slots.size and moved < plan.slots.size and plan.today <= to <= from
+  require before.slots[moved].day == from and plan.slots[moved].day == to
+  require every i, slot in plan.slots { i == moved or slot == before.slots[i] }
+  require plan.slots[moved].bill.terms.cents_on(to) == plan.slots[moved].bill.terms.cents_on(from)
+  claim has_no_new_safe_day(plan, before, index)
+
+  prove plan.slots == before.slots.with_item_at(moved, plan.slots[moved])
+  prove every at, row in before.forecast.rows {
+    plan.forecast.rows[at].day == row.day
+      and plan.left_without(plan.slots[index], plan.forecast.rows[at])
+        <= before.left_without(before.slots[index], row)
   }
 }
 
@@ -138,11 +242,11 @@ fn find_room(edit plan: Plan, queue: [Size]) {
 
 // Moves each bill to a better day, if there's cash for one. Returns whether any moved.
 fn improve(edit plan: Plan, queue: [Size]) -> Bool {
-  claim result or every index in queue { is_dated_if_it_fits(plan, index) }
+  claim result or every index in queue { is_settled(plan, index) }
 
   var has_moved = false
   for done, index in queue {
-    invariant has_moved or every earlier in queue[..done] { is_dated_if_it_fits(plan, earlier) }
+    invariant has_moved or every earlier in queue[..done] { is_settled(plan, earlier) }
 
     days = all_days(plan, index)
     better_days = days[..(days.find_where(day => day == plan.slots[index].day) else days.size)]
@@ -182,6 +286,9 @@ fn all_days(plan: Plan, index: Size) -> List<Day> {
   spec slot = plan.slots[index]
   claim every day in result { may_suggest(slot.bill, plan.forecast, day) }
   claim if every day in result { not plan.is_safe_day(slot, day) } { fits_on_no_day(plan, slot) }
+  claim if slot.bill.terms.discount is some(offer) and plan.forecast.covers(offer.last_day) {
+    result.first() == offer.last_day
+  }
 
   bill = plan.slots[index].bill
   if is_distant(bill, plan.forecast) {
