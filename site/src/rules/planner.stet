@@ -26,8 +26,9 @@ spec fn misses_no_discount(plan: Plan, index: Size) -> Bool {
   }
 }
 
+// What holds of each bill once `improve` has nothing left to move.
 spec fn is_settled(plan: Plan, index: Size) -> Bool {
-  is_dated_if_it_fits(plan, index) and misses_no_discount(plan, index)
+  index < plan.slots.size and is_dated_if_it_fits(plan, index) and misses_no_discount(plan, index)
 }
 
 // Whether a bill is suggested for a weekend within its terms only if that Friday won't do.
