@@ -25,6 +25,13 @@ forecast looks: 8, 13 or 26 weeks, or Everything. **With weeks chosen, a payroll
 end isn't a forecast payroll, and blocks nothing.** A suggestion can then leave it short, and the
 top of the page warns if it would.
 
+A suggestion for a weekend moves to the Friday before, if that's safe (see Weekends). Bank holidays
+are ordinary days.
+
+**An open question for the owner:** if that Friday isn't safe, the weekend day is still suggested,
+with no warning. Paid on Monday, the bill may lose its discount or gain a fee, and the forecast
+doesn't count that. Should the page suggest a later weekday then, at that day's price?
+
 To run it, with Node 22.15 or later:
 
     stet run --watch                 # serves it at http://127.0.0.1:8080
@@ -61,7 +68,13 @@ the same answers as the proved rules is only tested, on generated books.
   Stet's experimental model of a page.
 - **The planner** (`planner.stet`) leaves an undecided bill with no day only if no day of the
   forecast is safe for it, with the other bills where they are. If its last free day is past the
-  end, only its discount's last day and its due date count, and it's never suggested for another.
+  end, only its discount's last day and its due date count, with the Friday before either that's on
+  a weekend in the forecast. It's never suggested for another.
+- **Weekends** (`planner.stet`, `days.stet`). A suggestion is left on a Saturday or Sunday within a
+  bill's terms only if the Friday before has passed or isn't safe, with the other bills where they
+  are. A bill that's moved costs just what it would have on the weekend day. Nothing else differs
+  from the plan that ignores weekends: no verdict, no terms, no other suggestion, and no bill that
+  had no day. Weekdays agree with the calendar in the years 2000 to 2099.
 - **Plan ahead** (`outlook.stet`, `books.stet`, `choices.stet`). The forecast ends on the day that's
   described below. Changing the setting changes nothing else in the books. No choice that's listed
   for a bill, and no suggestion, is past the end.
@@ -96,6 +109,9 @@ the same answers as the proved rules is only tested, on generated books.
   day that's cheaper or needs no asking, apart from one whose last free day is past the end. The
   planner is greedy, so the plan as a whole may not be the cheapest.
 - That a suggestion for a bill whose last free day is past the end makes no other bill late.
+- Which bill gets a Friday that has cash for only one, what the card calls that Friday, and that the
+  weekend day can still be chosen with no warning.
+- The count of suppliers to ask.
 - A run's dates and limits, and that its ids rise in order. That later ones get just the fields that
   were changed: on generated edits of bills, the result is the same as editing each in its own form.
 - The queue's order, which bills count as undecided, and when the headline points to Plan ahead.
