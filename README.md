@@ -41,87 +41,94 @@ To run it, with Node 22.15 or later:
 
 ## The rules, and what's proved
 
-The proofs cover all inputs, for calls that return. Only that of `pay_today`, behind **Mark paid**,
-rules out a panic. They stop at the rules' answers, and don't cover what the page draws.
+A day is **safe** for a bill if paying it then overdraws no day of the forecast, and keeps the
+cushion from that day on, with the other bills where they are.
 
-They're also about the source, and Stet can build a page wrongly (see The code). That the page gives
-the same answers as the proved rules is only tested, on generated books.
+**Every proof here has these limits:**
+- The forecast knows only what you've entered, and supposes that money moves on the day shown, even
+  on a weekend or a holiday. It leaves out a bill that has no day.
+- The proofs are about the calculations. That the page passes on what you typed, and shows the
+  answers rightly, is only tested. That matters, since Stet can build a page wrongly (see The code).
+- They hold for all inputs, but don't rule out that the page stops with an error. Only the proof of
+  **Mark paid** does.
 
 | Rule | What's proved | Where |
 |-|-|-|
-| No date is recommended if it would leave a forecast payroll short. | While a plan recommends any date, the cash and the expected receipts cover every payroll in its forecast, after all the plan's payments. The forecast has the first payroll on or after each recommended date, and with Everything it has them all. No day of its forecast is overdrawn, and the cushion is kept from each recommended date on. The planner's plan is for just the books and the day that it was given. | `plan.stet`, `planner.stet` |
-| Whatever the setting, a payroll that would be short is warned of. | If the plan would leave any entered payroll short, with each "Later" bill on its last free day, the rules report a short payroll. For those past the end, they give the first and its shortfall. | `summary.stet`, `plan.stet` |
+| No date is recommended if it would leave a forecast payroll short. | Whenever any date is suggested, every payroll in the forecast is covered after all the planned payments, and no day is overdrawn. The cushion is kept from each suggested date on. The forecast has the first payroll on or after each suggested date, and with Everything it has them all. | `plan.stet`, `planner.stet` |
+| Whatever the setting, a payroll that would be short is warned of. | If the plan would leave any entered payroll short, a short payroll is reported. Past the forecast's end, it's the first one, with its shortfall, and each "Later" bill counts on its last free day. | `summary.stet`, `plan.stet` |
 | Discounts and late fees apply only on the days their terms allow. | A discount is given through its last day and never after. There's no fee through the last day of grace, and the full fee from the next. The forecast counts each payment at its own day's price. | `terms.stet`, `plan.stet` |
-| Each day's balance is the previous one plus receipts minus payments, to the cent. | That holds in every forecast. A plan's receipts and payments for a day are just those in the books and the plan, each counted once. | `forecast.stet`, `outlook.stet`, `plan.stet` |
+| Each day's balance is the previous one plus receipts minus payments, to the cent. | That holds in every forecast. A day's receipts and payments are just those in the books and the plan, each counted once. | `forecast.stet`, `outlook.stet`, `plan.stet` |
 
-**These are proved too:**
-- **Verdicts** (`verdicts.stet`, `plan.stet`, `app.stet`). The plan never overrules one. A day
-  that's judged safe leaves every forecast payroll covered once it's a verdict, however the other
-  bills are then planned, if no two items share an id. Taking all the suggestions makes each
-  suggested day a verdict, holds no bill, and changes no day's balance. Both are true until the
-  books or the date change. A choice is recorded only if neither has changed since its plan was
-  made, and the suggestions are taken only if the books haven't.
-- **Unsafe days** (`app.stet`, `state.stet`). A day that isn't safe is accepted as a verdict only
-  after a yes in a dialog. No other button, on any screen, can give a bill a day, apart from taking
-  the suggestions, and from Undo, Redo, Restore and the like, which put whole books in place. What
-  the dialog says, and that those buttons do no more than that, is only tested. These proofs rest on
-  Stet's experimental model of a page.
-- **The planner** (`planner.stet`) leaves an undecided bill with no day only if no day of the
-  forecast is safe for it, with the other bills where they are. If its last free day is past the
-  end, only its discount's last day and its due date count, with the Friday before either that's on
-  a weekend in the forecast. It's never suggested for another.
-- **Weekends** (`planner.stet`, `days.stet`). A suggestion is left on a Saturday or Sunday within a
-  bill's terms only if the Friday before has passed or isn't safe, with the other bills where they
-  are. A bill that's moved costs just what it would have on the weekend day. Nothing else differs
-  from the plan that ignores weekends: no verdict, no terms, no other suggestion, and no bill that
-  had no day. Weekdays agree with the calendar in the years 2000 to 2099.
+**These are proved too.** Those about one bill, payroll or payment suppose that no two items share
+an id (see Saving).
+- **Verdicts** (`verdicts.stet`, `plan.stet`). The plan never overrules one. Choosing a safe day
+  leaves every forecast payroll covered, however the other bills then move. Taking all the
+  suggestions makes each suggested day a verdict, holds no bill, and changes no day's balance. Both
+  are true until the books or the date change. Nothing is decided if the books have changed since
+  the plan was made. A single choice is also dropped if the date has.
+- **Unsafe days** (`app.stet`, `state.stet`). A day that isn't safe becomes a verdict only after a
+  yes in a dialog. No button on any screen can go around that, apart from Take all suggestions and
+  those that put whole books in place, such as Undo and Restore. What the dialog says, and that
+  those buttons do no more than their job, is only tested. These proofs rest on Stet's experimental
+  model of a page.
+- **Suggestions** (`planner.stet`, `plan.stet`). An undecided bill goes without a day only if none
+  that it may have is safe. Most bills may have any day of the forecast. One whose last free day is
+  past the end may have only its discount's last day or its due date, if that's in the forecast, or
+  the Friday before if it's a weekend.
+- **Weekends** (`planner.stet`, `days.stet`). A suggestion within a bill's terms stays on a Saturday
+  or Sunday only if the Friday before has passed or isn't safe. A bill that's moved costs just what
+  it would have on the weekend day. The move changes no verdict, no terms and no other suggestion,
+  and a bill that had no day still has none.
 - **Plan ahead** (`outlook.stet`, `books.stet`, `choices.stet`). The forecast ends on the day that's
-  described below. Changing the setting changes nothing else in the books. No choice that's listed
-  for a bill, and no suggestion, is past the end.
+  described below. Changing the setting changes nothing else in the books. No day past the end is
+  suggested, or offered as a choice on a bill's card.
 - **This and later ones** (`runs.stet`, the drafts, `deletion.stet`). An edit leaves every earlier
   item, and every item outside the run, as it was. Later bills and payrolls keep their dates. A
-  deletion removes just the item, and the later ones of its run if they were asked for, or nothing
-  if the item has changed since. That's if no two items share an id, and "later" means a higher id
-  in the same run.
-- **Warnings** (`choices.stet`, `forecast.stet`, `summary.stet`). A date's low is the lowest balance
-  of the forecast with the bill moved there. Its warning has the gravest risk, the first day with
-  that risk, and the sum that's missing that day. The headline reports a short payroll whenever the
-  forecast has one, blames the verdicts only if they cause it, and has the right day and balance.
+  deletion removes just the item, and the later ones of its run if you asked for them. Noticing that
+  the item has changed since you pressed Delete is only tested.
+- **Lows and warnings** (`choices.stet`, `forecast.stet`, `summary.stet`). A date's low is the
+  lowest balance of the forecast with the bill moved there. Its warning has the gravest risk, the
+  first day with that risk, and the sum that's missing that day. That a bill's card and its row have
+  those lows and warnings is only tested, and so is the low for asking with no date. The headline
+  reports a short payroll whenever the forecast has one, blames the verdicts only if they cause it,
+  and has the right day and balance.
 - **Asking for time** (`choices.stet`, `asks.stet`). The day that's offered is the one described
   below, and if the forecast has such a day, it's found. The list has each bill that has no day or
   is put off past its terms, just once, apart from those that read "Later". A supplier's yes changes
   only that bill's due date, grace and refusal, leaves no fee on the agreed day, and makes no day
   cost more. A no marks just that bill as refused. Editing the bill clears the mark if the terms
   change, and otherwise keeps it.
-- **The check-in and Mark paid** (`check_in.stet`). Each ticked sum goes into the cash once, and
-  just those items leave the books. A typed balance is saved as it is. One that's higher than
-  expected is never saved beside an unticked payment that's still expected, even past the end,
-  unless the form says that this payment hasn't come in. Mark paid takes off today's price and
-  removes that one bill. A sum is too large only if the balance would pass $1 trillion either way,
-  and a refusal or a question changes nothing.
+- **The check-in** (`check_in.stet`). Just the ticked items leave the books. If you type no balance,
+  each ticked sum goes into the cash once. If you type one, it replaces the cash, and no ticked sum
+  is added. A balance that's higher than the ticks explain is never saved beside an unticked payment
+  unless you say that it hasn't come in. **A payment that's later than usual is the exception,** and
+  isn't asked about. A check-in that's refused, or that asks a question, changes nothing.
+- **Mark paid** (`check_in.stet`) takes off today's price and removes that one bill. It's refused
+  only if the account would be over $1 trillion overdrawn, and then changes nothing.
 - **Saving** (the drafts, `backup.stet`). No form or restored backup gives two items the same id. A
-  form that's refused changes nothing. An edit never brings back an item that has gone, and saving a
-  bill, a payroll or a customer overwrites no other, apart from the later ones that it's for. A
-  restored backup's forecast ends within five years.
+  form that's refused changes nothing, and an edit never brings back an item that has gone. Saving a
+  bill, a payroll or a customer overwrites no other of its kind, apart from the later ones that it's
+  for. A restored backup's forecast ends within five years.
 
 **These are only tested:**
 - That the planner finds good dates. On generated books, no bill could be moved by itself to a safe
   day that's cheaper or needs no asking, apart from one whose last free day is past the end. The
-  planner is greedy, so the plan as a whole may not be the cheapest.
+  planner takes one bill at a time, so the plan as a whole may not be the cheapest.
 - That a suggestion for a bill whose last free day is past the end makes no other bill late.
 - Which bill gets a Friday that has cash for only one, what the card calls that Friday, and that the
   weekend day can still be chosen with no warning.
 - The count of suppliers to ask.
-- A run's dates and limits, and that its ids rise in order. That later ones get just the fields that
-  were changed: on generated edits of bills, the result is the same as editing each in its own form.
+- A run's dates, limits and order. That later ones get just the fields that were changed: on
+  generated edits of bills, the result is the same as editing each in its own form.
 - The queue's order, which bills count as undecided, and when the headline points to Plan ahead.
 - That the page gives the rules its current books, today's date and the bill that was pressed. Page
   tests compare the plan's books and day with the page's after every event.
 - Which other dates a bill lists, the slider's days and colors, the totals and the caveats.
-- That a form accepts sound entries and saves what was typed, that it limits only a new or changed
-  date to a year, and that the check-in refuses a tick whose item has been replaced.
-- That the check-in asks about no other balance, and that only **None of them has come in** says
-  that a payment hasn't.
+- That a form accepts sound entries, and reads and saves what was typed, including the bank's
+  balance. That it limits only a new or changed date to a year.
+- Which items start out ticked at a check-in, and that it refuses a tick whose item has been
+  replaced. That it asks only about a higher balance, and that only **None of them has come in**
+  says that a payment hasn't.
 - The calendar and its export, the notes to suppliers, that a backup reads back as it was, and undo.
 - All that the page shows. Page tests read the figures, lists and chart back, and compare them with
   answers that were worked out separately. Two of them read every word, for a date that lacks its
