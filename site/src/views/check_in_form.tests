@@ -3,6 +3,7 @@ import ../rules/books { Bill, Books, Customer, Invoice, Payroll }
 import ../rules/fixtures {
   bill_of, books_with, decided, ruinous_books, terms_of, today, with_discount,
 }
+import ../rules/money { Amount }
 import ../rules/sample { sample_books }
 import ../visits { open_with, texts }
 
@@ -178,4 +179,43 @@ test "an answer doesn't cover a payment that another tab has added since" {
   first.click("Northwind, Mar 10")
   first.click("Save balance")
   expect texts(first, ".cash") == ["$25,000.00"]
+}
+
+fn bill_from(supplier: Str, amount: Amount, due: Int) -> Bill {
+  Bill { ..bill_of(terms_of(amount, due)), supplier }
+}
+
+// Boards can't be paid on any day, unless the first payroll's cash is taken to be free.
+fn books_with_payroll_on(day: Int) -> Books {
+  invoice = Invoice { id: 100, due: today + 11, amount: 20_000 }
+  Books {
+    ..books_with([bill_from("Boards", 15_000, 2)]),
+    cash: 20_000,
+    payrolls: [
+      Payroll { id: 98, day: today + day, amount: 18_400 },
+      Payroll { id: 99, day: today + 14, amount: 18_400 },
+    ],
+    customers: [Customer { id: 102, name: "Northwind", days_late: 0, invoices: [invoice] }],
+  }
+}
+
+test "on Monday, a weekend's payroll is still to come out of the bank's balance" {
+  tab = save_balance(books_with_payroll_on(each(-1, -2)), "20,000")
+  expect not tab.is_visible("Save balance")
+  expect texts(tab, ".bills .plan") == ["Ask for time Suggested"]
+  tab.click("Calendar")
+  expect texts(tab, ".day[aria-current]") == ["Mar 1 $1,600.00 Payroll −$18,400.00"]
+}
+
+test "a weekend's payroll starts out ticked from Tuesday, and can be ticked before" {
+  (day, label) = each((-3, "Payroll, Feb 26"), (-2, "Payroll, Feb 27"), (-1, "Payroll, Feb 28"))
+  tab = open_with(books_with_payroll_on(day))
+  is_tuesday = each(false, true)
+  if is_tuesday { wait(24h) }
+  tab.click(css(".cash"))
+  expect tab.is_checked(label) == (is_tuesday or day == -3)
+  if not tab.is_checked(label) { tab.click(label) }
+  tab.click("Save balance")
+  tab.click("Cash")
+  expect texts(tab, ".cash") == ["$1,600.00"] and tab.count(css(".payrolls li")) == 1
 }
