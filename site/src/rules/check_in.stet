@@ -1,6 +1,6 @@
 // The Monday check-in: ticking off the money that has moved, and bringing the balance up to date.
 import ./books { Bill, Books, Customer, Id, Invoice, Payroll }
-import ./days { Day, SavedDay }
+import ./days { Day, SavedDay, is_weekday }
 import ./entry { out_of_date, refuse }
 import ./forecast { Flow }
 import ./money { Balance, Usd }
@@ -193,6 +193,13 @@ pub data CheckInDraft {
 
 // Only payroll can be trusted to have happened by itself, so nothing else starts out ticked.
 pub fn CheckInDraft.of(books: Books, today: Day) -> CheckInDraft {
+  // The bank has had a whole working day in which to send whatever starts out ticked.
+  claim every id: Id {
+    result.ticked.has(id) == any payroll in books.payrolls {
+      payroll.id == id and any day in payroll.day..today { is_weekday(day) }
+    }
+  }
+
   CheckInDraft {
     listed: open_items(books, today),
     ticked: books.payrolls.filter(payroll => payroll.day < today).map(payroll => payroll.id),

@@ -38,6 +38,8 @@ pub fn friday_before(day: Day) -> Day? {
   }
 }
 
+pub spec fn is_weekday(day: Day) -> Bool { friday_before(day) is none }
+
 pub fn weekday_name(day: Day) -> Str { weekday_names[date_of(day).weekday() - 1] }
 
 // As in "Jan 11". Only the chart's axis leaves out every year like this, since it has no room.
