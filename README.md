@@ -98,7 +98,8 @@ an id (see Saving).
   only that bill's due date, grace and refusal, leaves no fee on the agreed day, and makes no day
   cost more. A no marks just that bill as refused. Editing the bill clears the mark if the terms
   change, and otherwise keeps it.
-- **The check-in** (`check_in.stet`). Just the ticked items leave the books. If you type no balance,
+- **The check-in** (`check_in.stet`). Only payrolls start out ticked, and just those that the bank
+  has had a whole weekday to send. Just the ticked items leave the books. If you type no balance,
   each ticked sum goes into the cash once. If you type one, it replaces the cash, and no ticked sum
   is added. A balance that's higher than the ticks explain is never saved beside an unticked payment
   unless you say that it hasn't come in. **A payment that's later than usual is the exception,** and
@@ -126,9 +127,8 @@ an id (see Saving).
 - Which other dates a bill lists, the slider's days and colors, the totals and the caveats.
 - That a form accepts sound entries, and reads and saves what was typed, including the bank's
   balance. That it limits only a new or changed date to a year.
-- Which items start out ticked at a check-in, and that it refuses a tick whose item has been
-  replaced. That it asks only about a higher balance, and that only **None of them has come in**
-  says that a payment hasn't.
+- That a check-in refuses a tick whose item has been replaced. That it asks only about a higher
+  balance, and that only **None of them has come in** says that a payment hasn't.
 - The calendar and its export, the notes to suppliers, that a backup reads back as it was, and undo.
 - All that the page shows. Page tests read the figures, lists and chart back, and compare them with
   answers that were worked out separately. Two of them read every word, for a date that lacks its
@@ -207,9 +207,12 @@ and that no sum or id overflows.
 - **The card lists that Friday while it's the bill's suggestion or verdict.** It's called "The
   Friday before", however it was chosen, unless it has another name there, such as "Pay today". The
   weekend day can still be chosen.
+- **A payroll on a Saturday or Sunday starts out ticked at a check-in from the Tuesday after,** as
+  Monday's does. Until then you can tick it, and it counts today if you don't.
 - **Nothing else avoids a weekend:** not a day past a bill's terms, a payroll or a customer's
   payment. A bill that reads "Later" still does, even if its Friday is in the forecast.
-- **Bank holidays are ordinary days.** The page doesn't know them, and may suggest one.
+- **Bank holidays are ordinary days.** The page doesn't know them, so it may suggest one, or tick a
+  payroll that one has held up.
 
 ### Runs
 

@@ -54,10 +54,10 @@ test "a bill from books that have been replaced isn't saved over another" {
 }
 
 test "a tick from books that have been replaced doesn't strike off something else" {
-  payroll = Payroll { id: 1, day: today - 1, amount: 700 }
+  payroll = Payroll { id: 1, day: today - 3, amount: 700 }
   first = open_with(Books { ..books_with([]), payrolls: [payroll] })
   first.click(css(".cash"))
-  expect first.is_checked("Payroll, Feb 28")
+  expect first.is_checked("Payroll, Feb 26")
   second = open_with(other_books())
   first.click("Save balance")
   expect texts(second, ".cash, .bill-card h3") == ["$1,000.00", "Acme"]

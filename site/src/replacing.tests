@@ -52,7 +52,7 @@ test "a bill's form that outlasts its books doesn't get the bill ticked off with
   first.click("Edit")
 
   // The sample's first bill and this payroll both have the id 1.
-  payroll = Payroll { id: 1, day: today - 1, amount: 700 }
+  payroll = Payroll { id: 1, day: today - 3, amount: 700 }
   _ = open_with(Books { cash: 20_000, cash_day: today, payrolls: [payroll], next_id: 2 })
   first.click("Save bill")
   first.click("Cancel")

@@ -1,6 +1,6 @@
 // The Monday check-in: ticking off the money that has moved, and bringing the balance up to date.
 import ./books { Bill, Books, Customer, Id, Invoice, Payroll }
-import ./days { Day, SavedDay, is_weekday }
+import ./days { Day, SavedDay, is_weekday, weekday_from }
 import ./entry { out_of_date, refuse }
 import ./forecast { Flow }
 import ./money { Balance, Usd }
@@ -200,9 +200,10 @@ pub fn CheckInDraft.of(books: Books, today: Day) -> CheckInDraft {
     }
   }
 
+  sent = books.payrolls.filter(payroll => weekday_from(payroll.day) < today)
   CheckInDraft {
     listed: open_items(books, today),
-    ticked: books.payrolls.filter(payroll => payroll.day < today).map(payroll => payroll.id),
+    ticked: sent.map(payroll => payroll.id),
     cushion: if books.cushion > 0 { "{books.cushion}" } else { "" },
   }
 }

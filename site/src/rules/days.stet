@@ -40,6 +40,14 @@ pub fn friday_before(day: Day) -> Day? {
 
 pub spec fn is_weekday(day: Day) -> Bool { friday_before(day) is none }
 
+// The day itself, or the Monday after a Saturday or a Sunday.
+pub fn weekday_from(day: Day) -> Day {
+  claim result >= day and is_weekday(result)
+  claim every earlier in day..result { not is_weekday(earlier) }
+
+  if friday_before(day) is some(friday) { friday + 3 } else { day }
+}
+
 pub fn weekday_name(day: Day) -> Str { weekday_names[date_of(day).weekday() - 1] }
 
 // As in "Jan 11". Only the chart's axis leaves out every year like this, since it has no room.

@@ -83,8 +83,9 @@ test "a check-in strikes off only what was ticked, whatever has happened since" 
 
   kept = entries(books)
   for entry in entries(later) {
+    // Today is a Monday, so the last payroll that has surely gone is Friday's.
     was_ticked = entry is :payroll(payroll)
-      and payroll.day < today
+      and payroll.day <= today - 3
       and opened.payrolls.any(other => other.id == payroll.id and other.day == payroll.day)
     expect kept.has(entry) != was_ticked
   }
