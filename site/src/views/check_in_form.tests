@@ -219,3 +219,69 @@ test "a weekend's payroll starts out ticked from Tuesday, and can be ticked befo
   tab.click("Cash")
   expect texts(tab, ".cash") == ["$1,600.00"] and tab.count(css(".payrolls li")) == 1
 }
+
+const may_not_have_left = "A bill or payroll that you've marked paid or ticked may not have left the bank yet. If so, take it off the balance."
+
+// Rent is marked paid, but the bank still shows its $6,200, without which Boards fits on no day.
+fn check_in_before_rent_clears(invoices: List<Invoice>) -> BrowserTab {
+  rent = Bill { ..bill_from("Rent", 6200, 0), verdict: :pay_on(today) }
+  tab = open_with(Books {
+    ..books_with([rent, bill_from("Boards", 5000, 9)]),
+    cash: 25_000,
+    payrolls: [Payroll { id: 101, day: today + 11, amount: 18_400 }],
+    customers: [Customer { id: 102, name: "Northwind", days_late: 0, invoices }],
+  })
+
+  tab.click("Calendar")
+  tab.click("Mark Rent paid")
+  tab.click(css("[role=tab]", showing: "Bills"))
+  tab.click(css(".cash"))
+  tab.type("In the bank now ($)", "25,000")
+  tab.click("Save balance")
+  tab
+}
+
+fn question(tab: BrowserTab) -> List<Text> { texts(tab, ".question > *") }
+
+test "a balance that still has a paid bill in it is asked about, with no payment expected" {
+  tab = check_in_before_rent_clears([])
+  asked = [higher_by("$6,200.00"), may_not_have_left, "That balance is right"]
+  expect question(tab) == asked and texts(tab, ".cash") == ["$18,800.00"]
+
+  // Saving again isn't an answer.
+  tab.click("Save balance")
+  expect question(tab) == asked and texts(tab, ".cash") == ["$18,800.00"]
+  if each(true, false) {
+    tab.type("In the bank now ($)", "18,800")
+    tab.click("Save balance")
+    expect texts(tab, ".cash, .bills .plan") == ["$18,800.00", "Ask for time Suggested"]
+  } else {
+    tab.click("That balance is right")
+    expect texts(tab, ".cash, .bills .plan") == ["$25,000.00", "Pay Mar 10 Suggested"]
+  }
+
+  expect not tab.is_visible("Save balance")
+}
+
+test "what's left once the last payment is ticked is asked about, but not cleared books' balance" {
+  tab = check_in_before_rent_clears([Invoice { id: 100, due: today + 21, amount: 2000 }])
+  expect question(tab) == [
+    higher_by("$6,200.00"),
+    may_not_have_left,
+    "Has any of these payments come in? If so, tick it and save again, or it will count twice.",
+    "Northwind Mar 22 +$2,000.00",
+    "None of them has come in",
+  ]
+  tab.click("Northwind, Mar 22")
+  tab.click("Save balance")
+  expect question(tab) == [higher_by("$4,200.00"), may_not_have_left, "That balance is right"]
+  expect texts(tab, ".cash") == ["$18,800.00"]
+
+  tab.click("Cancel")
+  tab.click("Cash")
+  tab.click("Start over")
+  tab.click("Replace")
+  tab.type("In the bank now ($)", "9,000")
+  tab.click("Save balance")
+  expect texts(tab, ".cash") == ["$9,000.00"] and not tab.is_visible("Save balance")
+}
