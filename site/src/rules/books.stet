@@ -76,6 +76,17 @@ pub fn Books.set_plan_ahead(edit self, plan_ahead: PlanAhead) {
   @plan_ahead = plan_ahead
 }
 
+// Whether these books are as Start over leaves them, apart from their date and their settings.
+pub fn Books.is_cleared(self) -> Bool {
+  self == Books {
+    cash: 0,
+    cash_day: @cash_day,
+    cushion: @cushion,
+    extra_delay: @extra_delay,
+    plan_ahead: @plan_ahead,
+  }
+}
+
 // Whether no two items share an id, and none has an id that's still to be given out. Two that
 // shared one would be ticked off together.
 pub spec fn Books.has_sound_ids(self) -> Bool {

@@ -182,12 +182,16 @@ pub fn pay_today(edit books: Books, id: Id, today: SavedDay) {
 }
 
 // `listed` has the items as the form found them. A blank `balance` accepts the one that follows
-// from the ticks. `not_received` has the payments that the founder has said haven't come in.
+// from the ticks. `is_first` is whether the form opened by itself, as the books were cleared. The
+// last two fields are the founder's answer to a Question: by how much the balance is rightly
+// higher, and which payments haven't come in.
 pub data CheckInDraft {
   listed: List<Item>,
   ticked: List<Id>,
   balance: Text = "",
   cushion: Text,
+  is_first: Bool = false,
+  accepted_excess: Usd = 0,
   not_received: List<Invoice> = [],
 }
 
@@ -228,6 +232,12 @@ pub fn CheckInDraft.save(self, edit books: Books, today: Day) {
     } else {
       books.cash == entry.balance("balance", @balance)
     }
+  }
+
+  // No cash appears that the founder hasn't vouched for, apart from the first in cleared books.
+  claim if succeeds and books.cash > settled_cash(old books, @ticked, today) {
+    books.cash <= settled_cash(old books, @ticked, today) + @accepted_excess
+      or (@is_first and (old books).is_cleared())
   }
 
   // A balance that's higher than expected may have a payment in it, which mustn't count again.
