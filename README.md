@@ -101,9 +101,10 @@ an id (see Saving).
 - **The check-in** (`check_in.stet`). Only payrolls start out ticked, and just those that the bank
   has had a whole weekday to send. Just the ticked items leave the books. If you type no balance,
   each ticked sum goes into the cash once. If you type one, it replaces the cash, and no ticked sum
-  is added. A balance that's higher than the ticks explain is never saved beside an unticked payment
-  unless you say that it hasn't come in. **A payment that's later than usual is the exception,** and
-  isn't asked about. A check-in that's refused, or that asks a question, changes nothing.
+  is added. A balance that's higher than the ticks explain is saved only once you've accepted all
+  of the excess, unless it's the first in books that you've just cleared. It's never saved beside an
+  unticked payment unless you say that it hasn't come in. **A payment that's later than usual is the
+  exception,** and isn't listed in the question. A check-in that's refused, or that asks a question, changes nothing.
 - **Mark paid** (`check_in.stet`) takes off today's price and removes that one bill. It's refused
   only if the account would be over $1 trillion overdrawn, and then changes nothing.
 - **Saving** (the drafts, `backup.stet`). No form or restored backup gives two items the same id. A
@@ -128,7 +129,8 @@ an id (see Saving).
 - That a form accepts sound entries, and reads and saves what was typed, including the bank's
   balance. That it limits only a new or changed date to a year.
 - That a check-in refuses a tick whose item has been replaced. That it asks only about a higher
-  balance, and that only **None of them has come in** says that a payment hasn't.
+  balance, that only the question's button answers it, and that only the check-in which opens by
+  itself counts as the first.
 - The calendar and its export, the notes to suppliers, that a backup reads back as it was, and undo.
 - All that the page shows. Page tests read the figures, lists and chart back, and compare them with
   answers that were worked out separately. Two of them read every word, for a date that lacks its
@@ -157,10 +159,15 @@ and that no sum or id overflows.
 - **A payroll is short** by all that its day ends overdrawn, which can be more than the payroll.
 - **A bill that's ticked off** at a check-in is taken as paid on its verdict's day, so if you paid
   on another day, type the bank's balance. If that day is still to come, or it has none, it's today.
-- **A typed balance that's higher than the ticks explain** isn't saved while a payment that's still
-  expected is unticked. Tick what has come in, or answer that none has. Other spending can
-  hide an early payment: if the balance is no higher, nothing is asked, and that payment counts
-  twice until you tick it or its usual day has passed.
+- **A typed balance that's higher than the ticks explain** is questioned before it's saved. Take off
+  any bill or payroll that you've marked paid or ticked, but that hasn't left the bank, and tick any
+  payment that has come in. Otherwise answer **None of them has come in**, or with no payment to
+  list, **That balance is right**. The check-in that opens by itself when you clear the books asks
+  nothing, unless another tab has entered a balance or an item since.
+- **The page can't know what has cleared.** If you accept a balance that still has a paid bill in
+  it, that cash is offered again. Other spending can also hide such a bill, or an early payment,
+  since nothing is asked if the balance is no higher. An early payment then counts twice until you
+  tick it or its usual day has passed.
 - **A late fee** is a flat sum, monthly interest or both. Interest is simple, and is charged for
   each 30 days or part since the due date. Percentages round to the nearest cent.
 - **A bill with no verdict** counts on its suggested date. Critical bills are fitted in first, and

@@ -171,6 +171,7 @@ test "there's no suggestion to take while payroll is short, so the bills wait fo
   tab.click(css(".cash"))
   tab.type("In the bank now ($)", "100,000")
   tab.click("Save balance")
+  tab.click("That balance is right")
   expect texts(tab, ".bills .plan") == ["Pay Mar 4 Suggested", "Pay Mar 8 Suggested"]
   expect tab.is_enabled("Take all suggestions")
 }

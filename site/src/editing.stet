@@ -24,7 +24,9 @@ pub var form: Form? = none
 
 pub fn open(take wanted: Form) { @form = wanted }
 
-pub fn check_in() { open(:check_in(CheckInDraft.of(state.books, state.today))) }
+pub fn check_in(is_first: Bool = false) {
+  open(:check_in(CheckInDraft { ..CheckInDraft.of(state.books, state.today), is_first }))
+}
 
 pub fn close() { @form = none }
 

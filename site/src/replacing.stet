@@ -16,7 +16,7 @@ pub action start_afresh() {
   }
 
   screens.show(:cash)
-  editing.check_in()
+  editing.check_in(is_first: true)
 }
 
 pub action load_sample() {

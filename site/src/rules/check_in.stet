@@ -212,7 +212,8 @@ pub fn CheckInDraft.of(books: Books, today: Day) -> CheckInDraft {
   }
 }
 
-// A typed balance is higher than expected, so has any of these payments come in?
+// A typed balance is higher than expected. Is money that was paid still in it, or has any of these
+// payments come in? There may be none to list.
 pub data Question { balance: Balance, payments: List<Invoice> }
 
 // Fails with the first problem, or else with a question, and then changes nothing.
@@ -253,9 +254,12 @@ pub fn CheckInDraft.save(self, edit books: Books, today: Day) {
   typed: Balance? = if @balance.is_blank() { none } else { entry.balance("balance", @balance) }
   cushion = entry.optional_amount("cushion", @cushion)
   if typed is some(cash) {
-    payments = awaited(books, @ticked, today)
-    if cash > cash_after(books, @ticked, today)
-        and payments.any(payment => not @not_received.has(payment)) {
+    (excess, payments) = (cash - cash_after(books, @ticked, today), awaited(books, @ticked, today))
+    is_answered = excess <= @accepted_excess and payments.all(payment => @not_received.has(payment))
+
+    // Another tab may have filled the books since they were cleared.
+    is_first_balance = @is_first and books.is_cleared()
+    if excess > 0 and not is_answered and not is_first_balance {
       fail Question { balance: cash, payments }
     }
 

@@ -33,7 +33,7 @@ test "a payroll starts out ticked only once its day is over" {
   expect CheckInDraft.of(books_with([decided(terms_of(100, 5), 5)]), today + 11).ticked == [101]
 }
 
-test "a typed balance is asked about just if it's higher, and a payment that counts is left" (
+test "a typed balance is asked about just if it's higher, with each payment that counts" (
   drawn: DrawnBooks,
 ) {
   var books = drawn.books()
@@ -53,12 +53,10 @@ test "a typed balance is asked about just if it's higher, and a payment that cou
   draft.save(edit books, today) catch Question(question) {
     is_asked = true
     expect question.payments.sum(payment => payment.amount).units == cents_to_come
-    CheckInDraft { ..draft, not_received: question.payments }.save(edit books, today)
+    answer = CheckInDraft { ..draft, accepted_excess: excess, not_received: question.payments }
+    answer.save(edit books, today)
   }
 
   expect books.cash == typed and books.customers == settled.customers
-  is_any_left = settled.customers.any(
-    customer => customer.invoices.any(invoice => invoice.due + customer.days_late >= today)
-  )
-  expect is_asked == (excess > 0 and is_any_left)
+  expect is_asked == (excess > 0)
 }

@@ -20,8 +20,8 @@ pub view CheckInForm(start: CheckInDraft) {
     @question is some(open) and open.payments.any(payment => payment.id == item.id)
   }
 
-  fn save(not_received: List<Invoice> = []) {
-    (typed, today) = (CheckInDraft { ..@draft, not_received }, state.today)
+  fn save(accepted_excess: Usd = 0, not_received: List<Invoice> = []) {
+    (typed, today) = (CheckInDraft { ..@draft, accepted_excess, not_received }, state.today)
     state.change(books => typed.save(edit books, today)) catch failure {
       return match failure {
         Problem(problem) => show_problem(problem)
@@ -78,19 +78,20 @@ pub view CheckInForm(start: CheckInDraft) {
         hint="A suggested payment leaves at least this."
       />
     </FieldRow>
-    if @question is some(open) and not @asked.is_empty() {
-      <EarlyPayments
-        excess={open.balance - @cash}
+    if @question is some(open) {
+      excess = open.balance - @cash
+      <HigherBalance
+        excess={excess}
         payments={@asked}
         ticked={edit @draft.ticked}
-        on.deny={save(not_received: open.payments)}
+        on.accept={save(accepted_excess: excess, not_received: open.payments)}
       />
     }
   </FormDialog>
 }
 
-view EarlyPayments(excess: Usd, payments: List<Item>, edit ticked: List<Id>, on.deny) {
-  <section id="question" class="question" tabindex="-1" aria-label="Has a payment come in?">
+view HigherBalance(excess: Usd, payments: List<Item>, edit ticked: List<Id>, on.accept) {
+  <section id="question" class="question" tabindex="-1" aria-label="Why is the balance higher?">
     <p class="excess" role="alert">
       if excess > 0 {
         "That's {dollars(excess)} higher than the balance that follows from your ticks."
@@ -98,16 +99,23 @@ view EarlyPayments(excess: Usd, payments: List<Item>, edit ticked: List<Id>, on.
         "Your ticks now account for that balance."
       }
     </p>
-    <p>
-      "Has any of these payments come in? If so, tick it and save again, or it will count twice."
-    </p>
-    <Ticks items={payments} ticked={edit @ticked}/>
+    if excess > 0 {
+      <p>
+        "A bill or payroll that you've marked paid or ticked may not have left the bank yet. If so, take it off the balance."
+      </p>
+    }
+    if not payments.is_empty() {
+      <p>
+        "Has any of these payments come in? If so, tick it and save again, or it will count twice."
+      </p>
+      <Ticks items={payments} ticked={edit @ticked}/>
+    }
     <button
       type="button"
       disabled={payments.any(item => @ticked.has(item.id))}
-      on.click={on.deny()}
+      on.click={on.accept()}
     >
-      "None of them has come in"
+      if payments.is_empty() { "That balance is right" } else { "None of them has come in" }
     </button>
   </section>
 }

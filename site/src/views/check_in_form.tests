@@ -1,3 +1,4 @@
+import json
 import test_tabs { BrowserTab, css, open_tab, wait }
 import ../rules/books { Bill, Books, Customer, Invoice, Payroll }
 import ../rules/fixtures {
@@ -5,7 +6,7 @@ import ../rules/fixtures {
 }
 import ../rules/money { Amount }
 import ../rules/sample { sample_books }
-import ../visits { open_with, texts }
+import ../visits { open_sample, open_with, texts }
 
 with test_tabs
 
@@ -135,10 +136,19 @@ test "one cent more is asked about, and cancelling changes nothing" {
   expect texts(tab, ".question") == []
 }
 
-test "a balance is saved at once if it's no higher, or if the forecast counts no payment" {
-  (due, typed) = each((7, "5,000"), (7, "4,000"), (-3, "25,000"))
-  tab = save_balance(northwind_books(due: due), typed)
+test "a balance is saved at once if it's no higher" {
+  typed = each("5,000", "4,000")
+  tab = save_balance(northwind_books(), typed)
   expect texts(tab, ".cash") == ["${typed}.00"] and not tab.is_visible("Save balance")
+}
+
+test "a payment that's later than usual isn't listed in the question, but can be ticked" {
+  tab = save_balance(northwind_books(due: -3), "25,000")
+  expect question(tab) == [higher_by("$20,000.00"), may_not_have_left, "That balance is right"]
+  tab.click("Northwind, Feb 26")
+  expect question(tab) == ["Your ticks now account for that balance.", "That balance is right"]
+  tab.click("Save balance")
+  expect texts(tab, ".cash") == ["$25,000.00"] and not tab.is_visible("Save balance")
 }
 
 test "a tick that explains only part of the balance is asked about the rest" {
@@ -284,4 +294,28 @@ test "what's left once the last payment is ticked is asked about, but not cleare
   tab.type("In the bank now ($)", "9,000")
   tab.click("Save balance")
   expect texts(tab, ".cash") == ["$9,000.00"] and not tab.is_visible("Save balance")
+}
+
+test "cleared books' balance is asked about if the form is opened again, or another tab set one" {
+  tab = open_sample()
+  tab.click("Start with my own numbers")
+  if each(true, false) {
+    tab.click("Cancel")
+    tab.click(css(".cash"))
+  } else {
+    _ = save_balance(Books { cash: 0, cash_day: today }, "-1")
+  }
+
+  tab.type("In the bank now ($)", "9,000")
+  tab.click("Save balance")
+  expect texts(tab, ".question button") == ["That balance is right"]
+}
+
+test "an answer doesn't cover more than the excess that was shown" {
+  books = Books { cash: 5000, cash_day: today }
+  tab = save_balance(books, "6,000")
+  lower = json.encode(Books { ..books, cash: 2000 })
+  tab.store(:local, "pay-now-or-wait", "\{\"books\":{lower}}", is_heard: false)
+  tab.click("That balance is right")
+  expect texts(tab, ".cash, .question .excess") == ["$2,000.00", higher_by("$4,000.00")]
 }
