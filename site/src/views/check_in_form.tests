@@ -319,3 +319,29 @@ test "an answer doesn't cover more than the excess that was shown" {
   tab.click("That balance is right")
   expect texts(tab, ".cash, .question .excess") == ["$2,000.00", higher_by("$4,000.00")]
 }
+
+test "a cushion that another tab has saved stays, unless one is typed here" {
+  first = open_with(Books {
+    ..books_with([bill_from("Rent", 6200, 3)]),
+    cash: 25_000,
+    payrolls: [Payroll { id: 101, day: today + 25, amount: 18_400 }],
+    customers: [],
+  })
+
+  first.click(css(".cash"))
+  second = open_tab("/")
+  second.click(css(".cash"))
+  second.type("Cushion ($)", "5,000")
+  second.click("Save balance")
+
+  (typed, cushion, plan) = each(
+    ("", "5000.00", "Ask for time Suggested"),
+    ("300", "300.00", "Pay Mar 4 Suggested"),
+    ("0", "", "Pay Mar 4 Suggested"),
+  )
+  if not typed.is_empty() { first.type("Cushion ($)", typed) }
+  first.click("Save balance")
+  expect texts(first, ".bills .plan") == [plan] and not first.is_visible("Save balance")
+  second.click(css(".cash"))
+  expect second.value("Cushion ($)") == cushion
+}
