@@ -3,7 +3,7 @@ import ./books { Bill, Books, Customer, Id, Invoice, Payroll }
 import ./days { Day, SavedDay, is_weekday, weekday_from }
 import ./entry { out_of_date, refuse }
 import ./forecast { Flow }
-import ./money { Balance, Usd }
+import ./money { Balance, Usd, read_dollars }
 
 // Something in the books that can be ticked off. `change` is what that does to the cash, and
 // `is_expected` is whether it should have happened by now.
@@ -182,14 +182,15 @@ pub fn pay_today(edit books: Books, id: Id, today: SavedDay) {
 }
 
 // `listed` has the items as the form found them. A blank `balance` accepts the one that follows
-// from the ticks. `is_first` is whether the form opened by itself, as the books were cleared. The
-// last two fields are the founder's answer to a Question: by how much the balance is rightly
-// higher, and which payments haven't come in.
+// from the ticks. `original_cushion` is what that field started with. `is_first` is whether the
+// form opened by itself, as the books were cleared. The last two fields are the founder's answer to
+// a Question: by how much the balance is rightly higher, and which payments haven't come in.
 pub data CheckInDraft {
   listed: List<Item>,
   ticked: List<Id>,
   balance: Text = "",
   cushion: Text,
+  original_cushion: Text,
   is_first: Bool = false,
   accepted_excess: Usd = 0,
   not_received: List<Invoice> = [],
@@ -204,11 +205,17 @@ pub fn CheckInDraft.of(books: Books, today: Day) -> CheckInDraft {
     }
   }
 
+  // Nothing has been changed or answered yet.
+  claim result.cushion == result.original_cushion and not result.is_first
+  claim result.accepted_excess == 0 and result.not_received.is_empty()
+
+  cushion = if books.cushion > 0 { "{books.cushion}" } else { "" }
   sent = books.payrolls.filter(payroll => weekday_from(payroll.day) < today)
   CheckInDraft {
     listed: open_items(books, today),
     ticked: sent.map(payroll => payroll.id),
-    cushion: if books.cushion > 0 { "{books.cushion}" } else { "" },
+    cushion,
+    original_cushion: cushion,
   }
 }
 
@@ -224,7 +231,22 @@ pub fn CheckInDraft.save(self, edit books: Books, today: Day) {
     has_lost(books, old books, @ticked) and books.cash_day == today
   }
 
-  claim books.extra_delay == old books.extra_delay and books.next_id == old books.next_id
+  // Whatever another tab has saved meanwhile stays, unless this form changed it too.
+  claim books == Books {
+    ..old books,
+    cash: books.cash,
+    cash_day: books.cash_day,
+    cushion: books.cushion,
+    bills: books.bills,
+    payrolls: books.payrolls,
+    customers: books.customers,
+  }
+
+  claim if fails or read_dollars(@cushion) == read_dollars(@original_cushion) {
+    books.cushion == old books.cushion
+  } else {
+    books.cushion == entry.optional_amount("cushion", @cushion)
+  }
 
   // The bank's own figure has the ticked sums in it already, so they aren't added again.
   claim if succeeds {

@@ -68,7 +68,7 @@ test "a form that's saved as it was opened changes nothing, whatever has happene
   }
 }
 
-test "a check-in strikes off only what was ticked, whatever has happened since" (
+test "a check-in keeps the cushion and all that isn't ticked, whatever has happened since" (
   first_seed: u32,
   second_seed: u32,
 ) {
@@ -81,6 +81,7 @@ test "a check-in strikes off only what was ticked, whatever has happened since" 
     return
   }
 
+  expect books.cushion == later.cushion
   kept = entries(books)
   for entry in entries(later) {
     // Today is a Monday, so the last payroll that has surely gone is Friday's.
