@@ -104,7 +104,8 @@ an id (see Saving).
   is added. A balance that's higher than the ticks explain is saved only once you've accepted all
   of the excess, unless it's the first in books that you've just cleared. It's never saved beside an
   unticked payment unless you say that it hasn't come in. **A payment that's later than usual is the
-  exception,** and isn't listed in the question. A check-in that's refused, or that asks a question, changes nothing.
+  exception,** and isn't listed in the question. The cushion changes only if its field has been
+  changed, and then to what's there. No other setting does. A check-in that's refused, or that asks a question, changes nothing.
 - **Mark paid** (`check_in.stet`) takes off today's price and removes that one bill. It's refused
   only if the account would be over $1 trillion overdrawn, and then changes nothing.
 - **Saving** (the drafts, `backup.stet`). No form or restored backup gives two items the same id. A
@@ -190,7 +191,8 @@ and that no sum or id overflows.
   ticked off counts today. A customer who's later than usual isn't counted at all.
 - **An open form or warning can be overtaken,** by another tab or an undo. A form isn't saved, and
   nothing is deleted, if its item has changed or gone. A yes to a warning decides nothing if the
-  books or the date have changed.
+  books or the date have changed. A check-in keeps a cushion that another tab has saved, unless you
+  change its own field. Writing the same sum another way isn't a change, but 0 in a blank field is.
 - **A backup is refused** if it has a date some five years ahead, or ids that are shared or have
   nearly run out.
 - **Saved books in which two items share an id aren't repaired.** The two are ticked off together,

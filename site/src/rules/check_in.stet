@@ -291,7 +291,8 @@ pub fn CheckInDraft.save(self, edit books: Books, today: Day) {
     settle(edit books, @ticked, today)
   }
 
-  (books.cushion, books.cash_day) = (cushion, today)
+  books.cash_day = today
+  if read_dollars(@cushion) != read_dollars(@original_cushion) { books.cushion = cushion }
 }
 
 // The customers' payments that are still expected, even past the forecast's end, and aren't ticked.

@@ -60,3 +60,11 @@ test "a typed balance is asked about just if it's higher, with each payment that
   expect books.cash == typed and books.customers == settled.customers
   expect is_asked == (excess > 0)
 }
+
+test "a cushion is changed by clearing it or typing another sum, but not by rewriting it" {
+  opened = CheckInDraft.of(Books { ..books_with([]), cushion: 1000 }, today)
+  var books = Books { ..books_with([]), cushion: 50 }
+  (cushion, saved) = each(("1000.00", Usd(50)), ("$1,000", Usd(50)), ("", Usd(0)), ("7", Usd(7)))
+  CheckInDraft { ..opened, cushion }.save(edit books, today)
+  expect books.cushion == saved
+}
