@@ -1,0 +1,51 @@
+// One suggestion makes way for a bill that would be late, as the founder meets it on the page.
+import test_tabs { BrowserTab }
+import ./rules/books { Bill, Books, Customer, Invoice }
+import ./rules/fixtures { bill_of, books_with, terms_of, today, with_discount }
+import ./rules/terms { Terms }
+import ./visits { open_with, texts }
+
+with test_tabs
+
+// Lawyer can be on time only with the $100 that Boards saves, which leaves $50 for the third bill.
+fn open_with_third(third: Terms, are_critical: Bool = false) -> BrowserTab {
+  boards = with_discount(Terms { ..terms_of(5000, 9), flat_fee: 250 }, 2, 2)
+  lawyer = Terms { ..terms_of(5000, 10), flat_fee: 200 }
+  invoice = Invoice { id: 100, due: today + 21, amount: 20_000 }
+  open_with(Books {
+    ..books_with([
+      Bill { ..bill_of(boards), supplier: "Boards", is_critical: are_critical },
+      Bill { ..bill_of(lawyer), supplier: "Lawyer", is_critical: are_critical },
+      bill_of(third),
+    ]),
+    cash: 9950,
+    payrolls: [],
+    customers: [Customer { id: 102, name: "Northwind", days_late: 0, invoices: [invoice] }],
+  })
+}
+
+fn plans(tab: BrowserTab) -> List<Text> {
+  ["Boards", "Lawyer", "Acme"]
+    .flat_map(supplier => texts(tab, ".bills tr:has([aria-label='Open {supplier}']) .plan"))
+    .map(plan => plan.replace(" Suggested", ""))
+}
+
+const with_no_fees: List<Text> = ["$9,950.00", "$50.00", "$100.00", "$0.00"]
+
+test "a small discount is let go, so that another bill is on time" {
+  tab = open_with_third(with_discount(terms_of(1000, 88), 1, 4))
+  expect plans(tab) == ["Pay Mar 3", "Pay Mar 11", "Pay May 28"]
+  expect texts(tab, ".figures dd") == with_no_fees
+}
+
+test "a bill uses its grace, so that another is on time" {
+  tab = open_with_third(Terms { ..terms_of(80, 8), grace_days: 14, flat_fee: 5 })
+  expect plans(tab) == ["Pay Mar 3", "Pay Mar 11", "Pay Mar 23"]
+  expect texts(tab, ".figures dd") == with_no_fees
+}
+
+test "a bill is put off, so that a critical one is on time" {
+  tab = open_with_third(terms_of(80, 8), are_critical: true)
+  expect plans(tab) == ["Pay Mar 3", "Pay Mar 11", "Ask for Mar 22"]
+  expect texts(tab, ".figures dd") == with_no_fees
+}
