@@ -1,5 +1,6 @@
 // Looks for good dates for the bills that have no verdict. It only proposes them, and
 // `Plan.recommend` decides, so a mistake here can cost a discount but can't cost a payroll.
+import ./asks { needs_asking }
 import ./books { Bill, Books }
 import ./days { Day, friday_before }
 import ./plan { Plan, Slot, is_distant, may_suggest, waiting_needs_a_receipt }
@@ -41,6 +42,54 @@ spec fn misses_no_friday(plan: Plan, index: Size) -> Bool {
   }
 }
 
+// Whether an undecided bill is suggested past its terms, or has no day though it needs one.
+fn is_late(plan: Plan, slot: Slot) -> Bool {
+  spec last_grace_day = slot.bill.terms.due + slot.bill.terms.grace_days
+  claim result
+    == (slot.bill.verdict is none
+      and if slot.day is some(day) {
+        day > plan.today and day > last_grace_day
+      } else {
+        last_grace_day <= plan.forecast.last_day()
+      })
+
+  slot.bill.verdict is none and needs_asking(slot, plan.today) and not plan.is_later(slot)
+}
+
+// Whether a late bill could safely be on time, if one other suggestion were to wait. That has to
+// stay within its terms, unless only the late bill is critical. A day past the end stands for none.
+spec fn is_kept_late(plan: Plan, late: Size, other: Size) -> Bool {
+  (slot, rival) = (plan.slots[late], plan.slots[other])
+  late != other
+    and is_late(plan, slot)
+    and rival.bill.verdict is none
+    and rival.day is some(from)
+    and any day in plan.today..=max(plan.today, slot.bill.terms.due + slot.bill.terms.grace_days) {
+      any later: Day {
+        later >= from
+          and (later <= rival.bill.terms.due + rival.bill.terms.grace_days
+            or (slot.bill.is_critical and not rival.bill.is_critical))
+          and are_safe_together(plan, slot, day, rival, later)
+      }
+    }
+}
+
+// Whether moving both bills would overdraw no day, and keep the cushion from the first one on.
+spec fn are_safe_together(plan: Plan, slot: Slot, day: Day, rival: Slot, later: Day) -> Bool {
+  every row in plan.forecast.rows {
+    needed = (if row.day < day { 0 } else { slot.bill.terms.cents_on(day) })
+      + (if row.day < later { 0 } else { rival.bill.terms.cents_on(later) })
+      + (if row.day < day and row.day < later { 0 } else { plan.books.cushion.units })
+    plan.left_without(slot, row) + plan.left_without(rival, row) - row.balance.units >= needed
+  }
+}
+
+spec fn keeps_no_bill_late(plan: Plan) -> Bool {
+  every late in 0..plan.slots.size {
+    every other in 0..plan.slots.size { not is_kept_late(plan, late, other) }
+  }
+}
+
 // Whether a slot is as it was, or has had its suggestion moved from a weekend within its terms to
 // the Friday before, at the same price.
 spec fn is_same_or_on_friday(slot: Slot, was: Slot) -> Bool {
@@ -59,6 +108,7 @@ pub fn make_plan(books: Books, today: Day) -> Plan {
   // All that's claimed of a Plan is about its own books and day, so they have to be these.
   claim result.books == books and result.today == today
   claim every index in 0..result.slots.size { is_dated_if_it_fits(result, index) }
+  claim keeps_no_bill_late(result)
   claim every index in 0..result.slots.size { misses_no_friday(result, index) }
   claim every index, slot in result.slots {
     is_same_or_on_friday(slot, plan_by_terms(books, today).slots[index])

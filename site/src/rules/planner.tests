@@ -4,6 +4,7 @@ import ./fixtures { DrawnBooks, bill_of, books_with, terms_of, today, with_disco
 import ./model
 import ./money { Usd }
 import ./terms { Terms }
+import ./wide_books { tight_books }
 
 // Today is a Monday, so day 4 is a Friday, and days 5 and 6 are its weekend.
 fn planned_days(bills: [Bill]) -> List<Int?> {
@@ -197,7 +198,15 @@ test "with weeks, the end and the balances are the model's, and the next payroll
 test "no bill is late, or later than it would be, because of a distant bill's suggestion" (
   drawn: DrawnBooks,
 ) {
-  var books = drawn.books_in_weeks()
+  expect_none_late_for_distant_bills(drawn.books_in_weeks())
+}
+
+test "that holds too where one discount decides whether another bill is on time" (seed: u32) {
+  set_time_limit(120s)
+  for books in tight_books(seed, today) { expect_none_late_for_distant_bills(books) }
+}
+
+fn expect_none_late_for_distant_bills(take books: Books) {
   plan = make_plan(books, today)
   for edit bill in books.bills {
     if bill.verdict is none and is_distant(bill, plan.forecast) { bill.verdict = :hold }
@@ -279,6 +288,49 @@ test "just the weekend suggestions with a safe Friday move, at the same price" (
       expect is_safe_in_model(books, tried, day)
     } else {
       expect pay_days[index] == was.day
+    }
+  }
+}
+
+// Whether the model has a safe way to pay the bill at `late` in time, by moving just the one at
+// `other` to a later day. One that's past the forecast's end is as good as no day.
+fn could_make_way(books: Books, pay_days: [Day?], late: Size, other: Size) -> Bool {
+  (bill, rival) = (books.bills[late], books.bills[other])
+  from = pay_days[other] else return false
+  if other == late or rival.verdict is not none { return false }
+  latest = if bill.is_critical and not rival.is_critical {
+    model.last_day(books, today) + 1
+  } else {
+    rival.terms.due + rival.terms.grace_days
+  }
+
+  var tried = copy pay_days
+  for day in today..=max(today, bill.terms.due + bill.terms.grace_days) {
+    (tried[late], tried[other]) = (some(day), none)
+    if not is_safe_in_model(books, tried, day) { continue }
+    for later in from + 1..=latest {
+      tried[other] = later
+      if is_safe_in_model(books, tried, min(day, later)) { return true }
+    }
+  }
+
+  false
+}
+
+test "no bill is late if one other suggestion could make way for it" (seed: u32) {
+  set_time_limit(120s)
+  for books in tight_books(seed, today) { expect_none_kept_late(books) }
+}
+
+fn expect_none_kept_late(books: Books) {
+  pay_days = make_plan(books, today).slots.map(slot => slot.day)
+  for late, bill in books.bills {
+    free_day = max(today, bill.terms.due + bill.terms.grace_days)
+
+    // A bill whose terms run past the end needs no day yet.
+    is_late = (pay_days[late] else model.last_day(books, today) + 1) > free_day
+    if bill.verdict is none and is_late {
+      for other in 0..books.bills.size { expect not could_make_way(books, pay_days, late, other) }
     }
   }
 }

@@ -111,6 +111,40 @@ pub fn wide_books(seed: u32, today: Day) -> Books {
   books
 }
 
+// Books in which one bill's discount often decides whether another can be on time. There are many
+// bills of a few dollars, due within two weeks, with steep discounts. The books differ only in
+// their cash, which is enough for more and more of the bills.
+pub fn tight_books(seed: u32, today: Day) -> List<Books> {
+  var dice = Dice { rng: random.new(seed), today, reach: 13, most_cents: 900 }
+  var books = Books { cash: 0, cash_day: today }
+  if dice.one_in(2) { books.plan_ahead = :eight_weeks }
+  if dice.one_in(3) { books.cushion = dice.amount(divided_by: 3) }
+  for _ in 0..dice.between(5, 10) {
+    var terms = Terms { amount: dice.amount(), due: today + dice.between(-1, dice.reach) }
+    if dice.one_in(2) { terms.flat_fee = dice.amount(divided_by: 10) }
+    if dice.one_in(2) {
+      last_day = terms.due - dice.between(0, 10)
+      terms.discount = Discount { percent: Rate(dice.between(1, 50)), last_day }
+    }
+
+    // With eight weeks, the longer of these runs past the end.
+    if dice.one_in(2) { terms.grace_days = if dice.one_in(2) { dice.between(1, 14) } else { 70 } }
+    verdict = if dice.one_in(4) { dice.verdict() } else { none }
+    id = books.take_id()
+    books.bills.push(Bill { id, supplier: "Acme", terms, is_critical: dice.one_in(3), verdict })
+  }
+
+  books.payrolls.push(Payroll { id: books.take_id(), day: dice.day(), amount: dice.amount() })
+  var customer = Customer { id: books.take_id(), name: "Slow Co", days_late: 0 }
+  for _ in 0..dice.between(0, 3) {
+    due = today + dice.between(3, 25)
+    customer.invoices.push(Invoice { id: books.take_id(), due, amount: dice.amount() })
+  }
+
+  books.customers.push(customer)
+  List.filled_by(16, step => Books { ..books, cash: Usd(5 + 2 * step) })
+}
+
 // The tests that use these books would still pass if the books stopped being a challenge.
 test "the books often have each of the awkward cases" {
   today = 20_878
