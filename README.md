@@ -75,6 +75,10 @@ an id (see Saving).
   that it may have is safe. Most bills may have any day of the forecast. One whose last free day is
   past the end may have only its discount's last day or its due date, if that's in the forecast, or
   the Friday before if it's a weekend.
+- **Making way** (`planner.stet`, `ways.stet`). No undecided bill is suggested past its terms, or
+  left with no day, if it could safely be on time by a change to just one other suggestion. That
+  change is a later day within the other's own terms, or, if only the late bill is critical, any
+  later day or none. A bill that reads "Later" isn't late, and an overdue one is on time today.
 - **Weekends** (`planner.stet`, `days.stet`). A suggestion within a bill's terms stays on a Saturday
   or Sunday only if the Friday before has passed or isn't safe. A bill that's moved costs just what
   it would have on the weekend day. The move changes no verdict, no terms and no other suggestion,
@@ -116,7 +120,9 @@ an id (see Saving).
 **These are only tested:**
 - That the planner finds good dates. On generated books, no bill could be moved by itself to a safe
   day that's cheaper or needs no asking, apart from one whose last free day is past the end. The
-  planner takes one bill at a time, so the plan as a whole may not be the cheapest.
+  planner moves one or two bills at a time, so the plan as a whole may not be the cheapest.
+- Which bill makes way for a late one, that it waits no longer than it has to, and that the planner
+  always finishes.
 - That a suggestion for a bill whose last free day is past the end makes no other bill late.
 - Which bill gets a Friday that has cash for only one, what the card calls that Friday, and that the
   weekend day can still be chosen with no warning.
@@ -142,8 +148,8 @@ refused bills, overdrawn accounts, and each setting of Plan ahead. Their last da
 and short payrolls are compared with a slow model that shares no code with the rules.
 
 **These are checked on every call,** and would panic: that no money is entered in a forecast before
-today, that a day which is weighed lies within it, that a saved date is in the years 2000 to 2099,
-and that no sum or id overflows.
+today, that a day which is weighed lies within it, that a bill's day is safe once another has made
+way, that a saved date is in the years 2000 to 2099, and that no sum or id overflows.
 
 ## What it takes the brief to mean
 
@@ -175,6 +181,10 @@ and that no sum or id overflows.
   then those whose lateness costs the most per dollar. Discounts are taken with the cash that's
   left. A bill's lows suppose that the others stay put, but after a verdict their suggestions may
   move, and the page says so.
+- **One suggestion makes way for a bill that would be late,** if that's enough. It waits within its
+  own terms, even if it loses a discount. If none can, and the late bill is critical, one that isn't
+  is put off, to its next safe day or to none, and one that's already late goes first. Otherwise the
+  one that loses least goes. **A bill stays late if two others would have to move.**
 - **A bill that fits on no day** is left out of the forecast, and the top of the page gives the sum,
   unless it reads "Later".
 - **Take all suggestions** takes those that have a day, even one past a bill's terms. The other
@@ -261,8 +271,8 @@ and that no sum or id overflows.
 
 ## The code
 
-- `site/src/rules/` has the rules, with no vars or views. `planner.stet` proposes dates, and only
-  `Plan.recommend` can accept one.
+- `site/src/rules/` has the rules, with no vars or views. `planner.stet` proposes dates, with help
+  from `ways.stet`, and only `Plan.recommend` can accept one.
 - `site/src/` has the state, and what each button does to it. A button that gives a bill a day has
   to call `deciding.choose`, or else a proof fails or the page doesn't build.
 - `site/src/views/` has the screens, with their styles and page tests beside them.

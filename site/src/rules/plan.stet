@@ -259,6 +259,16 @@ pub fn Plan.recommend(edit self, index: Size, day: Day) -> Bool {
   true
 }
 
+// Takes back a bill's suggestion, which leaves it with no day.
+pub fn Plan.withdraw(edit self, index: Size) {
+  require @slots[index].bill.verdict is none
+  claim @books == old @books and @today == old @today
+  claim @slots == (old @slots).with_item_at(index, Slot { ..(old @slots)[index], day: none })
+
+  @forecast = @without(index)
+  @slots[index].day = none
+}
+
 // The cents that a day of the forecast would end with, if this slot's bill weren't paid.
 pub spec fn Plan.left_without(self, slot: Slot, row: Row) -> Int {
   row.balance.units

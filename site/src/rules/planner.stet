@@ -1,9 +1,12 @@
 // Looks for good dates for the bills that have no verdict. It only proposes them, and
 // `Plan.recommend` decides, so a mistake here can cost a discount but can't cost a payroll.
-import ./asks { needs_asking }
 import ./books { Bill, Books }
 import ./days { Day, friday_before }
 import ./plan { Plan, Slot, is_distant, may_suggest, waiting_needs_a_receipt }
+import ./ways {
+  find_way, has_all_waits, has_no_way, is_kept_late, is_late, keeps_no_bill_late,
+  paying_sooner_opens_no_way, possible_waits,
+}
 
 // Whether a bill that has no verdict is left with no day only if it fits on none that it may have.
 pub spec fn is_dated_if_it_fits(plan: Plan, index: Size) -> Bool {
@@ -42,54 +45,6 @@ spec fn misses_no_friday(plan: Plan, index: Size) -> Bool {
   }
 }
 
-// Whether an undecided bill is suggested past its terms, or has no day though it needs one.
-fn is_late(plan: Plan, slot: Slot) -> Bool {
-  spec last_grace_day = slot.bill.terms.due + slot.bill.terms.grace_days
-  claim result
-    == (slot.bill.verdict is none
-      and if slot.day is some(day) {
-        day > plan.today and day > last_grace_day
-      } else {
-        last_grace_day <= plan.forecast.last_day()
-      })
-
-  slot.bill.verdict is none and needs_asking(slot, plan.today) and not plan.is_later(slot)
-}
-
-// Whether a late bill could safely be on time, if one other suggestion were to wait. That has to
-// stay within its terms, unless only the late bill is critical. A day past the end stands for none.
-spec fn is_kept_late(plan: Plan, late: Size, other: Size) -> Bool {
-  (slot, rival) = (plan.slots[late], plan.slots[other])
-  late != other
-    and is_late(plan, slot)
-    and rival.bill.verdict is none
-    and rival.day is some(from)
-    and any day in plan.today..=max(plan.today, slot.bill.terms.due + slot.bill.terms.grace_days) {
-      any later: Day {
-        later >= from
-          and (later <= rival.bill.terms.due + rival.bill.terms.grace_days
-            or (slot.bill.is_critical and not rival.bill.is_critical))
-          and are_safe_together(plan, slot, day, rival, later)
-      }
-    }
-}
-
-// Whether moving both bills would overdraw no day, and keep the cushion from the first one on.
-spec fn are_safe_together(plan: Plan, slot: Slot, day: Day, rival: Slot, later: Day) -> Bool {
-  every row in plan.forecast.rows {
-    needed = (if row.day < day { 0 } else { slot.bill.terms.cents_on(day) })
-      + (if row.day < later { 0 } else { rival.bill.terms.cents_on(later) })
-      + (if row.day < day and row.day < later { 0 } else { plan.books.cushion.units })
-    plan.left_without(slot, row) + plan.left_without(rival, row) - row.balance.units >= needed
-  }
-}
-
-spec fn keeps_no_bill_late(plan: Plan) -> Bool {
-  every late in 0..plan.slots.size {
-    every other in 0..plan.slots.size { not is_kept_late(plan, late, other) }
-  }
-}
-
 // Whether a slot is as it was, or has had its suggestion moved from a weekend within its terms to
 // the Friday before, at the same price.
 spec fn is_same_or_on_friday(slot: Slot, was: Slot) -> Bool {
@@ -124,6 +79,7 @@ pub fn make_plan(books: Books, today: Day) -> Plan {
 fn plan_by_terms(books: Books, today: Day) -> Plan {
   claim result.books == books and result.today == today
   claim every index in 0..result.slots.size { is_settled(result, index) }
+  claim keeps_no_bill_late(result)
 
   var plan = Plan(books, today)
   queue = by_priority(books.bills, today)
@@ -131,23 +87,32 @@ fn plan_by_terms(books: Books, today: Day) -> Plan {
   find_room(edit plan, near.filter(index => books.bills[index].is_critical))
   find_room(edit plan, near.filter(index => not books.bills[index].is_critical))
 
-  // Discounts come after that, so that catching one never makes another bill late.
+  // Discounts come after that, so that they get the cash that's left.
   if near.size < queue.size { settle_near_bills(edit plan, near, queue) }
   take_discounts(edit plan, queue)
-
-  // Each move is to a better day, so this ends. A saving on one bill can make room for another.
-  while improve(edit plan, queue) {}
+  settle(edit plan, queue)
   plan
+}
+
+// A saving on one bill can make room for another, though a third may have to wait for that. Each
+// move is to a better day, or leaves fewer bills late, counting critical ones first. So this ends.
+fn settle(edit plan: Plan, queue: [Size]) {
+  claim plan.books == old plan.books and plan.today == old plan.today
+  claim every index in queue { is_settled(plan, index) and has_no_way(plan, index) }
+
+  while improve(edit plan, queue) or make_way(edit plan, queue) {}
 }
 
 // A payment that's set for a weekend goes out on Monday, which may be too late for its terms. It
 // stays there only if `Plan.recommend` refuses its Friday, which has then passed or isn't safe.
 fn move_to_fridays(edit plan: Plan) {
+  proved require keeps_no_bill_late(plan)
   proved require every index in 0..plan.slots.size { is_settled(plan, index) }
   claim plan.books == old plan.books and plan.today == old plan.today
   claim every index, slot in plan.slots { is_same_or_on_friday(slot, (old plan).slots[index]) }
   claim every index in 0..plan.slots.size { is_settled(plan, index) }
   claim every index in 0..plan.slots.size { misses_no_friday(plan, index) }
+  claim keeps_no_bill_late(plan)
 
   queue = by_priority(plan.books.bills, plan.today)
   for done, index in queue {
@@ -155,17 +120,20 @@ fn move_to_fridays(edit plan: Plan) {
     invariant every i, slot in plan.slots { is_same_or_on_friday(slot, (old plan).slots[i]) }
     invariant every i in 0..plan.slots.size { is_settled(plan, i) }
     invariant every earlier in queue[..done] { misses_no_friday(plan, earlier) }
+    invariant keeps_no_bill_late(plan)
 
     move_to_friday(edit plan, index)
   }
 }
 
 fn move_to_friday(edit plan: Plan, index: Size) {
+  proved require keeps_no_bill_late(plan)
   proved require every i in 0..plan.slots.size { is_settled(plan, i) }
   claim plan.books == old plan.books and plan.today == old plan.today
   claim every i, slot in plan.slots { is_same_or_on_friday(slot, (old plan).slots[i]) }
   claim every i in 0..plan.slots.size { is_settled(plan, i) }
   claim misses_no_friday(plan, index)
+  claim keeps_no_bill_late(plan)
   claim every i in 0..plan.slots.size {
     if misses_no_friday(old plan, i) { misses_no_friday(plan, i) }
   }
@@ -180,6 +148,12 @@ fn move_to_friday(edit plan: Plan, index: Size) {
       prove terms.cents_on(friday) == terms.cents_on(day)
       prove every i in 0..plan.slots.size { has_no_new_safe_day(plan, before, i) } by {
         paying_sooner_makes_no_room(plan, before, index, day, friday, i)
+      }
+
+      prove every late in 0..plan.slots.size {
+        every other in 0..plan.slots.size { not is_kept_late(plan, late, other) }
+      } by {
+        paying_sooner_opens_no_way(plan, before, index, day, friday, late, other)
       }
     }
   }
@@ -222,7 +196,11 @@ fn settle_near_bills(edit plan: Plan, near: [Size], queue: [Size]) {
   while improve(edit shared, near) {}
 
   take_discounts(edit plan, near)
-  while improve(edit plan, near) {}
+  settle(edit plan, near)
+  if near.any(index => is_put_off(shared, plan, index)) { return }
+
+  // Making way for a critical bill can put another off, so they're compared again.
+  settle(edit shared, near)
   if not near.any(index => is_put_off(shared, plan, index)) { plan = shared }
 }
 
@@ -302,6 +280,36 @@ fn improve(edit plan: Plan, queue: [Size]) -> Bool {
     days = all_days(plan, index)
     better_days = days[..(days.find_where(day => day == plan.slots[index].day) else days.size)]
     if recommend_first(edit plan, index, better_days) { has_moved = true }
+  }
+
+  has_moved
+}
+
+// Brings each late bill within its terms, if it can by having one other suggestion wait. Returns
+// whether any moved.
+fn make_way(edit plan: Plan, queue: [Size]) -> Bool {
+  claim plan.books == old plan.books and plan.today == old plan.today
+  claim result or identical(plan, old plan)
+  claim result or every late in queue { has_no_way(plan, late) }
+
+  var waits = possible_waits(plan), has_moved = false
+  for done, late in queue {
+    invariant plan.books == old plan.books and plan.today == old plan.today
+    invariant has_moved or (identical(plan, old plan) and has_all_waits(plan, waits))
+    invariant has_moved or every earlier in queue[..done] { has_no_way(plan, earlier) }
+
+    if not is_late(plan, plan.slots[late]) { continue }
+    (other, day) = find_way(plan, late, waits) else continue
+    plan.withdraw(other)
+    if not plan.recommend(late, day) { panic("find_way gives only a safe day") }
+
+    // A distant bill reads "Later" for now, since it gets only the cash that's left.
+    if not is_distant(plan.slots[other].bill, plan.forecast) {
+      _ = recommend_first(edit plan, other, all_days(plan, other))
+    }
+
+    waits.retain(wait => wait.index != late and wait.index != other)
+    has_moved = true
   }
 
   has_moved

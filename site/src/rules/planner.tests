@@ -1,6 +1,6 @@
 import ./books { Payroll }
 import ./days { date_of, monday_of }
-import ./fixtures { DrawnBooks, bill_of, books_with, terms_of, today, with_discount }
+import ./fixtures { DrawnBooks, bill_of, books_with, decided, terms_of, today, with_discount }
 import ./model
 import ./money { Usd }
 import ./terms { Terms }
@@ -333,4 +333,35 @@ fn expect_none_kept_late(books: Books) {
       for other in 0..books.bills.size { expect not could_make_way(books, pay_days, late, other) }
     }
   }
+}
+
+// The second bill is on time only with the $20 that the first saves, which leaves $10 for others.
+fn days_with(others: [Bill], are_critical: Bool = false) -> List<Int?> {
+  first = with_discount(Terms { ..terms_of(200, 8), flat_fee: 50 }, 10, 2)
+  both = [first, Terms { ..terms_of(110, 9), flat_fee: 5 }]
+  planned_days(both.map(terms => Bill { ..bill_of(terms), is_critical: are_critical }) + others)
+}
+
+test "the bill that loses least by waiting makes way, and only as far as it has to" {
+  (small, large) = (with_discount(terms_of(8, 30), 5, 3), with_discount(terms_of(8, 30), 9, 3))
+  expect days_with([large, small].map(bill_of)) == [2, 9, 3, 30]
+  expect days_with([small, large].map(bill_of)) == [2, 9, 30, 3]
+  expect days_with([bill_of(small), bill_of(Terms { ..terms_of(8, 7), grace_days: 14 })])
+    == [2, 9, 3, 21]
+}
+
+test "a bill is put off only for a critical one, and only if none can wait within its terms" {
+  (plain, discounted) = (bill_of(terms_of(8, 7)), bill_of(with_discount(terms_of(8, 30), 5, 3)))
+  expect days_with([plain, discounted], are_critical: true) == [2, 9, 7, 30]
+  expect days_with([plain, plain]) == [2, 20, 7, 7]
+  expect days_with([bill_of(terms_of(11, 7))], are_critical: true) == [2, 9, 20]
+}
+
+test "a verdict doesn't make way" {
+  early = decided(with_discount(terms_of(20, 30), 5, 3), 3)
+  expect days_with([early], are_critical: true) == [2, 20, 3]
+}
+
+test "a Friday doesn't take back the cash that made way" {
+  expect days_with([bill_of(Terms { ..terms_of(20, 7), grace_days: 13 })]) == [2, 9, 20]
 }

@@ -128,7 +128,10 @@ pub fn tight_books(seed: u32, today: Day) -> List<Books> {
     }
 
     // With eight weeks, the longer of these runs past the end.
-    if dice.one_in(2) { terms.grace_days = if dice.one_in(2) { dice.between(1, 14) } else { 70 } }
+    if dice.one_in(2) {
+      terms.grace_days = if dice.one_in(2) { dice.between(1, 14) } else { 70 }
+    }
+
     verdict = if dice.one_in(4) { dice.verdict() } else { none }
     id = books.take_id()
     books.bills.push(Bill { id, supplier: "Acme", terms, is_critical: dice.one_in(3), verdict })
