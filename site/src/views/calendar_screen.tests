@@ -1,4 +1,4 @@
-import test_tabs { css, wait }
+import test_tabs { BrowserTab, css, wait }
 import ../rules/fixtures { books_with, decided, ruinous_books, terms_of }
 import ../rules/terms { Terms }
 import ../visits { open_sample, open_with, texts }
@@ -78,4 +78,22 @@ test "a payment that would take the balance past its limit is refused, and stays
   expect texts(tab, ".coming-week .two-lines b") == ["Lender 4", "Lender 5"]
   expect texts(tab, ".cash") == ["−$995,000,000,000.00"]
   expect tab.is_visible("That would take the balance past $1 trillion, so nothing was changed.")
+}
+
+const sums = ".day .event b, .day .balance"
+
+// No sum's line is this high, and any two are higher.
+fn expect_one_line_each(tab: BrowserTab) {
+  expect tab.bounding_boxes(css(sums)).filter(box => box.height >= 24.0) == []
+}
+
+test "the sample's sums are each on one line, on A4, on Letter and on a tablet" {
+  tab = open_sample()
+  tab.click("Take all suggestions")
+  tab.click("Calendar")
+  for (width, is_printing) in [(717, true), (739, true), (768, false)] {
+    tab.resize(width, 1000)
+    tab.set_printing(is_printing)
+    expect_one_line_each(tab)
+  }
 }
