@@ -1,5 +1,7 @@
 import test_tabs { BrowserTab, css, wait }
-import ../rules/fixtures { books_with, decided, ruinous_books, terms_of }
+import ../rules/books { Bill, Books, Customer, Invoice, Payroll }
+import ../rules/fixtures { books_with, decided, ruinous_books, terms_of, today }
+import ../rules/money { Amount }
 import ../rules/terms { Terms }
 import ../visits { open_sample, open_with, texts }
 
@@ -95,5 +97,39 @@ test "the sample's sums are each on one line, on A4, on Letter and on a tablet" 
     tab.resize(width, 1000)
     tab.set_printing(is_printing)
     expect_one_line_each(tab)
+  }
+}
+
+// A bill, a payroll, a receipt and balances either side of zero, all of this size.
+fn books_of_size(amount: Amount) -> Books {
+  bill = Bill { ..decided(terms_of(amount, 1), 1), supplier: "Wm. Woodward & Sons ".repeat(3) }
+  invoice = Invoice { id: 100, due: today + 3, amount }
+  Books {
+    ..books_with([bill]),
+    cash: amount,
+    payrolls: [Payroll { id: 101, day: today + 2, amount }],
+    customers: [Customer { id: 102, name: "W".repeat(40), days_late: 0, invoices: [invoice] }],
+  }
+}
+
+test "at any width, no sum leaves its day, and none under $1 million is broken" {
+  set_time_limit(120s)
+  amount: Amount = each(999_999.99, 1_000_000, 1_000_000_000)
+  tab = open_with(books_of_size(amount))
+  tab.click("Calendar")
+  expect texts(tab, ".event b").size == 3
+
+  // The sheets include A4's 717 and Letter's 739. A screen changes from a list to a grid past 760.
+  screens = List.filled_by(34, step => 320 + step * 40) + [761, 768]
+  for (is_printing, widths) in [
+    (true, List.filled_by(7, step => 651 + step * 22)),
+    (false, screens),
+  ] {
+    tab.set_printing(is_printing)
+    for width in widths {
+      tab.resize(width, 1000)
+      expect not tab.overflows_horizontally(css("html, .day, .day header, .event, {sums}"))
+      if amount < 1_000_000 { expect_one_line_each(tab) }
+    }
   }
 }
