@@ -138,7 +138,8 @@ an id (see Saving).
 - That a check-in refuses a tick whose item has been replaced. That it asks only about a higher
   balance, that only the question's button answers it, and that only the check-in which opens by
   itself counts as the first.
-- The calendar and its export, the notes to suppliers, that a backup reads back as it was, and undo.
+- The calendar, its layout and its export, the notes to suppliers, that a backup reads back as it
+  was, and undo.
 - All that the page shows. Page tests read the figures, lists and chart back, and compare them with
   answers that were worked out separately. Two of them read every word, for a date that lacks its
   year, or for advice to ask a supplier who has refused.
@@ -207,6 +208,8 @@ way, that a saved date is in the years 2000 to 2099, and that no sum or id overf
   nearly run out.
 - **Saved books in which two items share an id aren't repaired.** The two are ticked off together,
   and their backup is refused, so delete one and enter it again.
+- **The calendar** keeps each sum under $1 million on one line with its sign, inside its own day, on
+  Letter, on A4 and on any screen from a phone's up. A larger sum may wrap, but is never cut off.
 - **The chart** leaves out a payroll's label if it would run into the one before.
 - **Balances are for the end of the day,** so a receipt can cover a payroll on the same day.
   Amounts are in dollars.

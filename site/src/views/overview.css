@@ -27,9 +27,9 @@ p:not(.caveat) { color: var(--muted-foreground) }
   font-size: 1.4rem;
 }
 
-.figures { display: flex; gap: 0.6rem 2rem; margin: 0 }
+.figures { display: flex; flex-wrap: wrap; gap: 0.6rem 2rem; margin: 0 }
 dt { color: var(--muted-foreground); font-size: 0.8rem; font-weight: 400 }
-dd { margin: 0; font-size: 1.2rem; font-weight: 600 }
+dd { margin: 0; font-size: 1.2rem; font-weight: 600; white-space: nowrap }
 
 .cash { display: inline-flex; align-items: center; gap: 0.35rem; font: inherit }
 .cash :global(svg) { color: var(--primary-text); font-size: 0.8rem }
@@ -40,6 +40,7 @@ dd { margin: 0; font-size: 1.2rem; font-weight: 600 }
 
 @media (max-width: 640px) {
   h2 { font-size: 1.25rem }
-  .figures { display: grid; grid-template-columns: 1fr 1fr; width: 100% }
+  .figures { width: 100% }
+  .figures > div { flex: 1 1 40% }
   dd { font-size: 1.05rem }
 }
