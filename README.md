@@ -28,9 +28,9 @@ top of the page warns if it would.
 A suggestion for a weekend moves to the Friday before, if that's safe (see Weekends). Bank holidays
 are ordinary days.
 
-**An open question for the owner:** if that Friday isn't safe, the weekend day is still suggested,
-with no warning. Paid on Monday, the bill may lose its discount or gain a fee, and the forecast
-doesn't count that. Should the page suggest a later weekday then, at that day's price?
+**If that Friday isn't safe, the weekend day is still suggested,** with no warning, and never a
+later weekday. Paid on Monday, the bill may lose its discount or gain a fee, and the forecast
+doesn't count that.
 
 To run it, with Node 22.15 or later:
 
