@@ -109,7 +109,8 @@ an id (see Saving).
   of the excess, unless it's the first in books that you've just cleared. It's never saved beside an
   unticked payment unless you say that it hasn't come in. **A payment that's later than usual is the
   exception,** and isn't listed in the question. The cushion changes only if its field has been
-  changed, and then to what's there. No other setting does. A check-in that's refused, or that asks a question, changes nothing.
+  changed, and then to what's there. No other setting ever changes. A check-in that's refused, or
+  that asks a question, changes nothing.
 - **Mark paid** (`check_in.stet`) takes off today's price and removes that one bill. It's refused
   only if the account would be over $1 trillion overdrawn, and then changes nothing.
 - **Saving** (the drafts, `backup.stet`). No form or restored backup gives two items the same id. A
@@ -146,7 +147,8 @@ an id (see Saving).
 
 Generated books have up to 53 payrolls, dates a year ahead, amounts up to $1 billion, held and
 refused bills, overdrawn accounts, and each setting of Plan ahead. Their last days, balances, lows
-and short payrolls are compared with a slow model that shares no code with the rules.
+and short payrolls are compared with a slow model that shares no code with the rules. Others have
+cash that's within one discount of enough, and on those the model tries every way to make room.
 
 **These are checked on every call,** and would panic: that no money is entered in a forecast before
 today, that a day which is weighed lies within it, that a bill's day is safe once another has made
@@ -185,7 +187,7 @@ way, that a saved date is in the years 2000 to 2099, and that no sum or id overf
 - **One suggestion makes way for a bill that would be late,** if that's enough. It waits within its
   own terms, even if it loses a discount. If none can, and the late bill is critical, one that isn't
   is put off, to its next safe day or to none, and one that's already late goes first. Otherwise the
-  one that loses least goes. **A bill stays late if two others would have to move.**
+  one that stands to lose least goes. **A bill may stay late if two others would have to move.**
 - **A bill that fits on no day** is left out of the forecast, and the top of the page gives the sum,
   unless it reads "Later".
 - **Take all suggestions** takes those that have a day, even one past a bill's terms. The other
