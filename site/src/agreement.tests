@@ -1,6 +1,5 @@
 // The proofs are about the rules' source, and the rules' tests run a native build of it. The page
 // is built separately, so this checks that it gives the same answers.
-import json
 import test_tabs { BrowserTab, css }
 import ./rules/asks { asks, record_agreement, record_refusal }
 import ./rules/books { Books, PlanAhead }
@@ -17,7 +16,7 @@ import ./rules/queue { queue_order }
 import ./rules/summary { discounts_caught, late_fees, short_past_the_end }
 import ./rules/verdicts { accept_suggestions }
 import ./rules/wide_books { wide_books }
-import ./visits { open_with, texts }
+import ./visits { as_saved, bare_plans, open_with, saved, show, texts }
 import ./words { describe_risk, describe_slot, signed_dollars }
 
 with test_tabs
@@ -65,14 +64,13 @@ fn expect_same_answers(books: Books) {
     )
 
   queue = queue_order(plan)
-  expect texts(tab, ".bills .plan").map(text => text.replace(" Suggested", ""))
-    == queue.map(index => describe_slot(plan, plan.slots[index]))
+  expect bare_plans(tab) == queue.map(index => describe_slot(plan, plan.slots[index]))
   for place, index in queue {
     tab.click(css(".bills tbody tr:nth-child({place + 1}) .row-link"))
     expect_open_bill(tab, plan, index)
   }
 
-  tab.click(css("[role=tab]", showing: "Ask for time"))
+  show(tab, "Ask for time")
   expect texts(tab, ".ask dd:first-of-type")
     == asks(plan).map(slot => dollars(slot.bill.terms.amount))
 
@@ -88,10 +86,6 @@ fn expect_same_answers(books: Books) {
       .map(item => signed_dollars(item.change))
 }
 
-fn expect_saved(tab: BrowserTab, books: Books) {
-  expect tab.stored(:local, "pay-now-or-wait") == "\{\"books\":{json.encode(books)}}"
-}
-
 test "the page changes the books as the rules do, on generated books" {
   set_time_limit(240s)
   var books = wide_books(u32(each(0..12)), today)
@@ -99,9 +93,9 @@ test "the page changes the books as the rules do, on generated books" {
   plan = make_plan(books, today)
   if plan.slots.any(slot => slot.is_recommended()) { tab.click("Take all suggestions") }
   expect accept_suggestions(edit books, plan)
-  expect_saved(tab, books)
+  expect saved(tab) == as_saved(books)
 
-  tab.click(css("[role=tab]", showing: "Ask for time"))
+  show(tab, "Ask for time")
   listed = asks(make_plan(books, today))
   if listed.find_where(slot => slot.bill.verdict is not none and not slot.bill.is_refused)
       is some(place) {
@@ -114,7 +108,7 @@ test "the page changes the books as the rules do, on generated books" {
       record_agreement(edit books, slot.bill.id)
     }
 
-    expect_saved(tab, books)
+    expect saved(tab) == as_saved(books)
   }
 
   tab.click("Cash")
@@ -123,11 +117,11 @@ test "the page changes the books as the rules do, on generated books" {
     tab.type("Amount ($)", "7.77")
     tab.click("Save payroll")
     PayrollDraft { ..PayrollDraft.of(payroll), amount: "7.77" }.save(edit books, today)
-    expect_saved(tab, books)
+    expect saved(tab) == as_saved(books)
   }
 
   tab.click(css(".cash"))
   tab.click("Save balance")
   CheckInDraft.of(books, today).save(edit books, today)
-  expect_saved(tab, books)
+  expect saved(tab) == as_saved(books)
 }

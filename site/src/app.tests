@@ -3,7 +3,7 @@ import ./rules/books { Bill, Books, Customer, Invoice, Payroll }
 import ./rules/fixtures { bill_of, books_with, terms_of, today, with_discount }
 import ./rules/money { Usd }
 import ./rules/terms { Terms }
-import ./visits { open_sample, open_with, texts }
+import ./visits { open_sample, open_with, show, texts }
 
 with test_tabs
 
@@ -17,7 +17,7 @@ test "every screen fits a phone, even with long names and large amounts" {
   tab = open_with(Books { ..books_with([bill]), cash: 999_999_999.99 })
   tab.resize(360, 740)
   for screen in ["Bills", "Calendar", "Ask for time", "Cash"] {
-    tab.click(css("[role=tab]", showing: screen))
+    show(tab, screen)
     expect not tab.overflows_horizontally(css("html"))
   }
 }

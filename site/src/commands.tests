@@ -1,5 +1,5 @@
 import test_tabs { css }
-import ./visits { open_sample, texts }
+import ./visits { open_sample, texts, verdicts }
 
 with test_tabs
 
@@ -10,10 +10,10 @@ test "the queue can be worked through by keys alone" {
   tab.press("j")
   expect texts(tab, ".bill-card h3") == ["Stratus Cloud"] and texts(tab, ".place") == ["4 of 7"]
   tab.press("1")
-  expect texts(tab, ".bills .plan.badge") == ["Pay Mar 27", "Pay Mar 3", "Pay today"]
+  expect verdicts(tab) == ["Pay Mar 27", "Pay Mar 3", "Pay today"]
   tab.press("ctrl+z")
   tab.press("k")
-  expect texts(tab, ".bills .plan.badge").size == 2
+  expect verdicts(tab).size == 2
   expect texts(tab, ".bill-card h3") == ["Foundry Lane Studios"]
 }
 
@@ -30,7 +30,7 @@ test "a key that's held down gives one verdict" {
   tab.key_down("s")
   tab.key_repeat("s")
   tab.key_up("s")
-  expect texts(tab, ".bills .plan.badge").size == 1
+  expect verdicts(tab).size == 1
 }
 
 test "keys give no verdict from a dialog or another screen" {

@@ -1,15 +1,13 @@
-import json
 import test_tabs { BrowserTab, css, open_tab, wait }
 import ./rules/books { Bill, Books, Payroll }
 import ./rules/fixtures { bill_of, books_with, decided, terms_of, today, with_discount }
 import ./rules/money { Usd }
 import ./rules/terms { Terms }
-import ./visits { open_sample, open_with, texts }
+import ./visits { open_sample, open_with, plans, save_unheard, show, texts, verdicts }
 
 with test_tabs
 
 fn open_supplier(tab: BrowserTab) -> Text { texts(tab, ".bill-card h3").join("") }
-fn verdicts(tab: BrowserTab) -> List<Text> { texts(tab, ".bills .plan.badge") }
 fn pick(tab: BrowserTab, timing: Str) { tab.click(css(".choice[data-timing={timing}]")) }
 
 test "the first bill shows its terms, and what each date would do" {
@@ -172,14 +170,14 @@ test "there's no suggestion to take while payroll is short, so the bills wait fo
   tab.type("In the bank now ($)", "100,000")
   tab.click("Save balance")
   tab.click("That balance is right")
-  expect texts(tab, ".bills .plan") == ["Pay Mar 4 Suggested", "Pay Mar 8 Suggested"]
+  expect plans(tab) == ["Pay Mar 4 Suggested", "Pay Mar 8 Suggested"]
   expect tab.is_enabled("Take all suggestions")
 }
 
 fn balance_on_mar_8(tab: BrowserTab) -> List<Text> {
   tab.click("Calendar")
   balance = texts(tab, ".day:nth-child(8) header")
-  tab.click(css("[role=tab]", showing: "Bills"))
+  show(tab, "Bills")
   balance
 }
 
@@ -187,7 +185,7 @@ test "taking all the suggestions leaves a bill with no day undecided, and it can
   tab = before_payroll(20_000, [rent, hosting])
   expect balance_on_mar_8(tab) == ["Mar 8 $1,520.00"]
   tab.click("Take all suggestions")
-  expect texts(tab, ".bills .plan") == ["Ask for time Suggested", "Pay Mar 8"]
+  expect plans(tab) == ["Ask for time Suggested", "Pay Mar 8"]
   expect tab.is_visible("Took 1 suggestion, and left 1 bill undecided.")
   expect balance_on_mar_8(tab) == ["Mar 8 $1,520.00"] and tab.is_disabled("Take all suggestions")
   pick(tab, "ask")
@@ -199,14 +197,13 @@ test "paying the rent today warns of the payroll first, and Cancel leaves it und
   pick(tab, "today")
   expect tab.has_text(css("dialog"), "As things stand: Mar 5 payroll $4,600.00 short.")
   tab.click("Cancel")
-  expect texts(tab, ".bills .plan") == ["Ask for time Suggested"]
+  expect plans(tab) == ["Ask for time Suggested"]
 }
 
 test "suggestions aren't taken for books that another tab has just changed" {
   books = books_with([bill_of(terms_of(300, 5))])
   tab = open_with(books)
-  poorer = "\{\"books\":{json.encode(Books { ..books, cash: 700 })}}"
-  tab.store(:local, "pay-now-or-wait", poorer, is_heard: false)
+  save_unheard(tab, Books { ..books, cash: 700 })
   tab.click("Take all suggestions")
   expect texts(tab, ".headline h2, .cash") == ["Every payroll is covered", "$700.00"]
   expect verdicts(tab) == [] and tab.is_visible(overtaken)

@@ -24,7 +24,8 @@ fn open_with_third(third: Terms, are_critical: Bool = false) -> BrowserTab {
   })
 }
 
-fn plans(tab: BrowserTab) -> List<Text> {
+// In this order, whatever the queue's is.
+fn plans_by_supplier(tab: BrowserTab) -> List<Text> {
   ["Boards", "Lawyer", "Acme"]
     .flat_map(supplier => texts(tab, ".bills tr:has([aria-label='Open {supplier}']) .plan"))
     .map(plan => plan.replace(" Suggested", ""))
@@ -34,18 +35,18 @@ const with_no_fees: List<Text> = ["$9,950.00", "$50.00", "$100.00", "$0.00"]
 
 test "a small discount is let go, so that another bill is on time" {
   tab = open_with_third(with_discount(terms_of(1000, 88), 1, 4))
-  expect plans(tab) == ["Pay Mar 3", "Pay Mar 11", "Pay May 28"]
+  expect plans_by_supplier(tab) == ["Pay Mar 3", "Pay Mar 11", "Pay May 28"]
   expect texts(tab, ".figures dd") == with_no_fees
 }
 
 test "a bill uses its grace, so that another is on time" {
   tab = open_with_third(Terms { ..terms_of(80, 8), grace_days: 14, flat_fee: 5 })
-  expect plans(tab) == ["Pay Mar 3", "Pay Mar 11", "Pay Mar 23"]
+  expect plans_by_supplier(tab) == ["Pay Mar 3", "Pay Mar 11", "Pay Mar 23"]
   expect texts(tab, ".figures dd") == with_no_fees
 }
 
 test "a bill is put off, so that a critical one is on time" {
   tab = open_with_third(terms_of(80, 8), are_critical: true)
-  expect plans(tab) == ["Pay Mar 3", "Pay Mar 11", "Ask for Mar 22"]
+  expect plans_by_supplier(tab) == ["Pay Mar 3", "Pay Mar 11", "Ask for Mar 22"]
   expect texts(tab, ".figures dd") == with_no_fees
 }

@@ -1,11 +1,10 @@
 // Planning for some weeks ahead, as the founder meets it on the page.
-import json
 import test_tabs { BrowserTab, css, open_tab, wait }
 import ./rules/books { Bill, Books, Customer, Invoice, Payroll, PlanAhead }
 import ./rules/fixtures { bill_of, books_with, decided, terms_of, today, with_discount }
 import ./rules/money { Amount, Usd }
 import ./rules/terms { Terms }
-import ./visits { open_with, texts }
+import ./visits { as_saved, open_with, plans, saved, show, texts }
 
 with test_tabs
 
@@ -20,9 +19,6 @@ fn in_eight_weeks(cash: Usd, bills: [Bill], payrolls: [(Int, Amount)] = []) -> B
     plan_ahead: :eight_weeks,
   }
 }
-
-fn plans(tab: BrowserTab) -> List<Text> { texts(tab, ".bills .plan") }
-fn show(tab: BrowserTab, screen: Str) { tab.click(css("[role=tab]", showing: screen)) }
 
 // Due on May 28, with 2% off through Mar 11.
 const boards = Bill { ..bill_of(with_discount(terms_of(5000, 88), 2, 10)), supplier: "Boards" }
@@ -247,7 +243,7 @@ fn expect_june_short(tab: BrowserTab) {
 test "the setting changes no verdict, and is kept by a reload and by a backup" {
   tab = open_with(Books { ..lawyer_books(), plan_ahead: :everything })
   plan_for(tab, :eight_weeks)
-  expect tab.stored(:local, "pay-now-or-wait") == "\{\"books\":{json.encode(lawyer_books())}}"
+  expect saved(tab) == as_saved(lawyer_books())
   expect_june_short(tab)
   tab.reload()
   expect_june_short(tab)

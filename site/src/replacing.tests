@@ -2,7 +2,7 @@ import test_tabs { css }
 import ./rules/backup { write_backup }
 import ./rules/books { Payroll }
 import ./rules/fixtures { bill_of, books_with, terms_of, today }
-import ./visits { open_sample, open_with, texts }
+import ./visits { open_sample, open_saved, open_with, texts }
 
 with test_tabs
 
@@ -41,9 +41,7 @@ test "a backup brings back what was replaced, and each replacement asks first" {
 }
 
 test "saved data that can't be read is owned up to" {
-  tab = open_sample()
-  tab.store(:local, "pay-now-or-wait", "\{\"books\":")
-  tab.reload()
+  tab = open_saved("\{\"books\":")
   expect tab.has_text(css(".notice"), "What was saved here couldn't be read")
 }
 
@@ -102,11 +100,9 @@ test "books that were last checked on the first day that can be saved can still 
 const earlier_books = `{"cash":1000.00,"cash_day":20878,"cushion":0.00,"extra_delay":0,"bills":[{"id":0,"supplier":"Acme","note":"","terms":{"amount":100.00,"due":20883,"grace_days":0,"flat_fee":0.00,"monthly_interest":0.00},"is_critical":false,"verdict":{"pay_on":20898}}],"payrolls":[],"customers":[],"next_id":2,"is_sample":false}`
 
 test "books that an earlier version saved or backed up still open" {
-  tab = open_sample()
-  if each(true, false) {
-    tab.store(:local, "pay-now-or-wait", "\{\"books\":{earlier_books}}")
-    tab.reload()
-  } else {
+  is_backup = each(false, true)
+  tab = if is_backup { open_sample() } else { open_saved("\{\"books\":{earlier_books}}") }
+  if is_backup {
     tab.click("Cash")
     tab.add_file("backup.json", "application/json", earlier_books.bytes)
     tab.type(css("input[type=file]"), "backup.json")

@@ -4,7 +4,7 @@ import ./rules/books { Bill, Books, Customer, Invoice, Payroll }
 import ./rules/fixtures { bill_of, books_with, terms_of, today }
 import ./rules/money { Usd }
 import ./rules/terms { Terms }
-import ./visits { open_with, texts }
+import ./visits { bare_plans, open_with, plans, saved, show, texts, verdicts }
 
 with test_tabs
 
@@ -22,7 +22,6 @@ fn start_bill(tab: BrowserTab, supplier: Str, amount: Str, due: Str) {
   tab.type("Due date", due)
 }
 
-fn plans(tab: BrowserTab) -> List<Text> { texts(tab, ".bills .plan") }
 fn due_dates(tab: BrowserTab) -> List<Text> { texts(tab, ".bills tbody tr > :nth-child(3)") }
 
 test "next month's rent has its call on the cash once the rent repeats" {
@@ -136,7 +135,7 @@ test "a run's bills are told apart by their due dates, even if they're paid on t
   tab.click(css(".cash"))
   tab.click("Rent (due Mar 4), Mar 1")
   tab.click("Save balance")
-  tab.click(css("[role=tab]", showing: "Bills"))
+  show(tab, "Bills")
   expect due_dates(tab) == ["May 4", "Jun 4"] and texts(tab, ".cash") == ["$0.00"]
 }
 
@@ -144,7 +143,7 @@ test "a supplier's answer is about just one bill of a run" {
   tab = with_rents(cash: 0)
   open_rent(tab, "May 4")
   tab.press("s")
-  tab.click(css("[role=tab]", showing: "Ask for time"))
+  show(tab, "Ask for time")
   tab.click("They said no")
   expect tab.has_text(css("body"), "Rent (due May 4) is back in the queue, as critical.")
   expect texts(tab, ".ask dd:nth-of-type(2), .ask .badge")
@@ -152,7 +151,6 @@ test "a supplier's answer is about just one bill of a run" {
 }
 
 fn amounts(tab: BrowserTab) -> List<Text> { texts(tab, ".bills tbody tr > :nth-child(2)") }
-fn saved(tab: BrowserTab) -> Text? { tab.stored(:local, "pay-now-or-wait") }
 
 fn fee_of(tab: BrowserTab, due: Str) -> Text? {
   open_rent(tab, due)
@@ -178,7 +176,7 @@ test "an edit of this and later ones passes on just what was changed, and is one
   tab.click("Save bill")
   expect amounts(tab) == ["$6,200.00", "$6,500.00", "$6,500.00", "$6,500.00"]
   expect due_dates(tab) == ["Mar 4", "Apr 6", "May 4", "Jun 4"]
-  expect texts(tab, ".bills .plan.badge") == ["Pay Mar 4"]
+  expect verdicts(tab) == ["Pay Mar 4"]
   expect ["Mar 4", "Apr 6", "May 4", "Jun 4"].map(due => fee_of(tab, due))
     == ["No late fee", "No late fee", "$50.00 if late", "No late fee"]
 
@@ -320,7 +318,7 @@ test "on the page too, a new discount reaches the later bills of its own run and
     tab.click("Save bill")
   }
 
-  expect plans(tab).map(text => text.replace(" Suggested", ""))
+  expect bare_plans(tab)
     == ["Pay Mar 4", "Pay Mar 19", "Pay Mar 30", "Pay Apr 20", "Pay May 3", "Pay Jun 3"]
   expect texts(tab, ".figures dd")[2] == "$434.00"
 }

@@ -1,11 +1,9 @@
 import test_tabs { BrowserTab, css }
 import ./rules/backup { write_backup }
 import ./rules/fixtures { books_with }
-import ./visits { open_sample }
+import ./visits { open_sample, saved, show }
 
 with test_tabs
-
-fn saved(tab: BrowserTab) -> Text? { tab.stored(:local, "pay-now-or-wait") }
 
 fn restore_file(tab: BrowserTab, contents: [u8]) {
   tab.add_file("backup.json", "application/json", contents)
@@ -31,7 +29,7 @@ test "a notice's Undo takes back just what the notice reports" {
     ("Cash", "Delete Juniper Schools payment due Mar 3"),
     ("Cash", "Back up"),
   )
-  tab.click(css("[role=tab]", showing: screen))
+  show(tab, screen)
   tab.click(button)
   if tab.downloads().first() is some(backup) {
     restore_file(

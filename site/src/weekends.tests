@@ -4,7 +4,7 @@ import ./rules/books { Bill, Books, Customer, Invoice, Payroll }
 import ./rules/fixtures { bill_of, books_with, terms_of, today, with_discount }
 import ./rules/money { Amount, Usd }
 import ./rules/terms { Terms }
-import ./visits { open_with, texts }
+import ./visits { open_with, plans, show, texts }
 
 with test_tabs
 
@@ -19,13 +19,12 @@ fn paying(amount: Amount, day: Int) -> Customer {
   Customer { id: 102, name: "Northwind", days_late: 0, invoices: [invoice] }
 }
 
-fn plans(tab: BrowserTab) -> List<Text> { texts(tab, ".bills .plan") }
 fn titles(tab: BrowserTab) -> List<Text> { texts(tab, ".choice .title") }
 
 fn calendar(tab: BrowserTab) -> List<Text> {
   tab.click("Calendar")
   days = texts(tab, ".day:not(.quiet) header")
-  tab.click(css("[role=tab]", showing: "Bills"))
+  show(tab, "Bills")
   days
 }
 
@@ -83,7 +82,7 @@ fn expect_rents_taken(tab: BrowserTab) {
   export = tab.downloads().last()?.text() else ""
   expect export.lines().filter_map(line => line.strip_prefix("DTSTART;VALUE=DATE:")).join(" ")
     == "20270304 20270313 20270402 20270504"
-  tab.click(css("[role=tab]", showing: "Bills"))
+  show(tab, "Bills")
 }
 
 test "a Friday that's taken keeps its name, and a verdict for a Saturday stays" {

@@ -2,7 +2,7 @@ import test_tabs { BrowserTab, css }
 import ./rules/books { Bill, Books }
 import ./rules/fixtures { bill_of, books_with, terms_of, today }
 import ./rules/sample { sample_books }
-import ./visits { open_with, texts }
+import ./visits { open_with, screen_tab, show, texts }
 
 with test_tabs
 
@@ -12,7 +12,7 @@ test "a date outside this year shows its year, in the queue and in a note" {
 
   held = Bill { ..bill_of(terms_of(10, -76)), verdict: :hold }
   _ = open_with(books_with([held]))
-  tab.click(css("[role=tab]", showing: "Ask for time"))
+  show(tab, "Ask for time")
   expect tab.has_text(css("blockquote"), "was due on Dec 15, 2026. We need")
 }
 
@@ -45,7 +45,7 @@ test "every date next year has its year, on each screen, except on the chart's a
     css("summary"),
     "Cancel",
     "Calendar",
-    css("[role=tab]", showing: "Ask for time"),
+    screen_tab("Ask for time"),
     "Cash",
     "Delete payroll on Jan 7, 2028",
   ] {

@@ -4,7 +4,7 @@ import ../rules/books { Bill, Books, Customer, Invoice, Payroll }
 import ../rules/fixtures { bill_of, books_with, decided, terms_of, today }
 import ../rules/terms { Terms }
 import ../rules/wide_books { wide_books }
-import ../visits { open_with, texts }
+import ../visits { open_with, plans, show, texts }
 
 with test_tabs
 
@@ -15,12 +15,10 @@ fn two_bills() -> BrowserTab {
   open_with(books_with([acme, bolt]))
 }
 
-fn show_asks(tab: BrowserTab) { tab.click(css("[role=tab]", showing: "Ask for time")) }
-
 test "a supplier to ask comes with the date, the fee and a note" {
   tab = two_bills()
   expect texts(tab, "[role=tab] .badge") == ["2", "1"]
-  show_asks(tab)
+  show(tab, "Ask for time")
   expect texts(tab, ".ask h3") == ["Acme"] and tab.is_visible("This is only a suggestion so far.")
   expect texts(tab, ".ask dd")
     == ["$200.00", "Mar 6, with grace to Mar 8", "Sun, Mar 21, 15 days after it's due", "$10.00"]
@@ -34,7 +32,7 @@ test "a supplier to ask comes with the date, the fee and a note" {
 test "a supplier who agrees leaves the list, and the fee goes" {
   tab = two_bills()
   tab.click("Take all suggestions")
-  show_asks(tab)
+  show(tab, "Ask for time")
   expect texts(tab, ".figures dd")[3] == "$10.00"
   tab.click("They agreed, with no fee")
   expect texts(tab, ".figures dd")[3] == "$0.00" and texts(tab, ".ask h3") == []
@@ -47,7 +45,7 @@ test "a supplier who agrees leaves the list, and the fee goes" {
 test "a supplier who says no is paid first, and another is asked" {
   tab = two_bills()
   tab.click(css(".choice.planned"))
-  show_asks(tab)
+  show(tab, "Ask for time")
   tab.click("They said no")
   expect texts(tab, ".ask h3") == ["Bolt"] and texts(tab, ".figures dd")[3] == "$30.00"
 }
@@ -56,7 +54,7 @@ test "a bill that fits on no day is listed without one" {
   tab = open_with(books_with([bill_of(terms_of(900, -3))]))
   expect texts(tab, ".choice.planned .when") == ["With no date promised"]
   tab.click(css(".choice.planned"))
-  show_asks(tab)
+  show(tab, "Ask for time")
   expect texts(tab, ".ask dd") == ["$900.00", "Feb 26", "No date yet, so it's not in the forecast"]
   expect tab.has_text(css("blockquote"), "was due on Feb 26. We need more time to pay it.")
   tab.click("They gave new terms")
@@ -74,15 +72,13 @@ fn refused_by_lawyer() -> BrowserTab {
     customers: [Customer { id: 102, name: "Northwind", days_late: 0, invoices: [invoice] }],
   })
 
-  show_asks(tab)
+  show(tab, "Ask for time")
   tab.click("They said no")
   tab
 }
 
-fn show_bills(tab: BrowserTab) { tab.click(css("[role=tab]", showing: "Bills")) }
-
 fn expect_lawyer_paid_late(tab: BrowserTab, subject: Str = "") {
-  show_asks(tab)
+  show(tab, "Ask for time")
   expect texts(tab, ".ask h3, .ask .badge") == ["Lawyer", "Refused"]
   expect texts(tab, ".ask dt") == ["Owed", "Due", "Pay late", "Late fee"]
   tab.click("Copy")
@@ -91,8 +87,8 @@ fn expect_lawyer_paid_late(tab: BrowserTab, subject: Str = "") {
   expect (tab.attribute("Email", "href") else "").starts_with("mailto:?subject=Your%20invoice&")
   tab.click("Calendar")
   expect texts(tab, ".day:nth-child(21) header") == ["Mar 21 $14,750.00"]
-  show_bills(tab)
-  expect texts(tab, ".bills .plan") == ["Pay late Mar 21 Suggested"]
+  show(tab, "Bills")
+  expect plans(tab) == ["Pay late Mar 21 Suggested"]
   expect texts(tab, ".choice.planned .title") == ["Pay late Suggested"]
   expect texts(tab, ".terms li")[0] == "Critical"
 }
@@ -121,35 +117,35 @@ test "a refusal is remembered until the bill's terms change" {
   tab.click("Edit")
   tab.type("Due date", "2027-03-10")
   tab.click("Save bill")
-  expect texts(tab, ".bills .plan") == ["Ask for Mar 21 Suggested"]
+  expect plans(tab) == ["Ask for Mar 21 Suggested"]
 }
 
 test "a supplier who said no can't say it again, but can still come round" {
   tab = refused_by_lawyer()
-  show_bills(tab)
+  show(tab, "Bills")
   tab.type("Try any day", "22")
   tab.click("Pay late Mar 23")
   expect tab.is_visible("Pay late Mar 23 (Lawyer).")
   expect texts(tab, ".finished p")
     == ["That makes 1 payment on the calendar, and 0 suppliers to ask for more time."]
-  show_asks(tab)
+  show(tab, "Ask for time")
   expect texts(tab, ".facts button") == ["They agreed, with no fee"]
   tab.click("They agreed, with no fee")
-  show_bills(tab)
+  show(tab, "Bills")
   tab.click("Open Lawyer")
   expect texts(tab, ".choice .title").last() == "Ask for more time"
 }
 
 test "a refused bill that fits on no day is left unpaid, and its note gives no date" {
   tab = open_with(books_with([Bill { ..bill_of(terms_of(900, -3)), verdict: :hold }]))
-  show_asks(tab)
+  show(tab, "Ask for time")
   tab.click("They said no")
   expect texts(tab, ".ask dt") == ["Owed", "Due", "Leave unpaid"]
   expect tab.has_text(
     css("blockquote"),
     "was due on Feb 26. We can't give a date yet for paying it.",
   )
-  show_bills(tab)
+  show(tab, "Bills")
   expect texts(tab, ".choice.planned .title, .bills .plan")
     == ["Leave unpaid Suggested", "Leave unpaid Suggested"]
   tab.click(css(".choice.planned"))
@@ -180,7 +176,7 @@ test "once every supplier has said no, nothing says to ask, on generated books" 
     expect_no_asking(tab)
   }
 
-  show_asks(tab)
+  show(tab, "Ask for time")
   expect_no_asking(tab)
   expect not tab.is_visible("They said no")
   for note in texts(tab, "blockquote") { expect not note.contains("?") }

@@ -1,7 +1,7 @@
 import test_tabs { BrowserTab, css }
 import ../rules/books { Books }
 import ../rules/fixtures { bill_of, books_with, terms_of }
-import ../visits { open_sample, open_with, texts }
+import ../visits { open_sample, open_with, plans, texts, verdicts }
 
 with test_tabs
 
@@ -73,14 +73,14 @@ test "a verdict survives a new name, but not new terms" {
   tab.click("Edit")
   tab.type("Supplier", "Kestrel")
   tab.click("Save bill")
-  expect texts(tab, ".bills .plan.badge") == ["Pay Mar 17"]
+  expect verdicts(tab) == ["Pay Mar 17"]
   tab.click("Edit")
   tab.type("Due date", "2027-03-01")
   tab.click("Save bill")
   expect texts(tab, "dialog [role=alert]") == ["A discount has to end by the due date."]
   tab.type("Due date", "2027-03-12")
   tab.click("Save bill")
-  expect texts(tab, ".bills .plan.badge") == [] and tab.count(css(".bills .plan")) == 7
+  expect verdicts(tab) == [] and tab.count(css(".bills .plan")) == 7
 }
 
 test "a deleted bill can be brought back" {
@@ -96,7 +96,7 @@ test "a date that a supplier agreed to can be over a year ahead, but one that's 
   bills = [bill_of(terms_of(1000, 360))]
   tab = open_with(Books { ..books_with(bills), cash: 10_000, payrolls: [], customers: [] })
   tab.click(css(".choice[data-timing=ask]"))
-  expect texts(tab, ".bills .plan") == ["Ask for Mar 9, 2028"]
+  expect plans(tab) == ["Ask for Mar 9, 2028"]
   tab.click("See who to ask")
   tab.click("They agreed, with no fee")
   tab.click("Bills")

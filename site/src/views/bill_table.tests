@@ -1,7 +1,7 @@
 import test_tabs { BrowserTab, css }
 import ../rules/fixtures { bill_of, books_with, terms_of }
 import ../rules/terms { Terms }
-import ../visits { open_sample, open_with, texts }
+import ../visits { bare_plans, open_sample, open_with, texts }
 
 with test_tabs
 
@@ -17,7 +17,7 @@ test "the queue gives each bill's lowest balance today, when due and after grace
     "$4,874.19 | $6,310.18 | No grace",
     "$1,534.19 Under cushion | $1,534.19 Under cushion | $4,874.19",
   ]
-  expect texts(tab, ".bills .plan").map(text => text.replace(" Suggested", "")) == [
+  expect bare_plans(tab) == [
     "Pay Mar 17", "Pay Mar 3", "Pay Mar 4", "Pay Mar 8", "Ask for Apr 7", "Pay Mar 11",
     "Pay Mar 26",
   ]

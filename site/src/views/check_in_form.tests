@@ -1,4 +1,3 @@
-import json
 import test_tabs { BrowserTab, css, open_tab, wait }
 import ../rules/books { Bill, Books, Customer, Invoice, Payroll }
 import ../rules/fixtures {
@@ -6,7 +5,7 @@ import ../rules/fixtures {
 }
 import ../rules/money { Amount }
 import ../rules/sample { sample_books }
-import ../visits { open_sample, open_with, texts }
+import ../visits { open_sample, open_with, plans, save_unheard, show, texts }
 
 with test_tabs
 
@@ -212,7 +211,7 @@ fn books_with_payroll_on(day: Int) -> Books {
 test "on Monday, a weekend's payroll is still to come out of the bank's balance" {
   tab = save_balance(books_with_payroll_on(each(-1, -2)), "20,000")
   expect not tab.is_visible("Save balance")
-  expect texts(tab, ".bills .plan") == ["Ask for time Suggested"]
+  expect plans(tab) == ["Ask for time Suggested"]
   tab.click("Calendar")
   expect texts(tab, ".day[aria-current]") == ["Mar 1 $1,600.00 Payroll −$18,400.00"]
 }
@@ -244,7 +243,7 @@ fn check_in_before_rent_clears(invoices: List<Invoice>) -> BrowserTab {
 
   tab.click("Calendar")
   tab.click("Mark Rent paid")
-  tab.click(css("[role=tab]", showing: "Bills"))
+  show(tab, "Bills")
   tab.click(css(".cash"))
   tab.type("In the bank now ($)", "25,000")
   tab.click("Save balance")
@@ -314,8 +313,7 @@ test "cleared books' balance is asked about if the form is opened again, or anot
 test "an answer doesn't cover more than the excess that was shown" {
   books = Books { cash: 5000, cash_day: today }
   tab = save_balance(books, "6,000")
-  lower = json.encode(Books { ..books, cash: 2000 })
-  tab.store(:local, "pay-now-or-wait", "\{\"books\":{lower}}", is_heard: false)
+  save_unheard(tab, Books { ..books, cash: 2000 })
   tab.click("That balance is right")
   expect texts(tab, ".cash, .question .excess") == ["$2,000.00", higher_by("$4,000.00")]
 }
@@ -341,7 +339,7 @@ test "a cushion that another tab has saved stays, unless one is typed here" {
   )
   if not typed.is_empty() { first.type("Cushion ($)", typed) }
   first.click("Save balance")
-  expect texts(first, ".bills .plan") == [plan] and not first.is_visible("Save balance")
+  expect plans(first) == [plan] and not first.is_visible("Save balance")
   second.click(css(".cash"))
   expect second.value("Cushion ($)") == cushion
 }

@@ -1,7 +1,7 @@
 import test_tabs { css }
 import ../rules/books { Books, Payroll }
 import ../rules/fixtures { today }
-import ../visits { open_sample, open_with, texts }
+import ../visits { open_sample, open_with, texts, verdicts }
 
 with test_tabs
 
@@ -48,7 +48,7 @@ test "any day can be tried, and then chosen" {
   expect tab.is_visible("Ask for Apr 17")
   tab.type("Try any day", "9")
   tab.click("Pay on Mar 10")
-  expect texts(tab, ".bills .plan.badge") == ["Pay Mar 10"]
+  expect verdicts(tab) == ["Pay Mar 10"]
   expect texts(tab, ".trial") == []
 }
 

@@ -1,6 +1,6 @@
 import test_tabs { css }
 import ../rules/fixtures { bill_of, books_with, terms_of }
-import ../visits { open_sample, open_with, texts }
+import ../visits { open_sample, open_with, show, texts }
 
 with test_tabs
 
@@ -54,7 +54,7 @@ test "a payroll on the last day that the form allows is protected too" {
   expect texts(tab, "dialog [role=alert]") == ["Enter a date within the next year."]
   tab.type("Date", "2028-03-01")
   tab.click("Save payroll")
-  tab.click(css("[role=tab]", showing: "Bills"))
+  show(tab, "Bills")
   short = "Mar 1, 2028 payroll $0.01 short"
   expect texts(tab, ".choice .outcome") == [short, short, "without this bill"]
   expect texts(tab, ".choice.planned .when") == ["With no date promised"]
