@@ -16,7 +16,7 @@ import ./rules/queue { queue_order }
 import ./rules/summary { discounts_caught, late_fees, short_past_the_end }
 import ./rules/verdicts { accept_suggestions }
 import ./rules/wide_books { wide_books }
-import ./visits { as_saved, bare_plans, open_with, saved, show, texts }
+import ./visits { as_saved, bare_plans, open_check_in, open_with, saved, show, texts }
 import ./words { describe_risk, describe_slot, signed_dollars }
 
 with test_tabs
@@ -79,7 +79,7 @@ fn expect_same_answers(books: Books) {
   expect texts(tab, ".day .balance") == days.map(day => dollars(plan.forecast.row_on(day).balance))
   expect texts(tab, ".event b") == events(plan).map(event => signed_dollars(event.change))
 
-  tab.click(css(".cash"))
+  open_check_in(tab)
   expect texts(tab, "form > .tick > span:last-child")
     == open_items(books, today)
       .filter(item => item.is_expected)
@@ -120,7 +120,7 @@ test "the page changes the books as the rules do, on generated books" {
     expect saved(tab) == as_saved(books)
   }
 
-  tab.click(css(".cash"))
+  open_check_in(tab)
   tab.click("Save balance")
   CheckInDraft.of(books, today).save(edit books, today)
   expect saved(tab) == as_saved(books)

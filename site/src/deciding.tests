@@ -3,7 +3,9 @@ import ./rules/books { Bill, Books, Payroll }
 import ./rules/fixtures { bill_of, books_with, decided, terms_of, today, with_discount }
 import ./rules/money { Usd }
 import ./rules/terms { Terms }
-import ./visits { open_sample, open_with, plans, save_unheard, show, texts, verdicts }
+import ./visits {
+  open_check_in, open_sample, open_with, plans, save_balance, save_unheard, show, texts, verdicts,
+}
 
 with test_tabs
 
@@ -166,9 +168,8 @@ fn before_payroll(cash: Usd, bills: [Bill]) -> BrowserTab {
 test "there's no suggestion to take while payroll is short, so the bills wait for the cash" {
   tab = before_payroll(10_000, [rent, hosting])
   expect tab.is_disabled("Take all suggestions")
-  tab.click(css(".cash"))
-  tab.type("In the bank now ($)", "100,000")
-  tab.click("Save balance")
+  open_check_in(tab)
+  save_balance(tab, "100,000")
   tab.click("That balance is right")
   expect plans(tab) == ["Pay Mar 4 Suggested", "Pay Mar 8 Suggested"]
   expect tab.is_enabled("Take all suggestions")

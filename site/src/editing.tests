@@ -2,7 +2,7 @@
 import test_tabs { css, open_tab }
 import ./rules/books { Bill, Books, Payroll }
 import ./rules/fixtures { bill_of, books_with, decided, terms_of, today }
-import ./visits { open_sample, open_with, texts }
+import ./visits { open_check_in, open_sample, open_with, texts }
 
 with test_tabs
 
@@ -14,7 +14,7 @@ test "a payment that another tab ticked off isn't expected again" {
   first.click("Cash")
   first.click("Edit Slow Co payment due Mar 16")
   second = open_tab("/")
-  second.click(css(".cash"))
+  open_check_in(second)
   second.click(css("summary"))
   second.click("Slow Co, Mar 21")
   second.click("Save balance")
@@ -56,7 +56,7 @@ test "a bill from books that have been replaced isn't saved over another" {
 test "a tick from books that have been replaced doesn't strike off something else" {
   payroll = Payroll { id: 1, day: today - 3, amount: 700 }
   first = open_with(Books { ..books_with([]), payrolls: [payroll] })
-  first.click(css(".cash"))
+  open_check_in(first)
   expect first.is_checked("Payroll, Feb 26")
   second = open_with(other_books())
   first.click("Save balance")

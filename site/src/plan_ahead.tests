@@ -4,7 +4,9 @@ import ./rules/books { Bill, Books, Customer, Invoice, Payroll, PlanAhead }
 import ./rules/fixtures { bill_of, books_with, decided, terms_of, today, with_discount }
 import ./rules/money { Amount, Usd }
 import ./rules/terms { Terms }
-import ./visits { as_saved, open_with, plans, saved, show, texts }
+import ./visits {
+  as_saved, open_check_in, open_with, plans, restore_file, save_balance, saved, show, texts,
+}
 
 with test_tabs
 
@@ -103,9 +105,8 @@ test "the check-in asks about a payment that's past the end" {
   customer = Customer { id: 102, name: "Northwind", days_late: 0, invoices: [invoice] }
   tab = open_with(Books { ..in_eight_weeks(5000, []), customers: [customer] })
   expect ending(tab) == "The forecast ends on Sun, Apr 25, at $5,000.00."
-  tab.click(css(".cash"))
-  tab.type("In the bank now ($)", "25,000")
-  tab.click("Save balance")
+  open_check_in(tab)
+  save_balance(tab, "25,000")
   expect texts(tab, ".cash, .question .tick") == ["$5,000.00", "Northwind Jun 1 +$20,000.00"]
 }
 
@@ -254,8 +255,7 @@ test "the setting changes no verdict, and is kept by a reload and by a backup" {
   tab.click("Replace")
   expect tab.value("Plan ahead") == "everything"
   tab.click("Cash")
-  tab.add_file("backup.json", "application/json", tab.downloads().last()?.body else [])
-  tab.type(css("input[type=file]"), "backup.json")
+  restore_file(tab, tab.downloads().last()?.body else [])
   expect_june_short(tab)
 }
 

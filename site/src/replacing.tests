@@ -2,15 +2,16 @@ import test_tabs { css }
 import ./rules/backup { write_backup }
 import ./rules/books { Payroll }
 import ./rules/fixtures { bill_of, books_with, terms_of, today }
-import ./visits { open_sample, open_saved, open_with, texts }
+import ./visits {
+  open_check_in, open_sample, open_saved, open_with, restore_file, save_balance, texts,
+}
 
 with test_tabs
 
 test "starting with one's own numbers clears the sample, and asks for the balance" {
   tab = open_sample()
   tab.click("Start with my own numbers")
-  tab.type("In the bank now ($)", "9,000")
-  tab.click("Save balance")
+  save_balance(tab, "9,000")
   tab.reload()
   expect texts(tab, ".figures dd") == ["$9,000.00", "$9,000.00", "$0.00", "$0.00"]
   expect tab.is_visible("No unpaid bills") and not tab.is_visible("Start with my own numbers")
@@ -32,11 +33,9 @@ test "a backup brings back what was replaced, and each replacement asks first" {
   expect texts(tab, ".cash") == ["$41,250.80"]
 
   tab.click("Cash")
-  tab.add_file("wrong.json", "application/json", "[1, 2]".bytes)
-  tab.type(css("input[type=file]"), "wrong.json")
+  restore_file(tab, "[1, 2]".bytes)
   expect tab.is_visible("That isn't a backup from this page, so nothing was changed.")
-  tab.add_file("backup.json", "application/json", tab.downloads()[0].body)
-  tab.type(css("input[type=file]"), "backup.json")
+  restore_file(tab, tab.downloads()[0].body)
   expect texts(tab, ".cash, .customer h3") == ["$1,000.00", "Slow Co"]
 }
 
@@ -54,7 +53,7 @@ test "a bill's form that outlasts its books doesn't get the bill ticked off with
   _ = open_with(Books { cash: 20_000, cash_day: today, payrolls: [payroll], next_id: 2 })
   first.click("Save bill")
   first.click("Cancel")
-  first.click(css(".cash"))
+  open_check_in(first)
   first.click("Save balance")
   expect texts(first, ".cash") == ["$19,300.00"]
   expect first.is_visible("No unpaid bills")
@@ -65,8 +64,7 @@ test "restoring a backup that changes nothing doesn't offer to undo an earlier c
   tab.click("Cash")
   tab.click("Delete Slow Co")
   tab.click("Back up")
-  tab.add_file("backup.json", "application/json", tab.downloads()[0].body)
-  tab.type(css("input[type=file]"), "backup.json")
+  restore_file(tab, tab.downloads()[0].body)
   tab.click("Replace")
   expect tab.is_visible("Restored the backup.")
   if tab.is_visible("Undo") { tab.click("Undo") }
@@ -82,8 +80,7 @@ test "a backup that's been edited to reach the limits of what can be saved is re
   )
   tab = open_sample()
   tab.click("Cash")
-  tab.add_file("edited.json", "application/json", write_backup(books).bytes)
-  tab.type(css("input[type=file]"), "edited.json")
+  restore_file(tab, write_backup(books).bytes)
   expect tab.is_visible("That isn't a backup from this page, so nothing was changed.")
   expect texts(tab, ".cash") == ["$41,250.80"]
 }
@@ -104,8 +101,7 @@ test "books that an earlier version saved or backed up still open" {
   tab = if is_backup { open_sample() } else { open_saved("\{\"books\":{earlier_books}}") }
   if is_backup {
     tab.click("Cash")
-    tab.add_file("backup.json", "application/json", earlier_books.bytes)
-    tab.type(css("input[type=file]"), "backup.json")
+    restore_file(tab, earlier_books.bytes)
     tab.click("Bills")
   }
 

@@ -4,23 +4,14 @@ import ./rules/books { Bill, Books, Customer, Invoice, Payroll }
 import ./rules/fixtures { bill_of, books_with, terms_of, today }
 import ./rules/money { Usd }
 import ./rules/terms { Terms }
-import ./visits { bare_plans, open_with, plans, saved, show, texts, verdicts }
+import ./visits {
+  bare_plans, open_check_in, open_with, plans, repeat_monthly, saved, show, start_bill, texts,
+  verdicts,
+}
 
 with test_tabs
 
 fn with_cash(cash: Usd) -> BrowserTab { open_with(Books { cash, cash_day: today }) }
-
-fn repeat_monthly(tab: BrowserTab, plural: Str, count: Int) {
-  tab.type(css("dialog select"), "monthly")
-  tab.type("{plural} in all", "{count}")
-}
-
-fn start_bill(tab: BrowserTab, supplier: Str, amount: Str, due: Str) {
-  tab.click("Add a bill")
-  tab.type("Supplier", supplier)
-  tab.type("Amount ($)", amount)
-  tab.type("Due date", due)
-}
 
 fn due_dates(tab: BrowserTab) -> List<Text> { texts(tab, ".bills tbody tr > :nth-child(3)") }
 
@@ -132,7 +123,7 @@ test "a run's bills are told apart by their due dates, even if they're paid on t
   tab.click("Mark Rent (due Apr 4) paid")
   expect tab.is_visible("Paid Rent (due Apr 4), and took $6,200.00 off the balance.")
 
-  tab.click(css(".cash"))
+  open_check_in(tab)
   tab.click("Rent (due Mar 4), Mar 1")
   tab.click("Save balance")
   show(tab, "Bills")

@@ -1,15 +1,9 @@
-import test_tabs { BrowserTab, css }
+import test_tabs { css }
 import ./rules/backup { write_backup }
 import ./rules/fixtures { books_with }
-import ./visits { open_sample, saved, show }
+import ./visits { open_sample, restore_file, saved, show }
 
 with test_tabs
-
-fn restore_file(tab: BrowserTab, contents: [u8]) {
-  tab.add_file("backup.json", "application/json", contents)
-  tab.type(css("input[type=file]"), "backup.json")
-  tab.click("Replace")
-}
 
 test "a notice's Undo takes back just what the notice reports" {
   set_time_limit(120s)
@@ -36,6 +30,7 @@ test "a notice's Undo takes back just what the notice reports" {
       tab,
       if each(true, false) { backup.body } else { write_backup(books_with([])).bytes },
     )
+    tab.click("Replace")
   }
 
   expect tab.is_visible("Undo") or saved(tab) == before

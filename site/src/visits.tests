@@ -50,3 +50,33 @@ pub fn verdicts(tab: BrowserTab) -> List<Text> { texts(tab, ".bills .plan.badge"
 pub fn screen_tab(title: Str) -> Text { css("[role=tab]", showing: title) }
 
 pub fn show(tab: BrowserTab, screen: Str) { tab.click(screen_tab(screen)) }
+
+// Gives a file to the Restore button, which is under Cash. The page may then ask before it goes on.
+pub fn restore_file(tab: BrowserTab, contents: [u8]) {
+  tab.add_file("backup.json", "application/json", contents)
+  tab.type(css("input[type=file]"), "backup.json")
+}
+
+pub fn open_check_in(tab: BrowserTab) { tab.click(css(".cash")) }
+
+pub fn type_balance(tab: BrowserTab, balance: Str) { tab.type("In the bank now ($)", balance) }
+
+// Types a balance in the check-in that's open, and presses Save.
+pub fn save_balance(tab: BrowserTab, balance: Str) {
+  type_balance(tab, balance)
+  tab.click("Save balance")
+}
+
+// Opens a new bill's form, and fills in the fields that it needs.
+pub fn start_bill(tab: BrowserTab, supplier: Str, amount: Str, due: Str) {
+  tab.click("Add a bill")
+  tab.type("Supplier", supplier)
+  tab.type("Amount ($)", amount)
+  tab.type("Due date", due)
+}
+
+// Makes a run of the item in the open form. `plural` is what the form calls several of them.
+pub fn repeat_monthly(tab: BrowserTab, plural: Str, count: Int) {
+  tab.type(css("dialog select"), "monthly")
+  tab.type("{plural} in all", "{count}")
+}

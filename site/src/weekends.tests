@@ -4,7 +4,7 @@ import ./rules/books { Bill, Books, Customer, Invoice, Payroll }
 import ./rules/fixtures { bill_of, books_with, terms_of, today, with_discount }
 import ./rules/money { Amount, Usd }
 import ./rules/terms { Terms }
-import ./visits { open_with, plans, show, texts }
+import ./visits { open_with, plans, repeat_monthly, show, start_bill, texts }
 
 with test_tabs
 
@@ -88,12 +88,8 @@ fn expect_rents_taken(tab: BrowserTab) {
 test "a Friday that's taken keeps its name, and a verdict for a Saturday stays" {
   hosting = Bill { ..bill_from("Hosting", terms_of(80, 12)), verdict: :pay_on(today + 12) }
   tab = open_with(with_cash(30_000, [hosting]))
-  tab.click("Add a bill")
-  tab.type("Supplier", "Rent")
-  tab.type("Amount ($)", "6,200")
-  tab.type("Due date", "2027-03-04")
-  tab.type(css("dialog select"), "monthly")
-  tab.type("Bills in all", "3")
+  start_bill(tab, "Rent", "6,200", "2027-03-04")
+  repeat_monthly(tab, "Bills", 3)
   tab.click("Save bill")
   tab.click("Take all suggestions")
   expect_rents_taken(tab)

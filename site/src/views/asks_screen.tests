@@ -4,7 +4,7 @@ import ../rules/books { Bill, Books, Customer, Invoice, Payroll }
 import ../rules/fixtures { bill_of, books_with, decided, terms_of, today }
 import ../rules/terms { Terms }
 import ../rules/wide_books { wide_books }
-import ../visits { open_with, plans, show, texts }
+import ../visits { open_with, plans, restore_file, show, texts }
 
 with test_tabs
 
@@ -105,8 +105,7 @@ test "a refusal is remembered until the bill's terms change" {
   tab.click("Load the sample")
   tab.click("Replace")
   tab.click("Cash")
-  tab.add_file("backup.json", "application/json", tab.downloads()[0].body)
-  tab.type(css("input[type=file]"), "backup.json")
+  restore_file(tab, tab.downloads()[0].body)
   expect_lawyer_paid_late(tab)
 
   tab.click("Edit")

@@ -1,21 +1,16 @@
 import test_tabs { BrowserTab, css }
 import ../rules/books { Books }
 import ../rules/fixtures { bill_of, books_with, terms_of }
-import ../visits { open_sample, open_with, plans, texts, verdicts }
+import ../visits { open_sample, open_with, plans, start_bill, texts, verdicts }
 
 with test_tabs
 
-fn start_bill(tab: BrowserTab) {
-  tab.click("Add a bill")
-  tab.type("Supplier", " Bolt Supply ")
-  tab.type("Amount ($)", "$250")
-  tab.type("Due date", "2027-03-08")
-}
+fn start_bolt(tab: BrowserTab) { start_bill(tab, " Bolt Supply ", "$250", "2027-03-08") }
 
 test "a new bill is opened, and tested with all its terms" {
   tab = open_with(books_with([]))
   expect tab.is_visible("No unpaid bills")
-  start_bill(tab)
+  start_bolt(tab)
   tab.type("Discount (%)", "2%")
   tab.type("Its last day", "2027-03-03")
   tab.type("Days of grace", "14")
@@ -49,7 +44,7 @@ test "a mistake is explained at its field, and nothing is saved" {
 
   set_time_limit(120s)
   tab = open_with(books_with([]))
-  start_bill(tab)
+  start_bolt(tab)
   for (label, typed, at_fault, message) in mistakes {
     sound = tab.value(label)
     tab.type(label, typed)

@@ -5,7 +5,10 @@ import ../rules/fixtures {
 }
 import ../rules/money { Amount }
 import ../rules/sample { sample_books }
-import ../visits { open_sample, open_with, plans, save_unheard, show, texts }
+import ../visits {
+  open_check_in, open_sample, open_with, plans, save_balance, save_unheard, show, texts,
+  type_balance,
+}
 
 with test_tabs
 
@@ -38,13 +41,12 @@ test "a week later, the page asks what happened, and works out the balance" {
 
 test "the bank's own figure and a cushion can be typed in" {
   tab = open_with(books_with([bill_of(terms_of(250, 5))]))
-  tab.click(css(".cash"))
-  tab.type("In the bank now ($)", "a lot")
+  open_check_in(tab)
+  type_balance(tab, "a lot")
   tab.type("Cushion ($)", "100")
   tab.click("Save balance")
   expect texts(tab, "dialog [role=alert]") == ["Enter an amount such as 1,250.00."]
-  tab.type("In the bank now ($)", "1,040.10")
-  tab.click("Save balance")
+  save_balance(tab, "1,040.10")
   tab.click("None of them has come in")
   expect texts(tab, ".cash") == ["$1,040.10"]
   expect texts(tab, ".choice .outcome")[1] == "$9.90 under your cushion on Mar 11"
@@ -59,21 +61,20 @@ test "a tab that's left open overnight drops yesterday's discount" {
 
 test "ticks that would take the balance past its limit need the bank's own figure" {
   tab = open_with(ruinous_books())
-  tab.click(css(".cash"))
+  open_check_in(tab)
   for number in 1..=4 { tab.click("Lender {number}, Mar 1") }
   tab.click("Save balance")
   expect texts(tab, "dialog [role=alert]")
     == ["That would take the balance past $1 trillion, so nothing was changed."]
   expect tab.count(css(".bills .plan")) == 5
-  tab.type("In the bank now ($)", "-20")
-  tab.click("Save balance")
+  save_balance(tab, "-20")
   tab.click("None of them has come in")
   expect texts(tab, ".cash") == ["−$20.00"] and tab.count(css(".bills .plan")) == 1
 }
 
 test "a bill that's ticked here while another tab marks it paid is paid once" {
   first = open_with(books_with([decided(terms_of(100, 0), 0)]))
-  first.click(css(".cash"))
+  open_check_in(first)
   first.click("Acme, Mar 1")
   second = open_tab("/")
   second.click("Calendar")
@@ -93,11 +94,10 @@ fn northwind_books(due: Int = 7) -> Books {
   }
 }
 
-fn save_balance(books: Books, typed: Str) -> BrowserTab {
+fn check_in_with(books: Books, typed: Str) -> BrowserTab {
   tab = open_with(books)
-  tab.click(css(".cash"))
-  tab.type("In the bank now ($)", typed)
-  tab.click("Save balance")
+  open_check_in(tab)
+  save_balance(tab, typed)
   tab
 }
 
@@ -106,7 +106,7 @@ fn higher_by(excess: Str) -> Text {
 }
 
 test "a higher balance isn't saved until the payment that's in it has been ticked" {
-  tab = save_balance(northwind_books(), "25,000")
+  tab = check_in_with(northwind_books(), "25,000")
   expect texts(tab, ".cash") == ["$5,000.00"] and tab.is_disabled("Undo last change")
   expect texts(tab, ".question .excess, .question .tick")
     == [higher_by("$20,000.00"), "Northwind Mar 8 +$20,000.00"]
@@ -118,7 +118,7 @@ test "a higher balance isn't saved until the payment that's in it has been ticke
 }
 
 test "a higher balance is saved as typed if none of the payments has come in" {
-  tab = save_balance(northwind_books(), "25,000")
+  tab = check_in_with(northwind_books(), "25,000")
   tab.click("None of them has come in")
   expect texts(tab, ".cash, .bills .plan") == ["$25,000.00", "Pay Mar 10 Suggested"]
   tab.click("Cash")
@@ -126,23 +126,23 @@ test "a higher balance is saved as typed if none of the payments has come in" {
 }
 
 test "one cent more is asked about, and cancelling changes nothing" {
-  tab = save_balance(northwind_books(), "5,000.01")
+  tab = check_in_with(northwind_books(), "5,000.01")
   expect texts(tab, ".question .excess") == [higher_by("$0.01")]
   tab.click("Northwind, Mar 8")
   tab.click("Cancel")
   expect texts(tab, ".cash") == ["$5,000.00"] and tab.is_disabled("Undo last change")
-  tab.click(css(".cash"))
+  open_check_in(tab)
   expect texts(tab, ".question") == []
 }
 
 test "a balance is saved at once if it's no higher" {
   typed = each("5,000", "4,000")
-  tab = save_balance(northwind_books(), typed)
+  tab = check_in_with(northwind_books(), typed)
   expect texts(tab, ".cash") == ["${typed}.00"] and not tab.is_visible("Save balance")
 }
 
 test "a payment that's later than usual isn't listed in the question, but can be ticked" {
-  tab = save_balance(northwind_books(due: -3), "25,000")
+  tab = check_in_with(northwind_books(due: -3), "25,000")
   expect question(tab) == [higher_by("$20,000.00"), may_not_have_left, "That balance is right"]
   tab.click("Northwind, Feb 26")
   expect question(tab) == ["Your ticks now account for that balance.", "That balance is right"]
@@ -156,7 +156,7 @@ test "a tick that explains only part of the balance is asked about the rest" {
     Invoice { id: 98, due: today, amount: 300 },
     Invoice { id: 99, due: today - 1, amount: 40 },
   ]
-  tab = save_balance(books, "25,100")
+  tab = check_in_with(books, "25,100")
   expect texts(tab, ".question .tick")
     == ["Northwind Mar 1 +$300.00", "Northwind Mar 8 +$20,000.00"]
   tab.click("Northwind, Mar 8")
@@ -170,16 +170,16 @@ test "a tick that explains only part of the balance is asked about the rest" {
 }
 
 test "the question goes if the balance is typed again" {
-  tab = save_balance(northwind_books(), "25,000")
+  tab = check_in_with(northwind_books(), "25,000")
   expect tab.is_focused(css(".question"))
-  tab.type("In the bank now ($)", "6,000")
+  type_balance(tab, "6,000")
   expect texts(tab, ".question") == []
   tab.click("Save balance")
   expect texts(tab, ".question .excess") == [higher_by("$1,000.00")]
 }
 
 test "an answer doesn't cover a payment that another tab has added since" {
-  first = save_balance(northwind_books(), "25,000")
+  first = check_in_with(northwind_books(), "25,000")
   var books = northwind_books()
   books.customers[0].invoices.push(Invoice { id: 99, due: today + 9, amount: 20_000 })
   _ = open_with(books)
@@ -209,7 +209,7 @@ fn books_with_payroll_on(day: Int) -> Books {
 }
 
 test "on Monday, a weekend's payroll is still to come out of the bank's balance" {
-  tab = save_balance(books_with_payroll_on(each(-1, -2)), "20,000")
+  tab = check_in_with(books_with_payroll_on(each(-1, -2)), "20,000")
   expect not tab.is_visible("Save balance")
   expect plans(tab) == ["Ask for time Suggested"]
   tab.click("Calendar")
@@ -221,7 +221,7 @@ test "a weekend's payroll starts out ticked from Tuesday, and can be ticked befo
   tab = open_with(books_with_payroll_on(day))
   is_tuesday = each(false, true)
   if is_tuesday { wait(24h) }
-  tab.click(css(".cash"))
+  open_check_in(tab)
   expect tab.is_checked(label) == (is_tuesday or day == -3)
   if not tab.is_checked(label) { tab.click(label) }
   tab.click("Save balance")
@@ -244,9 +244,8 @@ fn check_in_before_rent_clears(invoices: List<Invoice>) -> BrowserTab {
   tab.click("Calendar")
   tab.click("Mark Rent paid")
   show(tab, "Bills")
-  tab.click(css(".cash"))
-  tab.type("In the bank now ($)", "25,000")
-  tab.click("Save balance")
+  open_check_in(tab)
+  save_balance(tab, "25,000")
   tab
 }
 
@@ -261,8 +260,7 @@ test "a balance that still has a paid bill in it is asked about, with no payment
   tab.click("Save balance")
   expect question(tab) == asked and texts(tab, ".cash") == ["$18,800.00"]
   if each(true, false) {
-    tab.type("In the bank now ($)", "18,800")
-    tab.click("Save balance")
+    save_balance(tab, "18,800")
     expect texts(tab, ".cash, .bills .plan") == ["$18,800.00", "Ask for time Suggested"]
   } else {
     tab.click("That balance is right")
@@ -290,8 +288,7 @@ test "what's left once the last payment is ticked is asked about, but not cleare
   tab.click("Cash")
   tab.click("Start over")
   tab.click("Replace")
-  tab.type("In the bank now ($)", "9,000")
-  tab.click("Save balance")
+  save_balance(tab, "9,000")
   expect texts(tab, ".cash") == ["$9,000.00"] and not tab.is_visible("Save balance")
 }
 
@@ -300,19 +297,18 @@ test "cleared books' balance is asked about if the form is opened again, or anot
   tab.click("Start with my own numbers")
   if each(true, false) {
     tab.click("Cancel")
-    tab.click(css(".cash"))
+    open_check_in(tab)
   } else {
-    _ = save_balance(Books { cash: 0, cash_day: today }, "-1")
+    _ = check_in_with(Books { cash: 0, cash_day: today }, "-1")
   }
 
-  tab.type("In the bank now ($)", "9,000")
-  tab.click("Save balance")
+  save_balance(tab, "9,000")
   expect texts(tab, ".question button") == ["That balance is right"]
 }
 
 test "an answer doesn't cover more than the excess that was shown" {
   books = Books { cash: 5000, cash_day: today }
-  tab = save_balance(books, "6,000")
+  tab = check_in_with(books, "6,000")
   save_unheard(tab, Books { ..books, cash: 2000 })
   tab.click("That balance is right")
   expect texts(tab, ".cash, .question .excess") == ["$2,000.00", higher_by("$4,000.00")]
@@ -326,9 +322,9 @@ test "a cushion that another tab has saved stays, unless one is typed here" {
     customers: [],
   })
 
-  first.click(css(".cash"))
+  open_check_in(first)
   second = open_tab("/")
-  second.click(css(".cash"))
+  open_check_in(second)
   second.type("Cushion ($)", "5,000")
   second.click("Save balance")
 
@@ -340,6 +336,6 @@ test "a cushion that another tab has saved stays, unless one is typed here" {
   if not typed.is_empty() { first.type("Cushion ($)", typed) }
   first.click("Save balance")
   expect plans(first) == [plan] and not first.is_visible("Save balance")
-  second.click(css(".cash"))
+  open_check_in(second)
   expect second.value("Cushion ($)") == cushion
 }
