@@ -1,6 +1,6 @@
 import test_tabs { BrowserTab, css, open_tab, wait }
 import ./rules/books { Bill, Books, Payroll }
-import ./rules/fixtures { bill_of, books_with, decided, terms_of, today, with_discount }
+import ./rules/fixtures { bill_from, bill_of, books_with, decided, terms_of, today, with_discount }
 import ./rules/money { Usd }
 import ./rules/terms { Terms }
 import ./visits {
@@ -157,7 +157,7 @@ const rent = Bill {
   is_critical: true,
 }
 
-const hosting = Bill { ..bill_of(terms_of(80, 7)), supplier: "Hosting" }
+const hosting = bill_from("Hosting", terms_of(80, 7))
 
 // Payroll takes $18,400 on Mar 5, and nothing comes in.
 fn before_payroll(cash: Usd, bills: [Bill]) -> BrowserTab {

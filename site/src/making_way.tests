@@ -1,7 +1,7 @@
 // One suggestion makes way for a bill that would be late, as the founder meets it on the page.
 import test_tabs { BrowserTab }
-import ./rules/books { Bill, Books, Customer, Invoice }
-import ./rules/fixtures { bill_of, books_with, terms_of, today, with_discount }
+import ./rules/books { Bill, Books }
+import ./rules/fixtures { bill_from, bill_of, northwind, terms_of, with_cash, with_discount }
 import ./rules/terms { Terms }
 import ./visits { open_with, texts }
 
@@ -11,16 +11,13 @@ with test_tabs
 fn open_with_third(third: Terms, are_critical: Bool = false) -> BrowserTab {
   boards = with_discount(Terms { ..terms_of(5000, 9), flat_fee: 250 }, 2, 2)
   lawyer = Terms { ..terms_of(5000, 10), flat_fee: 200 }
-  invoice = Invoice { id: 100, due: today + 21, amount: 20_000 }
   open_with(Books {
-    ..books_with([
-      Bill { ..bill_of(boards), supplier: "Boards", is_critical: are_critical },
-      Bill { ..bill_of(lawyer), supplier: "Lawyer", is_critical: are_critical },
+    ..with_cash(9950, [
+      Bill { ..bill_from("Boards", boards), is_critical: are_critical },
+      Bill { ..bill_from("Lawyer", lawyer), is_critical: are_critical },
       bill_of(third),
     ]),
-    cash: 9950,
-    payrolls: [],
-    customers: [Customer { id: 102, name: "Northwind", days_late: 0, invoices: [invoice] }],
+    customers: [northwind([(20_000, 21)])],
   })
 }
 

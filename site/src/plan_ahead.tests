@@ -1,7 +1,9 @@
 // Planning for some weeks ahead, as the founder meets it on the page.
 import test_tabs { BrowserTab, css, open_tab, wait }
-import ./rules/books { Bill, Books, Customer, Invoice, Payroll, PlanAhead }
-import ./rules/fixtures { bill_of, books_with, decided, terms_of, today, with_discount }
+import ./rules/books { Bill, Books, Payroll, PlanAhead }
+import ./rules/fixtures {
+  bill_from, bill_of, books_with, decided, northwind, terms_of, today, with_discount,
+}
 import ./rules/money { Amount, Usd }
 import ./rules/terms { Terms }
 import ./visits {
@@ -23,7 +25,7 @@ fn in_eight_weeks(cash: Usd, bills: [Bill], payrolls: [(Int, Amount)] = []) -> B
 }
 
 // Due on May 28, with 2% off through Mar 11.
-const boards = Bill { ..bill_of(with_discount(terms_of(5000, 88), 2, 10)), supplier: "Boards" }
+const boards = bill_from("Boards", with_discount(terms_of(5000, 88), 2, 10))
 
 test "a bill that's due past the end is suggested for its discount, and no later day is offered" {
   tab = open_with(in_eight_weeks(10_000, [boards]))
@@ -101,9 +103,7 @@ test "the totals leave out a discount or a fee that's past the end" {
 }
 
 test "the check-in asks about a payment that's past the end" {
-  invoice = Invoice { id: 100, due: today + 92, amount: 20_000 }
-  customer = Customer { id: 102, name: "Northwind", days_late: 0, invoices: [invoice] }
-  tab = open_with(Books { ..in_eight_weeks(5000, []), customers: [customer] })
+  tab = open_with(Books { ..in_eight_weeks(5000, []), customers: [northwind([(20_000, 92)])] })
   expect ending(tab) == "The forecast ends on Sun, Apr 25, at $5,000.00."
   open_check_in(tab)
   save_balance(tab, "25,000")
@@ -117,7 +117,7 @@ fn would_be_short(day: Str, missing: Str) -> Text {
 }
 
 test "a payroll just past the weeks is protected, until an earlier one ends the forecast" {
-  bill = Bill { ..bill_of(terms_of(5000, 53)), supplier: "Boards" }
+  bill = bill_from("Boards", terms_of(5000, 53))
   tab = open_with(in_eight_weeks(20_000, [bill], payrolls: [(60, 18_400)]))
   expect plans(tab) == ["Ask for time Suggested"] and tab.count(css(".track i")) == 61
   expect texts(tab, ".choice[data-timing=due] .outcome") == ["Apr 30 payroll $3,400.00 short"]
@@ -145,10 +145,9 @@ test "a bill that reads Later counts on its last free day, to the cent" {
 }
 
 test "an overdraft in the forecast doesn't hide a short payroll past its end" {
-  invoice = Invoice { id: 100, due: today + 9, amount: 200 }
-  customer = Customer { id: 102, name: "Northwind", days_late: 0, invoices: [invoice] }
   books = in_eight_weeks(-50, [], payrolls: [(55, 100), (70, 100)])
-  expect texts(open_with(Books { ..books, customers: [customer] }), ".headline h2, .short-later")
+  tab = open_with(Books { ..books, customers: [northwind([(200, 9)])] })
+  expect texts(tab, ".headline h2, .short-later")
     == ["The account is $50.00 overdrawn on Mar 1", would_be_short("May 10", "$50.00")]
 }
 
@@ -164,20 +163,15 @@ fn half_a_year() -> Books {
     run: 1,
   })
 
-  invoices: List<Invoice> = [
-    Invoice { id: 100, due: today + 22, amount: 21_500 },
-    Invoice { id: 101, due: today + 35, amount: 26_000 },
-  ]
-
   Books {
-    ..books_with([Bill { ..bill_of(terms_of(80, 7)), supplier: "Hosting" }] + rents),
+    ..books_with([bill_from("Hosting", terms_of(80, 7))] + rents),
     cash: 150_000,
     payrolls: List.filled_by(13, i => Payroll {
       id: 20 + i,
       day: today + 4 + 14 * i,
       amount: 18_400,
     }),
-    customers: [Customer { id: 102, name: "Northwind", days_late: 0, invoices }],
+    customers: [northwind([(21_500, 22), (26_000, 35)])],
   }
 }
 

@@ -1,7 +1,7 @@
 // Bills, payrolls and payments that repeat, as the founder meets them on the page.
 import test_tabs { BrowserTab, css, open_tab }
-import ./rules/books { Bill, Books, Customer, Invoice, Payroll }
-import ./rules/fixtures { bill_of, books_with, terms_of, today }
+import ./rules/books { Books, Payroll }
+import ./rules/fixtures { bill_from, bill_of, books_with, northwind, terms_of, today, with_cash }
 import ./rules/money { Usd }
 import ./rules/terms { Terms }
 import ./visits {
@@ -11,18 +11,15 @@ import ./visits {
 
 with test_tabs
 
-fn with_cash(cash: Usd) -> BrowserTab { open_with(Books { cash, cash_day: today }) }
-
 fn due_dates(tab: BrowserTab) -> List<Text> { texts(tab, ".bills tbody tr > :nth-child(3)") }
 
 test "next month's rent has its call on the cash once the rent repeats" {
-  lawyer = Bill { ..bill_of(Terms { ..terms_of(6000, 9), flat_fee: 100 }), supplier: "Lawyer" }
-  invoice = Invoice { id: 100, due: today + 45, amount: 10_000 }
+  lawyer = bill_from("Lawyer", Terms { ..terms_of(6000, 9), flat_fee: 100 })
   tab = open_with(Books {
     ..books_with([lawyer]),
     cash: 30_000,
     payrolls: [11, 39].map(day => Payroll { id: day, day: today + day, amount: 8000 }),
-    customers: [Customer { id: 102, name: "Northwind", days_late: 0, invoices: [invoice] }],
+    customers: [northwind([(10_000, 45)])],
   })
 
   start_bill(tab, "Rent", "6,200", "2027-03-04")
@@ -42,7 +39,7 @@ test "next month's rent has its call on the cash once the rent repeats" {
 }
 
 test "a run's discounts end the same number of days early, and it can't go past a year" {
-  tab = with_cash(10_000)
+  tab = open_with(with_cash(10_000))
   start_bill(tab, "Boards", "1,000", "2027-03-31")
   tab.type("Discount (%)", "2")
   tab.type("Its last day", "2027-03-21")
@@ -60,7 +57,7 @@ test "a run's discounts end the same number of days early, and it can't go past 
 }
 
 fn with_retainer(count: Int) -> BrowserTab {
-  tab = with_cash(10_000)
+  tab = open_with(with_cash(10_000))
   tab.click("Cash")
   tab.click("Add customer")
   tab.type("Name", "Orbit")
@@ -80,7 +77,7 @@ test "each payment of a run counts as late as its customer usually is" {
 
 // Rent of $6,200 is due on the 4th, from March to June.
 fn with_rents(cash: Usd = 50_000) -> BrowserTab {
-  tab = with_cash(cash)
+  tab = open_with(with_cash(cash))
   start_bill(tab, "Rent", "6,200", "2027-03-04")
   repeat_monthly(tab, "Bills", 4)
   tab.click("Save bill")
@@ -90,7 +87,7 @@ fn with_rents(cash: Usd = 50_000) -> BrowserTab {
 fn open_rent(tab: BrowserTab, due: Str) { tab.click("Open Rent (due {due})") }
 
 test "three held rents are one supplier to ask, and three bills on the list" {
-  tab = with_cash(0)
+  tab = open_with(with_cash(0))
   start_bill(tab, "Rent", "6,200", "2027-03-04")
   repeat_monthly(tab, "Bills", 3)
   tab.click("Save bill")

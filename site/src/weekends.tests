@@ -1,23 +1,11 @@
 // The Friday before a weekend day, as the founder meets it on the page.
 import test_tabs { BrowserTab, css, open_tab, wait }
-import ./rules/books { Bill, Books, Customer, Invoice, Payroll }
-import ./rules/fixtures { bill_of, books_with, terms_of, today, with_discount }
-import ./rules/money { Amount, Usd }
+import ./rules/books { Bill, Books, Payroll }
+import ./rules/fixtures { bill_from, northwind, terms_of, today, with_cash, with_discount }
 import ./rules/terms { Terms }
 import ./visits { open_with, plans, repeat_monthly, show, start_bill, texts }
 
 with test_tabs
-
-fn bill_from(supplier: Str, terms: Terms) -> Bill { Bill { ..bill_of(terms), supplier } }
-
-fn with_cash(cash: Usd, bills: [Bill]) -> Books {
-  Books { ..books_with(bills), cash, payrolls: [], customers: [] }
-}
-
-fn paying(amount: Amount, day: Int) -> Customer {
-  invoice = Invoice { id: 100, due: today + day, amount }
-  Customer { id: 102, name: "Northwind", days_late: 0, invoices: [invoice] }
-}
 
 fn titles(tab: BrowserTab) -> List<Text> { texts(tab, ".choice .title") }
 
@@ -61,7 +49,7 @@ test "a discount is caught on Friday, and its last day can still be chosen with 
 
 test "grace that ends on a Saturday is used up to Friday, and the table keeps its lows" {
   lawyer = bill_from("Lawyer", Terms { ..terms_of(3000, 7), grace_days: 5, flat_fee: 100 })
-  tab = open_with(Books { ..with_cash(1000, [lawyer]), customers: [paying(5000, 9)] })
+  tab = open_with(Books { ..with_cash(1000, [lawyer]), customers: [northwind([(5000, 9)])] })
   expect plans(tab) == ["Pay Mar 12 Suggested"] and texts(tab, ".figures dd")[3] == "$0.00"
   expect texts(tab, ".bills .low")[1..] == ["−$2,000.00 Overdrawn", "$1,000.00"]
   expect titles(tab)[1..4]
@@ -131,7 +119,7 @@ test "a Friday that would leave payroll short isn't suggested" {
   tab = open_with(Books {
     ..with_cash(1000, [bill_from("Rent", terms_of(500, 6))]),
     payrolls: [Payroll { id: 101, day: today + 4, amount: 900 }],
-    customers: [paying(2000, 5)],
+    customers: [northwind([(2000, 5)])],
   })
 
   expect titles(tab) == ["Pay today", "On the due date Suggested", "Ask for more time"]

@@ -1,4 +1,4 @@
-// Small books for the rules' tests. Days are given as a number of days from today.
+// Small books for the tests. Days are given as a number of days from today.
 import ./books { Bill, Books, Customer, Invoice, Payroll, PlanAhead }
 import ./money { Amount, Percent, Rate, Usd }
 import ./terms { Discount, Terms }
@@ -20,9 +20,26 @@ pub fn books_with(bills: [Bill]) -> Books {
   }
 }
 
+// Books that have no payroll and no customer.
+pub fn with_cash(cash: Usd, bills: [Bill] = []) -> Books {
+  Books { ..books_with(bills), cash, payrolls: [], customers: [] }
+}
+
+// A customer who's never late. Each payment is an amount and its day.
+pub fn northwind(payments: [(Amount, Int)]) -> Customer {
+  invoices = List.filled_by(payments.size, i => {
+    (amount, due) = payments[i]
+    Invoice { id: 100 - i, due: today + due, amount }
+  })
+
+  Customer { id: 102, name: "Northwind", days_late: 0, invoices }
+}
+
 pub fn terms_of(amount: Amount, due: Int) -> Terms { Terms { amount, due: today + due } }
 
-pub fn bill_of(terms: Terms) -> Bill { Bill { id: 0, supplier: "Acme", terms } }
+pub fn bill_from(supplier: Str, terms: Terms) -> Bill { Bill { id: 0, supplier, terms } }
+
+pub fn bill_of(terms: Terms) -> Bill { bill_from("Acme", terms) }
 
 pub fn decided(terms: Terms, day: Int) -> Bill {
   Bill { ..bill_of(terms), verdict: :pay_on(today + day) }

@@ -1,6 +1,5 @@
+import ./fixtures { today }
 import ./terms { Terms }
-
-const today = 20_829
 
 fn books() -> Books {
   Books {

@@ -201,7 +201,7 @@ test "no bill is late, or later than it would be, because of a distant bill's su
   expect_none_late_for_distant_bills(drawn.books_in_weeks())
 }
 
-test "that holds too where one discount decides whether another bill is on time" (seed: u32) {
+test "no bill is late because of a distant bill's suggestion, even when cash is tight" (seed: u32) {
   set_time_limit(120s)
   for books in tight_books(seed, today) { expect_none_late_for_distant_bills(books) }
 }

@@ -1,7 +1,7 @@
 import test_tabs { BrowserTab, css }
 import ../rules/asks { record_refusal }
-import ../rules/books { Bill, Books, Customer, Invoice, Payroll }
-import ../rules/fixtures { bill_of, books_with, decided, terms_of, today }
+import ../rules/books { Bill, Books, Payroll }
+import ../rules/fixtures { bill_from, bill_of, books_with, decided, northwind, terms_of, today }
 import ../rules/terms { Terms }
 import ../rules/wide_books { wide_books }
 import ../visits { open_with, plans, restore_file, show, texts }
@@ -11,7 +11,7 @@ with test_tabs
 // There's room for only one of these before payroll, and Bolt's fee is the higher.
 fn two_bills() -> BrowserTab {
   acme = Bill { ..bill_of(Terms { ..terms_of(200, 5), grace_days: 2, flat_fee: 10 }), note: "Nuts" }
-  bolt = Bill { ..bill_of(Terms { ..terms_of(200, 6), flat_fee: 30 }), supplier: "Bolt" }
+  bolt = bill_from("Bolt", Terms { ..terms_of(200, 6), flat_fee: 30 })
   open_with(books_with([acme, bolt]))
 }
 
@@ -64,12 +64,11 @@ test "a bill that fits on no day is listed without one" {
 // The lawyer was asked to wait until a customer pays on Mar 21, and said no.
 fn refused_by_lawyer() -> BrowserTab {
   bill = Bill { ..decided(Terms { ..terms_of(11_750, 2), flat_fee: 100 }, 20), supplier: "Lawyer" }
-  invoice = Invoice { id: 100, due: today + 20, amount: 20_000 }
   tab = open_with(Books {
     ..books_with([bill]),
     cash: 25_000,
     payrolls: [Payroll { id: 101, day: today + 4, amount: 18_400 }],
-    customers: [Customer { id: 102, name: "Northwind", days_late: 0, invoices: [invoice] }],
+    customers: [northwind([(20_000, 20)])],
   })
 
   show(tab, "Ask for time")

@@ -1,6 +1,5 @@
 import test_tabs { BrowserTab, css }
-import ../rules/books { Books }
-import ../rules/fixtures { bill_of, books_with, terms_of }
+import ../rules/fixtures { bill_of, books_with, terms_of, with_cash }
 import ../visits { open_sample, open_with, plans, start_bill, texts, verdicts }
 
 with test_tabs
@@ -88,8 +87,7 @@ test "a deleted bill can be brought back" {
 }
 
 test "a date that a supplier agreed to can be over a year ahead, but one that's typed can't" {
-  bills = [bill_of(terms_of(1000, 360))]
-  tab = open_with(Books { ..books_with(bills), cash: 10_000, payrolls: [], customers: [] })
+  tab = open_with(with_cash(10_000, [bill_of(terms_of(1000, 360))]))
   tab.click(css(".choice[data-timing=ask]"))
   expect plans(tab) == ["Ask for Mar 9, 2028"]
   tab.click("See who to ask")

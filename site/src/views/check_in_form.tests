@@ -1,7 +1,7 @@
 import test_tabs { BrowserTab, css, open_tab, wait }
-import ../rules/books { Bill, Books, Customer, Invoice, Payroll }
+import ../rules/books { Bill, Books, Invoice, Payroll }
 import ../rules/fixtures {
-  bill_of, books_with, decided, ruinous_books, terms_of, today, with_discount,
+  bill_from, bill_of, books_with, decided, northwind, ruinous_books, terms_of, today, with_discount,
 }
 import ../rules/money { Amount }
 import ../rules/sample { sample_books }
@@ -85,12 +85,11 @@ test "a bill that's ticked here while another tab marks it paid is paid once" {
 
 // Boards can't be paid without leaving payroll short, unless Northwind's payment counts twice.
 fn northwind_books(due: Int = 7) -> Books {
-  invoice = Invoice { id: 100, due: today + due, amount: 20_000 }
   Books {
-    ..books_with([Bill { ..bill_of(terms_of(15_000, 9)), supplier: "Boards" }]),
+    ..books_with([bill_from("Boards", terms_of(15_000, 9))]),
     cash: 5000,
     payrolls: [Payroll { id: 101, day: today + 11, amount: 18_400 }],
-    customers: [Customer { id: 102, name: "Northwind", days_late: 0, invoices: [invoice] }],
+    customers: [northwind([(20_000, due)])],
   }
 }
 
@@ -190,21 +189,16 @@ test "an answer doesn't cover a payment that another tab has added since" {
   expect texts(first, ".cash") == ["$25,000.00"]
 }
 
-fn bill_from(supplier: Str, amount: Amount, due: Int) -> Bill {
-  Bill { ..bill_of(terms_of(amount, due)), supplier }
-}
-
 // Boards can't be paid on any day, unless the first payroll's cash is taken to be free.
 fn books_with_payroll_on(day: Int) -> Books {
-  invoice = Invoice { id: 100, due: today + 11, amount: 20_000 }
   Books {
-    ..books_with([bill_from("Boards", 15_000, 2)]),
+    ..books_with([bill_from("Boards", terms_of(15_000, 2))]),
     cash: 20_000,
     payrolls: [
       Payroll { id: 98, day: today + day, amount: 18_400 },
       Payroll { id: 99, day: today + 14, amount: 18_400 },
     ],
-    customers: [Customer { id: 102, name: "Northwind", days_late: 0, invoices: [invoice] }],
+    customers: [northwind([(20_000, 11)])],
   }
 }
 
@@ -232,13 +226,13 @@ test "a weekend's payroll starts out ticked from Tuesday, and can be ticked befo
 const may_not_have_left = "A bill or payroll that you've marked paid or ticked may not have left the bank yet. If so, take it off the balance."
 
 // Rent is marked paid, but the bank still shows its $6,200, without which Boards fits on no day.
-fn check_in_before_rent_clears(invoices: List<Invoice>) -> BrowserTab {
-  rent = Bill { ..bill_from("Rent", 6200, 0), verdict: :pay_on(today) }
+fn check_in_before_rent_clears(payments: [(Amount, Int)]) -> BrowserTab {
+  rent = Bill { ..bill_from("Rent", terms_of(6200, 0)), verdict: :pay_on(today) }
   tab = open_with(Books {
-    ..books_with([rent, bill_from("Boards", 5000, 9)]),
+    ..books_with([rent, bill_from("Boards", terms_of(5000, 9))]),
     cash: 25_000,
     payrolls: [Payroll { id: 101, day: today + 11, amount: 18_400 }],
-    customers: [Customer { id: 102, name: "Northwind", days_late: 0, invoices }],
+    customers: [northwind(payments)],
   })
 
   tab.click("Calendar")
@@ -271,7 +265,7 @@ test "a balance that still has a paid bill in it is asked about, with no payment
 }
 
 test "what's left once the last payment is ticked is asked about, but not cleared books' balance" {
-  tab = check_in_before_rent_clears([Invoice { id: 100, due: today + 21, amount: 2000 }])
+  tab = check_in_before_rent_clears([(2000, 21)])
   expect question(tab) == [
     higher_by("$6,200.00"),
     may_not_have_left,
@@ -316,7 +310,7 @@ test "an answer doesn't cover more than the excess that was shown" {
 
 test "a cushion that another tab has saved stays, unless one is typed here" {
   first = open_with(Books {
-    ..books_with([bill_from("Rent", 6200, 3)]),
+    ..books_with([bill_from("Rent", terms_of(6200, 3))]),
     cash: 25_000,
     payrolls: [Payroll { id: 101, day: today + 25, amount: 18_400 }],
     customers: [],
