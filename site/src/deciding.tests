@@ -1,10 +1,13 @@
 import test_tabs { BrowserTab, css, open_tab, wait }
 import ./rules/books { Bill, Books, Payroll }
-import ./rules/fixtures { bill_from, bill_of, books_with, decided, terms_of, today, with_discount }
+import ./rules/fixtures {
+  bill_from, bill_of, books_with, decided, northwind, terms_of, today, with_cash, with_discount,
+}
 import ./rules/money { Usd }
 import ./rules/terms { Terms }
 import ./visits {
-  open_check_in, open_sample, open_with, plans, save_balance, save_unheard, show, texts, verdicts,
+  bare_plans, open_check_in, open_sample, open_with, plans, save_balance, save_unheard, show, texts,
+  verdicts,
 }
 
 with test_tabs
@@ -59,6 +62,40 @@ test "a date that leaves payroll short has to be confirmed, and the page says wh
   expect verdicts(tab) == ["Pay today"]
   expect tab.has_text(css(".toast"), "Now suggested: Pay Paper Kite Design on Mar 15.")
   expect texts(tab, ".headline h2") == ["Every payroll is covered"]
+}
+
+const lawyer = bill_from("Lawyer", terms_of(3000, 2))
+
+test "taking a suggestion past a bill's terms says to ask for that day" {
+  tab = open_with(Books { ..with_cash(1000, [lawyer]), customers: [northwind([(5000, 21)])] })
+  tab.press("s")
+  expect tab.is_visible("Ask Lawyer for Mar 22.")
+  show(tab, "Ask for time")
+  expect tab.has_text(css("blockquote"), "Could we pay it in full on Mon, Mar 22?")
+  expect not tab.has_text(css("blockquote"), "fee")
+}
+
+test "taking a suggestion that has no day says to ask for more time" {
+  tab = open_with(with_cash(1000, [lawyer]))
+  tab.press("s")
+  expect tab.is_visible("Ask Lawyer for more time.")
+  show(tab, "Ask for time")
+  expect texts(tab, ".ask dt") == ["Owed", "Due", "Ask for"]
+}
+
+test "a verdict that changes more than two suggestions only counts them" {
+  bills = [
+    bill_from("Hosting", terms_of(100, 8)),
+    bill_from("Lawyer", terms_of(100, 9)),
+    bill_from("Freight", terms_of(100, 10)),
+    bill_from("Boards", terms_of(300, 30)),
+  ]
+  tab = open_with(Books { ..with_cash(300, bills), customers: [northwind([(1000, 21)])] })
+  tab.click("Open Boards")
+  pick(tab, "today")
+  tab.click("Pay anyway")
+  expect tab.is_visible("Pay Boards today. That changes 3 other suggestions.")
+  expect bare_plans(tab) == ["Ask for Mar 22", "Ask for Mar 22", "Ask for Mar 22", "Pay today"]
 }
 
 test "undo brings back the bill, and redo its verdict" {

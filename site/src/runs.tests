@@ -56,12 +56,12 @@ test "a run's discounts end the same number of days early, and it can't go past 
   expect plans(tab) == []
 }
 
-fn with_retainer(count: Int) -> BrowserTab {
+fn with_retainer(count: Int, days_late: Int = 10) -> BrowserTab {
   tab = open_with(with_cash(10_000))
   tab.click("Cash")
   tab.click("Add customer")
   tab.type("Name", "Orbit")
-  tab.type("Days late, usually", "10")
+  tab.type("Days late, usually", "{days_late}")
   tab.click("Save customer")
   tab.type("Amount ($)", "5,000")
   tab.type("Due date", "2027-03-15")
@@ -190,6 +190,23 @@ test "a raise goes to the later payments of a run, in the order in which it was 
   tab.click("Save payment")
   expect texts(tab, ".invoices small, .invoices .figure")
     == ["Due Apr 15", "$5,500.00", "Due May 15", "$5,500.00", "Due Jun 1", "$5,000.00"]
+}
+
+test "a note goes to the later payments of a run, which keep their own dates and amounts" {
+  tab = with_retainer(3, days_late: 0)
+  tab.click("Edit Orbit payment due May 15")
+  tab.type("Amount ($)", "7,000")
+  tab.click("Save payment")
+  tab.click("Edit Orbit payment due Apr 15")
+  tab.type("What it's for", "Support")
+  tab.type("Due date", "2027-04-20")
+  tab.click("This and later ones")
+  tab.click("Save payment")
+  expect texts(tab, ".invoices li") == [
+    "Expected Mon, Mar 15 Due Mar 15 $5,000.00",
+    "Expected Tue, Apr 20 Due Apr 20 · Support $5,000.00",
+    "Expected Sat, May 15 Due May 15 · Support $7,000.00",
+  ]
 }
 
 // Payrolls of $200 on the 5th, from March to May, beside one of $700 on May 5 that's in no run.

@@ -1,6 +1,6 @@
 import test_tabs { BrowserTab, css, wait }
 import ../rules/books { Bill, Books, Customer, Invoice, Payroll }
-import ../rules/fixtures { books_with, decided, ruinous_books, terms_of, today }
+import ../rules/fixtures { books_with, decided, ruinous_books, terms_of, today, with_cash }
 import ../rules/money { Amount }
 import ../rules/terms { Terms }
 import ../visits { open_sample, open_with, texts }
@@ -59,6 +59,19 @@ test "only the payments that have a verdict go in the calendar file" {
     .filter(line => line.starts_with("SUMMARY") or line.starts_with("DTSTART"))
     .join("|")
   expect lines == `DTSTART;VALUE=DATE:20270303|SUMMARY:Pay Paper Kite Design $4\,656.00`
+}
+
+test "the next seven days begin today, and the export goes on past them" {
+  tab = open_with(with_cash(1000, [
+    Bill { ..decided(terms_of(100, 6), 6), supplier: "Hosting" },
+    Bill { ..decided(terms_of(200, 7), 7), supplier: "Lawyer" },
+  ]))
+  tab.click("Calendar")
+  expect texts(tab, ".week-total, .coming-week li")
+    == ["$100.00 in all.", "Hosting Sun, Mar 7 $100.00 Mark paid"]
+  tab.click("Add to my calendar")
+  expect tab.downloads()[0].text().lines().filter_map(line => line.strip_prefix("SUMMARY:"))
+    == ["Pay Hosting $100.00", "Pay Lawyer $200.00"]
 }
 
 test "a missed payment is marked paid at the price that's shown, with its fee" {

@@ -1,13 +1,14 @@
 import test_tabs { BrowserTab, css, open_tab, wait }
 import ../rules/books { Bill, Books, Invoice, Payroll }
 import ../rules/fixtures {
-  bill_from, bill_of, books_with, decided, northwind, ruinous_books, terms_of, today, with_discount,
+  bill_from, bill_of, books_with, decided, northwind, ruinous_books, terms_of, today, with_cash,
+  with_discount,
 }
 import ../rules/money { Amount }
 import ../rules/sample { sample_books }
 import ../visits {
-  open_check_in, open_sample, open_with, plans, save_balance, save_unheard, show, texts,
-  type_balance,
+  as_saved, open_check_in, open_sample, open_with, plans, save_balance, save_unheard, saved, show,
+  texts, type_balance,
 }
 
 with test_tabs
@@ -332,4 +333,30 @@ test "a cushion that another tab has saved stays, unless one is typed here" {
   expect plans(first) == [plan] and not first.is_visible("Save balance")
   open_check_in(second)
   expect second.value("Cushion ($)") == cushion
+}
+
+const with_cushion = Books { ..with_cash(5000), cushion: 1000 }
+
+fn clear_cushion_with(balance: Str) -> BrowserTab {
+  tab = open_with(with_cushion)
+  open_check_in(tab)
+  tab.type("Cushion ($)", "")
+  save_balance(tab, balance)
+  tab
+}
+
+test "a cleared cushion waits for the question's answer, and one Undo brings back both" {
+  tab = clear_cushion_with("6,000")
+  expect texts(tab, ".question .excess") == [higher_by("$1,000.00")]
+  expect saved(tab) == as_saved(with_cushion)
+  tab.click("That balance is right")
+  expect texts(tab, ".cash") == ["$6,000.00"] and saved(tab) == as_saved(with_cash(6000))
+  tab.click("Undo last change")
+  expect texts(tab, ".cash") == ["$5,000.00"] and saved(tab) == as_saved(with_cushion)
+}
+
+test "a balance over $1 billion is refused, and isn't asked about" {
+  tab = clear_cushion_with("1,000,000,000.01")
+  expect texts(tab, "dialog [role=alert]") == ["Enter an amount up to $1 billion."]
+  expect texts(tab, ".question") == [] and saved(tab) == as_saved(with_cushion)
 }

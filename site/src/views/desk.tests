@@ -1,7 +1,8 @@
 import test_tabs { css }
 import ../rules/books { Books, Payroll }
-import ../rules/fixtures { today }
-import ../visits { open_sample, open_with, texts, verdicts }
+import ../rules/fixtures { bill_from, terms_of, today, with_cash, with_discount }
+import ../rules/terms { Terms }
+import ../visits { open_sample, open_with, plans, show, texts, verdicts }
 
 with test_tabs
 
@@ -50,6 +51,23 @@ test "any day can be tried, and then chosen" {
   tab.click("Pay on Mar 10")
   expect verdicts(tab) == ["Pay Mar 10"]
   expect texts(tab, ".trial") == []
+}
+
+test "an overdue bill can be paid today without asking, though the track has today as late" {
+  terms = with_discount(Terms { ..terms_of(100, -9), flat_fee: 7 }, 2, -19)
+  tab = open_with(with_cash(1000, [bill_from("Hosting", terms)]))
+  expect texts(tab, ".terms li") == ["2% off ended Feb 10", "Was due Feb 20", "$7.00 if late"]
+  expect texts(tab, ".choice.planned :is(.title, .lowest)") == ["Pay today Suggested", "$893.00"]
+  expect plans(tab) == ["Pay today Suggested"]
+
+  expect tab.attribute(css(".track i:first-child"), "data-outcome") == "late"
+  tab.type("Try any day", "1")
+  expect texts(tab, ".under-track button") == ["Ask for Mar 2"]
+  tab.type("Try any day", "0")
+  expect texts(tab, ".under-track button") == ["Pay on Mar 1"]
+
+  show(tab, "Ask for time")
+  expect tab.is_visible("There's nobody to ask. No bill is planned past its terms.")
 }
 
 test "a what-if tests the verdicts against slower customers" {

@@ -1,5 +1,6 @@
-import test_tabs { css }
-import ../rules/fixtures { bill_of, books_with, terms_of }
+import test_tabs { BrowserTab, css }
+import ../rules/books { Books, Payroll }
+import ../rules/fixtures { bill_of, books_with, terms_of, today, with_cash }
 import ../visits { open_sample, open_with, show, texts }
 
 with test_tabs
@@ -58,4 +59,32 @@ test "a payroll on the last day that the form allows is protected too" {
   short = "Mar 1, 2028 payroll $0.01 short"
   expect texts(tab, ".choice .outcome") == [short, short, "without this bill"]
   expect texts(tab, ".choice.planned .when") == ["With no date promised"]
+}
+
+fn with_one_passed() -> BrowserTab {
+  payrolls: List<Payroll> = [
+    Payroll { id: 1, day: today - 3, amount: 1000 },
+    Payroll { id: 2, day: today + 20, amount: 2000 },
+  ]
+  tab = open_with(Books { ..with_cash(50_000), payrolls })
+  tab.click("Cash")
+  tab
+}
+
+test "a payroll that has passed counts today, and a new one starts with the last one's amount" {
+  tab = with_one_passed()
+  expect texts(tab, ".payrolls li")[0]
+    == "Fri, Feb 26 Not ticked off, so it counts today $1,000.00 leaves $49,000.00"
+  tab.click("Add payroll")
+  expect tab.value("Amount ($)") == "2000.00"
+}
+
+test "the payrolls are said to run out until one is three weeks away" {
+  tab = with_one_passed()
+  expect texts(tab, ".caveat")
+    == ["Your payroll dates run out within three weeks. Add the next ones."]
+  tab.click("Edit payroll on Mar 21")
+  tab.type("Date", "2027-03-22")
+  tab.click("Save payroll")
+  expect texts(tab, ".caveat") == []
 }
