@@ -136,6 +136,12 @@ pub fn Bill.title(self, today: Day) -> Text {
 // The last day on which the bill can be paid without asking the supplier for more time.
 pub fn Bill.last_free_day(self, today: Day) -> Day { max(@terms.last_grace_day(), today) }
 
+// The last day of the discount, unless that has passed.
+pub fn Bill.discount_day(self, today: Day) -> Day? {
+  offer = try @terms.discount
+  if offer.last_day >= today { offer.last_day } else { none }
+}
+
 // The day that the verdict set. If that has passed, the bill is still to pay, so it counts today.
 pub fn Bill.decided_day(self, today: Day) -> Day? {
   claim result == if @verdict is some(:pay_on(day)) { some(max(day, today)) } else { none }

@@ -4,7 +4,7 @@ import ./days { Day, friday_before }
 import ./forecast { Forecast, Risk, Row }
 import ./outlook { usual_extension_days }
 import ./plan { Plan, Slot }
-import ./planner { discount_day, first_safe_day_from, is_first_safe_day }
+import ./safe_days { first_safe_day_from, is_first_safe_day }
 
 pub table Timing | title: Str {
   today          | "Pay today"
@@ -72,7 +72,7 @@ fn named_days(plan: Plan, index: Size) -> List<(Timing, Day)> {
     (:today, plan.today),
     (:due, slot.bill.terms.due),
     (:grace, slot.bill.terms.last_grace_day()),
-    (:discount, discount_day(slot.bill, plan.today)),
+    (:discount, slot.bill.discount_day(plan.today)),
     (:friday, planned_friday(slot)),
     (:other, slot.day),
   ]

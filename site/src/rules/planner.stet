@@ -2,7 +2,8 @@
 // `Plan.recommend` decides, so a mistake here can cost a discount but can't cost a payroll.
 import ./books { Bill, Books }
 import ./days { Day, friday_before }
-import ./plan { Plan, Slot, is_distant, may_suggest, waiting_needs_a_receipt }
+import ./plan { Plan, Slot, is_distant, may_suggest }
+import ./safe_days { days_from, first_safe_day, stays_unsafe }
 import ./ways {
   find_way, has_all_waits, has_no_way, is_kept_late, is_late, keeps_no_bill_late,
   paying_sooner_opens_no_way, possible_waits,
@@ -215,7 +216,7 @@ fn is_put_off(plan: Plan, other: Plan, index: Size) -> Bool {
 fn take_discounts(edit plan: Plan, queue: [Size]) {
   for index in queue.sorted_by(index => -discount_percent(plan.slots[index].bill)) {
     slot = plan.slots[index]
-    day = discount_day(slot.bill, plan.today) else continue
+    day = slot.bill.discount_day(plan.today) else continue
     if slot.day is not none or plan.is_later(slot) { _ = plan.recommend(index, day) }
   }
 }
@@ -248,12 +249,6 @@ fn cost_of_delay(bill: Bill, today: Day) -> Int {
 }
 
 fn discount_percent(bill: Bill) -> Int { bill.terms.discount?.percent.units else 0 }
-
-// The last day of the discount, unless that has passed.
-pub fn discount_day(bill: Bill, today: Day) -> Day? {
-  offer = try bill.terms.discount
-  if offer.last_day >= today { offer.last_day } else { none }
-}
 
 // Fits in as many bills as it can without asking for time, each as late as it can go for free. The
 // rest then get the first day that there's cash for.
@@ -325,21 +320,6 @@ fn recommend_first(edit plan: Plan, index: Size, days: [Day]) -> Bool {
   plan.recommend(index, day)
 }
 
-fn first_safe_day(plan: Plan, index: Size, days: [Day]) -> Day? {
-  claim result == days.first_where(day => plan.is_safe_day(plan.slots[index], day))
-
-  if days.is_empty() { return none }
-  (others, terms) = (plan.without(index), plan.slots[index].bill.terms)
-
-  // This step keeps the proof quick.
-  prove every i, row in others.rows {
-    row.day == plan.forecast.rows[i].day
-      and row.balance.units == plan.left_without(plan.slots[index], plan.forecast.rows[i])
-  }
-
-  days.first_where(day => others.can_afford(day, terms.price_on(day), plan.books.cushion))
-}
-
 // The days that are worth trying, best first.
 fn all_days(plan: Plan, index: Size) -> List<Day> {
   spec slot = plan.slots[index]
@@ -367,74 +347,6 @@ fn all_days(plan: Plan, index: Size) -> List<Day> {
 
 fn free_days(bill: Bill, today: Day) -> List<Day> {
   var days: List<Day> = [max(bill.terms.due, today), bill.last_free_day(today)]
-  if discount_day(bill, today) is some(day) { days.insert(0, day) }
+  if bill.discount_day(today) is some(day) { days.insert(0, day) }
   days
-}
-
-// This day, and each later one on which a customer pays. Waiting only helps when money comes in,
-// so the first safe day is always one of these.
-fn days_from(plan: Plan, first: Day) -> List<Day> {
-  claim every day in result { day >= first and plan.forecast.covers(day) }
-  claim every row in plan.forecast.rows {
-    if row.day == first or (row.day > first and row.receipts > 0) { result.has(row.day) }
-  }
-
-  claim every later in 0..result.size {
-    every earlier in 0..later { result[earlier] < result[later] }
-  }
-
-  plan.forecast.rows
-    .filter(row => row.day == first or (row.day > first and row.receipts > 0))
-    .map(row => row.day)
-}
-
-// Whether `found` is the forecast's first safe day from `first` on, or is none if it has none.
-pub spec fn is_first_safe_day(plan: Plan, slot: Slot, first: Day, found: Day?) -> Bool {
-  (if found is some(day) {
-    day >= first and plan.forecast.covers(day) and plan.is_safe_day(slot, day)
-  })
-    and every row in plan.forecast.rows {
-      if row.day >= first and plan.is_safe_day(slot, row.day) {
-        found is some(day) and day <= row.day
-      }
-    }
-}
-
-pub fn first_safe_day_from(plan: Plan, index: Size, first: Day) -> Day? {
-  require first >= plan.today and index < plan.slots.size
-  claim is_first_safe_day(plan, plan.slots[index], first, result)
-
-  days = days_from(plan, first)
-  found = first_safe_day(plan, index, days)
-
-  prove every row in plan.forecast.rows {
-    if row.day >= first and not (found is some(day) and day <= row.day) {
-      not plan.is_safe_day(plan.slots[index], row.day)
-    }
-  } by {
-    stays_unsafe(plan, index, first, row.day)
-  }
-
-  found
-}
-
-// If the days that `days_from` gives are unsafe, so are the days between them.
-proof fn stays_unsafe(plan: Plan, index: Size, first: Day, last: Day) {
-  require index < plan.slots.size
-    and plan.today <= first <= last < plan.today + plan.forecast.rows.size
-  require every row in plan.forecast.rows {
-    if row.day == first or (first < row.day <= last and row.receipts > 0) {
-      not plan.is_safe_day(plan.slots[index], row.day)
-    }
-  }
-
-  claim not plan.is_safe_day(plan.slots[index], last)
-  decreases last - first
-
-  at = last - plan.today
-  prove plan.forecast.rows[at].day == last
-  if last > first and plan.forecast.rows[at].receipts <= 0 {
-    stays_unsafe(plan, index, first, last - 1)
-    if plan.is_safe_day(plan.slots[index], last) { waiting_needs_a_receipt(plan, index, at) }
-  }
 }

@@ -1,14 +1,13 @@
 // The order in which the bills are put to the founder.
 import ./books { Id }
 import ./plan { Plan, Slot }
-import ./planner { discount_day }
 
 // The bills' positions, by the next date on which each has something to lose. Those that read
 // "Later" come last.
 pub fn queue_order(plan: Plan) -> List<Size> {
   List.filled_by(plan.slots.size, index => Size(index)).sorted_by(index => {
     slot = plan.slots[index]
-    (plan.is_later(slot), discount_day(slot.bill, plan.today) else slot.bill.terms.due)
+    (plan.is_later(slot), slot.bill.discount_day(plan.today) else slot.bill.terms.due)
   })
 }
 

@@ -5,7 +5,6 @@ import ./days { Day }
 import ./forecast { Row }
 import ./money { Usd }
 import ./plan { Plan, Slot }
-import ./planner { discount_day }
 
 // Whether an undecided bill is suggested past its terms, or has no day though it needs one.
 pub fn is_late(plan: Plan, slot: Slot) -> Bool {
@@ -136,7 +135,7 @@ fn waits_of(plan: Plan, index: Size) -> List<Wait> {
 // Within a bill's terms, no other day leaves more cash than one of these.
 fn last_days_at_each_price(bill: Bill, today: Day) -> List<Day> {
   free_day = bill.last_free_day(today)
-  if discount_day(bill, today) is some(day) { [day, free_day] } else { [free_day] }
+  if bill.discount_day(today) is some(day) { [day, free_day] } else { [free_day] }
 }
 
 // The first bill whose wait would let this one be on time, and the day that this one would have.
