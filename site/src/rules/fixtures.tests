@@ -1,6 +1,7 @@
 // Small books for the tests. Days are given as a number of days from today.
 import ./books { Bill, Books, Customer, Invoice, Payroll, PlanAhead }
 import ./money { Amount, Percent, Rate, Usd }
+import ./planner { make_plan }
 import ./terms { Discount, Terms }
 import ./wide_books { wide_books }
 
@@ -47,6 +48,11 @@ pub fn decided(terms: Terms, day: Int) -> Bill {
 
 pub fn with_discount(terms: Terms, percent: Percent, last_day: Int) -> Terms {
   Terms { ..terms, discount: Discount { percent, last_day: today + last_day } }
+}
+
+// The day that each bill is given in `books_with`. Day 4 is a Friday, and 5 and 6 are its weekend.
+pub fn planned_days(bills: [Bill]) -> List<Int?> {
+  make_plan(books_with(bills), today).slots.map(slot => slot.day.map(day => day - today))
 }
 
 // There's $1 billion in the bank, and five bills that cost $332 billion each, all to be paid today.

@@ -2,8 +2,8 @@
 import ./books { Bill, Books, Id, Verdict }
 import ./choices { Timing, weigh }
 import ./days { Day, SavedDay }
+import ./fitting { is_dated_if_it_fits }
 import ./outlook { has_the_same_payrolls, needs_no_more_days, received }
-import ./planner { is_dated_if_it_fits }
 import ./plan {
   Plan, Slot, cash_left, may_suggest, pays_no_more, recommendations_leave_no_payroll_short,
 }
