@@ -72,3 +72,13 @@ pub fn last_day(books: Books, today: Day) -> Day {
 
   min(last_of_weeks, everything)
 }
+
+// Whether no day is overdrawn, and the cushion is kept from `from` on.
+pub fn is_safe(books: Books, pay_days: [Day?], today: Day, from: Day) -> Bool {
+  for day in today..=last_day(books, today) {
+    needed = if day < from { 0 } else { books.cushion.units }
+    if balance(books, pay_days, today, day) < needed { return false }
+  }
+
+  true
+}
