@@ -2,9 +2,9 @@
 // `Plan.recommend` decides, so a mistake here can cost a discount but can't cost a payroll.
 import ./books { Books }
 import ./days { Day }
+import ./distant_bills { place_near_bills }
 import ./fitting {
-  by_priority, find_room, improve, is_dated_if_it_fits, is_well_placed, keep_improving,
-  take_discounts,
+  by_priority, find_room, is_dated_if_it_fits, is_well_placed, keep_improving, take_discounts,
 }
 import ./fridays { is_same_or_on_friday, misses_no_friday, move_to_fridays }
 import ./plan { Plan, is_distant }
@@ -39,31 +39,8 @@ pub fn plan_by_terms(books: Books, today: Day) -> Plan {
   find_room(edit plan, near.filter(index => not books.bills[index].is_critical))
 
   // Discounts come after that, so that they get the cash that's left.
-  if near.size < queue.size { settle_near_bills(edit plan, near, queue) }
+  if near.size < queue.size { plan = place_near_bills(plan, near, queue) }
   take_discounts(edit plan, queue)
   keep_improving(edit plan, queue)
   plan
-}
-
-// Gives the near bills their final days, so that the distant ones get only the cash that's left.
-// A distant bill's discount can compete with theirs, unless one of them would be late for it.
-fn settle_near_bills(edit plan: Plan, near: [Size], queue: [Size]) {
-  var shared = copy plan
-  take_discounts(edit shared, queue)
-  while improve(edit shared, near) {}
-
-  take_discounts(edit plan, near)
-  keep_improving(edit plan, near)
-  if near.any(index => is_put_off(shared, plan, index)) { return }
-
-  // Making way for a critical bill can put another off, so they're compared again.
-  keep_improving(edit shared, near)
-  if not near.any(index => is_put_off(shared, plan, index)) { plan = shared }
-}
-
-// Whether a bill is late in `plan`, and later than it is in `other`.
-fn is_put_off(plan: Plan, other: Plan, index: Size) -> Bool {
-  slot = plan.slots[index]
-  other_day = other.slots[index].day else return false
-  (slot.day else return true) > max(other_day, slot.bill.last_free_day(plan.today))
 }
