@@ -2,7 +2,7 @@
 import ./days { Day, friday_before }
 import ./fitting { by_priority, is_well_placed }
 import ./plan { Plan, Slot }
-import ./ways { is_kept_late, keeps_no_bill_late, paying_sooner_opens_no_way }
+import ./ways { are_safe_together, is_kept_late, keeps_no_bill_late }
 
 // Whether a bill is suggested for a weekend within its terms only if that Friday won't do.
 pub spec fn misses_no_friday(plan: Plan, index: Size) -> Bool {
@@ -71,15 +71,7 @@ fn move_to_friday(edit plan: Plan, index: Size) {
       // If Friday were cheaper, the bill would have been given its discount's last day.
       spec terms = before.slots[index].bill.terms
       prove terms.cents_on(friday) == terms.cents_on(day)
-      prove every i in 0..plan.slots.size { has_no_new_safe_day(plan, before, i) } by {
-        paying_sooner_makes_no_room(plan, before, index, day, friday, i)
-      }
-
-      prove every late in 0..plan.slots.size {
-        every other in 0..plan.slots.size { not is_kept_late(plan, late, other) }
-      } by {
-        paying_sooner_opens_no_way(plan, before, index, day, friday, late, other)
-      }
+      proof paying_sooner_makes_no_room(plan, before, index, day, friday)
     }
   }
 }
@@ -90,25 +82,48 @@ spec fn has_no_new_safe_day(plan: Plan, before: Plan, index: Size) -> Bool {
   }
 }
 
-proof fn paying_sooner_makes_no_room(
-  plan: Plan,
-  before: Plan,
-  moved: Size,
-  from: Day,
-  to: Day,
-  index: Size,
-) {
-  require plan.books == before.books and plan.today == before.today
-  require index < plan.slots.size and moved < plan.slots.size and plan.today <= to <= from
+// Paying a bill sooner at the same price leaves no more cash on any day. So no bill gains a safe
+// day, or a way to be on time.
+proof fn paying_sooner_makes_no_room(plan: Plan, before: Plan, moved: Size, from: Day, to: Day) {
+  require plan.books == before.books and plan.today == before.today and moved < plan.slots.size
+  require plan.today <= to <= from <= plan.slots[moved].bill.terms.last_grace_day()
   require before.slots[moved].day == from and plan.slots[moved].day == to
   require every i, slot in plan.slots { i == moved or slot == before.slots[i] }
   require plan.slots[moved].bill.terms.cents_on(to) == plan.slots[moved].bill.terms.cents_on(from)
-  claim has_no_new_safe_day(plan, before, index)
+  claim every index in 0..plan.slots.size { has_no_new_safe_day(plan, before, index) }
+  claim every late in 0..plan.slots.size {
+    every other in 0..plan.slots.size {
+      if is_kept_late(plan, late, other) { is_kept_late(before, late, other) }
+    }
+  }
 
   prove plan.slots == before.slots.with_item_at(moved, plan.slots[moved])
-  prove every at, row in before.forecast.rows {
-    plan.forecast.rows[at].day == row.day
-      and plan.left_without(plan.slots[index], plan.forecast.rows[at])
-        <= before.left_without(before.slots[index], row)
+  prove every index, slot in plan.slots {
+    every at, row in before.forecast.rows {
+      plan.forecast.rows[at].day == row.day
+        and plan.left_without(slot, plan.forecast.rows[at])
+          <= before.left_without(before.slots[index], row)
+    }
+  }
+
+  prove every late, slot in plan.slots {
+    every other, rival in plan.slots {
+      every day: Day {
+        every later: Day {
+          if late != moved
+              and rival.day is some(first)
+              and later >= first
+              and are_safe_together(plan, slot, day, rival, later) {
+            are_safe_together(
+              before,
+              before.slots[late],
+              day,
+              before.slots[other],
+              if other == moved { max(later, from) } else { later },
+            )
+          }
+        }
+      }
+    }
   }
 }

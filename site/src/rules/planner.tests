@@ -1,7 +1,6 @@
 import ./books { Payroll }
 import ./fixtures { DrawnBooks, bill_of, books_with, terms_of, today }
 import ./model
-import ./terms
 
 test "a payroll is protected to the cent, however far ahead it is" {
   var books = books_with([bill_of(terms_of(200, 5)), bill_of(terms_of(0.01, 6))])

@@ -43,7 +43,7 @@ pub spec fn is_kept_late(plan: Plan, late: Size, other: Size) -> Bool {
 }
 
 // Whether moving both bills would overdraw no day, and keep the cushion from the first one on.
-spec fn are_safe_together(plan: Plan, slot: Slot, day: Day, rival: Slot, later: Day) -> Bool {
+pub spec fn are_safe_together(plan: Plan, slot: Slot, day: Day, rival: Slot, later: Day) -> Bool {
   every row in plan.forecast.rows {
     needed = (if row.day < day { 0 } else { slot.bill.terms.cents_on(day) })
       + (if row.day < later { 0 } else { rival.bill.terms.cents_on(later) })
@@ -224,48 +224,4 @@ fn Wait.makes_safe(self, row: Row, day: Day, cushion: Usd) -> Bool {
   if row.day >= @from { balance += @freed }
   if row.day >= @to { balance -= @price }
   balance >= if row.day >= min(day, @to) { cushion } else { 0 }
-}
-
-// Moving a suggestion to its Friday leaves no more cash on any day, so it keeps no other bill late.
-pub proof fn paying_sooner_opens_no_way(
-  plan: Plan,
-  before: Plan,
-  moved: Size,
-  from: Day,
-  to: Day,
-  late: Size,
-  other: Size,
-) {
-  require plan.books == before.books and plan.today == before.today
-  require late < plan.slots.size and other < plan.slots.size and moved < plan.slots.size
-  require plan.today <= to <= from <= plan.slots[moved].bill.terms.last_grace_day()
-  require before.slots[moved].day == from and plan.slots[moved].day == to
-  require every i, slot in plan.slots { i == moved or slot == before.slots[i] }
-  require plan.slots[moved].bill.terms.cents_on(to) == plan.slots[moved].bill.terms.cents_on(from)
-  claim if is_kept_late(plan, late, other) { is_kept_late(before, late, other) }
-
-  prove plan.slots == before.slots.with_item_at(moved, plan.slots[moved])
-  prove every at, row in before.forecast.rows {
-    plan.forecast.rows[at].day == row.day
-      and plan.left_without(plan.slots[other], plan.forecast.rows[at])
-        <= before.left_without(before.slots[other], row)
-  }
-
-  (slot, rival) = (plan.slots[late], plan.slots[other])
-  prove every day: Day {
-    every later: Day {
-      if late != moved
-          and rival.day is some(first)
-          and later >= first
-          and are_safe_together(plan, slot, day, rival, later) {
-        are_safe_together(
-          before,
-          before.slots[late],
-          day,
-          before.slots[other],
-          if other == moved { max(later, from) } else { later },
-        )
-      }
-    }
-  }
 }
