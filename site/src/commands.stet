@@ -31,7 +31,7 @@ fn bill_commands() -> List<Command<Action>> {
   for place, choice in @choices {
     commands.push(Command {
       id: Action.choose(place),
-      label: choice_title(bill, choice.timing, choice.day),
+      label: choice_title(bill, choice.timing, choice.day, state.today),
       keys: "{place + 1}",
     })
   }

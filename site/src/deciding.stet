@@ -1,15 +1,14 @@
 // What happens when the founder gives a verdict.
 import widgets/dialog
 import widgets/toasts
-import ./rules/asks { needs_asking, record_agreement, record_refusal }
+import ./rules/asks { record_agreement, record_refusal }
 import ./rules/books { Bill, Id, Verdict }
 import ./rules/choices { weigh }
-import ./rules/days { short_date }
-import ./rules/plan { Plan, Slot }
+import ./rules/plan { Plan }
 import ./rules/queue { next_undecided, queue_order, undecided_count }
 import ./rules/verdicts { accept_suggestions, give_verdict, moved_suggestions, set_verdict }
 import ./state
-import ./words { describe_risk, describe_slot }
+import ./words { describe_risk, instruction }
 
 // A date that isn't safe can still be chosen, but only on purpose. It's weighed here, so that no
 // caller can pass it off as safe.
@@ -41,28 +40,11 @@ fn decide(before: Plan, index: Size, verdict: Verdict) {
   if state.books == before.books { return }
 
   slot = state.plan.slots.first_where(slot => slot.bill.id == id) else return
-  state.announce("{instruction(slot)}.{knock_on(before)}")
+  state.announce("{instruction(state.plan, slot)}.{knock_on(before)}")
 }
 
 fn say_overtaken() {
   toasts.show("The figures changed while you were deciding, so nothing was decided.", kind: :error)
-}
-
-// As in "Pay Acme on Mar 4".
-fn instruction(slot: Slot) -> Text {
-  supplier = slot.bill.title(state.today)
-  if state.plan.is_later(slot) { return "Leave {supplier} until later" }
-  if slot.bill.is_refused and needs_asking(slot, state.today) {
-    return "{describe_slot(state.plan, slot)} ({supplier})"
-  }
-
-  day = slot.day else return "Ask {supplier} for more time"
-  if needs_asking(slot, state.today) { return "Ask {supplier} for {short_date(day, state.today)}" }
-  if day == state.today {
-    "Pay {supplier} today"
-  } else {
-    "Pay {supplier} on {short_date(day, state.today)}"
-  }
 }
 
 // A sentence on the suggestions that have changed since `before`, if any have.
@@ -70,7 +52,7 @@ fn knock_on(before: Plan) -> Text {
   moved = moved_suggestions(before, state.plan)
   if moved.is_empty() { return "" }
   if moved.size > 2 { return " That changes {moved.size} other suggestions." }
-  " Now suggested: {moved.map(instruction).join(". ")}."
+  " Now suggested: {moved.map(slot => instruction(state.plan, slot)).join(". ")}."
 }
 
 // The open bill's place in the queue, counting from 0.

@@ -1,5 +1,4 @@
 // Phrases that several screens use.
-import ./rules/asks { needs_asking }
 import ./rules/books { Bill }
 import ./rules/choices { Timing }
 import ./rules/days { Day, short_date }
@@ -7,25 +6,51 @@ import ./rules/deletion { Target }
 import ./rules/forecast { Risk }
 import ./rules/money { Usd, dollars, plain_number }
 import ./rules/plan { Plan, Slot }
+import ./rules/status { Status, status_of, status_on }
 import ./rules/terms { Terms }
 
-// What it's called to put a bill off to this day, or to none. Nobody is asked twice.
-pub fn putting_off(bill: Bill, day: Day?) -> Str {
-  if not bill.is_refused { return "Ask for" }
-  if day is none { "Leave unpaid" } else { "Pay late" }
+// What putting a bill off is called once its supplier has refused. It's none for any other status.
+pub fn refusal_title(status: Status) -> Str? {
+  match status {
+    :pay_late(_) => "Pay late"
+    :leave_unpaid => "Leave unpaid"
+    else => none
+  }
 }
 
-pub fn choice_title(bill: Bill, timing: Timing, day: Day?) -> Str {
-  if bill.is_refused and timing == :ask { putting_off(bill, day) } else { timing.title }
+pub fn choice_title(bill: Bill, timing: Timing, day: Day?, today: Day) -> Str {
+  refusal_title(status_on(bill, day, today)) else timing.title
 }
 
-// What's planned for a bill, as in "Pay Jan 27" or "Ask for Feb 17".
+// As in "Pay Jan 27" or "Ask for Feb 17".
+pub fn describe_status(status: Status, today: Day) -> Text {
+  match status {
+    :later => "Later"
+    :on_time(day) if day == today => "Pay today"
+    :on_time(day) => "Pay {short_date(day, today)}"
+    :ask_for(day) => "Ask for {short_date(day, today)}"
+    :ask_for_time => "Ask for time"
+    :pay_late(day) => "Pay late {short_date(day, today)}"
+    :leave_unpaid => "Leave unpaid"
+  }
+}
+
+// What's planned for a bill, for where its name is beside it.
 pub fn describe_slot(plan: Plan, slot: Slot) -> Text {
-  if plan.is_later(slot) { return "Later" }
-  (delay, today) = (putting_off(slot.bill, slot.day), plan.today)
-  day = slot.day else return if slot.bill.is_refused { delay } else { "Ask for time" }
-  if needs_asking(slot, today) { return "{delay} {short_date(day, today)}" }
-  if day == today { "Pay today" } else { "Pay {short_date(day, today)}" }
+  describe_status(status_of(plan, slot), plan.today)
+}
+
+// The same with its name, as in "Pay Acme on Jan 27".
+pub fn instruction(plan: Plan, slot: Slot) -> Text {
+  (status, name, today) = (status_of(plan, slot), slot.bill.title(plan.today), plan.today)
+  match status {
+    :later => "Leave {name} until later"
+    :on_time(day) if day == today => "Pay {name} today"
+    :on_time(day) => "Pay {name} on {short_date(day, today)}"
+    :ask_for(day) => "Ask {name} for {short_date(day, today)}"
+    :ask_for_time => "Ask {name} for more time"
+    :pay_late(_) | :leave_unpaid => "{describe_status(status, today)} ({name})"
+  }
 }
 
 pub fn describe_target(target: Target, today: Day) -> Text {

@@ -4,12 +4,8 @@ import ./books { Bill, Books, Id }
 import ./days { long_date, short_date, Day, SavedDay }
 import ./money { dollars }
 import ./plan { Plan, Slot }
+import ./status { status_of }
 import ./terms { Terms }
-
-pub fn needs_asking(slot: Slot, today: Day) -> Bool {
-  day = slot.day else return true
-  day > slot.bill.last_free_day(today)
-}
 
 // The most urgent come first.
 pub fn asks(plan: Plan) -> List<Slot> {
@@ -25,13 +21,13 @@ pub fn asks(plan: Plan) -> List<Slot> {
   }))
 
   plan.slots
-    .filter(slot => needs_asking(slot, plan.today) and not plan.is_later(slot))
+    .filter(slot => status_of(plan, slot).misses_terms())
     .sorted_by(slot => slot.bill.terms.last_grace_day())
 }
 
 // A name counts once, however many bills it has. Nobody is asked again about a refused bill.
 pub fn count_suppliers_to_ask(plan: Plan) -> Size {
-  to_ask = asks(plan).filter(slot => not slot.bill.is_refused)
+  to_ask = plan.slots.filter(slot => status_of(plan, slot).needs_asking())
   Set.of(to_ask.map(slot => unicode.name_key(slot.bill.supplier))).size
 }
 

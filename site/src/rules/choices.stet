@@ -5,6 +5,7 @@ import ./forecast { Forecast, Risk, Row }
 import ./outlook { usual_extension_days }
 import ./plan { Plan, Slot }
 import ./safe_days { first_safe_day_from, is_first_safe_day }
+import ./status { status_of }
 
 pub table Timing | title: Str {
   today          | "Pay today"
@@ -60,9 +61,8 @@ pub fn choices_for(plan: Plan, index: Size) -> List<Choice> {
 
 // The days that would be choices too, if the forecast went that far.
 pub fn days_past_the_end(plan: Plan, index: Size) -> List<(Timing, Day)> {
-  slot = plan.slots[index]
   var days = named_days(plan, index)
-  if slot.day is some(day) and day > slot.bill.last_free_day(plan.today) { days.push((:ask, day)) }
+  if status_of(plan, plan.slots[index]).day_past_terms() is some(day) { days.push((:ask, day)) }
   days.filter(entry => not plan.forecast.covers(entry.1))
 }
 
@@ -129,12 +129,12 @@ fn day_to_ask_for(plan: Plan, index: Size) -> Day? {
   claim is_day_to_ask_for(plan, plan.slots[index], result)
 
   slot = plan.slots[index]
-  free_day = slot.bill.last_free_day(plan.today)
 
   // Keep this a pattern. In a page built by Stet 56, `== some(:hold)` is true of `:pay_on` too.
   if slot.bill.verdict is some(:hold) { return none }
-  if slot.day is some(day) and day > free_day { return day }
+  if status_of(plan, slot).day_past_terms() is some(day) { return day }
 
+  free_day = slot.bill.last_free_day(plan.today)
   extension = if plan.can_pay(index, free_day) { usual_extension_days } else { 1 }
   first_safe_day_from(plan, index, free_day + extension)
 }

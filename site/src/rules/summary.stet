@@ -5,6 +5,7 @@ import ./forecast { Row }
 import ./money { Usd }
 import ./outlook { before_bills, forecast_end }
 import ./plan { Plan, Slot, cash_left }
+import ./status { status_of }
 
 // A plan that looks no further than this says little about payroll.
 const days_of_payroll_wanted = 21
@@ -27,7 +28,7 @@ pub fn late_fees(plan: Plan) -> Usd {
 
 // The bills that the forecast leaves out, because they need a day and have none.
 pub fn undated(plan: Plan) -> List<Slot> {
-  plan.slots.filter(slot => slot.day is none and not plan.is_later(slot))
+  plan.slots.filter(slot => status_of(plan, slot) is :ask_for_time | :leave_unpaid)
 }
 
 // What those bills would cost today.

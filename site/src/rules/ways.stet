@@ -1,10 +1,10 @@
 // Looks for a way to bring a late bill within its terms, by having one other suggestion wait.
-import ./asks { needs_asking }
 import ./books { Bill }
 import ./days { Day }
 import ./forecast { Row }
 import ./money { Usd }
 import ./plan { Plan, Slot }
+import ./status { status_of }
 
 // Whether an undecided bill is suggested past its terms, or has no day though it needs one.
 pub fn is_late(plan: Plan, slot: Slot) -> Bool {
@@ -17,7 +17,7 @@ pub fn is_late(plan: Plan, slot: Slot) -> Bool {
         last_grace_day <= plan.forecast.last_day()
       })
 
-  slot.bill.verdict is none and needs_asking(slot, plan.today) and not plan.is_later(slot)
+  slot.bill.verdict is none and status_of(plan, slot).misses_terms()
 }
 
 // Whether a late bill could safely be on time on `day`, if one other suggestion waited until

@@ -9,9 +9,10 @@ import ../rules/bill_draft { BillDraft }
 import ../rules/days { long_date, short_date }
 import ../rules/money { dollars }
 import ../rules/plan { Slot }
+import ../rules/status { status_of }
 import ../screens
 import ../state
-import ../words { putting_off }
+import ../words { refusal_title }
 
 pub view AsksScreen() {
   live slots = asks(state.plan)
@@ -57,7 +58,7 @@ view Facts(slot: Slot) {
         ", with grace to {short_date(terms.last_grace_day(), state.today)}"
       }
     </dd>
-    <dt>{putting_off(slot.bill, slot.day)}</dt>
+    <dt>{refusal_title(status_of(state.plan, slot)) else "Ask for"}</dt>
     if slot.day is some(day) {
       <dd>
         <b>{long_date(day, state.today)}</b>

@@ -112,7 +112,7 @@ view ChoiceButton(slot: Slot, choice: Choice, number: Int, ...button) {
   >
     <kbd aria-hidden="true">{number}</kbd>
     <span class="title">
-      <b>{choice_title(slot.bill, choice.timing, choice.day)}</b>
+      <b>{choice_title(slot.bill, choice.timing, choice.day, state.today)}</b>
       if is_planned {
         <span class="badge primary">
           if is_decided { "Your verdict" } else { "Suggested" }
@@ -137,7 +137,7 @@ view ChoiceButton(slot: Slot, choice: Choice, number: Int, ...button) {
 view LaterDay(slot: Slot, timing: Timing, day: Day) {
   <div class="later-day" class.planned={slot.day == day}>
     <span class="title">
-      <b>{choice_title(slot.bill, timing, day)}</b>
+      <b>{choice_title(slot.bill, timing, day, state.today)}</b>
       if slot.day == day { <span class="badge primary">"Your verdict"</span> }
     </span>
     <b class="lowest">"Later"</b>

@@ -4,8 +4,9 @@ import ../rules/choices { Outcome, outcomes_by_day, weigh }
 import ../rules/days { Day, long_date, short_date }
 import ../rules/money { dollars }
 import ../rules/plan { Slot }
+import ../rules/status { status_on }
 import ../state
-import ../words { describe_adjustment, describe_risk, putting_off }
+import ../words { describe_adjustment, describe_risk, describe_status }
 
 table name_of(outcome: Outcome) -> Str {
   :discount => "Discount"
@@ -49,6 +50,7 @@ pub view DayPicker(index: Size, slot: Slot, picked: Day?, on.pick: Day) {
 view Trial(index: Size, slot: Slot, day: Day) {
   live choice = weigh(state.plan, index, :other, day)
   adjustment = describe_adjustment(slot.bill.terms, day).map(text => ", {text}") else ""
+  status = status_on(slot.bill, day, state.today)
 
   <p class="trial">
     <span>
@@ -61,8 +63,8 @@ view Trial(index: Size, slot: Slot, day: Day) {
     }
   </p>
   <button class="small" on.click={deciding.choose(slot.bill, :pay_on(day))}>
-    if day > slot.bill.last_free_day(state.today) {
-      "{putting_off(slot.bill, day)} {short_date(day, state.today)}"
+    if status.misses_terms() {
+      {describe_status(status, state.today)}
     } else {
       "Pay on {short_date(day, state.today)}"
     }
