@@ -4,7 +4,7 @@ import test_tabs { BrowserTab, css }
 import ./rules/asks { asks, record_agreement, record_refusal }
 import ./rules/books { Books, PlanAhead }
 import ./rules/calendar { calendar_days, events }
-import ./rules/check_in { CheckInDraft, open_items }
+import ./rules/check_in { CheckInDraft }
 import ./rules/choices { Choice, Outcome, choices_for, days_past_the_end, outcomes_by_day }
 import ./rules/days { long_date }
 import ./rules/fixtures { today }
@@ -13,6 +13,7 @@ import ./rules/payroll_draft { PayrollDraft }
 import ./rules/plan { Plan }
 import ./rules/planner { make_plan }
 import ./rules/queue { queue_order }
+import ./rules/settling { open_items }
 import ./rules/summary { discounts_caught, late_fees, short_past_the_end }
 import ./rules/verdicts { accept_suggestions }
 import ./rules/wide_books { wide_books }

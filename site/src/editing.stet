@@ -2,12 +2,13 @@
 import widgets/toasts
 import ./rules/bill_draft { BillDraft }
 import ./rules/books { Customer, Id }
-import ./rules/check_in { CheckInDraft, pay_today }
+import ./rules/check_in { CheckInDraft }
 import ./rules/customer_drafts { CustomerDraft, InvoiceDraft }
 import ./rules/deletion { Target }
 import ./rules/money { dollars }
 import ./rules/payroll_draft { PayrollDraft }
 import ./rules/runs { Reach }
+import ./rules/settling
 import ./state
 import ./words { describe_target }
 
@@ -33,7 +34,7 @@ pub fn close() { @form = none }
 pub fn mark_paid(id: Id) {
   today = state.today
   bill = copy (state.books.bills.first_where(bill => bill.id == id) else return)
-  state.change(books => pay_today(edit books, id, today)) catch problem {
+  state.change(books => settling.mark_paid(edit books, id, today)) catch problem {
     toasts.show(problem.message, kind: :error)
     return
   }

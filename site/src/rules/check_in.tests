@@ -1,29 +1,12 @@
 import ./fixtures { DrawnBooks, books_with, decided, terms_of, today }
 import ./model
-import ./plan { Plan }
-
-test "ticking off just what was forecast leaves the later balances as they were" (
-  drawn: DrawnBooks,
-) {
-  var books = Books { ..drawn.books(), extra_delay: 0 }
-  books.bills.retain(bill => bill.verdict is some(:pay_on(day)) and day >= today)
-  before = Plan(books, today).forecast
-
-  next_monday = today + 7
-  happened = open_items(books, next_monday)
-    .filter(item => item.is_expected and (item.flow != :receipt or item.day >= today))
-  settle(edit books, happened.map(item => item.id), next_monday)
-  after = Plan(books, next_monday).forecast
-  for day in next_monday..=min(before.last_day(), after.last_day()) {
-    expect after.row_on(day).balance == before.row_on(day).balance
-  }
-}
+import ./settling { mark_paid }
 
 test "a bill that's marked paid twice, and ticked off as well, is paid once" {
   var books = books_with([decided(terms_of(100, 5), 5), decided(terms_of(30, 5), 5)])
   draft = CheckInDraft { ..CheckInDraft.of(books, today), ticked: [0, 101, 101] }
-  pay_today(edit books, 0, today)
-  pay_today(edit books, 0, today)
+  mark_paid(edit books, 0, today)
+  mark_paid(edit books, 0, today)
   draft.save(edit books, today)
   expect books.cash == 200 and books.bills.map(bill => bill.id) == [1]
 }

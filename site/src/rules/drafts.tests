@@ -2,12 +2,13 @@
 // have become by then.
 import ./bill_draft { BillDraft }
 import ./books { Bill, Books, Customer, Invoice, Payroll }
-import ./check_in { CheckInDraft, open_items, settle }
+import ./check_in { CheckInDraft }
 import ./customer_drafts { CustomerDraft, InvoiceDraft }
 import ./days { date_of }
 import ./entry { Problem }
 import ./fixtures { bill_of, books_with, terms_of, today, with_discount }
 import ./payroll_draft { PayrollDraft }
+import ./settling { open_items, settle }
 import ./wide_books { wide_books }
 
 // Something that has a form. A customer is listed without their invoices.

@@ -1,8 +1,9 @@
 import ../rules/books { Id, Invoice }
-import ../rules/check_in { CheckInDraft, Item, Question, cash_after, open_items }
+import ../rules/check_in { CheckInDraft, Question }
 import ../rules/days { short_date }
 import ../rules/entry { Problem }
 import ../rules/money { Usd, dollars }
+import ../rules/settling { Item, cash_after, open_items }
 import ../state
 import ../words { signed_dollars }
 import ./form { Field, FieldRow, FormDialog, close_form, show_problem }
