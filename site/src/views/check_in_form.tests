@@ -190,6 +190,38 @@ test "an answer doesn't cover a payment that another tab has added since" {
   expect texts(first, ".cash") == ["$25,000.00"]
 }
 
+test "an answer covers a payment just as it was, whatever has become of its customer" {
+  tab = check_in_with(northwind_books(), "25,000")
+  var books = northwind_books()
+  is_payment_changed = each(true, false)
+  if is_payment_changed {
+    books.customers[0].invoices[0].note = "Pilot"
+  } else {
+    (books.customers[0].name, books.customers[0].days_late) = ("Orbit", 3)
+  }
+
+  _ = open_with(books)
+  tab.click("None of them has come in")
+  expect texts(tab, ".cash") == [if is_payment_changed { "$5,000.00" } else { "$25,000.00" }]
+}
+
+test "an open question drops a payment that another tab has deleted" {
+  tab = check_in_with(northwind_books(), "25,000")
+  _ = open_with(Books { ..northwind_books(), customers: [] })
+  expect question(tab) == [higher_by("$20,000.00"), may_not_have_left, "That balance is right"]
+}
+
+test "a new payment that's ticked in a question stays ticked once the question has gone" {
+  tab = open_with(Books { ..northwind_books(), customers: [] })
+  open_check_in(tab)
+  _ = open_with(northwind_books())
+  save_balance(tab, "26,000")
+  tab.click("Northwind, Mar 8")
+  save_balance(tab, "25,000")
+  tab.click("Cash")
+  expect texts(tab, ".cash, .invoices li") == ["$25,000.00"]
+}
+
 // Boards can't be paid on any day, unless the first payroll's cash is taken to be free.
 fn books_with_payroll_on(day: Int) -> Books {
   Books {
