@@ -3,13 +3,14 @@
 import ./books { Books, Id, Invoice }
 import ./days { Day, is_weekday, weekday_from }
 import ./entry { out_of_date }
-import ./money { Balance, Usd, read_dollars }
-import ./settling { Item, cash_after, has_lost, open_items, settle, settled_cash, strike_off }
+import ./money { Amount, Balance, Usd, read_dollars }
+import ./settling {
+  Item, cash_after, has_lost, open_items, receipt_item, settle, settled_cash, strike_off,
+}
 
-// `listed` has the items as the form found them. A blank `balance` accepts the one that follows
-// from the ticks. `original_cushion` is what that field started with. `is_first` is whether the
-// form opened by itself, as the books were cleared. The last two fields are the founder's answer to
-// a Question: by how much the balance is rightly higher, and which payments haven't come in.
+// `listed` has the items that may be ticked, as the form found them. A blank `balance` accepts the
+// one that follows from the ticks. `original_cushion` is what that field started with. `is_first`
+// is whether the form opened by itself, as the books were cleared.
 pub data CheckInDraft {
   listed: List<Item>,
   ticked: List<Id>,
@@ -17,8 +18,6 @@ pub data CheckInDraft {
   cushion: Text,
   original_cushion: Text,
   is_first: Bool = false,
-  accepted_excess: Usd = 0,
-  not_received: List<Invoice> = [],
 }
 
 // Only payroll can be trusted to have happened by itself, so nothing else starts out ticked.
@@ -30,9 +29,8 @@ pub fn CheckInDraft.of(books: Books, today: Day) -> CheckInDraft {
     }
   }
 
-  // Nothing has been changed or answered yet.
+  // Nothing has been changed yet.
   claim result.cushion == result.original_cushion and not result.is_first
-  claim result.accepted_excess == 0 and result.not_received.is_empty()
 
   cushion = if books.cushion > 0 { "{books.cushion}" } else { "" }
   sent = books.payrolls.filter(payroll => weekday_from(payroll.day) < today)
@@ -46,10 +44,30 @@ pub fn CheckInDraft.of(books: Books, today: Day) -> CheckInDraft {
 
 // A typed balance is higher than expected. Is money that was paid still in it, or has any of these
 // payments come in? There may be none to list.
-pub data Question { balance: Balance, payments: List<Invoice> }
+pub data Question { balance: Balance, payments: List<Item> }
+
+// The founder's word that the balance is rightly higher by `excess`, and that these payments
+// haven't come in.
+pub data Answer { excess: Usd, not_received: List<Invoice> }
+
+pub fn Question.is_about(self, item: Item) -> Bool { @payments.any(asked => asked.id == item.id) }
+
+// What the founder has to say to keep the balance. `expected` is the one that follows from the
+// ticks, which can change while the question is open.
+pub fn Question.answer_needed(self, expected: Usd) -> Answer {
+  Answer { excess: @balance - expected, not_received: @payments.filter_map(item => item.invoice) }
+}
+
+// Another tab may have lowered the cash, or added or changed a payment, since an answer was given.
+fn Answer.covers(self, needed: Answer) -> Bool {
+  needed.excess <= @excess and needed.not_received.all(invoice => @not_received.has(invoice))
+}
+
+// A question may list a payment that was added after the form was opened, which can then be ticked.
+pub fn CheckInDraft.allow_ticks_for(edit self, question: Question) { @listed += question.payments }
 
 // Fails with the first problem, or else with a question, and then changes nothing.
-pub fn CheckInDraft.save(self, edit books: Books, today: Day) {
+pub fn CheckInDraft.save(self, edit books: Books, today: Day, answer: Answer? = none) {
   claim if fails {
     books == old books
   } else {
@@ -84,7 +102,7 @@ pub fn CheckInDraft.save(self, edit books: Books, today: Day) {
 
   // No cash appears that the founder hasn't vouched for, apart from the first in cleared books.
   claim if succeeds and books.cash > settled_cash(old books, @ticked, today) {
-    books.cash <= settled_cash(old books, @ticked, today) + @accepted_excess
+    (answer is some(given) and books.cash <= settled_cash(old books, @ticked, today) + given.excess)
       or (@is_first and (old books).is_cleared())
   }
 
@@ -92,39 +110,82 @@ pub fn CheckInDraft.save(self, edit books: Books, today: Day) {
   claim if succeeds and books.cash > settled_cash(old books, @ticked, today) {
     every customer in books.customers {
       every invoice in customer.invoices {
-        books.arrival(customer, invoice, today) is none or @not_received.has(invoice)
+        books.arrival(customer, invoice, today) is none
+          or (answer is some(given) and given.not_received.has(invoice))
       }
     }
   }
 
   if @has_stray_tick(books, today) { fail out_of_date("balance") }
-  typed: Balance? = if @balance.is_blank() { none } else { entry.balance("balance", @balance) }
-  cushion = entry.optional_amount("cushion", @cushion)
-  if typed is some(cash) {
-    (excess, payments) = (cash - cash_after(books, @ticked, today), awaited(books, @ticked, today))
-    is_answered = excess <= @accepted_excess and payments.all(payment => @not_received.has(payment))
-
-    // Another tab may have filled the books since they were cleared.
-    is_first_balance = @is_first and books.is_cleared()
-    if excess > 0 and not is_answered and not is_first_balance {
-      fail Question { balance: cash, payments }
-    }
-
-    books.cash = cash
-    strike_off(edit books, @ticked)
-  } else {
-    settle(edit books, @ticked, today)
+  (balance, cushion) = (@typed_balance(), @changed_cushion())
+  if balance is some(typed) and @question_about(typed, books, today, answer) is some(question) {
+    fail question
   }
 
-  books.cash_day = today
-  if read_dollars(@cushion) != read_dollars(@original_cushion) { books.cushion = cushion }
+  record(edit books, @ticked, balance, cushion, today)
+}
+
+fn CheckInDraft.typed_balance(self) -> Balance? {
+  if @balance.is_blank() { none } else { entry.balance("balance", @balance) }
+}
+
+// This is none if the field has what it started with, however that's written.
+fn CheckInDraft.changed_cushion(self) -> Amount? {
+  cushion = entry.optional_amount("cushion", @cushion)
+
+  // A blank is saved as 0, but `read_dollars` gives none for it. So 0 in a blank field is a change,
+  // and clears a cushion that another tab has saved.
+  if read_dollars(@cushion) == read_dollars(@original_cushion) { none } else { cushion }
+}
+
+// What's still to be asked before this balance can be saved, if anything is.
+fn CheckInDraft.question_about(
+  self,
+  balance: Balance,
+  books: Books,
+  today: Day,
+  answer: Answer?,
+) -> Question? {
+  // Another tab may have filled the books since they were cleared.
+  if @is_first and books.is_cleared() { return none }
+
+  question = Question { balance, payments: awaited(books, @ticked, today) }
+  needed = question.answer_needed(cash_after(books, @ticked, today))
+  is_answered = answer is some(given) and given.covers(needed)
+  if needed.excess > 0 and not is_answered { question } else { none }
 }
 
 // The customers' payments that are still expected, even past the forecast's end, and aren't ticked.
-fn awaited(books: Books, ticked: [Id], today: Day) -> List<Invoice> {
-  books.customers.flat_map(customer => customer.invoices.filter(invoice => {
-    books.arrival(customer, invoice, today) is not none and not ticked.has(invoice.id)
-  }))
+fn awaited(books: Books, ticked: [Id], today: Day) -> List<Item> {
+  claim every customer in books.customers {
+    every invoice in customer.invoices {
+      books.arrival(customer, invoice, today) is none
+        or ticked.has(invoice.id)
+        or result.any(item => item.invoice == invoice)
+    }
+  }
+
+  books.customers.flat_map(customer => {
+    customer.invoices
+      .filter(
+        invoice => books.arrival(customer, invoice, today) is not none
+          and not ticked.has(invoice.id)
+      )
+      .map(invoice => receipt_item(customer, invoice, today))
+  })
+}
+
+// With no `balance`, the cash follows from the ticks. With no `cushion`, that stays as it is.
+fn record(edit books: Books, ticked: [Id], balance: Balance?, cushion: Amount?, today: Day) {
+  if balance is some(cash) {
+    books.cash = cash
+    strike_off(edit books, ticked)
+  } else {
+    settle(edit books, ticked, today)
+  }
+
+  books.cash_day = today
+  if cushion is some(changed) { books.cushion = changed }
 }
 
 // Whether a ticked id is now that of some item that the form didn't list when it was opened.

@@ -35,9 +35,10 @@ test "a typed balance is asked about just if it's higher, with each payment that
   var is_asked = false
   draft.save(edit books, today) catch Question(question) {
     is_asked = true
-    expect question.payments.sum(payment => payment.amount).units == cents_to_come
-    answer = CheckInDraft { ..draft, accepted_excess: excess, not_received: question.payments }
-    answer.save(edit books, today)
+    answer = question.answer_needed(settled.cash)
+    expect answer.excess == excess
+    expect answer.not_received.sum(invoice => invoice.amount).units == cents_to_come
+    draft.save(edit books, today, answer: answer)
   }
 
   expect books.cash == typed and books.customers == settled.customers

@@ -7,8 +7,16 @@ import ./forecast { Flow }
 import ./money { Balance, Usd }
 
 // Something in the books that can be ticked off. `change` is what that does to the cash, and
-// `is_expected` is whether it should have happened by now.
-pub data Item { key id: Id, flow: Flow, title: Text, day: Day, change: Usd, is_expected: Bool }
+// `is_expected` is whether it should have happened by now. Only a receipt has an `invoice`.
+pub data Item {
+  key id: Id,
+  flow: Flow,
+  title: Text,
+  day: Day,
+  change: Usd,
+  is_expected: Bool,
+  invoice: Invoice? = none,
+}
 
 pub fn open_items(books: Books, today: Day) -> List<Item> {
   claim every ticked: List<Id> {
@@ -48,19 +56,24 @@ pub fn open_items(books: Books, today: Day) -> List<Item> {
           == ticked_change(so_far, ticked) + ticked_receipts(customer.invoices[..seen], ticked)
       }
 
-      (id, day) = (invoice.id, customer.usual_day(invoice))
-      items.push(Item {
-        id,
-        flow: :receipt,
-        title: customer.name,
-        day,
-        change: invoice.amount,
-        is_expected: day <= today,
-      })
+      items.push(receipt_item(customer, invoice, today))
     }
   }
 
   items.sorted_by(item => item.day)
+}
+
+pub fn receipt_item(customer: Customer, invoice: Invoice, today: Day) -> Item {
+  day = customer.usual_day(invoice)
+  Item {
+    id: invoice.id,
+    flow: :receipt,
+    title: customer.name,
+    day,
+    change: invoice.amount,
+    is_expected: day <= today,
+    invoice,
+  }
 }
 
 // A bill is taken to have been paid on its verdict's day, or today if that's sooner.

@@ -1,5 +1,5 @@
-import ../rules/books { Id, Invoice }
-import ../rules/check_in { CheckInDraft, Question }
+import ../rules/books { Id }
+import ../rules/check_in { Answer, CheckInDraft, Question }
 import ../rules/days { short_date }
 import ../rules/entry { Problem }
 import ../rules/money { Usd, dollars }
@@ -17,13 +17,11 @@ pub view CheckInForm(start: CheckInDraft) {
   live early = @items.filter(item => not item.is_expected and not is_asked_about(item))
   live cash = cash_after(state.books, @draft.ticked, state.today)
 
-  fn is_asked_about(item: Item) -> Bool {
-    @question is some(open) and open.payments.any(payment => payment.id == item.id)
-  }
+  fn is_asked_about(item: Item) -> Bool { @question is some(open) and open.is_about(item) }
 
-  fn save(accepted_excess: Usd = 0, not_received: List<Invoice> = []) {
-    (typed, today) = (CheckInDraft { ..@draft, accepted_excess, not_received }, state.today)
-    state.change(books => typed.save(edit books, today)) catch failure {
+  fn save(take answer: Answer? = none) {
+    (typed, today) = (copy @draft, state.today)
+    state.change(books => typed.save(edit books, today, answer: answer)) catch failure {
       return match failure {
         Problem(problem) => show_problem(problem)
         Question(raised) => ask(raised)
@@ -34,10 +32,8 @@ pub view CheckInForm(start: CheckInDraft) {
   }
 
   fn ask(raised: Question) {
+    @draft.allow_ticks_for(raised)
     @question = raised
-
-    // A payment may have been added since the form was opened, and it too can be ticked.
-    @draft.listed += @asked
     Window.focus("question")
   }
 
@@ -80,12 +76,12 @@ pub view CheckInForm(start: CheckInDraft) {
       />
     </FieldRow>
     if @question is some(open) {
-      excess = open.balance - @cash
+      answer = open.answer_needed(@cash)
       <HigherBalance
-        excess={excess}
+        excess={answer.excess}
         payments={@asked}
         ticked={edit @draft.ticked}
-        on.accept={save(accepted_excess: excess, not_received: open.payments)}
+        on.accept={save(answer: answer)}
       />
     }
   </FormDialog>
