@@ -72,13 +72,7 @@ pub fn BillDraft.save(self, edit books: Books, today: Day) {
   terms = @terms(today)
   (note, is_critical) = (@note.trim(), @is_critical)
   if @original is some(was) {
-    index = books.bills.find_where(
-      bill => Bill { ..bill, verdict: was.verdict, is_refused: was.is_refused } == was
-    ) else fail out_of_date("supplier")
-
-    now = Bill { ..with_terms(books.bills[index], terms), supplier, note, is_critical }
-    books.bills = pass_on_edit(books.bills, was, now, @reach, today)
-    books.bills[index] = now
+    apply_edit(edit books, was, Bill { ..was, supplier, note, terms, is_critical }, @reach, today)
   } else {
     days = run_days(terms.due, @rhythm, @count, today)
     add_run(edit books, Bill { id: 0, supplier, note, terms, is_critical }, days)
@@ -103,6 +97,19 @@ fn add_run(edit books: Books, first: Bill, days: [Day]) {
     id = books.take_id()
     books.bills.push(Bill { ..first, id, terms: moved_to(first.terms, due), run })
   }
+}
+
+// Puts `now` in place of `was`, and passes the change on to the later ones that it's for.
+fn apply_edit(edit books: Books, was: Bill, now: Bill, reach: Reach, today: Day) {
+  // A verdict or a refusal may have been given while the form was open.
+  index = books.bills.find_where(
+    bill => Bill { ..bill, verdict: was.verdict, is_refused: was.is_refused } == was
+  ) else fail out_of_date("supplier")
+
+  (supplier, note, is_critical) = (now.supplier, now.note, now.is_critical)
+  edited = Bill { ..with_terms(books.bills[index], now.terms), supplier, note, is_critical }
+  books.bills = pass_on_edit(books.bills, was, edited, reach, today)
+  books.bills[index] = edited
 }
 
 // Whether `after` is `before` with only such changes as one bill's edit can make to a later one.

@@ -106,26 +106,40 @@ pub fn InvoiceDraft.save(self, edit books: Books, today: Day) {
   index = place_of(books, @customer) else fail out_of_date("amount")
   note = @note.trim()
   if @original is some(was) {
-    if not books.customers[index].invoices.has(was) { fail out_of_date("amount") }
-    now = Invoice { ..was, note, due, amount }
-    edit customer = books.customers[index]
-    customer.invoices = customer.invoices.map(other => {
-      if @reach.goes_on_to(was.place(), other.place()) {
-        follow_edit(other, was, now)
-      } else {
-        other
-      }
-    })
-
-    put_invoice(edit customer, now)
+    apply_edit(edit books.customers[index], was, Invoice { ..was, note, due, amount }, @reach)
   } else {
     days = run_days(due, @rhythm, @count, today)
-    run = new_run(books, days)
-    for day in days {
-      id = books.take_id()
-      put_invoice(edit books.customers[index], Invoice { id, note, due: day, amount, run })
-    }
+    add_run(edit books, index, Invoice { id: 0, note, due, amount }, days)
   }
+}
+
+// Gives the customer at `index` a payment like `first` for each of these due dates.
+fn add_run(edit books: Books, index: Size, first: Invoice, days: [Day]) {
+  run = new_run(books, days)
+  for due in days {
+    id = books.take_id()
+    put_invoice(edit books.customers[index], Invoice { ..first, id, due, run })
+  }
+}
+
+// Puts `now` in place of `was`, and passes the change on to the later ones that it's for.
+fn apply_edit(edit customer: Customer, was: Invoice, now: Invoice, reach: Reach) {
+  proved require now.id == was.id
+  claim succeeds == (old customer).invoices.has(was)
+  claim if fails { customer == old customer }
+  claim every id: Id { customer.uses_of(id) <= (old customer).uses_of(id) }
+  claim every other in (old customer).invoices {
+    customer.invoices.has(other)
+      or other.id == was.id
+      or reach.goes_on_to(was.place(), other.place())
+  }
+
+  if not customer.invoices.has(was) { fail out_of_date("amount") }
+  customer.invoices = customer.invoices.map(other => {
+    if reach.goes_on_to(was.place(), other.place()) { follow_edit(other, was, now) } else { other }
+  })
+
+  put_invoice(edit customer, now)
 }
 
 // A later payment of the run, once the form has taken an earlier one from `was` to `now`.

@@ -39,37 +39,47 @@ pub fn PayrollDraft.save(self, edit books: Books, today: Day) {
   claim if succeeds and @original is some(was) { (old books).payrolls.has(was) }
 
   amount = entry.amount("amount", @amount)
-  days = @days(today)
-  if @original is some(was) and not books.payrolls.has(was) { fail out_of_date("amount") }
-  var payrolls = books.payrolls.filter(payroll => payroll != @original)
-  if @original is some(was) and amount != was.amount {
-    payrolls = pass_on_amount(payrolls, was, amount, @reach, today)
+  day = entry.day("day", @day, @original?.day, today)
+  if @original is some(was) {
+    apply_edit(edit books, was, Payroll { ..was, day, amount }, @reach, today)
+  } else {
+    add_run(edit books, amount, run_days(day, @rhythm, @count, today), today)
+  }
+}
+
+// Adds a payroll on each of these days.
+fn add_run(edit books: Books, amount: Amount, days: [Day], today: Day) {
+  claim if (old books).has_sound_ids() { books.has_sound_ids() }
+
+  refuse_twins(books.payrolls, amount, days, today)
+  run = new_run(books, days)
+  for day in days {
+    id = books.take_id()
+    books.payrolls.push(Payroll { id, day, amount, run })
   }
 
-  if payrolls.first_where(other => other.amount == amount and days.has(other.day)) is some(twin) {
-    fail already_entered("day", twin, today)
+  books.payrolls.sort_by(payroll => payroll.day)
+}
+
+// Puts `now` in place of `was`, and passes the change on to the later ones that it's for.
+fn apply_edit(edit books: Books, was: Payroll, now: Payroll, reach: Reach, today: Day) {
+  claim if (old books).has_sound_ids() and now.id == was.id { books.has_sound_ids() }
+
+  if not books.payrolls.has(was) { fail out_of_date("amount") }
+  var payrolls = books.payrolls.filter(payroll => payroll != was)
+  if now.amount != was.amount {
+    payrolls = pass_on_amount(payrolls, was, now.amount, reach, today)
   }
+
+  refuse_twins(payrolls, now.amount, [now.day], today)
 
   // The payroll that's edited gives up its id, so it can be put back under the same one.
-  spec kept = payrolls
   prove every id: Id {
-    kept.count(payroll => payroll.id == id) + (if id == @original?.id { 1 } else { 0 })
+    payrolls.count(payroll => payroll.id == id) + (if id == was.id { 1 } else { 0 })
       <= books.payrolls.count(payroll => payroll.id == id)
   }
 
-  run = if @original is some(was) { was.run } else { new_run(books, days) }
-  for done, day in days {
-    invariant books == Books { ..old books, next_id: books.next_id }
-      and books.next_id >= old books.next_id
-    invariant every id: Id {
-      is_added = old books.next_id <= id < books.next_id or (done > 0 and id == @original?.id)
-      payrolls.count(payroll => payroll.id == id)
-        <= kept.count(payroll => payroll.id == id) + (if is_added { 1 } else { 0 })
-    }
-
-    payrolls.push(Payroll { id: @original?.id else books.take_id(), day, amount, run })
-  }
-
+  payrolls.push(now)
   books.payrolls = payrolls.sorted_by(payroll => payroll.day)
 }
 
@@ -95,13 +105,13 @@ fn pass_on_amount(
   changed
 }
 
-fn already_entered(field: Str, twin: Payroll, today: Day) -> entry.Problem {
-  refuse(field, "That payroll is already entered for {short_date(twin.day, today)}.")
+// Fails if one of these payrolls already has this amount, on one of these days.
+fn refuse_twins(payrolls: [Payroll], amount: Amount, days: [Day], today: Day) {
+  if payrolls.first_where(other => other.amount == amount and days.has(other.day)) is some(twin) {
+    fail already_entered("day", twin, today)
+  }
 }
 
-fn PayrollDraft.days(self, today: Day) -> List<Day> {
-  claim if succeeds and @original is not none { result.size == 1 }
-
-  first = entry.day("day", @day, @original?.day, today)
-  if @original is none { run_days(first, @rhythm, @count, today) } else { [first] }
+fn already_entered(field: Str, twin: Payroll, today: Day) -> entry.Problem {
+  refuse(field, "That payroll is already entered for {short_date(twin.day, today)}.")
 }
