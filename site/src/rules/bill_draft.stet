@@ -1,6 +1,6 @@
 // A bill, or a run of them, as it's being typed, and how it gets into the books.
 import ./books { Bill, Books, Id }
-import ./days { Day, date_of, short_date }
+import ./days { Day, SavedDay, date_of, short_date }
 import ./entry { out_of_date, refuse }
 import ./money { Rate, Usd, plain_number }
 import ./runs { Reach, Rhythm, new_run, passed_on, run_days }
@@ -45,9 +45,9 @@ pub fn BillDraft.of(bill: Bill) -> BillDraft {
   }
 }
 
-// Fails with the first problem, and then changes nothing. A verdict or a refusal lasts only as long
-// as the terms that it was given on.
-pub fn BillDraft.save(self, edit books: Books, today: Day) {
+// Returns the bill's id, or that of a new run's first. Fails with the first problem, and then
+// changes nothing. A verdict or a refusal lasts only as long as the terms that it was given on.
+pub fn BillDraft.save(self, edit books: Books, today: Day) -> Id {
   claim if fails { books == old books }
   claim if (old books).has_sound_ids() { books.has_sound_ids() }
   claim books == Books { ..old books, bills: books.bills, next_id: books.next_id }
@@ -73,9 +73,11 @@ pub fn BillDraft.save(self, edit books: Books, today: Day) {
   (note, is_critical) = (@note.trim(), @is_critical)
   if @original is some(was) {
     apply_edit(edit books, was, Bill { ..was, supplier, note, terms, is_critical }, @reach, today)
+    was.id
   } else {
-    days = run_days(terms.due, @rhythm, @count, today)
+    (first_id, days) = (books.next_id, run_days(terms.due, @rhythm, @count, today))
     add_run(edit books, Bill { id: 0, supplier, note, terms, is_critical }, days)
+    first_id
   }
 }
 
@@ -193,8 +195,10 @@ fn follow_offer(own: Terms, before: Terms, after: Terms, today: Day) -> Discount
     return Discount { ..kept, percent }
   }
 
-  typed = "{date_of(own.due - (after.due - offer.last_day))}"
-  Discount { percent, last_day: entry.day("discount-until", typed, own.discount?.last_day, today) }
+  // It ends as many days early as in the form, and has the same limits as a day that's typed.
+  moved = SavedDay.of(own.due - (after.due - offer.last_day))
+  last_day = entry.allowed_day("discount-until", moved, own.discount?.last_day, today)
+  Discount { percent, last_day }
 }
 
 // The same terms, for a bill that's due on another day.

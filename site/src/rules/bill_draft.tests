@@ -6,7 +6,7 @@ test "opening a bill's form and saving it changes nothing" (drawn: DrawnBooks) {
   for bill in original.bills {
     // The form has no way to enter a bill or a discount of zero.
     if bill.terms.amount == 0 or bill.terms.discount?.percent == 0 { continue }
-    BillDraft.of(bill).save(edit books, today)
+    _ = BillDraft.of(bill).save(edit books, today)
   }
 
   expect books == original
@@ -17,8 +17,8 @@ test "a bill from books that have since been replaced doesn't take a later bill'
   draft = BillDraft { supplier: "Acme", amount: "5", due: "2027-03-09" }
   stale = BillDraft { ..draft, original: Bill { ..bill_of(terms_of(5, 8)), id: 2 } }
   expect stale.save(edit books, today) fails entry.Problem { .. }
-  draft.save(edit books, today)
-  draft.save(edit books, today)
+  _ = draft.save(edit books, today)
+  _ = draft.save(edit books, today)
   expect books.bills.map(bill => bill.id) == [1, 2]
 }
 
@@ -26,7 +26,16 @@ test "an edit keeps a verdict or a refusal that was given while the form was ope
   var books = books_with([bill_of(terms_of(5, 8))])
   draft = BillDraft { ..BillDraft.of(books.bills[0]), note: "Nuts" }
   (books.bills[0].verdict, books.bills[0].is_refused) = (:hold, true)
-  draft.save(edit books, today)
+  _ = draft.save(edit books, today)
   expect books.bills
     == [Bill { ..bill_of(terms_of(5, 8)), note: "Nuts", verdict: :hold, is_refused: true }]
+}
+
+test "saving gives the id of the bill, or of the first in a new run" {
+  var books = books_with([bill_of(terms_of(5, 8))])
+  draft = BillDraft { supplier: "Acme", amount: "5", due: "2027-03-09" }
+  expect draft.save(edit books, today) == 103
+  expect BillDraft { ..draft, rhythm: :weekly }.save(edit books, today) == 104
+  expect BillDraft.of(books.bills[3]).save(edit books, today) == 105
+  expect books.bills.map(bill => bill.id) == [0, 103, 104, 105, 106, 107]
 }

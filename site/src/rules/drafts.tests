@@ -29,7 +29,7 @@ fn entries(books: Books) -> List<Entry> {
 fn save_as_opened(entry: Entry, edit books: Books) -> Bool {
   {
     match entry {
-      :bill(bill) => BillDraft.of(bill).save(edit books, today)
+      :bill(bill) => _ = BillDraft.of(bill).save(edit books, today)
       :payroll(payroll) => PayrollDraft.of(payroll).save(edit books, today)
       :customer(customer) => CustomerDraft.of(customer).save(edit books)
       :invoice(customer, invoice) => InvoiceDraft.of(customer, invoice).save(edit books, today)

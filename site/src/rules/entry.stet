@@ -63,7 +63,12 @@ pub fn day_count(field: Str, typed: Str, most: Int) -> Int {
 
 // `was` is the date that the form started with, if any. Only a new or changed date has a limit.
 pub fn day(field: Str, typed: Str, was: Day?, today: Day) -> SavedDay {
-  read = read_day(typed) else fail refuse(field, "Enter a whole date, and check its year.")
+  allowed_day(field, read_day(typed), was, today)
+}
+
+// The same for a day that's already been read or worked out. It's none if it can't be saved.
+pub fn allowed_day(field: Str, found: SavedDay?, was: Day?, today: Day) -> SavedDay {
+  read = found else fail refuse(field, "Enter a whole date, and check its year.")
   if read != was and read > today + most_days_ahead {
     fail refuse(field, "Enter a date within the next year.")
   }

@@ -30,7 +30,8 @@ pub fn run_days(first: Day, rhythm: Rhythm, typed_count: Str, today: Day) -> Lis
 fn next_day(rhythm: Rhythm, days: [Day]) -> Day {
   (first, last) = (days[0], days[days.size - 1])
   match rhythm {
-    :once | :weekly => last + 7
+    :once => panic("what happens just once has no next day")
+    :weekly => last + 7
     :every_two_weeks => last + 14
     :twice_a_month => next_half_month(last)
     :monthly => (date_of(first).plus_months(days.size) else panic("it's within years")).day_number()

@@ -13,7 +13,7 @@ fn added(kind: Str, rhythm: Rhythm, count: Str) -> List<(Int, Run, Day)>? {
   {
     match kind {
       "bill" =>
-        BillDraft { supplier: "Acme", amount, due: day, rhythm, count }.save(edit books, today)
+        _ = BillDraft { supplier: "Acme", amount, due: day, rhythm, count }.save(edit books, today)
       "payroll" => PayrollDraft { amount, day, rhythm, count }.save(edit books, today)
       else => InvoiceDraft { customer, amount, due: day, rhythm, count }.save(edit books, today)
     }
@@ -110,7 +110,7 @@ fn retyped(later: Bill, opened: BillDraft, typed: BillDraft) -> BillDraft {
 }
 
 fn is_saved(draft: BillDraft, edit books: Books) -> Bool {
-  draft.save(edit books, today) catch _ { return false }
+  _ = draft.save(edit books, today) catch _ { return false }
   true
 }
 
@@ -126,7 +126,7 @@ fn two_runs() -> Books {
     rhythm: :weekly,
   }
 
-  for _ in 0..2 { draft.save(edit books, today) }
+  for _ in 0..2 { _ = draft.save(edit books, today) }
   books
 }
 
@@ -168,13 +168,26 @@ test "a discount's rate can't be passed on to a bill that has no discount" {
   }
 }
 
+test "a discount's last day isn't passed on if a later bill's would be over a year ahead" {
+  var books = two_runs()
+  books.bills[2].terms.due = today + 400
+  draft = BillDraft {
+    ..BillDraft.of(books.bills[0]),
+    discount_until: "2027-03-20",
+    reach: :this_and_later,
+  }
+
+  expect draft.save(edit books, today) fails entry.Problem {
+    field: "discount-until",
+    message: "Nothing was saved, because of the one due Apr 4, 2028. Enter a date within the next year.",
+  }
+}
+
 test "an amount that's only written another way isn't a change" {
   var books = two_runs()
   books.bills[2].terms.amount = 9
   before = copy books
-  BillDraft { ..BillDraft.of(books.bills[0]), amount: "$5", reach: :this_and_later }.save(
-    edit books,
-    today,
-  )
+  draft = BillDraft { ..BillDraft.of(books.bills[0]), amount: "$5", reach: :this_and_later }
+  _ = draft.save(edit books, today)
   expect books == before
 }

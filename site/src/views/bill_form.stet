@@ -7,12 +7,11 @@ pub view BillForm(start: BillDraft) {
 
   fn save() {
     (typed, today) = (copy @draft, state.today)
-    state.change(books => typed.save(edit books, today)) catch problem {
+    id = state.change(books => typed.save(edit books, today)) catch problem {
       return show_problem(problem)
     }
 
-    added = state.books.bills.last()
-    state.open_bill(typed.original?.id else added?.run else added?.id)
+    state.open_bill(id)
     close_form()
   }
 
