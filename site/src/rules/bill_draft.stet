@@ -2,7 +2,7 @@
 import ./books { Bill, Books, Id }
 import ./days { Day, SavedDay, date_of, short_date }
 import ./entry { out_of_date, refuse }
-import ./money { Rate, Usd, plain_number }
+import ./money { plain_number }
 import ./runs { Reach, Rhythm, new_run, passed_on, run_days }
 import ./terms { Discount, Terms }
 

@@ -50,6 +50,7 @@ pub data Question { balance: Balance, payments: List<Item> }
 // haven't come in.
 pub data Answer { excess: Usd, not_received: List<Invoice> }
 
+// This goes by id, so that the form can go on showing a payment as it now is in the books.
 pub fn Question.is_about(self, item: Item) -> Bool { @payments.any(asked => asked.id == item.id) }
 
 // What the founder has to say to keep the balance. `expected` is the one that follows from the
@@ -188,7 +189,7 @@ fn record(edit books: Books, ticked: [Id], balance: Balance?, cushion: Amount?, 
   if cushion is some(changed) { books.cushion = changed }
 }
 
-// Whether a ticked id is now that of some item that the form didn't list when it was opened.
+// Whether a ticked id is now that of some item that isn't among those `listed`.
 fn CheckInDraft.has_stray_tick(self, books: Books, today: Day) -> Bool {
   open_items(books, today).any(item => {
     @ticked.has(item.id)

@@ -63,7 +63,8 @@ fn add_run(edit books: Books, amount: Amount, days: [Day], today: Day) {
 
 // Puts `now` in place of `was`, and passes the change on to the later ones that it's for.
 fn apply_edit(edit books: Books, was: Payroll, now: Payroll, reach: Reach, today: Day) {
-  claim if (old books).has_sound_ids() and now.id == was.id { books.has_sound_ids() }
+  proved require now.id == was.id
+  claim if (old books).has_sound_ids() { books.has_sound_ids() }
 
   if not books.payrolls.has(was) { fail out_of_date("amount") }
   var payrolls = books.payrolls.filter(payroll => payroll != was)
